@@ -1,0 +1,3 @@
+// Conditional preference tables, in which the best value of one option depends on others.
+
+pub module
