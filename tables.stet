@@ -1,0 +1,183 @@
+// Preference tables as a user writes them, and the checks that turn them into a Network.
+
+import graph
+import ./names { Names }
+import ./network { Network, Node, Parent }
+
+// The preferences for one option.
+pub data Table {
+  option: Text,
+  values: List<Text>,
+  // The other options whose values decide which row applies.
+  depends_on: List<Text> = [],
+  // Exactly one row for each combination of those options' values, in any order.
+  rows: List<Row>,
+}
+
+pub data Row {
+  // A value for each option in the table's `depends_on`, in the same order.
+  when: List<Text> = [],
+  // Each of the option's values once, the most preferred first.
+  ranking: List<Text>,
+}
+
+// Why a list of tables was refused. `option` names the table, and `when` names its row.
+pub type TableError =
+  | repeated_option(option: Text)
+  | no_values(option: Text)
+  | repeated_value(option: Text, value: Text)
+  | unknown_dependency(option: Text, dependency: Text)
+  | repeated_dependency(option: Text, dependency: Text)
+  // Each option depends on the next, and the last depends on the first.
+  | circular(options: List<Text>)
+  | bad_condition(option: Text, when: List<Text>)
+  | bad_ranking(option: Text, when: List<Text>)
+  | repeated_row(option: Text, when: List<Text>)
+  | missing_row(option: Text, when: List<Text>)
+
+TableError is Shown {
+  fn text(self) -> Text {
+    match self {
+      :repeated_option(option) => "{option} has more than one table"
+      :no_values(option) => "{option} has no values"
+      :repeated_value(option, value) => "{option} lists the value {value} more than once"
+      :unknown_dependency(option, other) => "{option} depends on {other}, which has no table"
+      :repeated_dependency(option, other) => "{option} depends on {other} more than once"
+      :circular(options) => "circular dependency: {(options + options.first_items(1)).join(" -> ")}"
+      :bad_condition(option, when) =>
+        "{row_name(option, when)} needs one value of each option that it depends on, in order"
+      :bad_ranking(option, when) => "{row_name(option, when)} has to rank each value exactly once"
+      :repeated_row(option, when) => "{row_name(option, when)} is given more than once"
+      :missing_row(option, when) => "{row_name(option, when)} is missing"
+    }
+  }
+}
+
+fn row_name(option: Str, when: [Text]) -> Text {
+  if when.is_empty() {
+    "the row for {option}"
+  } else {
+    "the row for {option} when {when.join(", ")}"
+  }
+}
+
+// Checks the tables, and numbers their options and values.
+pub fn compile(tables: [Table]) -> (Names, Network) fails TableError {
+  var names = Names { values_of: Map() }, nodes = List<Node>()
+  for position in dependency_order(tables) {
+    table = tables[position]
+    values = value_set(table)
+    nodes.push(compile_table(table, values, names))
+    names.values_of[table.option] = values
+  }
+
+  (names, Network { nodes })
+}
+
+// Returns the tables' positions in the order given, except that a table's dependencies are moved
+// ahead of it.
+fn dependency_order(tables: [Table]) -> List<u32> fails TableError {
+  var options = Set<Text>(), needs = graph.Graph.new()
+  for table in tables {
+    if not options.add(table.option) { fail :repeated_option(table.option) }
+  }
+
+  for table in tables {
+    if first_repeat(table.depends_on) is some(other) {
+      fail :repeated_dependency(table.option, other)
+    }
+
+    for other in table.depends_on {
+      needs.add(options.position(other) else fail :unknown_dependency(table.option, other))
+    }
+
+    needs.end_node()
+  }
+
+  needs.reverse_toposort() catch cycle {
+    fail :circular(cycle.nodes.map(position => tables[position].option))
+  }
+}
+
+fn value_set(table: Table) -> Set<Text> fails TableError {
+  if table.values.is_empty() { fail :no_values(table.option) }
+  if first_repeat(table.values) is some(value) { fail :repeated_value(table.option, value) }
+  Set.of(table.values)
+}
+
+fn first_repeat(words: [Text]) -> Text? {
+  var seen = Set<Text>()
+  for word in words {
+    if not seen.add(word) { return word }
+  }
+
+  none
+}
+
+// `earlier` has all of the options that the table depends on.
+fn compile_table(table: Table, values: Set<Text>, earlier: Names) -> Node fails TableError {
+  options = table.depends_on.map(
+    other => earlier.values_of.position(other) else panic("dependencies are compiled first")
+  )
+  ranks =
+    ranks_in_row_order(table, values, options.map(option => earlier.values_of.value_at(option)))
+
+  // No row is missing, so these products are at most the size of `ranks`, and can't overflow.
+  var parents = List<Parent>(), stride = values.size
+  for option in reverse options {
+    parents.push(Parent { option, stride })
+    stride *= earlier.values_of.value_at(option).size
+  }
+
+  Node { value_count: values.size, parents, ranks }
+}
+
+// Lays the rows end to end, with the last parent's value changing fastest. It stops at the first
+// row that's missing, so a short table can't make it go through an astronomical number of contexts.
+fn ranks_in_row_order(table: Table, values: Set<Text>, parent_values: [Set<Text>]) -> List<Size>
+    fails TableError {
+  var rows = Map<List<Size>, List<Size>>()
+  for row in table.rows {
+    context = context_of(row, parent_values) else fail :bad_condition(table.option, row.when)
+    if rows.has(context) { fail :repeated_row(table.option, row.when) }
+    rows[context] = ranks_of(row, values) else fail :bad_ranking(table.option, row.when)
+  }
+
+  var ranks = List<Size>(), context = List.filled(parent_values.size, Size(0))
+  loop {
+    row = rows.get(context) else {
+      when = List.filled_by(context.size, at => copy parent_values[at].key_at(context[at]))
+      fail :missing_row(table.option, when)
+    }
+
+    ranks.extend(row)
+    if not advance(edit context, parent_values) { return ranks }
+  }
+}
+
+fn context_of(row: Row, parent_values: [Set<Text>]) -> List<Size>? {
+  if row.when.size != parent_values.size { return none }
+  var context = List<Size>()
+  for at, value in row.when { context.push(try parent_values[at].position(value)) }
+  context
+}
+
+// Returns each value's place in the row's ranking, if that has every value exactly once.
+fn ranks_of(row: Row, values: Set<Text>) -> List<Size>? {
+  if row.ranking.size != values.size { return none }
+  ranking = Set.of(row.ranking)
+  var ranks = List<Size>()
+  for value in values { ranks.push(try ranking.position(value)) }
+  ranks
+}
+
+// Moves on to the next context, as an odometer does. Returns false after the last one.
+fn advance(edit context: [Size], parent_values: [Set<Text>]) -> Bool {
+  for at in reverse 0..context.size {
+    context[at] += 1
+    if context[at] < parent_values[at].size { return true }
+    context[at] = 0
+  }
+
+  false
+}

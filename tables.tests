@@ -1,0 +1,108 @@
+// A table of on and off that has all of its rows, if its dependencies are switches too.
+fn switch(option: Str, depends_on: List<Text> = []) -> Table {
+  var conditions: List<List<Text>> = [[]]
+  for _ in depends_on {
+    conditions = conditions.flat_map(when => [when + ["on"], when + ["off"]])
+  }
+
+  rows = conditions.map(when => Row { when, ranking: ["on", "off"] })
+  Table { option, values: ["on", "off"], depends_on, rows }
+}
+
+fn with_rows(take rows: List<Row>) -> List<Table> {
+  [switch("a"), Table { ..switch("b", ["a"]), rows }]
+}
+
+fn refusal(tables: [Table]) -> Text {
+  _ = compile(tables) catch e { return "{e}" }
+  "accepted"
+}
+
+test "options keep their order, except that dependencies come first" {
+  (names, _) = compile([switch("a"), switch("b", ["d"]), switch("c"), switch("d")])
+  expect names.values_of.keys() == ["a", "d", "b", "c"]
+}
+
+test "rows may be in any order" {
+  (_, network) = compile(with_rows([
+    Row { when: ["off"], ranking: ["off", "on"] },
+    Row { when: ["on"], ranking: ["on", "off"] },
+  ]))
+
+  expect network.nodes[1].row([0, 0]) == [0, 1] and network.nodes[1].row([1, 0]) == [1, 0]
+}
+
+test "a circle is refused, and only its members are named" {
+  expect compile([switch("a", ["a"])]) fails :circular(["a"])
+  tables = [switch("z", ["a"]), switch("a", ["b"]), switch("b", ["c"]), switch("c", ["a"])]
+  expect refusal(tables) == "circular dependency: a -> b -> c -> a"
+}
+
+test "of all dependencies among three options, just the circular ones are refused" {
+  options: List<Text> = ["a", "b", "c"]
+  var accepted = 0
+  for edges in 0..512 {
+    tables = List.filled_by(3, from => {
+      targets = [0, 1, 2].filter(to => (edges >> (from * 3 + to)) & 1 == 1)
+      switch(options[from], targets.map(to => options[to]))
+    })
+
+    _ = compile(tables) catch :circular(circle) {
+      for at, option in circle {
+        next = circle[(at + 1) % circle.size]
+        expect tables.any(table => table.option == option and table.depends_on.has(next))
+      }
+
+      continue
+    }
+
+    accepted += 1
+  }
+
+  expect accepted == 25  // The number of acyclic graphs on three labeled nodes.
+}
+
+test "whichever row is missing, it's named" {
+  var table = switch("d", ["c", "a", "b"])
+  missing = table.rows.remove(each(0..8))
+  expect compile([switch("a"), switch("b"), switch("c"), table]) fails :missing_row(
+    "d",
+    missing.when,
+  )
+}
+
+test "a table with no dependencies still needs its row" {
+  expect refusal([Table { ..switch("a"), rows: [] }]) == "the row for a is missing"
+}
+
+test "a table that would need 2^200 rows is refused at once" {
+  parents = List.filled_by(200, n => "p{n}")
+  row = Row { when: parents.map(_ => "on"), ranking: ["on", "off"] }
+  table = Table { ..switch("wide"), depends_on: parents, rows: [row] }
+  second = row.when[..199] + ["off"]
+  expect compile(parents.map(parent => switch(parent)) + [table]) fails :missing_row("wide", second)
+}
+
+test "a repeated row can't stand in for a missing one" {
+  row = Row { when: ["on"], ranking: ["on", "off"] }
+  expect refusal(with_rows([row, row])) == "the row for b when on is given more than once"
+}
+
+test "a condition has one known value for each dependency" {
+  when = each<List<Text>>([], ["dim"], ["on", "on"])
+  expect compile(with_rows([Row { when, ranking: ["on", "off"] }])) fails :bad_condition("b", when)
+}
+
+test "a ranking has each value once" {
+  ranking = each<List<Text>>([], ["on"], ["on", "on"], ["on", "dim"], ["on", "off", "on"])
+  expect compile(with_rows([Row { when: ["on"], ranking }])) fails :bad_ranking("b", ["on"])
+}
+
+test "names have to be known, and can't be repeated" {
+  expect refusal([switch("a"), switch("a")]) == "a has more than one table"
+  expect refusal([switch("a", ["b"])]) == "a depends on b, which has no table"
+  expect refusal([switch("a"), switch("b", ["a", "a"])]) == "b depends on a more than once"
+  expect refusal([Table { ..switch("a"), values: [] }]) == "a has no values"
+  expect refusal([Table { ..switch("a"), values: ["on", "on"] }])
+    == "a lists the value on more than once"
+}
