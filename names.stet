@@ -1,4 +1,70 @@
 // Translates between the names that a user writes and the numbers that a Network uses.
 
+// Maps the name of each option that has been chosen to the name of its value.
+pub type Configuration = Map<Text, Text>
+
+// Why a configuration doesn't fit the tables.
+pub type ConfigurationError =
+  | unknown_option(option: Text)
+  | unknown_value(option: Text, value: Text)
+
+ConfigurationError is Shown {
+  fn text(self) -> Text {
+    match self {
+      :unknown_option(option) => "there's no option named {option}"
+      :unknown_value(option, value) => "{option} has no value named {value}"
+    }
+  }
+}
+
 // An option's number is its position in the Map, and a value's is its position in the Set.
 pub data Names { values_of: Map<Text, Set<Text>> }
+
+// Returns the number of each option's value, or none for an option that hasn't been chosen.
+pub fn Names.choices(self, partial: Configuration) -> List<Size?> fails ConfigurationError {
+  claim succeeds == @knows(partial)
+  claim if succeeds { result.size == @values_of.size }
+  claim if succeeds {
+    every name, value in partial {
+      @values_of.position(name) is some(option)
+        and result[option] is some(number)
+        and @values_of.value_at(option).position(value) == number
+    }
+  }
+
+  var choices = List<Size?>.filled(@values_of.size, none)
+  for name, value in partial {
+    option = @values_of.position(name) else fail :unknown_option(name)
+    number = @values_of.value_at(option).position(value) else fail :unknown_value(name, value)
+    choices[option] = number
+  }
+
+  choices
+}
+
+pub fn Names.configuration(self, setting: [Size]) -> Configuration {
+  require setting.size == @values_of.size
+  claim every option, value in setting {
+    result.get(@values_of.key_at(option)) == @values_of.value_at(option).key_at(value)
+  }
+
+  var configuration = Configuration()
+  for option, value in setting {
+    invariant every done in 0..option {
+      configuration.get(@values_of.key_at(done)) == @values_of.value_at(done).key_at(setting[done])
+    }
+
+    prove @values_of.position(@values_of.key_at(option)) == option
+    prove every done in 0..option { @values_of.position(@values_of.key_at(done)) == done }
+    configuration[@values_of.key_at(option)] = @values_of.value_at(option).key_at(value)
+  }
+
+  configuration
+}
+
+// Whether every option and value in the configuration is in the tables.
+pub spec fn Names.knows(self, configuration: Configuration) -> Bool {
+  every option, value in configuration {
+    @values_of.get(option) is some(values) and values.has(value)
+  }
+}

@@ -1,0 +1,93 @@
+// A slow, plain version of the spec for the tests. It reads the tables by name, and uses none of
+// the package's code.
+
+import random { Rng }
+import ./preferences { Configuration, Row, Table }
+
+// Every configuration of the tables' options.
+pub fn all_configurations(tables: [Table]) -> List<Configuration> {
+  var all: List<Configuration> = [Configuration()]
+  for table in tables {
+    all = all.flat_map(partial => table.values.map(value => changed(partial, table.option, value)))
+  }
+
+  all
+}
+
+pub fn changed(take configuration: Configuration, option: Str, value: Str) -> Configuration {
+  configuration[option] = value
+  configuration
+}
+
+// The values that the table prefers to the one that its option has now.
+pub fn preferred_values(table: Table, configuration: Configuration) -> List<Text> {
+  context = table.depends_on.map(option => copy configuration[option])
+  row = table.rows.first_where(row => row.when == context) else panic("a row is missing")
+  copy row.ranking[..row.ranking.find(configuration[table.option]) else panic("a value is missing")]
+}
+
+// Every configuration, and for each the positions of those that beat it.
+pub data World { all: List<Configuration>, beaten_by: List<Set<Int>> }
+
+pub fn World.of(tables: [Table]) -> World {
+  all = all_configurations(tables)
+  improvements = all.map(
+    from => tables.flat_map(
+      table => preferred_values(table, from).map(
+        value => all.find(changed(from, table.option, value))
+          else panic("all has every configuration")
+      )
+    )
+  )
+
+  beaten_by = improvements.map(first_steps => {
+    var reached = Set<Int>(), waiting = copy first_steps
+    while waiting.pop() is some(next) {
+      if reached.add(next) { waiting.extend(improvements[next]) }
+    }
+
+    reached
+  })
+
+  World { all, beaten_by }
+}
+
+// Whether a chain of one or more single improvements leads from `worse` to `better`.
+pub fn World.beats(self, better: Int, worse: Int) -> Bool { @beaten_by[worse].has(better) }
+
+pub fn World.position(self, configuration: Configuration) -> Int {
+  @all.find(configuration) else panic("not a whole configuration")
+}
+
+// Valid tables, in a random order, with at most `most` configurations. They vary from having no
+// dependencies to having all that they could.
+pub fn random_tables(edit rng: Rng, most: Int) -> List<Table> {
+  var tables = List<Table>(), count = 1
+  density = rng.float()
+  sizes: List<Int> = if rng.chance(0.5) { [2] } else { [1, 2, 2, 3, 3, 4] }
+  loop {
+    size = sizes[rng.below(sizes.size)]
+    count *= size
+    if count > most { break }
+    parents = rng.sample(tables, tables.size).filter(_ => rng.chance(density))
+    tables.push(random_table(edit rng, "option {tables.size}", size, parents))
+  }
+
+  rng.shuffle(edit tables)
+  tables
+}
+
+pub fn random_table(edit rng: Rng, option: Str, size: Int, parents: [Table]) -> Table {
+  names = List.filled_by(size, n => "value {n}")
+  rows = all_configurations(parents).map(context => Row {
+    when: parents.map(parent => copy context[parent.option]),
+    ranking: rng.sample(names, size),
+  })
+
+  Table {
+    option,
+    values: rng.sample(names, size),
+    depends_on: parents.map(parent => copy parent.option),
+    rows: rng.sample(rows, rows.size),
+  }
+}
