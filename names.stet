@@ -7,12 +7,15 @@ pub type Configuration = Map<Text, Text>
 pub type ConfigurationError =
   | unknown_option(option: Text)
   | unknown_value(option: Text, value: Text)
+  // Only a whole configuration can be ordered or compared.
+  | missing_option(option: Text)
 
 ConfigurationError is Shown {
   fn text(self) -> Text {
     match self {
       :unknown_option(option) => "there's no option named {option}"
       :unknown_value(option, value) => "{option} has no value named {value}"
+      :missing_option(option) => "no value is given for {option}"
     }
   }
 }
@@ -32,6 +35,12 @@ pub fn Names.choices(self, partial: Configuration) -> List<Size?> fails Configur
     }
   }
 
+  claim if succeeds {
+    every option, choice in result {
+      (choice is not none) == partial.has(@values_of.key_at(option))
+    }
+  }
+
   var choices = List<Size?>.filled(@values_of.size, none)
   for name, value in partial {
     option = @values_of.position(name) else fail :unknown_option(name)
@@ -40,6 +49,18 @@ pub fn Names.choices(self, partial: Configuration) -> List<Size?> fails Configur
   }
 
   choices
+}
+
+pub fn Names.setting(self, whole: Configuration) -> List<Size> fails ConfigurationError {
+  claim succeeds == @is_whole(whole)
+  claim if succeeds { result == @numbers(whole) }
+
+  var setting = List<Size>()
+  for option, choice in @choices(whole) {
+    setting.push(choice else fail :missing_option(@values_of.key_at(option)))
+  }
+
+  setting
 }
 
 pub fn Names.configuration(self, setting: [Size]) -> Configuration {
@@ -67,4 +88,20 @@ pub spec fn Names.knows(self, configuration: Configuration) -> Bool {
   every option, value in configuration {
     @values_of.get(option) is some(values) and values.has(value)
   }
+}
+
+pub spec fn Names.is_whole(self, configuration: Configuration) -> Bool {
+  @knows(configuration)
+    and every option in 0..@values_of.size { configuration.has(@values_of.key_at(option)) }
+}
+
+// The setting that a whole configuration stands for.
+pub spec fn Names.numbers(self, configuration: Configuration) -> [Int] {
+  range_list(0, @values_of.size).map(option => @number(configuration, option) else -1)
+}
+
+spec fn Names.number(self, configuration: Configuration, option: Int) -> Int? {
+  require 0 <= option < @values_of.size
+
+  @values_of.value_at(option).position(try configuration.get(@values_of.key_at(option)))
 }

@@ -3,8 +3,10 @@
 
 pub module
 
+import ./chains
 import ./names as naming { Names }
 import ./network { Network }
+import ./ordering
 import ./tables
 
 pub type Table = tables.Table
@@ -13,8 +15,16 @@ pub type TableError = tables.TableError
 pub type Configuration = naming.Configuration
 pub type ConfigurationError = naming.ConfigurationError
 
+// The first candidate that doesn't fit the tables. Positions start at 0.
+pub data BadCandidate { position: Int, problem: ConfigurationError }
+
+BadCandidate is Shown {
+  fn text(self) -> Text { "the candidate at position {@position}: {@problem}" }
+}
+
 // A set of tables that has passed its checks.
 pub type Preferences { names: Names, network: Network }
+  where names.values_of.size == network.nodes.size
 
 // Takes one table for each option, in any order. It refuses tables that depend on each other in a
 // circle, that lack a row, or that are otherwise malformed.
@@ -36,4 +46,53 @@ pub fn Preferences.complete(self, fixed: Configuration) -> Configuration fails C
   }
 
   @names.configuration(@network.complete(@names.choices(fixed)))
+}
+
+// Returns the candidates so that none comes after one that it beats. That takes no search, but a
+// candidate needn't beat those that follow it, since two can be incomparable.
+pub fn Preferences.order(self, candidates: [Configuration]) -> List<Configuration>
+    fails BadCandidate {
+  claim succeeds == every candidate in candidates { @names.is_whole(candidate) }
+  claim if succeeds { is_permutation(result, candidates) }
+  claim if succeeds {
+    every later in 0..result.size {
+      every earlier in 0..later { not @beats(result[later], result[earlier]) }
+    }
+  }
+
+  @order_positions(candidates).map(position => candidates[position])
+}
+
+// Like `order`, but returns each candidate's position in `candidates`, for a caller that keeps
+// other data about them.
+pub fn Preferences.order_positions(self, candidates: [Configuration]) -> List<Int>
+    fails BadCandidate {
+  claim succeeds == every candidate in candidates { @names.is_whole(candidate) }
+  claim if succeeds { is_permutation(result, range_list(0, candidates.size)) }
+  claim if succeeds {
+    every later in 0..result.size {
+      every earlier in 0..later {
+        not @beats(candidates[result[later]], candidates[result[earlier]])
+      }
+    }
+  }
+
+  var settings = List<List<Size>>()
+  for position, candidate in candidates {
+    invariant settings.size == position
+    invariant every done in 0..position {
+      @names.is_whole(candidates[done]) and settings[done] == @names.numbers(candidates[done])
+    }
+
+    settings.push(@names.setting(candidate) catch problem {
+      fail BadCandidate { position, problem }
+    })
+  }
+
+  ordering.best_first(@network, settings)
+}
+
+// Whether a chain of one or more single improvements leads from `worse` to `better`.
+pub spec fn Preferences.beats(self, better: Configuration, worse: Configuration) -> Bool {
+  chains.beats(@network, @names.numbers(better), @names.numbers(worse))
 }

@@ -52,3 +52,36 @@ test "a completion beats every other configuration that has the fixed values" (s
     if is_rival { expect world.beats(best, position) }
   }
 }
+
+test "candidates are ordered best first, and repeats keep their order" {
+  best = showing("native", "off")
+  worst = showing("foreign", "off")
+  candidates = [worst, best, showing("foreign", "on"), best]
+  expect film().order(candidates) == [best, best, showing("foreign", "on"), worst]
+  expect film().order_positions(candidates) == [1, 3, 2, 0]
+  expect film().order([]).is_empty()
+}
+
+test "a candidate that isn't whole is refused by its position" {
+  partial: Configuration = Map.of_pairs([("audio", "native")])
+  _ = film().order([showing("native", "on"), partial]) catch e {
+    expect "{e}" == "the candidate at position 1: no value is given for subtitles"
+    return
+  }
+
+  expect false
+}
+
+test "no candidate comes after one that it beats" (seed: u32) {
+  var rng = random.new(seed)
+  tables = random_tables(edit rng, 64)
+  world = World.of(tables)
+  picks = List.filled_by(rng.below(60), _ => rng.below(world.all.size))
+
+  ordered = Preferences.new(tables).order(picks.map(pick => world.all[pick]))
+  positions = ordered.map(candidate => world.position(candidate))
+  expect positions.sorted() == picks.sorted()
+  for at, later in positions {
+    expect not positions[..at].any(earlier => world.beats(later, earlier))
+  }
+}

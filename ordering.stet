@@ -1,0 +1,48 @@
+// An order of all settings that agrees with the tables and takes no search.
+//
+// An improvement lowers its own option's rank, and can only raise the ranks of later options. So if
+// settings are compared by their ranks, from the first option on, every chain leads one way.
+
+part proofs/ordering
+
+import ./chains { Flip, beats, improves, leads }
+import ./network { Network }
+
+// Returns the positions of the settings, best first. Equal settings keep their order.
+pub fn best_first(network: Network, settings: [List<Size>]) -> List<Int> {
+  require every setting in settings { setting.size == network.nodes.size }
+  claim is_permutation(result, range_list(0, settings.size))
+  claim every later in 0..result.size {
+    every earlier in 0..later {
+      not beats(network, settings[result[later]], settings[result[earlier]])
+    }
+  }
+
+  keys = settings.map(setting => ranks(network, setting))
+  var positions = List.filled_by(settings.size, position => position)
+  positions.sort_by(position => keys[position][..])
+  prove every later in 0..positions.size {
+    every earlier in 0..later {
+      not beats(network, settings[positions[later]], settings[positions[earlier]])
+    }
+  } by {
+    (a, b) = (positions[later], positions[earlier])
+    winner_precedes(network, settings[a], settings[b])
+    ranks_follow_precedence(network, settings[a], settings[b], keys[a], keys[b])
+  }
+
+  positions
+}
+
+// Returns the rank of each option's value in its own context.
+fn ranks(network: Network, setting: [Size]) -> List<Size> {
+  require setting.size == network.nodes.size
+  claim are_ranks(network, setting, result)
+
+  List.filled_by(setting.size, option => network.nodes[option].row(setting)[setting[option]])
+}
+
+spec fn are_ranks(network: Network, setting: [Int], key: [Int]) -> Bool {
+  key.size == setting.size == network.nodes.size
+    and every option, rank in key { rank == network.nodes[option].rank(setting, setting[option]) }
+}

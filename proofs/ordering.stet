@@ -1,0 +1,70 @@
+// Shows that a setting's ranks sort before those of any setting that it beats.
+
+part of ordering
+
+// Whether the settings agree before this option, and its table prefers the value in `a`.
+spec fn wins_at(network: Network, a: [Int], b: [Int], option: Int) -> Bool {
+  a.size == b.size == network.nodes.size
+    and 0 <= option < a.size
+    and (every earlier in 0..option { a[earlier] == b[earlier] })
+    and network.nodes[option].rank(a, a[option]) < network.nodes[option].rank(b, b[option])
+}
+
+// Whether `a` has the preferred value at the first option where the two differ.
+spec fn precedes(network: Network, a: [Int], b: [Int]) -> Bool {
+  any option in 0..a.size { wins_at(network, a, b, option) }
+}
+
+proof fn same_row(network: Network, a: [Int], b: [Int], option: Int) {
+  require a.size == b.size == network.nodes.size and 0 <= option < a.size
+  require every earlier in 0..option { a[earlier] == b[earlier] }
+  claim network.nodes[option].row_start(a) == network.nodes[option].row_start(b)
+}
+
+proof fn chain_precedes(network: Network, from: [Int], chain: [Flip], to: [Int]) {
+  require chain.size > 0, leads(network, from, chain, to)
+  claim precedes(network, to, from)
+
+  next = from.with_item_at(chain[0].option, chain[0].value)
+  same_row(network, next, from, chain[0].option)
+  prove wins_at(network, next, from, chain[0].option)
+  if chain.size > 1 {
+    chain_precedes(network, next, chain[1..], to)
+    if range_list(0, to.size).first_where(option => wins_at(network, to, next, option))
+        is some(option) {
+      first = min(option, chain[0].option)
+      same_row(network, to, next, first)
+      same_row(network, next, from, first)
+      prove wins_at(network, to, from, first)
+    }
+  }
+}
+
+proof fn winner_precedes(network: Network, better: [Int], worse: [Int]) {
+  claim if beats(network, better, worse) { precedes(network, better, worse) }
+
+  prove every chain: List<Flip> {
+    if chain.size > 0 and leads(network, worse, chain, better) { precedes(network, better, worse) }
+  } by {
+    chain_precedes(network, worse, chain, better)
+  }
+}
+
+proof fn ranks_follow_precedence(
+  network: Network,
+  a: [Size],
+  b: [Size],
+  a_ranks: [Size],
+  b_ranks: [Size],
+) {
+  require are_ranks(network, a, a_ranks), are_ranks(network, b, b_ranks)
+  claim if precedes(network, a, b) { a_ranks < b_ranks }
+
+  prove every option in 0..a.size {
+    if wins_at(network, a, b, option) { a_ranks < b_ranks }
+  } by {
+    prove every earlier in 0..option { a_ranks[earlier] == b_ranks[earlier] } by {
+      same_row(network, a, b, earlier)
+    }
+  }
+}
