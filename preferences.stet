@@ -37,15 +37,26 @@ pub fn Preferences.new(option_tables: [Table]) -> Preferences fails TableError {
 // The result beats every other configuration that has those fixed values.
 pub fn Preferences.complete(self, fixed: Configuration) -> Configuration fails ConfigurationError {
   claim succeeds == @names.knows(fixed)
-  claim if succeeds {
-    every option, value in fixed { result.get(option) == value }
-  }
-
+  claim if succeeds { keeps(result, fixed) }
   claim if succeeds {
     every option, _ in @names.values_of { result.has(option) }
   }
 
-  @names.configuration(@network.complete(@names.choices(fixed)))
+  claim if succeeds {
+    every other: Configuration {
+      if keeps(other, fixed) { not @beats(other, result) }
+    }
+  }
+
+  choices = @names.choices(fixed)
+  setting = @network.complete(choices)
+  prove every other: Configuration {
+    if keeps(other, fixed) { not chains.beats(@network, @names.numbers(other), setting) }
+  } by {
+    ordering.completion_is_unbeaten(@network, choices, setting, @names.numbers(other))
+  }
+
+  @names.configuration(setting)
 }
 
 // Returns the candidates so that none comes after one that it beats. That takes no search, but a
@@ -95,4 +106,8 @@ pub fn Preferences.order_positions(self, candidates: [Configuration]) -> List<In
 // Whether a chain of one or more single improvements leads from `worse` to `better`.
 pub spec fn Preferences.beats(self, better: Configuration, worse: Configuration) -> Bool {
   chains.beats(@network, @names.numbers(better), @names.numbers(worse))
+}
+
+pub spec fn keeps(configuration: Configuration, fixed: Configuration) -> Bool {
+  every option, value in fixed { configuration.get(option) == value }
 }

@@ -68,3 +68,23 @@ proof fn ranks_follow_precedence(
     }
   }
 }
+
+// Where a rival first differs from a completion, the option isn't fixed, so the completion has the
+// value of rank 0 there.
+pub proof fn completion_is_unbeaten(network: Network, fixed: [Size?], best: [Int], rival: [Int]) {
+  require fixed.size == best.size == rival.size == network.nodes.size
+  require every option, choice in fixed {
+    if choice is some(value) {
+      best[option] == value and rival[option] == value
+    } else {
+      network.nodes[option].rank(best, best[option]) == 0
+    }
+  }
+
+  claim not beats(network, rival, best)
+
+  winner_precedes(network, rival, best)
+  prove every option in 0..best.size { not wins_at(network, rival, best, option) } by {
+    if wins_at(network, rival, best, option) { same_row(network, rival, best, option) }
+  }
+}
