@@ -2,22 +2,26 @@
 
 import ./network { Network }
 
-// Changes one option to `value`.
-pub data Flip { option: Size, value: Size }
+// A change to one option's value.
+pub data Flip { option: Size, from: Size, to: Size }
 
-// Whether the flip's table prefers its value to the one that the option has in `setting`.
+// Whether the flip applies to `setting`, and its table prefers the new value there.
 pub spec fn improves(network: Network, setting: [Int], flip: Flip) -> Bool {
   network.nodes.get(flip.option) is some(node)
     and setting.size == network.nodes.size
-    and flip.value < node.value_count
-    and node.rank(setting, flip.value) < node.rank(setting, setting[flip.option])
+    and setting[flip.option] == flip.from
+    and flip.to < node.value_count
+    and node.rank(setting, flip.to) < node.rank(setting, flip.from)
+}
+
+pub spec fn flipped(setting: [Int], flip: Flip) -> [Int] {
+  if flip.option < setting.size { setting.with_item_at(flip.option, flip.to) } else { setting }
 }
 
 // Whether the flips turn `from` into `to`, and each one is an improvement when it's made.
 pub spec fn leads(network: Network, from: [Int], chain: [Flip], to: [Int]) -> Bool {
   flip = chain.first() else return from == to
-  improves(network, from, flip)
-    and leads(network, from.with_item_at(flip.option, flip.value), chain[1..], to)
+  improves(network, from, flip) and leads(network, flipped(from, flip), chain[1..], to)
 }
 
 pub spec fn beats(network: Network, better: [Int], worse: [Int]) -> Bool {

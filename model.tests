@@ -2,7 +2,7 @@
 // the package's code.
 
 import random { Rng }
-import ./preferences { Configuration, Row, Table }
+import ./preferences { Configuration, Row, Step, Table }
 
 // Every configuration of the tables' options.
 pub fn all_configurations(tables: [Table]) -> List<Configuration> {
@@ -24,6 +24,26 @@ pub fn preferred_values(table: Table, configuration: Configuration) -> List<Text
   context = table.depends_on.map(option => copy configuration[option])
   row = table.rows.first_where(row => row.when == context) else panic("a row is missing")
   copy row.ranking[..row.ranking.find(configuration[table.option]) else panic("a value is missing")]
+}
+
+// Whether the steps lead from `worse` to `better`, each to a value that its table prefers.
+pub fn is_chain(
+  tables: [Table],
+  worse: Configuration,
+  steps: [Step],
+  better: Configuration,
+) -> Bool {
+  var current = copy worse
+  for step in steps {
+    table = tables.first_where(table => table.option == step.option) else return false
+    if current[step.option] != step.from or not preferred_values(table, current).has(step.to) {
+      return false
+    }
+
+    current[step.option] = step.to
+  }
+
+  current == better
 }
 
 // Every configuration, and for each the positions of those that beat it.

@@ -1,7 +1,16 @@
 // Translates between the names that a user writes and the numbers that a Network uses.
 
+import ./chains { Flip }
+
 // Maps the name of each option that has been chosen to the name of its value.
 pub type Configuration = Map<Text, Text>
+
+// A single improvement, which changes one option to a value that its table prefers.
+pub data Step { option: Text, from: Text, to: Text }
+
+Step is Shown {
+  fn text(self) -> Text { "{@option}: {@from} -> {@to}" }
+}
 
 // Why a configuration doesn't fit the tables.
 pub type ConfigurationError =
@@ -82,6 +91,15 @@ pub fn Names.configuration(self, setting: [Size]) -> Configuration {
   }
 
   configuration
+}
+
+pub fn Names.step(self, flip: Flip) -> Step {
+  values = @values_of.value_at(flip.option)
+  Step {
+    option: @values_of.key_at(flip.option),
+    from: values.key_at(flip.from),
+    to: values.key_at(flip.to),
+  }
 }
 
 // Whether every option and value in the configuration is in the tables.

@@ -5,7 +5,7 @@
 
 part proofs/ordering
 
-import ./chains { Flip, beats, improves, leads }
+import ./chains { Flip, beats, flipped, leads }
 import ./network { Network }
 
 // Returns the positions of the settings, best first. Equal settings keep their order.
@@ -32,6 +32,22 @@ pub fn best_first(network: Network, settings: [List<Size>]) -> List<Int> {
   }
 
   positions
+}
+
+// Says which of two settings could beat the other, since only the one that comes first can.
+pub fn comes_first(network: Network, a: [Size], b: [Size]) -> Bool {
+  require a.size == b.size == network.nodes.size
+  claim if result { not beats(network, b, a) } else { not beats(network, a, b) }
+
+  (a_ranks, b_ranks) = (ranks(network, a), ranks(network, b))
+  proof {
+    winner_precedes(network, a, b)
+    winner_precedes(network, b, a)
+    ranks_follow_precedence(network, a, b, a_ranks, b_ranks)
+    ranks_follow_precedence(network, b, a, b_ranks, a_ranks)
+  }
+
+  a_ranks < b_ranks
 }
 
 // Returns the rank of each option's value in its own context.

@@ -7,6 +7,7 @@ import ./chains
 import ./names as naming { Names }
 import ./network { Network }
 import ./ordering
+import ./search
 import ./tables
 
 pub type Table = tables.Table
@@ -14,6 +15,19 @@ pub type Row = tables.Row
 pub type TableError = tables.TableError
 pub type Configuration = naming.Configuration
 pub type ConfigurationError = naming.ConfigurationError
+pub type Step = naming.Step
+
+pub const default_budget = 10_000
+
+// How one configuration compares with another. A chain always starts from the worse of the two.
+pub type Comparison =
+  | same
+  | better(chain: List<Step>)
+  | worse(chain: List<Step>)
+  // There's no chain in either direction, so a larger budget wouldn't help.
+  | incomparable
+  // The budget ran out first.
+  | undecided
 
 // The first candidate that doesn't fit the tables. Positions start at 0.
 pub data BadCandidate { position: Int, problem: ConfigurationError }
@@ -101,6 +115,34 @@ pub fn Preferences.order_positions(self, candidates: [Configuration]) -> List<In
   }
 
   ordering.best_first(@network, settings)
+}
+
+// Says whether `first` is better or worse than `second`. The search tries at most `budget` single
+// improvements, including those that it takes back. The chain needn't be the shortest.
+pub fn Preferences.compare(
+  self,
+  first: Configuration,
+  second: Configuration,
+  budget: Size = default_budget,
+) -> Comparison fails ConfigurationError {
+  (a, b) = (@names.setting(first), @names.setting(second))
+  if a == b { return :same }
+
+  is_first_ahead = ordering.comes_first(@network, a, b)
+  outcome = if is_first_ahead {
+    search.find_chain(@network, b, a, budget)
+  } else {
+    search.find_chain(@network, a, b, budget)
+  }
+
+  match outcome {
+    :found(flips) => {
+      chain = flips.map(flip => @names.step(flip))
+      if is_first_ahead { :better(chain) } else { :worse(chain) }
+    }
+    :no_chain => :incomparable
+    :out_of_budget => :undecided
+  }
 }
 
 // Whether a chain of one or more single improvements leads from `worse` to `better`.

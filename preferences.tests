@@ -1,5 +1,5 @@
 import random
-import ./model { World, random_tables }
+import ./model { World, all_configurations, is_chain, random_tables }
 
 fn film() -> Preferences {
   Preferences.new([
@@ -84,4 +84,89 @@ test "no candidate comes after one that it beats" (seed: u32) {
   for at, later in positions {
     expect not positions[..at].any(earlier => world.beats(later, earlier))
   }
+}
+
+test "a chain starts from the worse configuration, whichever is given first" {
+  chain: List<Step> = [
+    Step { option: "audio", from: "foreign", to: "native" },
+    Step { option: "subtitles", from: "on", to: "off" },
+  ]
+  expect film().compare(showing("native", "off"), showing("foreign", "on")) == :better(chain)
+  expect film().compare(showing("foreign", "on"), showing("native", "off")) == :worse(chain)
+  expect "{chain[0]}" == "audio: foreign -> native"
+}
+
+test "a chain may have to change an option and change it back" {
+  tables: List<Table> = [
+    Table { option: "a", values: ["0", "1"], rows: [Row { ranking: ["1", "0"] }] },
+    follower("b", "a"),
+    follower("c", "b"),
+  ]
+
+  expect Preferences.new(tables).compare(digits("110"), digits("011")) is :better(chain)
+    and chain.map(step => step.option) == ["b", "c", "a", "b"]
+}
+
+// An option that would like to have the same digit as its leader.
+fn follower(option: Str, leader: Str) -> Table {
+  rows: List<Row> = [
+    Row { when: ["0"], ranking: ["0", "1"] },
+    Row { when: ["1"], ranking: ["1", "0"] },
+  ]
+  Table { option, values: ["0", "1"], depends_on: [leader], rows }
+}
+
+fn digits(abc: Str) -> Configuration {
+  Map.of_pairs([("a", abc[0..1]), ("b", abc[1..2]), ("c", abc[2..3])])
+}
+
+test "a budget that's too small for the chain gives undecided" {
+  (best, other) = (showing("native", "off"), showing("foreign", "on"))
+  expect film().compare(best, other, budget: each(0, 1)) == :undecided
+  expect film().compare(best, other, budget: 2) is :better(_)
+  expect film().compare(best, best, budget: 0) == :same
+}
+
+test "only whole configurations are compared" {
+  expect film().compare(showing("native", "on"), Map()) fails :missing_option("audio")
+  expect film().compare(showing("native", "dim"), showing("native", "on")) fails :unknown_value(
+    "subtitles",
+    "dim",
+  )
+}
+
+test "with no tables, there's one configuration" {
+  nothing = Preferences.new([])
+  expect nothing.complete(Map()).is_empty()
+  expect nothing.compare(Map(), Map()) == :same
+}
+
+test "comparisons agree with an exhaustive search" (seed: u32) {
+  var rng = random.new(seed)
+  tables = random_tables(edit rng, 100)
+  (preferences, world) = (Preferences.new(tables), World.of(tables))
+  for _ in 0..100 {
+    (a, b) = (rng.below(world.all.size), rng.below(world.all.size))
+
+    // No search needs to try a configuration twice, so this budget is always enough.
+    match preferences.compare(world.all[a], world.all[b], budget: world.all.size) {
+      :same => expect a == b
+      :better(chain) => expect a != b and is_chain(tables, world.all[b], chain, world.all[a])
+      :worse(chain) => expect a != b and is_chain(tables, world.all[a], chain, world.all[b])
+      :incomparable => expect a != b and not world.beats(a, b) and not world.beats(b, a)
+      :undecided => expect false
+    }
+  }
+}
+
+test "a larger budget never changes an answer that was decided" (seed: u32) {
+  var rng = random.new(seed)
+  tables = random_tables(edit rng, 100)
+  (preferences, all) = (Preferences.new(tables), all_configurations(tables))
+  (a, b) = (all[rng.below(all.size)], all[rng.below(all.size)])
+
+  answers = List.filled_by(20, budget => preferences.compare(a, b, budget))
+  decided = answers[answers.count(answer => answer == :undecided)..]
+  final = preferences.compare(a, b)
+  expect decided.all(answer => answer == final)
 }

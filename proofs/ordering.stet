@@ -25,7 +25,7 @@ proof fn chain_precedes(network: Network, from: [Int], chain: [Flip], to: [Int])
   require chain.size > 0, leads(network, from, chain, to)
   claim precedes(network, to, from)
 
-  next = from.with_item_at(chain[0].option, chain[0].value)
+  next = flipped(from, chain[0])
   same_row(network, next, from, chain[0].option)
   prove wins_at(network, next, from, chain[0].option)
   if chain.size > 1 {
