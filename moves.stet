@@ -2,17 +2,19 @@
 
 import ./chains { Flip }
 import ./network { Network }
+import ./possible { possible_values }
 
 // Returns improvements of `setting`, the most promising first. If any chain leads to the goal, then
 // one does that starts with one of these.
 pub fn worth_trying(network: Network, setting: [Size], goal: [Size]) -> List<Flip> {
   require setting.size == goal.size == network.nodes.size
 
+  possible = possible_values(network, setting, goal) else return []
   var flips = List<Flip>()
   for option, node in network.nodes {
     (row, from) = (node.row(setting), setting[option])
-    for to, rank in row {
-      if rank < row[from] { flips.push(Flip { option, from, to }) }
+    for to in possible[option] {
+      if row[to] < row[from] { flips.push(Flip { option, from, to }) }
     }
   }
 

@@ -97,12 +97,7 @@ test "a chain starts from the worse configuration, whichever is given first" {
 }
 
 test "a chain may have to change an option and change it back" {
-  tables: List<Table> = [
-    Table { option: "a", values: ["0", "1"], rows: [Row { ranking: ["1", "0"] }] },
-    follower("b", "a"),
-    follower("c", "b"),
-  ]
-
+  tables = [independent("a"), follower("b", "a"), follower("c", "b")]
   expect Preferences.new(tables).compare(digits("110"), digits("011")) is :better(chain)
     and chain.map(step => step.option) == ["b", "c", "a", "b"]
 }
@@ -169,4 +164,14 @@ test "a larger budget never changes an answer that was decided" (seed: u32) {
   decided = answers[answers.count(answer => answer == :undecided)..]
   final = preferences.compare(a, b)
   expect decided.all(answer => answer == final)
+}
+
+// An option that prefers 1, whatever the others are.
+fn independent(option: Str) -> Table {
+  Table { option, values: ["0", "1"], rows: [Row { ranking: ["1", "0"] }] }
+}
+
+test "a plain trade-off is incomparable, with no search" {
+  preferences = Preferences.new([independent("a"), independent("b"), independent("c")])
+  expect preferences.compare(digits("110"), digits("001"), budget: 0) == :incomparable
 }
