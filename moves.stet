@@ -10,8 +10,12 @@ pub fn worth_trying(network: Network, setting: [Size], goal: [Size]) -> List<Fli
   require setting.size == goal.size == network.nodes.size
 
   possible = possible_values(network, setting, goal) else return []
+  roles = roles_of(network, setting, goal, possible)
+  if finishing_flip(network, setting, goal, roles) is some(flip) { return [flip] }
+
   var flips = List<Flip>()
   for option, node in network.nodes {
+    if roles[option] is :settled { continue }
     (row, from) = (node.row(setting), setting[option])
     for to in possible[option] {
       if row[to] < row[from] { flips.push(Flip { option, from, to }) }
@@ -20,6 +24,43 @@ pub fn worth_trying(network: Network, setting: [Size], goal: [Size]) -> List<Fli
 
   flips.sort_by(flip => priority(network, setting, goal, flip))
   flips
+}
+
+type Role =
+  // It has the goal's value, and either can't change or has no reason to.
+  | settled
+  // It has to change, and only settled options depend on it.
+  | leaf
+  // It may change, and an option that isn't settled depends on it.
+  | needed
+
+fn roles_of(network: Network, setting: [Size], goal: [Size], possible: [List<Size>]) -> List<Role> {
+  var roles = List.filled_by(setting.size, option => if setting[option] == goal[option] {
+    Role.settled
+  } else {
+    Role.leaf
+  })
+
+  for option, node in reverse network.nodes {
+    if roles[option] is :settled { continue }
+    for parent in node.parents {
+      if possible[parent.option].size > 1 { roles[parent.option] = :needed }
+    }
+  }
+
+  roles
+}
+
+// Finds a leaf that can go straight to the goal's value. That can't spoil anything, so there's no
+// need to try anything else.
+fn finishing_flip(network: Network, setting: [Size], goal: [Size], roles: [Role]) -> Flip? {
+  for option, node in reverse network.nodes {
+    if roles[option] is not :leaf { continue }
+    (row, from, to) = (node.row(setting), setting[option], goal[option])
+    if row[to] < row[from] { return Flip { option, from, to } }
+  }
+
+  none
 }
 
 // Flips toward the goal go first, which keeps chains short. Then come later options and smaller

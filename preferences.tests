@@ -1,5 +1,6 @@
 import random
 import ./model { World, all_configurations, is_chain, random_tables }
+import ./samples { digits, follower, independent }
 
 fn film() -> Preferences {
   Preferences.new([
@@ -102,19 +103,6 @@ test "a chain may have to change an option and change it back" {
     and chain.map(step => step.option) == ["b", "c", "a", "b"]
 }
 
-// An option that would like to have the same digit as its leader.
-fn follower(option: Str, leader: Str) -> Table {
-  rows: List<Row> = [
-    Row { when: ["0"], ranking: ["0", "1"] },
-    Row { when: ["1"], ranking: ["1", "0"] },
-  ]
-  Table { option, values: ["0", "1"], depends_on: [leader], rows }
-}
-
-fn digits(abc: Str) -> Configuration {
-  Map.of_pairs([("a", abc[0..1]), ("b", abc[1..2]), ("c", abc[2..3])])
-}
-
 test "a budget that's too small for the chain gives undecided" {
   (best, other) = (showing("native", "off"), showing("foreign", "on"))
   expect film().compare(best, other, budget: each(0, 1)) == :undecided
@@ -164,11 +152,6 @@ test "a larger budget never changes an answer that was decided" (seed: u32) {
   decided = answers[answers.count(answer => answer == :undecided)..]
   final = preferences.compare(a, b)
   expect decided.all(answer => answer == final)
-}
-
-// An option that prefers 1, whatever the others are.
-fn independent(option: Str) -> Table {
-  Table { option, values: ["0", "1"], rows: [Row { ranking: ["1", "0"] }] }
 }
 
 test "a plain trade-off is incomparable, with no search" {

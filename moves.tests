@@ -1,0 +1,39 @@
+// Each of these questions has about 2^40 configurations between its two ends. They're decided in a
+// small budget only because the search doesn't try the same changes in every order.
+
+import ./preferences { Comparison, Configuration, Preferences, Table }
+import ./samples { digits, follower, independent }
+
+data Question { tables: List<Table>, first: Configuration, second: Configuration }
+
+// Two configurations that are incomparable, though it takes a search to show it.
+fn near_miss() -> Question {
+  tables: List<Table> = [independent("a"), follower("b", "a"), follower("c", "b")]
+  Question { tables, first: digits("101"), second: digits("000") }
+}
+
+fn Question.add(edit self, table: Table, first: Str, second: Str) {
+  @tables.push(table)
+  @first[table.option] = first
+  @second[table.option] = second
+}
+
+fn Question.answer(self, budget: Size) -> Comparison {
+  Preferences.new(@tables).compare(@first, @second, budget)
+}
+
+test "the near miss takes one try" {
+  expect near_miss().answer(0) == :undecided and near_miss().answer(1) == :incomparable
+}
+
+test "options that already agree, and that nothing depends on, are left alone" {
+  var question = near_miss()
+  for n in 0..40 { question.add(follower("extra {n}", "a"), "1", "1") }
+  expect question.answer(1) == :incomparable
+}
+
+test "options that nothing depends on are finished in just one order" {
+  var question = near_miss()
+  for n in 0..40 { question.add(follower("extra {n}", "a"), "0", "1") }
+  expect question.answer(41) == :incomparable
+}

@@ -1,0 +1,21 @@
+// Small tables for the tests, whose options have the values 0 and 1.
+
+import ./preferences { Configuration, Row, Table }
+
+// An option that prefers 1, whatever the others are.
+pub fn independent(option: Str) -> Table {
+  Table { option, values: ["0", "1"], rows: [Row { ranking: ["1", "0"] }] }
+}
+
+// An option that would like to have the same digit as its leader.
+pub fn follower(option: Str, leader: Str) -> Table {
+  rows: List<Row> = [
+    Row { when: ["0"], ranking: ["0", "1"] },
+    Row { when: ["1"], ranking: ["1", "0"] },
+  ]
+  Table { option, values: ["0", "1"], depends_on: [leader], rows }
+}
+
+pub fn digits(abc: Str) -> Configuration {
+  Map.of_pairs([("a", abc[0..1]), ("b", abc[1..2]), ("c", abc[2..3])])
+}
