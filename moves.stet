@@ -1,5 +1,6 @@
 // Chooses the improvements that a search tries next.
 
+import graph { UnionFind }
 import ./chains { Flip }
 import ./network { Network }
 import ./possible { possible_values }
@@ -7,15 +8,18 @@ import ./possible { possible_values }
 // Returns improvements of `setting`, the most promising first. If any chain leads to the goal, then
 // one does that starts with one of these.
 pub fn worth_trying(network: Network, setting: [Size], goal: [Size]) -> List<Flip> {
-  require setting.size == goal.size == network.nodes.size
+  require setting.size == goal.size == network.nodes.size, setting != goal
 
   possible = possible_values(network, setting, goal) else return []
   roles = roles_of(network, setting, goal, possible)
   if finishing_flip(network, setting, goal, roles) is some(flip) { return [flip] }
 
+  // Groups can't affect each other, so it's enough to work on one at a time.
+  groups = group_labels(network, roles)
+  group = smallest_unfinished(groups, setting, goal)
   var flips = List<Flip>()
   for option, node in network.nodes {
-    if roles[option] is :settled { continue }
+    if groups[option] != group { continue }
     (row, from) = (node.row(setting), setting[option])
     for to in possible[option] {
       if row[to] < row[from] { flips.push(Flip { option, from, to }) }
@@ -61,6 +65,31 @@ fn finishing_flip(network: Network, setting: [Size], goal: [Size], roles: [Role]
   }
 
   none
+}
+
+// Gives the same label to options that are linked by dependencies, leaving out any that are
+// settled.
+fn group_labels(network: Network, roles: [Role]) -> List<Size> {
+  var groups = UnionFind.new()
+  for option, node in network.nodes {
+    if roles[option] is :settled { continue }
+    for parent in node.parents {
+      if roles[parent.option] is not :settled { _ = groups.union(option, parent.option) }
+    }
+  }
+
+  groups.labels(roles.size)
+}
+
+// A small group is quick to finish or to rule out, so it shouldn't wait behind a large one.
+fn smallest_unfinished(groups: [Size], setting: [Size], goal: [Size]) -> Size {
+  var sizes = List.filled(groups.size, 0), unfinished = List<Size>()
+  for option, group in groups {
+    sizes[group] += 1
+    if setting[option] != goal[option] { unfinished.push(group) }
+  }
+
+  unfinished.min_by(group => sizes[group]) else panic("the setting isn't the goal")
 }
 
 // Flips toward the goal go first, which keeps chains short. Then come later options and smaller

@@ -37,3 +37,25 @@ test "options that nothing depends on are finished in just one order" {
   for n in 0..40 { question.add(follower("extra {n}", "a"), "0", "1") }
   expect question.answer(41) == :incomparable
 }
+
+test "unrelated groups of options are searched one at a time" {
+  var question = near_miss()
+  for n in 0..40 {
+    question.add(independent("leader {n}"), "1", "0")
+    question.add(follower("follower {n}", "leader {n}"), "1", "0")
+  }
+
+  expect question.answer(121) == :incomparable
+}
+
+test "a small group that can't be finished is found before a large one is started" {
+  var question = near_miss()
+  question.add(independent("hub"), "1", "0")
+  for n in 0..40 {
+    question.add(follower("spoke {n}", "hub"), "1", "0")
+    question.add(follower("rim {n}", "spoke {n}"), "1", "0")
+  }
+
+  if each(false, true) { question.tables.reverse() }
+  expect question.answer(1) == :incomparable
+}
