@@ -1,0 +1,22 @@
+import ./network { Node }
+
+fn uniform(options: Size, value_count: Size) -> Network {
+  node = Node { value_count, parents: [], ranks: List.filled_by(value_count, value => Size(value)) }
+  Network { nodes: List.filled(options, node) }
+}
+
+test "an option with two values takes about a bit" {
+  expect pack(uniform(620, 2), List.filled(620, Size(1))).size == 10
+}
+
+test "a change to any option shows, on either side of a word's end" {
+  value_count = Size(each(2, 3, 1000))
+  network = uniform(200, value_count)
+  highest = List.filled(200, Size(value_count - 1))
+  var seen = Set.of([pack(network, highest)])
+  for option in 0..200 {
+    var setting = copy highest
+    setting[option] = 0
+    expect seen.add(pack(network, setting))
+  }
+}
