@@ -27,3 +27,26 @@ pub spec fn leads(network: Network, from: [Int], chain: [Flip], to: [Int]) -> Bo
 pub spec fn beats(network: Network, better: [Int], worse: [Int]) -> Bool {
   any chain: List<Flip> { chain.size > 0 and leads(network, worse, chain, better) }
 }
+
+// A chain that grows at its end leads one flip further.
+pub proof fn extend_chain(network: Network, from: [Int], chain: [Flip], to: [Int], flip: Flip) {
+  require leads(network, from, chain, to), improves(network, to, flip)
+  claim leads(network, from, chain + [flip], flipped(to, flip))
+
+  if chain.size > 0 {
+    extend_chain(network, flipped(from, chain[0]), chain[1..], to, flip)
+  }
+}
+
+// Taking back a chain's last flip leaves a chain.
+pub proof fn shorten_chain(network: Network, from: [Int], chain: [Flip], to: [Int]) {
+  require leads(network, from, chain, to), chain.size > 0
+
+  spec last = chain[chain.size - 1]
+  claim last.option < to.size
+  claim leads(network, from, chain[..chain.size - 1], to.with_item_at(last.option, last.from))
+
+  if chain.size > 1 {
+    shorten_chain(network, flipped(from, chain[0]), chain[1..], to)
+  }
+}

@@ -1,7 +1,7 @@
 // Chooses the improvements that a search tries next.
 
 import graph { UnionFind }
-import ./chains { Flip }
+import ./chains { Flip, improves }
 import ./network { Network }
 import ./possible { possible_values }
 
@@ -9,6 +9,7 @@ import ./possible { possible_values }
 // one does that starts with one of these.
 pub fn worth_trying(network: Network, setting: [Size], goal: [Size]) -> List<Flip> {
   require setting.size == goal.size == network.nodes.size, setting != goal
+  claim every flip in result { improves(network, setting, flip) }
 
   possible = possible_values(network, setting, goal) else return []
   roles = roles_of(network, setting, goal, possible)

@@ -94,6 +94,8 @@ pub fn Names.configuration(self, setting: [Size]) -> Configuration {
 }
 
 pub fn Names.step(self, flip: Flip) -> Step {
+  claim @flip(result) == flip
+
   values = @values_of.value_at(flip.option)
   Step {
     option: @values_of.key_at(flip.option),
@@ -123,4 +125,25 @@ spec fn Names.number(self, configuration: Configuration, option: Int) -> Int? {
   require 0 <= option < @values_of.size
 
   @values_of.value_at(option).position(try configuration.get(@values_of.key_at(option)))
+}
+
+// The flip that a step stands for, if its names are known.
+pub spec fn Names.flip(self, step: Step) -> Flip? {
+  option = try @values_of.position(step.option)
+  values = @values_of.value_at(option)
+  Flip { option, from: try values.position(step.from), to: try values.position(step.to) }
+}
+
+// Different configurations stand for different settings.
+pub proof fn numbers_tell_apart(names: Names, a: Configuration, b: Configuration) {
+  require names.is_whole(a), names.is_whole(b)
+  claim if names.numbers(a) == names.numbers(b) { a == b }
+
+  if names.numbers(a) == names.numbers(b) {
+    prove every option in 0..names.values_of.size {
+      a.get(names.values_of.key_at(option)) == b.get(names.values_of.key_at(option))
+    } by {
+      prove names.numbers(a)[option] == names.numbers(b)[option]
+    }
+  }
 }

@@ -54,8 +54,14 @@ fn reachable(node: Node, starts: [Size], origin: Size, direction: Direction) -> 
   var is_reached = List.filled(node.value_count, false)
   is_reached[origin] = true
   loop {
+    decreases is_reached.count(mark => not mark)
+
+    spec unreached = is_reached.count(mark => not mark)
     var has_grown = false
     for start in starts {
+      invariant is_reached.count(mark => not mark)
+        <= if has_grown { unreached - 1 } else { unreached }
+
       if spread(node.ranks[start..start + node.value_count], direction, edit is_reached) {
         has_grown = true
       }
@@ -67,6 +73,12 @@ fn reachable(node: Node, starts: [Size], origin: Size, direction: Direction) -> 
 
 // Marks each value that's further along the row than some marked one, and says if any were new.
 fn spread(row: [Size], direction: Direction, edit is_reached: [Bool]) -> Bool {
+  claim if result {
+    is_reached.count(mark => not mark) < (old is_reached).count(mark => not mark)
+  } else {
+    is_reached == old is_reached
+  }
+
   var rearmost = Int.min_value(), has_grown = false
   for value, rank in row {
     if is_reached[value] { rearmost = max(rearmost, direction.sign * rank) }

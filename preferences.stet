@@ -125,8 +125,20 @@ pub fn Preferences.compare(
   second: Configuration,
   budget: Size = default_budget,
 ) -> Comparison fails ConfigurationError {
+  claim succeeds == (@names.is_whole(first) and @names.is_whole(second))
+  claim if succeeds {
+    match result {
+      :same => first == second
+      :better(chain) => @is_chain(second, chain, first) and 1 <= chain.size <= budget
+      :worse(chain) => @is_chain(first, chain, second) and 1 <= chain.size <= budget
+      :incomparable => first != second
+      :undecided => first != second
+    }
+  }
+
   (a, b) = (@names.setting(first), @names.setting(second))
-  if a == b { return :same }
+  if first == second { return :same }
+  proof naming.numbers_tell_apart(@names, first, second)
 
   is_first_ahead = ordering.comes_first(@network, a, b)
   outcome = if is_first_ahead {
@@ -138,11 +150,24 @@ pub fn Preferences.compare(
   match outcome {
     :found(flips) => {
       chain = flips.map(flip => @names.step(flip))
+      prove chain.filter_map(step => @names.flip(step)) == flips
       if is_first_ahead { :better(chain) } else { :worse(chain) }
     }
     :no_chain => :incomparable
     :out_of_budget => :undecided
   }
+}
+
+// Whether the steps lead from `worse` to `better`, and each one is a single improvement.
+pub spec fn Preferences.is_chain(
+  self,
+  worse: Configuration,
+  steps: [Step],
+  better: Configuration,
+) -> Bool {
+  flips = steps.filter_map(step => @names.flip(step))
+  flips.size == steps.size
+    and chains.leads(@network, @names.numbers(worse), flips, @names.numbers(better))
 }
 
 // Whether a chain of one or more single improvements leads from `worse` to `better`.
