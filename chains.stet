@@ -24,8 +24,13 @@ pub spec fn leads(network: Network, from: [Int], chain: [Flip], to: [Int]) -> Bo
   improves(network, from, flip) and leads(network, flipped(from, flip), chain[1..], to)
 }
 
+// A claim about every Chain covers even those that are too long for a List.
+pub spec data Chain { flips: List<Flip> }
+
 pub spec fn beats(network: Network, better: [Int], worse: [Int]) -> Bool {
-  any chain: List<Flip> { chain.size > 0 and leads(network, worse, chain, better) }
+  any chain: Chain {
+    chain.flips.size > 0 and leads(network, worse, chain.flips, better)
+  }
 }
 
 // A chain that grows at its end leads one flip further.

@@ -61,9 +61,9 @@ fn Node.favorite(self, setting: [Size]) -> Size {
 
 // What `row` returns for one value. It's defined for any input, as a claim's terms have to be.
 pub spec fn Node.rank(self, setting: [Int], value: Int) -> Int {
-  @ranks.get(@row_start(setting) + value) else 0
+  @ranks.get(row_start(@parents, setting) + value) else 0
 }
 
-pub spec fn Node.row_start(self, setting: [Int]) -> Int {
-  @parents.sum(parent => (setting.get(parent.option) else 0) * parent.stride)
+pub spec fn row_start(parents: [Parent], setting: [Int]) -> Int {
+  parents.sum(parent => (setting.get(parent.option) else 0) * parent.stride)
 }

@@ -5,8 +5,8 @@
 
 part proofs/ordering
 
-import ./chains { Flip, beats, flipped, leads }
-import ./network { Network }
+import ./chains { Chain, Flip, beats, flipped, leads }
+import ./network { Network, row_start }
 
 // Returns the positions of the settings, best first. Equal settings keep their order.
 pub fn best_first(network: Network, settings: [List<Size>]) -> List<Int> {

@@ -1,5 +1,3 @@
-import ./network { Parent }
-
 // Option 0 prefers 2 to 1 to 0. Option 1 prefers 1 when option 0 is 1, and otherwise 0.
 fn pair() -> Network {
   Network {

@@ -18,7 +18,7 @@ spec fn precedes(network: Network, a: [Int], b: [Int]) -> Bool {
 proof fn same_row(network: Network, a: [Int], b: [Int], option: Int) {
   require a.size == b.size == network.nodes.size and 0 <= option < a.size
   require every earlier in 0..option { a[earlier] == b[earlier] }
-  claim network.nodes[option].row_start(a) == network.nodes[option].row_start(b)
+  claim row_start(network.nodes[option].parents, a) == row_start(network.nodes[option].parents, b)
 }
 
 proof fn chain_precedes(network: Network, from: [Int], chain: [Flip], to: [Int]) {
@@ -43,10 +43,12 @@ proof fn chain_precedes(network: Network, from: [Int], chain: [Flip], to: [Int])
 proof fn winner_precedes(network: Network, better: [Int], worse: [Int]) {
   claim if beats(network, better, worse) { precedes(network, better, worse) }
 
-  prove every chain: List<Flip> {
-    if chain.size > 0 and leads(network, worse, chain, better) { precedes(network, better, worse) }
+  prove every chain: Chain {
+    if chain.flips.size > 0 and leads(network, worse, chain.flips, better) {
+      precedes(network, better, worse)
+    }
   } by {
-    chain_precedes(network, worse, chain, better)
+    chain_precedes(network, worse, chain.flips, better)
   }
 }
 
