@@ -33,6 +33,28 @@ pub spec fn beats(network: Network, better: [Int], worse: [Int]) -> Bool {
   }
 }
 
+// Like `beats`, but a setting also reaches itself.
+pub spec fn reaches(network: Network, from: [Int], to: [Int]) -> Bool {
+  any chain: Chain { leads(network, from, chain.flips, to) }
+}
+
+// Where one chain ends, another can carry on.
+pub proof fn join_chains(
+  network: Network,
+  from: [Int],
+  first: [Flip],
+  middle: [Int],
+  second: [Flip],
+  to: [Int],
+) {
+  require leads(network, from, first, middle), leads(network, middle, second, to)
+  claim leads(network, from, first + second, to)
+
+  if first.size > 0 {
+    join_chains(network, flipped(from, first[0]), first[1..], middle, second, to)
+  }
+}
+
 // A chain that grows at its end leads one flip further.
 pub proof fn extend_chain(network: Network, from: [Int], chain: [Flip], to: [Int], flip: Flip) {
   require leads(network, from, chain, to), improves(network, to, flip)

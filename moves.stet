@@ -1,30 +1,45 @@
 // Chooses the improvements that a search tries next.
 
+part proofs/moves
+
 import graph { UnionFind }
-import ./chains { Flip, improves }
-import ./network { Network }
-import ./possible { possible_values }
+import ./chains { Chain, Flip, flipped, improves, join_chains, leads, reaches }
+import ./network { Network, Parent, row_start }
+import ./possible { is_possible, possible_values, stays_within }
 
 // Returns improvements of `setting`, the most promising first. If any chain leads to the goal, then
 // one does that starts with one of these.
 pub fn worth_trying(network: Network, setting: [Size], goal: [Size]) -> List<Flip> {
   require setting.size == goal.size == network.nodes.size, setting != goal
   claim every flip in result { improves(network, setting, flip) }
+  claim if reaches(network, setting, goal) {
+    any flip in result { reaches(network, flipped(setting, flip), goal) }
+  }
 
   possible = possible_values(network, setting, goal) else return []
   roles = roles_of(network, setting, goal, possible)
-  if finishing_flip(network, setting, goal, roles) is some(flip) { return [flip] }
+  if finishing_flip(network, setting, goal, roles) is some(flip) {
+    prove every chain: Chain {
+      if leads(network, setting, chain.flips, goal) {
+        reaches(network, flipped(setting, flip), goal)
+      }
+    } by {
+      leaf_can_go_first(network, possible, roles, setting, chain.flips, goal, flip)
+    }
+
+    return [flip]
+  }
 
   // Groups can't affect each other, so it's enough to work on one at a time.
   groups = group_labels(network, roles)
   group = smallest_unfinished(groups, setting, goal)
-  var flips = List<Flip>()
-  for option, node in network.nodes {
-    if groups[option] != group { continue }
-    (row, from) = (node.row(setting), setting[option])
-    for to in possible[option] {
-      if row[to] < row[from] { flips.push(Flip { option, from, to }) }
+  var flips = flips_in_group(network, setting, possible, groups, group)
+  prove every chain: Chain {
+    if leads(network, setting, chain.flips, goal) {
+      any flip in flips { reaches(network, flipped(setting, flip), goal) }
     }
+  } by {
+    group_can_go_first(network, possible, roles, groups, group, setting, chain.flips, goal, flips)
   }
 
   flips.sort_by(flip => priority(network, setting, goal, flip))
@@ -40,6 +55,9 @@ type Role =
   | needed
 
 fn roles_of(network: Network, setting: [Size], goal: [Size], possible: [List<Size>]) -> List<Role> {
+  require setting.size == goal.size == possible.size == network.nodes.size
+  claim are_roles(network, possible, result, setting, goal)
+
   var roles = List.filled_by(setting.size, option => if setting[option] == goal[option] {
     Role.settled
   } else {
@@ -47,8 +65,30 @@ fn roles_of(network: Network, setting: [Size], goal: [Size], possible: [List<Siz
   })
 
   for option, node in reverse network.nodes {
+    invariant roles.size == setting.size
+    invariant every other, role in roles {
+      if role is :settled { setting[other] == goal[other] }
+    }
+
+    invariant every done in option..roles.size {
+      has_needed_parents(network, possible, roles, done)
+    }
+
     if roles[option] is :settled { continue }
-    for parent in node.parents {
+    for at, parent in node.parents {
+      invariant roles.size == setting.size
+      invariant every other, role in roles {
+        if role is :settled { setting[other] == goal[other] }
+      }
+
+      invariant every done in option + 1..roles.size {
+        has_needed_parents(network, possible, roles, done)
+      }
+
+      invariant every done in node.parents[..at] {
+        roles[done.option] is :needed or possible[done.option].size <= 1
+      }
+
       if possible[parent.option].size > 1 { roles[parent.option] = :needed }
     }
   }
@@ -59,6 +99,13 @@ fn roles_of(network: Network, setting: [Size], goal: [Size], possible: [List<Siz
 // Finds a leaf that can go straight to the goal's value. That can't spoil anything, so there's no
 // need to try anything else.
 fn finishing_flip(network: Network, setting: [Size], goal: [Size], roles: [Role]) -> Flip? {
+  require setting.size == goal.size == roles.size == network.nodes.size
+  claim if result is some(flip) {
+    improves(network, setting, flip)
+      and roles[flip.option] is :leaf
+      and flip.to == goal[flip.option]
+  }
+
   for option, node in reverse network.nodes {
     if roles[option] is not :leaf { continue }
     (row, from, to) = (node.row(setting), setting[option], goal[option])
@@ -71,10 +118,23 @@ fn finishing_flip(network: Network, setting: [Size], goal: [Size], roles: [Role]
 // Gives the same label to options that are linked by dependencies, leaving out any that are
 // settled.
 fn group_labels(network: Network, roles: [Role]) -> List<Size> {
+  require roles.size == network.nodes.size
+  claim are_groups(network, roles, result)
+
   var groups = UnionFind.new()
   for option, node in network.nodes {
+    invariant every done in 0..option {
+      has_joined(groups, roles, done, network.nodes[done].parents)
+    }
+
     if roles[option] is :settled { continue }
-    for parent in node.parents {
+    for at, parent in node.parents {
+      invariant every done in 0..option {
+        has_joined(groups, roles, done, network.nodes[done].parents)
+      }
+
+      invariant has_joined(groups, roles, option, node.parents[..at])
+
       if roles[parent.option] is not :settled { _ = groups.union(option, parent.option) }
     }
   }
@@ -84,6 +144,9 @@ fn group_labels(network: Network, roles: [Role]) -> List<Size> {
 
 // A small group is quick to finish or to rule out, so it shouldn't wait behind a large one.
 fn smallest_unfinished(groups: [Size], setting: [Size], goal: [Size]) -> Size {
+  require groups.size == setting.size == goal.size
+  claim any option, group in groups { group == result and setting[option] != goal[option] }
+
   var sizes = List.filled(groups.size, 0), unfinished = List<Size>()
   for option, group in groups {
     sizes[group] += 1
@@ -91,6 +154,40 @@ fn smallest_unfinished(groups: [Size], setting: [Size], goal: [Size]) -> Size {
   }
 
   unfinished.min_by(group => sizes[group]) else panic("the setting isn't the goal")
+}
+
+fn flips_in_group(
+  network: Network,
+  setting: [Size],
+  possible: [List<Size>],
+  groups: [Size],
+  group: Size,
+) -> List<Flip> {
+  require setting.size == possible.size == groups.size == network.nodes.size
+  claim every flip in result { improves(network, setting, flip) }
+  claim has_flips_of_group(network, setting, possible, groups, group, result)
+
+  var flips = List<Flip>()
+  for option, node in network.nodes {
+    invariant every flip in flips { improves(network, setting, flip) }
+    invariant has_flips_of_group(network, setting, possible, groups[..option], group, flips)
+
+    if groups[option] != group { continue }
+    (row, from) = (node.row(setting), setting[option])
+    for at, to in possible[option] {
+      invariant every flip in flips { improves(network, setting, flip) }
+      invariant has_flips_of_group(network, setting, possible, groups[..option], group, flips)
+      invariant every done in possible[option][..at] {
+        if improves(network, setting, Flip { option, from, to: done }) {
+          flips.has(Flip { option, from, to: done })
+        }
+      }
+
+      if row[to] < row[from] { flips.push(Flip { option, from, to }) }
+    }
+  }
+
+  flips
 }
 
 // Flips toward the goal go first, which keeps chains short. Then come later options and smaller
