@@ -70,7 +70,8 @@ pub proof fn shorten_chain(network: Network, from: [Int], chain: [Flip], to: [In
   require leads(network, from, chain, to), chain.size > 0
 
   spec last = chain[chain.size - 1]
-  claim last.option < to.size
+  claim last.option < to.size == network.nodes.size
+  claim if network.allows(from) { last.from < network.nodes[last.option].value_count }
   claim leads(network, from, chain[..chain.size - 1], to.with_item_at(last.option, last.from))
 
   if chain.size > 1 {

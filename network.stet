@@ -67,3 +67,12 @@ pub spec fn Node.rank(self, setting: [Int], value: Int) -> Int {
 pub spec fn row_start(parents: [Parent], setting: [Int]) -> Int {
   parents.sum(parent => (setting.get(parent.option) else 0) * parent.stride)
 }
+
+// Whether the setting has one of its own values for each option.
+pub spec fn Network.allows(self, setting: [Int]) -> Bool {
+  setting.size == @nodes.size
+    and every option, value in setting { 0 <= value < @nodes[option].value_count }
+}
+
+// Lets a claim be about every setting, with no limit on its size.
+pub spec data Setting { values: List<Int> }

@@ -8,7 +8,7 @@
 part proofs/possible
 
 import ./chains { Chain, Flip, flipped, leads }
-import ./network { Network, Node, Parent, row_start }
+import ./network { Network, Node, Parent, Setting, row_start }
 
 // Returns each option's possible values, or none if some option can't get to its goal.
 pub fn possible_values(network: Network, setting: [Size], goal: [Size]) -> List<List<Size>>? {

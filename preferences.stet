@@ -38,7 +38,10 @@ BadCandidate is Shown {
 
 // A set of tables that has passed its checks.
 pub type Preferences { names: Names, network: Network }
-  where names.values_of.size == network.nodes.size
+  where names.values_of.size == network.nodes.size,
+    every option, node in network.nodes {
+      node.value_count == names.values_of.value_at(option).size
+    }
 
 // Takes one table for each option, in any order. It refuses tables that depend on each other in a
 // circle, that lack a row, or that are otherwise malformed.
@@ -131,10 +134,13 @@ pub fn Preferences.compare(
       :same => first == second
       :better(chain) => @is_chain(second, chain, first) and 1 <= chain.size <= budget
       :worse(chain) => @is_chain(first, chain, second) and 1 <= chain.size <= budget
-      :incomparable => first != second
+      :incomparable => first != second and not @beats(first, second) and not @beats(second, first)
       :undecided => first != second
     }
   }
+
+  claim search.make_flip.calls.size <= budget
+  claim if succeeds and result is :undecided { search.make_flip.calls.size == budget }
 
   (a, b) = (@names.setting(first), @names.setting(second))
   if first == second { return :same }

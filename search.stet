@@ -1,16 +1,18 @@
 // A depth-first search for a chain of single improvements.
 
-import ./chains { Flip, extend_chain, flipped, leads, shorten_chain }
+import ./chains { Flip, extend_chain, flipped, improves, leads, reaches, shorten_chain }
 import ./moves
-import ./network { Network }
-import ./packing { pack }
+import ./network { Network, Setting }
+import ./packing { pack, packed, packing_tells_apart }
 
 pub type Outcome = found(chain: List<Flip>) | no_chain | out_of_budget
 
 // Makes at most `budget` flips, including those that it takes back.
 pub fn find_chain(network: Network, start: [Size], goal: [Size], budget: Size) -> Outcome {
   require start.size == goal.size == network.nodes.size
+  proved require network.allows(start)
   claim if result is :found(chain) { leads(network, start, chain, goal) and chain.size <= budget }
+  claim if result is :no_chain { not reaches(network, start, goal) }
   claim make_flip.calls.size <= budget
   claim if result is :out_of_budget { make_flip.calls.size == budget }
   claim terminates
@@ -19,6 +21,7 @@ pub fn find_chain(network: Network, start: [Size], goal: [Size], budget: Size) -
   var setting = copy start, chain = List<Flip>(), dead_ends = Set<List<Int>>(), tried = 0
   while setting != goal {
     invariant leads(network, start, chain, setting)
+    invariant network.allows(setting) and are_dead_ends(network, dead_ends, goal)
     invariant chain.size <= tried <= budget and make_flip.calls.size == tried
     decreases 2 * (budget - tried) + chain.size
 
@@ -28,6 +31,16 @@ pub fn find_chain(network: Network, start: [Size], goal: [Size], budget: Size) -
       proof extend_chain(network, start, chain, setting, flip)
       make_flip(edit setting, edit chain, flip)
     } else {
+      prove not reaches(network, setting, goal)
+      prove every other: Setting {
+        if network.allows(other.values)
+            and packed(network, other.values) == packed(network, setting) {
+          other.values == setting
+        }
+      } by {
+        packing_tells_apart(network, other.values, setting)
+      }
+
       dead_ends.add(pack(network, setting))
       proof if chain.size > 0 { shorten_chain(network, start, chain, setting) }
       last = chain.pop() else return :no_chain
@@ -45,11 +58,34 @@ fn make_flip(edit setting: [Size], edit chain: List<Flip>, flip: Flip) {
 
 // Returns the most promising flip that isn't known to lead to a dead end.
 fn next_flip(network: Network, setting: [Size], goal: [Size], dead_ends: Set<List<Int>>) -> Flip? {
-  for flip in moves.worth_trying(network, setting, goal) {
+  require setting.size == goal.size == network.nodes.size, setting != goal
+  proved require network.allows(setting), are_dead_ends(network, dead_ends, goal)
+  claim if result is some(flip) {
+    improves(network, setting, flip)
+  } else {
+    not reaches(network, setting, goal)
+  }
+
+  flips = moves.worth_trying(network, setting, goal)
+  for at, flip in flips {
+    invariant every done in flips[..at] { not reaches(network, flipped(setting, done), goal) }
+
     var next = copy setting
     next[flip.option] = flip.to
     if not dead_ends.has(pack(network, next)) { return flip }
+    spec rejected = Setting { values: flipped(setting, flip) }
+    prove not reaches(network, rejected.values, goal)
   }
 
   none
+}
+
+spec fn are_dead_ends(network: Network, keys: Set<List<Int>>, goal: [Int]) -> Bool {
+  every key in keys {
+    every setting: Setting {
+      if network.allows(setting.values) and packed(network, setting.values) == key {
+        not reaches(network, setting.values, goal)
+      }
+    }
+  }
 }

@@ -2,8 +2,6 @@
 
 part of possible
 
-spec data Setting { values: List<Int> }
-
 spec fn allows(possible: [List<Size>], parents: [Parent], setting: [Int]) -> Bool {
   every parent in parents {
     setting.get(parent.option) is some(value) and is_possible(possible, parent.option, value)
