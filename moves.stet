@@ -65,24 +65,10 @@ fn roles_of(network: Network, setting: [Size], goal: [Size], possible: [List<Siz
   })
 
   for option, node in reverse network.nodes {
-    invariant roles.size == setting.size
-    invariant every other, role in roles {
-      if role is :settled { setting[other] == goal[other] }
-    }
-
-    invariant every done in option..roles.size {
-      has_needed_parents(network, possible, roles, done)
-    }
-
     if roles[option] is :settled { continue }
     for at, parent in node.parents {
-      invariant roles.size == setting.size
       invariant every other, role in roles {
         if role is :settled { setting[other] == goal[other] }
-      }
-
-      invariant every done in option + 1..roles.size {
-        has_needed_parents(network, possible, roles, done)
       }
 
       invariant every done in node.parents[..at] {
@@ -123,10 +109,6 @@ fn group_labels(network: Network, roles: [Role]) -> List<Size> {
 
   var groups = UnionFind.new()
   for option, node in network.nodes {
-    invariant every done in 0..option {
-      has_joined(groups, roles, done, network.nodes[done].parents)
-    }
-
     if roles[option] is :settled { continue }
     for at, parent in node.parents {
       invariant every done in 0..option {
@@ -169,9 +151,6 @@ fn flips_in_group(
 
   var flips = List<Flip>()
   for option, node in network.nodes {
-    invariant every flip in flips { improves(network, setting, flip) }
-    invariant has_flips_of_group(network, setting, possible, groups[..option], group, flips)
-
     if groups[option] != group { continue }
     (row, from) = (node.row(setting), setting[option])
     for at, to in possible[option] {

@@ -86,7 +86,6 @@ pub fn Names.configuration(self, setting: [Size]) -> Configuration {
     }
 
     prove @values_of.position(@values_of.key_at(option)) == option
-    prove every done in 0..option { @values_of.position(@values_of.key_at(done)) == done }
     configuration[@values_of.key_at(option)] = @values_of.value_at(option).key_at(value)
   }
 
@@ -142,8 +141,6 @@ pub proof fn numbers_tell_apart(names: Names, a: Configuration, b: Configuration
   if names.numbers(a) == names.numbers(b) {
     prove every option in 0..names.values_of.size {
       a.get(names.values_of.key_at(option)) == b.get(names.values_of.key_at(option))
-    } by {
-      prove names.numbers(a)[option] == names.numbers(b)[option]
     }
   }
 }

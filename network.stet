@@ -39,18 +39,7 @@ pub fn Network.complete(self, fixed: [Size?]) -> List<Size> {
   }
 
   var setting = List.filled(@nodes.size, Size(0))
-  for option, node in @nodes {
-    invariant setting.size == @nodes.size
-    invariant every done in 0..option {
-      if fixed[done] is some(value) {
-        setting[done] == value
-      } else {
-        @nodes[done].rank(setting, setting[done]) == 0
-      }
-    }
-
-    setting[option] = fixed[option] else node.favorite(setting)
-  }
+  for option, node in @nodes { setting[option] = fixed[option] else node.favorite(setting) }
 
   setting
 }

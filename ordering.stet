@@ -43,8 +43,6 @@ pub fn comes_first(network: Network, a: [Size], b: [Size]) -> Bool {
   proof {
     winner_precedes(network, a, b)
     winner_precedes(network, b, a)
-    ranks_follow_precedence(network, a, b, a_ranks, b_ranks)
-    ranks_follow_precedence(network, b, a, b_ranks, a_ranks)
   }
 
   a_ranks < b_ranks

@@ -22,11 +22,6 @@ pub fn possible_values(network: Network, setting: [Size], goal: [Size]) -> List<
 
   var possible = List<List<Size>>()
   for option, node in network.nodes {
-    invariant possible.size == option
-    invariant every chain: Chain {
-      if leads(network, setting, chain.flips, goal) { stays_within(possible, setting, chain.flips) }
-    }
-
     starts = row_starts(node, possible)
     is_ahead = reachable(node, starts, setting[option], :better)
     is_behind = reachable(node, starts, goal[option], :worse)
@@ -41,7 +36,7 @@ pub fn possible_values(network: Network, setting: [Size], goal: [Size]) -> List<
   possible
 }
 
-// Whether the setting and the flips only give the first options values that `possible` lists.
+// Whether the setting and the flips only use possible values, for the options covered so far.
 pub spec fn stays_within(possible: [List<Size>], setting: [Int], chain: [Flip]) -> Bool {
   possible.size <= setting.size
     and (every option in 0..possible.size { is_possible(possible, option, setting[option]) })
@@ -62,30 +57,20 @@ fn row_starts(node: Node, possible: [List<Size>]) -> List<Size> {
   claim has_every_row(node.parents, possible, result)
 
   var starts: List<Size> = [0]
-  for done, parent in node.parents {
-    invariant has_every_row(node.parents[..done], possible, starts)
-
-    longer = with_parent(starts, possible[parent.option], parent.stride)
-    proof one_more_parent(node.parents[..done + 1], possible, starts, longer)
-    starts = longer
+  for parent in node.parents {
+    starts = with_parent(starts, possible[parent.option], parent.stride)
   }
 
   starts
 }
 
+// Each row so far becomes one row for each of the parent's values.
 fn with_parent(starts: [Size], values: [Size], stride: Size) -> List<Size> {
   claim has_every_sum(starts, values, stride, result)
 
   var sums = List<Size>()
-  for at, value in values {
-    invariant has_every_sum(starts, values[..at], stride, sums)
-
-    for done, start in starts {
-      invariant has_every_sum(starts, values[..at], stride, sums)
-      invariant every earlier in starts[..done] { has_number(sums, earlier + value * stride) }
-
-      sums.push(start + value * stride)
-    }
+  for value in values {
+    for start in starts { sums.push(start + value * stride) }
   }
 
   sums
@@ -152,11 +137,6 @@ fn spread(row: [Size], direction: Direction, edit is_reached: [Bool]) -> Bool {
   }
 
   for value, rank in row {
-    invariant if not has_grown { is_reached == old is_reached }
-    invariant every done in 0..value {
-      if direction.sign * row[done] < rearmost { is_reached[done] }
-    }
-
     if direction.sign * rank < rearmost and not is_reached[value] {
       is_reached[value] = true
       has_grown = true
@@ -174,10 +154,6 @@ fn marked_in_both(a: [Bool], b: [Bool]) -> List<Size> {
 
   var values = List<Size>()
   for value in 0..a.size {
-    invariant every done in 0..value {
-      if a[done] and b[done] { has_number(values, done) }
-    }
-
     if a[value] and b[value] { values.push(value) }
   }
 

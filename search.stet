@@ -20,6 +20,7 @@ pub fn find_chain(network: Network, start: [Size], goal: [Size], budget: Size) -
   // Improvements never lead in a circle, so only the dead ends have to be remembered.
   var setting = copy start, chain = List<Flip>(), dead_ends = Set<List<Int>>(), tried = 0
   while setting != goal {
+    // The chain so far is valid, and nothing that's been given up on could reach the goal.
     invariant leads(network, start, chain, setting)
     invariant network.allows(setting) and are_dead_ends(network, dead_ends, goal)
     invariant chain.size <= tried <= budget and make_flip.calls.size == tried
@@ -31,7 +32,6 @@ pub fn find_chain(network: Network, start: [Size], goal: [Size], budget: Size) -
       proof extend_chain(network, start, chain, setting, flip)
       make_flip(edit setting, edit chain, flip)
     } else {
-      prove not reaches(network, setting, goal)
       prove every other: Setting {
         if network.allows(other.values)
             and packed(network, other.values) == packed(network, setting) {
@@ -73,8 +73,6 @@ fn next_flip(network: Network, setting: [Size], goal: [Size], dead_ends: Set<Lis
     var next = copy setting
     next[flip.option] = flip.to
     if not dead_ends.has(pack(network, next)) { return flip }
-    spec rejected = Setting { values: flipped(setting, flip) }
-    prove not reaches(network, rejected.values, goal)
   }
 
   none

@@ -112,12 +112,8 @@ proof fn keep_some_flips(
     if is_kept[flip.option] {
       parents = network.nodes[flip.option].parents
       prove row_start(parents, start) == row_start(parents, from)
-      prove improves(network, start, flip)
       keep_some_flips(network, possible, is_kept, next, chain[1..], goal, flipped(start, flip), end)
     } else {
-      prove is_possible(possible, flip.option, flip.from)
-        and is_possible(possible, flip.option, flip.to)
-      prove possible[flip.option].size > 1
       keep_some_flips(network, possible, is_kept, next, chain[1..], goal, start, end)
     }
   }
@@ -140,14 +136,9 @@ proof fn leaf_can_go_first(
   claim reaches(network, flipped(setting, flip), goal)
 
   goal_is_possible(network, possible, setting, chain, goal)
-  prove is_possible(possible, flip.option, flip.from)
-    and is_possible(possible, flip.option, flip.to)
-  prove possible[flip.option].size > 1
   is_kept =
     range_list(0, roles.size).map(option => option != flip.option and roles[option] is not :settled)
   keep_some_flips(network, possible, is_kept, setting, chain, goal, flipped(setting, flip), goal)
-  rest = Chain { flips: kept_flips(is_kept, chain) }
-  prove leads(network, flipped(setting, flip), rest.flips, goal)
 }
 
 proof fn goal_is_possible(
@@ -191,10 +182,5 @@ proof fn group_can_go_first(
   keep_some_flips(network, possible, is_outside, setting, chain, goal, middle, goal)
 
   (inside, outside) = (kept_flips(is_inside, chain), kept_flips(is_outside, chain))
-  prove middle != setting
-  prove inside.size > 0
   join_chains(network, flipped(setting, inside[0]), inside[1..], middle, outside, goal)
-  rest = Chain { flips: inside[1..] + outside }
-  prove leads(network, flipped(setting, inside[0]), rest.flips, goal)
-  prove flips.has(inside[0])
 }

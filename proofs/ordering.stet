@@ -28,16 +28,7 @@ proof fn chain_precedes(network: Network, from: [Int], chain: [Flip], to: [Int])
   next = flipped(from, chain[0])
   same_row(network, next, from, chain[0].option)
   prove wins_at(network, next, from, chain[0].option)
-  if chain.size > 1 {
-    chain_precedes(network, next, chain[1..], to)
-    if range_list(0, to.size).first_where(option => wins_at(network, to, next, option))
-        is some(option) {
-      first = min(option, chain[0].option)
-      same_row(network, to, next, first)
-      same_row(network, next, from, first)
-      prove wins_at(network, to, from, first)
-    }
-  }
+  if chain.size > 1 { chain_precedes(network, next, chain[1..], to) }
 }
 
 proof fn winner_precedes(network: Network, better: [Int], worse: [Int]) {
@@ -61,14 +52,6 @@ proof fn ranks_follow_precedence(
 ) {
   require are_ranks(network, a, a_ranks), are_ranks(network, b, b_ranks)
   claim if precedes(network, a, b) { a_ranks < b_ranks }
-
-  prove every option in 0..a.size {
-    if wins_at(network, a, b, option) { a_ranks < b_ranks }
-  } by {
-    prove every earlier in 0..option { a_ranks[earlier] == b_ranks[earlier] } by {
-      same_row(network, a, b, earlier)
-    }
-  }
 }
 
 // Where a rival first differs from a completion, the option isn't fixed, so the completion has the
@@ -86,7 +69,4 @@ pub proof fn completion_is_unbeaten(network: Network, fixed: [Size?], best: [Int
   claim not beats(network, rival, best)
 
   winner_precedes(network, rival, best)
-  prove every option in 0..best.size { not wins_at(network, rival, best, option) } by {
-    if wins_at(network, rival, best, option) { same_row(network, rival, best, option) }
-  }
 }

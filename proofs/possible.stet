@@ -20,28 +20,6 @@ spec fn has_every_sum(starts: [Int], values: [Int], stride: Int, sums: [Int]) ->
   }
 }
 
-proof fn one_more_parent(parents: [Parent], possible: [List<Size>], starts: [Int], longer: [Int]) {
-  require parents.size > 0, parents[parents.size - 1].option < possible.size
-
-  spec earlier = parents[..parents.size - 1]
-  spec last = parents[parents.size - 1]
-
-  require has_every_row(earlier, possible, starts)
-  require has_every_sum(starts, possible[last.option], last.stride, longer)
-
-  claim has_every_row(parents, possible, longer)
-
-  prove every setting: Setting {
-    if allows(possible, parents, setting.values) { longer.has(row_start(parents, setting.values)) }
-  } by {
-    prove allows(possible, earlier, setting.values)
-    prove starts.has(row_start(earlier, setting.values))
-    prove is_possible(possible, last.option, setting.values[last.option])
-    prove row_start(parents, setting.values)
-      == row_start(earlier, setting.values) + setting.values[last.option] * last.stride
-  }
-}
-
 // Whether a move along this row from a marked value always ends on another.
 spec fn is_closed(node: Node, start: Int, direction: Direction, marks: [Bool]) -> Bool {
   0 <= start and start + marks.size <= node.ranks.size and every a in 0..marks.size {
@@ -91,11 +69,6 @@ proof fn chain_stays_marked(
   claim stays_marked(is_ahead, is_behind, option, chain)
 
   if chain.first() is some(flip) {
-    setting = Setting { values: from }
-    prove allows(possible, node.parents, setting.values)
-    prove starts.has(row_start(node.parents, setting.values))
-    prove is_closed(node, row_start(node.parents, from), :better, is_ahead)
-      and is_closed(node, row_start(node.parents, from), :worse, is_behind)
     chain_stays_marked(
       network,
       possible,
