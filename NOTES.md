@@ -20,3 +20,11 @@
    budget stops and says "undecided".
 5. An ordered list has just the candidates that I gave, and none comes after one that it beats.
 6. Tables that depend on each other in a circle, or that lack a row, are refused at construction.
+
+## Other rules
+- A dependency counts as soon as it's declared, so a circle is refused even if every row of a table
+  in it has the same ranking. An option that depends on itself is a circle.
+- Only the first fault in a list of tables is reported.
+- An option may have just one value, and a list of tables may be empty.
+- `compare` fixes nothing: a chain may change an option on which both configurations agree, and
+  change it back.

@@ -1,4 +1,121 @@
 # preferences
 
-A Stet package for conditional preference tables, in which the best value of one option depends on
-the values of others.
+A Stet package for preferences in which the best value of one option depends on others, such as
+"subtitles when the audio is foreign, and none otherwise". You give each option a table that ranks
+its values (together they're an acyclic CP-net). The package completes a partial configuration,
+orders candidates, and shows that one configuration beats another by a chain of single improvements.
+
+Add it to your program with `stet add PATH/TO/THIS/FOLDER local/preferences`, and then:
+
+```stet
+import local/preferences { Configuration, Preferences, Row, Table }
+
+fn showing(audio: Str, subtitles: Str) -> Configuration {
+  Map.of_pairs([("audio", audio), ("subtitles", subtitles)])
+}
+
+fn main() {
+  viewer = Preferences.new([
+    Table {
+      option: "audio",
+      values: ["native", "foreign"],
+      rows: [Row { ranking: ["native", "foreign"] }],  // The most preferred comes first.
+    },
+    Table {
+      option: "subtitles",
+      values: ["on", "off"],
+      depends_on: ["audio"],
+      rows: [
+        Row { when: ["foreign"], ranking: ["on", "off"] },
+        Row { when: ["native"], ranking: ["off", "on"] },
+      ],
+    },
+  ])
+
+  best = viewer.complete(Map.of_pairs([("audio", "foreign")]))
+  Console.print(best["subtitles"])  // on
+
+  ordered = viewer.order([best, showing("native", "off")])
+  Console.print(ordered[0]["audio"])  // native
+
+  match viewer.compare(showing("native", "off"), best) {
+    // audio: foreign -> native, then subtitles: on -> off
+    :better(chain) => Console.print(chain.map(step => "{step}").join(", then "))
+    :worse(_) => Console.print("the second is better")
+    :same => Console.print("they're the same")
+    :incomparable => Console.print("the tables don't prefer either")
+    :undecided => Console.print("try a larger budget")
+  }
+}
+```
+
+demo/main.stet is a longer example. Build it with `stet build demo/main.stet -o tmp/demo`.
+
+## The calls
+A `Configuration` is a Map from options' names to values' names. Names have to match exactly.
+
+| Call | What it does | Fails with |
+|-|-|-|
+| `Preferences.new(tables)` | Checks the tables, which may be in any order. | `TableError` |
+| `complete(fixed)` | Keeps the fixed values, and gives every other option its table's first choice. | `ConfigurationError` |
+| `order(candidates)` | Sorts whole configurations, so that none follows one that it beats. | `BadCandidate` |
+| `order_positions(candidates)` | The same, but returns their positions in your list. | `BadCandidate` |
+| `compare(first, second, budget)` | Searches for a chain between two whole configurations. | `ConfigurationError` |
+
+Each error prints as a sentence, such as `the row for subtitles when foreign is missing`.
+
+**Tables.** A table needs exactly one row for each combination of the values of the options in
+`depends_on`. A row's `when` lists those values in the same order, and its `ranking` lists each of
+the option's own values once. Circular dependencies and missing rows are refused.
+
+**Chains.** A single improvement changes one option to a value that its table prefers, given the
+others' values at that moment. One configuration *beats* another if a chain of those leads to it.
+`:better` and `:worse` describe `first`, and their chain always starts from the worse of the two.
+Each `Step` has an `option`, a `from` and a `to`. The chain needn't be the shortest.
+
+**The budget** is how many single improvements a comparison may try, counting those that it takes
+back. It's 10,000 if you leave it out. `:undecided` means that it ran out, and `:incomparable` means
+that no budget would find a chain. A larger budget never changes an answer that was decided.
+
+**Ordering** takes no search. Coming first doesn't mean that a candidate beats the next, since they
+may be incomparable, so ask `compare` if you need to know. The options are taken in the order of
+their tables, with each one's dependencies moved ahead of it, and the first option on which two
+candidates differ decides between them. Equal candidates keep their order.
+
+## Speed
+Each try goes over the tables once or a few times, so a comparison costs about the number of tries
+times the size of the tables. These times are from bench/main.stet, on random tables, with pairs
+that are chosen to be close.
+
+| Options | Order 1,000 candidates | Compare a pair, on average | Undecided |
+|-:|-:|-:|-:|
+| 20 | 0.7 ms | 0.1 ms | 0 of 1,000 |
+| 100 | 3 ms | 2 ms | 1 of 100 |
+| 1,000 | 35 ms | 20 ms | 0 of 10 |
+| 10,000 | 0.4 s | 2 s | 0 of 1 |
+
+Comparing is NP-hard, so some pairs stay undecided in any practical budget, most often when many
+options have several dependencies each.
+
+## What's proved
+`Preferences.new` turns your tables into numbered ones. These are proved of the numbered tables, for
+every call that returns:
+- A completion has every option and keeps every fixed value, and no configuration with those fixed
+  values beats it.
+- An ordered list has just the candidates that you gave, and none follows one that it beats.
+- A chain leads from the worse configuration to the better one, and each step changes one option to
+  a value that its table prefers in that context.
+- `:incomparable` is only returned if there's no chain of any length in either direction, and `:same`
+  just when the two are equal.
+- A search ends, tries no more than its budget, and is only undecided once it has used all of that.
+- A configuration is refused just when it has an unknown name or, for ordering and comparing, lacks
+  an option.
+
+## What's only tested
+- That `Preferences.new` refuses circles, missing rows and other malformed tables, and that the
+  numbered tables say what yours do. The tests compare every kind of answer with an exhaustive search
+  that reads random tables by name. That no circle got through is also checked on every call of `new`.
+- That a completion beats every other configuration with the same fixed values.
+- That a larger budget keeps a decided answer, and that a search gets far on a small one.
+- How the order settles incomparable and equal candidates.
+- That no call panics. Indexes and arithmetic are checked at run time.

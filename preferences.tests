@@ -158,3 +158,10 @@ test "a plain trade-off is incomparable, with no search" {
   preferences = Preferences.new([independent("a"), independent("b"), independent("c")])
   expect preferences.compare(digits("110"), digits("001"), budget: 0) == :incomparable
 }
+
+test "between incomparable candidates, the earlier table decides" {
+  (a, b, c) = (independent("a"), independent("b"), independent("c"))
+  candidates = [digits("011"), digits("100")]
+  expect Preferences.new([a, b, c]).order_positions(candidates) == [1, 0]
+  expect Preferences.new([b, a, c]).order_positions(candidates) == [0, 1]
+}
