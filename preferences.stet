@@ -129,13 +129,13 @@ pub fn Preferences.compare(
   budget: Size = default_budget,
 ) -> Comparison fails ConfigurationError {
   claim succeeds == (@names.is_whole(first) and @names.is_whole(second))
+  claim if succeeds { (result is :same) == (first == second) }
   claim if succeeds {
     match result {
-      :same => first == second
       :better(chain) => @is_chain(second, chain, first) and 1 <= chain.size <= budget
       :worse(chain) => @is_chain(first, chain, second) and 1 <= chain.size <= budget
-      :incomparable => first != second and not @beats(first, second) and not @beats(second, first)
-      :undecided => first != second
+      :incomparable => not @beats(first, second) and not @beats(second, first)
+      :same | :undecided => true
     }
   }
 
