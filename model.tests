@@ -97,8 +97,9 @@ pub fn random_tables(edit rng: Rng, most: Int) -> List<Table> {
   tables
 }
 
+// Two tables have some values' names in common, and some of their own.
 pub fn random_table(edit rng: Rng, option: Str, size: Int, parents: [Table]) -> Table {
-  names = List.filled_by(size, n => "value {n}")
+  names = rng.sample(List.filled_by(size + 2, n => "value {n}"), size)
   rows = all_configurations(parents).map(context => Row {
     when: parents.map(parent => copy context[parent.option]),
     ranking: rng.sample(names, size),

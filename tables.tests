@@ -1,3 +1,6 @@
+import random { Rng }
+import ./model { random_tables }
+
 // A table of on and off that has all of its rows, if its dependencies are switches too.
 fn switch(option: Str, depends_on: List<Text> = []) -> Table {
   var conditions: List<List<Text>> = [[]]
@@ -11,6 +14,27 @@ fn switch(option: Str, depends_on: List<Text> = []) -> Table {
 
 fn with_rows(take rows: List<Row>) -> List<Table> {
   [switch("a"), Table { ..switch("b", ["a"]), rows }]
+}
+
+// No two options have a value in common, or the same number of values.
+fn dinner() -> List<Table> {
+  meals: List<Text> = ["fish", "beef"]
+  seasons: List<Text> = ["spring", "summer", "autumn", "winter"]
+  drinks: List<Text> = ["red", "white", "water"]
+  rows =
+    meals.flat_map(meal => seasons.map(season => Row { when: [meal, season], ranking: drinks }))
+  [
+    Table { option: "drink", values: drinks, depends_on: ["meal", "season"], rows },
+    Table { option: "season", values: seasons, rows: [Row { ranking: seasons }] },
+    Table { option: "meal", values: meals, rows: [Row { ranking: meals }] },
+  ]
+}
+
+// Valid tables, and the positions of one table and one of its rows.
+fn random_row(edit rng: Rng) -> (List<Table>, Int, Int) {
+  tables = random_tables(edit rng, 200)
+  at = rng.below(tables.size)
+  (tables, at, rng.below(tables[at].rows.size))
 }
 
 fn refusal(tables: [Table]) -> Text {
@@ -71,6 +95,22 @@ test "whichever row is missing, it's named" {
   )
 }
 
+test "a missing row is named by each dependency's own values" {
+  var tables = dinner()
+  missing = tables[0].rows.remove(each(0..8))
+  expect compile(tables) fails :missing_row("drink", missing.when)
+}
+
+test "any table is refused if one of its rows is taken out" (seed: u32) {
+  var rng = random.new(seed)
+  (valid, at, row) = random_row(edit rng)
+  var tables = copy valid
+  missing = tables[at].rows.remove(row)
+  expect compile(valid) succeeds
+  option = valid[at].option
+  expect compile(tables) fails :missing_row(option, missing.when)
+}
+
 test "a table with no dependencies still needs its row" {
   expect refusal([Table { ..switch("a"), rows: [] }]) == "the row for a is missing"
 }
@@ -91,6 +131,51 @@ test "a repeated row can't stand in for a missing one" {
 test "a condition has one known value for each dependency" {
   when = each<List<Text>>([], ["dim"], ["on", "on"])
   expect compile(with_rows([Row { when, ranking: ["on", "off"] }])) fails :bad_condition("b", when)
+}
+
+test "two rows for one context are refused, even if their rankings differ" {
+  var tables = dinner()
+  second = Row { when: ["beef", "summer"], ranking: ["water", "white", "red"] }
+  tables[0].rows.insert(each(0..=8), second)
+  expect refusal(tables) == "the row for drink when beef, summer is given more than once"
+}
+
+test "any table is refused if one of its contexts gets a second row" (seed: u32) {
+  var rng = random.new(seed)
+  (valid, at, row) = random_row(edit rng)
+  var tables = copy valid, second = copy valid[at].rows[row]
+  rng.shuffle(edit second.ranking)
+  tables[at].rows.insert(rng.between(0, valid[at].rows.size), second)
+  option = valid[at].option
+  expect compile(tables) fails :repeated_row(option, second.when)
+}
+
+test "a condition has a value of each of several dependencies, in their order" {
+  when = each<List<Text>>(
+    [],
+    ["fish"],
+    ["spring"],
+    ["spring", "fish"],
+    ["fish", "beef"],
+    ["fish", "red"],
+    ["fish", "spring", "spring"],
+  )
+
+  // It's refused in place of a row, and also beside a full set of them.
+  var tables = dinner()
+  if each(false, true) { tables[0].rows.remove(0) }
+  tables[0].rows.push(Row { when, ranking: tables[0].values })
+  expect compile(tables) fails :bad_condition("drink", when)
+}
+
+test "any row is refused if its condition gains or loses a value" (seed: u32) {
+  var rng = random.new(seed)
+  (valid, at, row) = random_row(edit rng)
+  var tables = copy valid, when = copy valid[at].rows[row].when
+  if when.is_empty() or rng.chance(0.5) { when.push("value 0") } else { _ = when.pop() }
+  tables[at].rows[row].when = when
+  option = valid[at].option
+  expect compile(tables) fails :bad_condition(option, when)
 }
 
 test "a ranking has each value once" {
