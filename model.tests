@@ -97,6 +97,18 @@ pub fn random_tables(edit rng: Rng, most: Int) -> List<Table> {
   tables
 }
 
+// Valid tables with far too many configurations for a World.
+pub fn large_tables(edit rng: Rng, options: Int, size: Int, most_parents: Int) -> List<Table> {
+  var tables = List<Table>()
+  for n in 0..options {
+    parents = rng.sample(tables, rng.between(0, most_parents))
+    tables.push(random_table(edit rng, "option {n}", size, parents))
+  }
+
+  rng.shuffle(edit tables)
+  tables
+}
+
 // Two tables have some values' names in common, and some of their own.
 pub fn random_table(edit rng: Rng, option: Str, size: Int, parents: [Table]) -> Table {
   names = rng.sample(List.filled_by(size + 2, n => "value {n}"), size)

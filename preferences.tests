@@ -1,5 +1,5 @@
 import random
-import ./model { World, all_configurations, is_chain, random_tables }
+import ./model { World, all_configurations, is_chain, large_tables, random_tables }
 import ./samples { digits, follower, independent }
 
 fn film() -> Preferences {
@@ -153,6 +153,23 @@ test "a larger budget never changes an answer that was decided" (seed: u32) {
   final = preferences.compare(a, b)
   expect decided.all(answer => answer == final)
 }
+
+test "a chain to a completion changes only what differs, and wastes no tries" (seed: u32) {
+  var rng = random.new(seed)
+  tables = large_tables(edit rng, options: 30, size: 4, most_parents: 3)
+  preferences = Preferences.new(tables)
+  start = Map.of(tables, table => (copy table.option, copy table.values[rng.below(4)]))
+  share_fixed = if rng.chance(0.5) { 0.0 } else { 0.3 }
+  best = preferences.complete(start.filter((_, _) => rng.chance(share_fixed)))
+
+  differences = start.count((option, value) => best[option] != value)
+  if differences == 0 { return }
+  expect preferences.compare(best, start, budget: differences) is :better(chain)
+    and chain.size == differences
+    and is_chain(tables, start, chain, best)
+}
+
+test "the default budget is the one that README.md gives" { expect default_budget == 10_000 }
 
 test "a plain trade-off is incomparable, with no search" {
   preferences = Preferences.new([independent("a"), independent("b"), independent("c")])

@@ -69,8 +69,20 @@ fn many_values() {
   )
 }
 
+// Each of these options takes one try.
+fn tries_without_a_budget() {
+  tables = List.filled_by(10_001, n => digit_table("{n}", [], _ => true))
+  built = Preferences.new(tables)
+  var start = all_at(tables, "0")
+  ones = all_at(tables, "1")
+  check("stopping after 10,000 tries", built.compare(ones, start) is :undecided)
+  start["0"] = "1"
+  check("making 10,000 tries", built.compare(ones, start) is :better(_))
+}
+
 fn main() {
   long_line()
   wide_table()
   many_values()
+  tries_without_a_budget()
 }
