@@ -1,6 +1,6 @@
 // Preference tables as a user writes them, and the checks that turn them into a Network.
 
-import graph
+import ./dependencies { needs_first }
 import ./names { Names }
 import ./network { Network, Node, Parent }
 
@@ -76,8 +76,8 @@ pub fn compile(tables: [Table]) -> (Names, Network) fails TableError {
 
 // Returns the tables' positions in the order given, except that a table's dependencies are moved
 // ahead of it.
-fn dependency_order(tables: [Table]) -> List<u32> fails TableError {
-  var options = Set<Text>(), needs = graph.Graph.new()
+fn dependency_order(tables: [Table]) -> List<Size> fails TableError {
+  var options = Set<Text>(), needs = List<List<Size>>()
   for table in tables {
     if not options.add(table.option) { fail :repeated_option(table.option) }
   }
@@ -87,15 +87,16 @@ fn dependency_order(tables: [Table]) -> List<u32> fails TableError {
       fail :repeated_dependency(table.option, other)
     }
 
+    var others = List<Size>()
     for other in table.depends_on {
-      needs.add(options.position(other) else fail :unknown_dependency(table.option, other))
+      others.push(options.position(other) else fail :unknown_dependency(table.option, other))
     }
 
-    needs.end_node()
+    needs.push(others)
   }
 
-  needs.reverse_toposort() catch cycle {
-    fail :circular(cycle.nodes.map(position => tables[position].option))
+  needs_first(needs) catch circle {
+    fail :circular(circle.items.map(position => tables[position].option))
   }
 }
 
