@@ -1,8 +1,14 @@
 // Preference tables as a user writes them, and the checks that turn them into a Network.
 
-import ./dependencies { needs_first }
+part proofs/tables
+
+import ./dependencies { is_order, needs_first }
 import ./names { Names }
 import ./network { Network, Node, Parent }
+import ./validity {
+  Options, are_linked, depends, has_circle, has_fault, has_repeat, has_table, is_circle,
+  is_fault_of, is_repeated,
+}
 
 // The preferences for one option.
 pub data Table {
@@ -77,27 +83,58 @@ pub fn compile(tables: [Table]) -> (Names, Network) fails TableError {
 // Returns the tables' positions in the order given, except that a table's dependencies are moved
 // ahead of it.
 fn dependency_order(tables: [Table]) -> List<Size> fails TableError {
+  claim if succeeds { are_linked(tables) and not has_circle(tables) }
+  claim if succeeds { has_dependencies_first(tables, result) }
+  claim if fails error { has_fault(tables, error) }
+
+  needs = needs_of(tables)
+  order = needs_first(needs) catch circle {
+    fail :circular(circle.items.map(position => tables[position].option))
+  }
+
+  proof order_rules_out_circles(tables, order)
+  order
+}
+
+// Returns the positions of each table's dependencies.
+fn needs_of(tables: [Table]) -> List<List<Size>> fails TableError {
+  claim if succeeds { are_linked(tables) and result.size == tables.size }
+  claim if succeeds {
+    every at, table in tables { are_positions(tables, table.depends_on, result[at]) }
+  }
+
+  claim if fails error { has_fault(tables, error) }
+
   var options = Set<Text>(), needs = List<List<Size>>()
-  for table in tables {
+  for at, table in tables {
+    invariant options.size == at
+      and every done in 0..at { options.key_at(done) == tables[done].option }
+
     if not options.add(table.option) { fail :repeated_option(table.option) }
   }
 
-  for table in tables {
+  for at, table in tables {
+    invariant needs.size == at and every done in 0..at {
+      not has_repeat(tables[done].depends_on)
+        and are_positions(tables, tables[done].depends_on, needs[done])
+    }
+
     if first_repeat(table.depends_on) is some(other) {
+      prove is_fault_of(tables, table, :repeated_dependency(table.option, other))
       fail :repeated_dependency(table.option, other)
     }
 
     var others = List<Size>()
-    for other in table.depends_on {
+    for next, other in table.depends_on {
+      invariant are_positions(tables, table.depends_on[..next], others)
+
       others.push(options.position(other) else fail :unknown_dependency(table.option, other))
     }
 
     needs.push(others)
   }
 
-  needs_first(needs) catch circle {
-    fail :circular(circle.items.map(position => tables[position].option))
-  }
+  needs
 }
 
 fn value_set(table: Table) -> Set<Text> fails TableError {
@@ -107,8 +144,12 @@ fn value_set(table: Table) -> Set<Text> fails TableError {
 }
 
 fn first_repeat(words: [Text]) -> Text? {
+  claim if result is some(word) { is_repeated(words, word) } else { not has_repeat(words) }
+
   var seen = Set<Text>()
-  for word in words {
+  for at, word in words {
+    invariant seen.size == at and every done in 0..at { seen.key_at(done) == words[done] }
+
     if not seen.add(word) { return word }
   }
 
