@@ -3,8 +3,9 @@
 part proofs/tables
 
 import ./dependencies { is_order, needs_first }
+import ./layout { Gap }
 import ./names { Names }
-import ./network { Network, Node, Parent }
+import ./network { Network, Node }
 import ./validity {
   Options, are_linked, depends, has_circle, has_fault, has_repeat, has_table, is_circle,
   is_fault_of, is_repeated,
@@ -158,24 +159,18 @@ fn first_repeat(words: [Text]) -> Text? {
 
 // `earlier` has all of the options that the table depends on.
 fn compile_table(table: Table, values: Set<Text>, earlier: Names) -> Node fails TableError {
-  options = table.depends_on.map(
+  options: List<Size> = table.depends_on.map(
     other => earlier.values_of.position(other) else panic("dependencies are compiled first")
   )
-  ranks =
-    ranks_in_row_order(table, values, options.map(option => earlier.values_of.value_at(option)))
+  parent_values = options.map(option => earlier.values_of.value_at(option))
+  ranks = ranks_in_row_order(table, values, parent_values)
 
-  // No row is missing, so these products are at most the size of `ranks`, and can't overflow.
-  var parents = List<Parent>(), stride = values.size
-  for option in reverse options {
-    parents.push(Parent { option, stride })
-    stride *= earlier.values_of.value_at(option).size
-  }
-
+  // No row is missing, so the strides are at most the size of `ranks`, and can't overflow.
+  parents = layout.parents(options, parent_values, values.size)
   Node { value_count: values.size, parents, ranks }
 }
 
-// Lays the rows end to end, with the last parent's value changing fastest. It stops at the first
-// row that's missing, so a short table can't make it go through an astronomical number of contexts.
+// Checks the rows, and returns their ranks as a Node holds them.
 fn ranks_in_row_order(table: Table, values: Set<Text>, parent_values: [Set<Text>]) -> List<Size>
     fails TableError {
   var rows = Map<List<Size>, List<Size>>()
@@ -185,15 +180,9 @@ fn ranks_in_row_order(table: Table, values: Set<Text>, parent_values: [Set<Text>
     rows[context] = ranks_of(row, values) else fail :bad_ranking(table.option, row.when)
   }
 
-  var ranks = List<Size>(), context = List.filled(parent_values.size, Size(0))
-  loop {
-    row = rows.get(context) else {
-      when = List.filled_by(context.size, at => copy parent_values[at].key_at(context[at]))
-      fail :missing_row(table.option, when)
-    }
-
-    ranks.extend(row)
-    if not advance(edit context, parent_values) { return ranks }
+  layout.end_to_end(rows, parent_values, values.size) catch Gap { context } {
+    when = List.filled_by(context.size, at => copy parent_values[at].key_at(context[at]))
+    fail :missing_row(table.option, when)
   }
 }
 
@@ -211,15 +200,4 @@ fn ranks_of(row: Row, values: Set<Text>) -> List<Size>? {
   var ranks = List<Size>()
   for value in values { ranks.push(try ranking.position(value)) }
   ranks
-}
-
-// Moves on to the next context, as an odometer does. Returns false after the last one.
-fn advance(edit context: [Size], parent_values: [Set<Text>]) -> Bool {
-  for at in reverse 0..context.size {
-    context[at] += 1
-    if context[at] < parent_values[at].size { return true }
-    context[at] = 0
-  }
-
-  false
 }
