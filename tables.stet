@@ -3,13 +3,15 @@
 part proofs/tables
 
 import ./dependencies { is_order, needs_first }
-import ./layout { Gap }
+import ./layout
 import ./names { Names }
 import ./network { Network, Node }
+import ./rows
 import ./validity {
   Options, are_linked, depends, has_circle, has_fault, has_repeat, has_table, is_circle,
   is_fault_of, is_repeated,
 }
+import ./words { Repeat, numbered }
 
 // The preferences for one option.
 pub data Table {
@@ -74,7 +76,7 @@ pub fn compile(tables: [Table]) -> (Names, Network) fails TableError {
   for position in dependency_order(tables) {
     table = tables[position]
     values = value_set(table)
-    nodes.push(compile_table(table, values, names))
+    nodes.push(compile_table(table, values, names, proof_only(tables)))
     names.values_of[table.option] = values
   }
 
@@ -120,9 +122,9 @@ fn needs_of(tables: [Table]) -> List<List<Size>> fails TableError {
         and are_positions(tables, tables[done].depends_on, needs[done])
     }
 
-    if first_repeat(table.depends_on) is some(other) {
-      prove is_fault_of(tables, table, :repeated_dependency(table.option, other))
-      fail :repeated_dependency(table.option, other)
+    _ = numbered(table.depends_on) catch Repeat { word } {
+      prove is_fault_of(tables, table, :repeated_dependency(table.option, word))
+      fail :repeated_dependency(table.option, word)
     }
 
     var others = List<Size>()
@@ -140,64 +142,23 @@ fn needs_of(tables: [Table]) -> List<List<Size>> fails TableError {
 
 fn value_set(table: Table) -> Set<Text> fails TableError {
   if table.values.is_empty() { fail :no_values(table.option) }
-  if first_repeat(table.values) is some(value) { fail :repeated_value(table.option, value) }
-  Set.of(table.values)
-}
-
-fn first_repeat(words: [Text]) -> Text? {
-  claim if result is some(word) { is_repeated(words, word) } else { not has_repeat(words) }
-
-  var seen = Set<Text>()
-  for at, word in words {
-    invariant seen.size == at and every done in 0..at { seen.key_at(done) == words[done] }
-
-    if not seen.add(word) { return word }
-  }
-
-  none
+  numbered(table.values) catch Repeat { word } { fail :repeated_value(table.option, word) }
 }
 
 // `earlier` has all of the options that the table depends on.
-fn compile_table(table: Table, values: Set<Text>, earlier: Names) -> Node fails TableError {
+fn compile_table(
+  table: Table,
+  values: Set<Text>,
+  earlier: Names,
+  all: ProofOnly<List<Table>>,
+) -> Node fails TableError {
   options: List<Size> = table.depends_on.map(
     other => earlier.values_of.position(other) else panic("dependencies are compiled first")
   )
   parent_values = options.map(option => earlier.values_of.value_at(option))
-  ranks = ranks_in_row_order(table, values, parent_values)
+  ranks = rows.ranks_in_order(table, values, parent_values, all)
 
   // No row is missing, so the strides are at most the size of `ranks`, and can't overflow.
   parents = layout.parents(options, parent_values, values.size)
   Node { value_count: values.size, parents, ranks }
-}
-
-// Checks the rows, and returns their ranks as a Node holds them.
-fn ranks_in_row_order(table: Table, values: Set<Text>, parent_values: [Set<Text>]) -> List<Size>
-    fails TableError {
-  var rows = Map<List<Size>, List<Size>>()
-  for row in table.rows {
-    context = context_of(row, parent_values) else fail :bad_condition(table.option, row.when)
-    if rows.has(context) { fail :repeated_row(table.option, row.when) }
-    rows[context] = ranks_of(row, values) else fail :bad_ranking(table.option, row.when)
-  }
-
-  layout.end_to_end(rows, parent_values, values.size) catch Gap { context } {
-    when = List.filled_by(context.size, at => copy parent_values[at].key_at(context[at]))
-    fail :missing_row(table.option, when)
-  }
-}
-
-fn context_of(row: Row, parent_values: [Set<Text>]) -> List<Size>? {
-  if row.when.size != parent_values.size { return none }
-  var context = List<Size>()
-  for at, value in row.when { context.push(try parent_values[at].position(value)) }
-  context
-}
-
-// Returns each value's place in the row's ranking, if that has every value exactly once.
-fn ranks_of(row: Row, values: Set<Text>) -> List<Size>? {
-  if row.ranking.size != values.size { return none }
-  ranking = Set.of(row.ranking)
-  var ranks = List<Size>()
-  for value in values { ranks.push(try ranking.position(value)) }
-  ranks
 }
