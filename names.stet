@@ -126,6 +126,13 @@ spec fn Names.number(self, configuration: Configuration, option: Int) -> Int? {
   @values_of.value_at(option).position(try configuration.get(@values_of.key_at(option)))
 }
 
+// The value that the setting gives to the option with this name.
+pub spec fn Names.value_name(self, setting: [Int], name: Text) -> Text? {
+  option = try @values_of.position(name)
+  (values, value) = (@values_of.value_at(option), try setting.get(option))
+  if 0 <= value < values.size { values.key_at(value) } else { none }
+}
+
 // The flip that a step stands for, if its names are known.
 pub spec fn Names.flip(self, step: Step) -> Flip? {
   option = try @values_of.position(step.option)

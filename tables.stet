@@ -2,16 +2,16 @@
 
 part proofs/tables
 
-import ./dependencies { is_order, needs_first }
-import ./layout
+import ./dependencies { needs_first }
+import ./layout { Context, context_in }
 import ./names { Names }
-import ./network { Network, Node }
-import ./rows
+import ./network { Network, Node, Setting }
+import ./rows { are_values_of, is_numbered, is_place }
 import ./validity {
-  Options, are_linked, depends, has_circle, has_fault, has_repeat, has_table, is_circle,
-  is_fault_of, is_repeated,
+  Options, are_linked, are_valid, depends, has_circle, has_fault, has_repeat, has_table,
+  has_valid_rows, is_circle, is_fault_of, is_valid,
 }
-import ./words { Repeat, numbered }
+import ./words { Repeat, is_set_of, numbered }
 
 // The preferences for one option.
 pub data Table {
@@ -72,12 +72,25 @@ fn row_name(option: Str, when: [Text]) -> Text {
 
 // Checks the tables, and numbers their options and values.
 pub fn compile(tables: [Table]) -> (Names, Network) fails TableError {
+  claim succeeds == are_valid(tables)
+  claim if succeeds { are_compiled(tables, result.0, result.1.nodes) }
+  claim if fails error { has_fault(tables, error) }
+  claim terminates
+
+  proof faults_are_invalid(tables)
+  order = dependency_order(tables)
   var names = Names { values_of: Map() }, nodes = List<Node>()
-  for position in dependency_order(tables) {
+  for at, position in order {
+    invariant are_compiled_up_to(tables, order, at, names, nodes)
+
     table = tables[position]
     values = value_set(table)
-    nodes.push(compile_table(table, values, names, proof_only(tables)))
+    proof dependencies_are_compiled(tables, order, at, names, nodes)
+    node = compile_table(table, values, names, proof_only(tables))
+    spec earlier = names
     names.values_of[table.option] = values
+    proof one_more_table(tables, order, at, earlier, nodes, names, node)
+    nodes.push(node)
   }
 
   (names, Network { nodes })
@@ -141,6 +154,10 @@ fn needs_of(tables: [Table]) -> List<List<Size>> fails TableError {
 }
 
 fn value_set(table: Table) -> Set<Text> fails TableError {
+  claim if succeeds {
+    table.values.size > 0 and not has_repeat(table.values) and is_set_of(table.values, result)
+  }
+
   if table.values.is_empty() { fail :no_values(table.option) }
   numbered(table.values) catch Repeat { word } { fail :repeated_value(table.option, word) }
 }
@@ -152,6 +169,13 @@ fn compile_table(
   earlier: Names,
   all: ProofOnly<List<Table>>,
 ) -> Node fails TableError {
+  proved require is_set_of(table.values, values), has_dependencies(all, table, earlier)
+  claim if succeeds {
+    has_valid_rows(all, table) and is_node_of(table, values, earlier, result)
+  }
+
+  claim if fails error { is_fault_of(all, table, error) }
+
   options: List<Size> = table.depends_on.map(
     other => earlier.values_of.position(other) else panic("dependencies are compiled first")
   )
@@ -160,5 +184,58 @@ fn compile_table(
 
   // No row is missing, so the strides are at most the size of `ranks`, and can't overflow.
   parents = layout.parents(options, parent_values, values.size)
-  Node { value_count: values.size, parents, ranks }
+  node = Node { value_count: values.size, parents, ranks }
+  prove every setting: Setting {
+    every row in table.rows {
+      if selects(earlier, setting.values, table, row) {
+        has_ranking(node, setting.values, values, row.ranking)
+      }
+    }
+  } by {
+    context = Context { values: context_in(options, setting.values) }
+    prove is_numbered(parent_values, row.when, context.values)
+  }
+
+  node
+}
+
+// Whether the names and the nodes say what the tables do, and no more.
+pub spec fn are_compiled(tables: [Table], names: Names, nodes: [Node]) -> Bool {
+  nodes.size == names.values_of.size
+    and (every option, _ in names.values_of { has_table(tables, option) })
+    and every table in tables {
+      names.values_of.position(table.option) is some(option)
+        and is_compiled(table, names, option, nodes[option])
+    }
+}
+
+pub spec fn is_compiled(table: Table, names: Names, option: Int, node: Node) -> Bool {
+  0 <= option < names.values_of.size
+    and names.values_of.key_at(option) == table.option
+    and is_set_of(table.values, names.values_of.value_at(option))
+    and is_node_of(table, names.values_of.value_at(option), names, node)
+}
+
+// Whether, in every setting, the node has the ranking of the row that the setting selects.
+pub spec fn is_node_of(table: Table, values: Set<Text>, names: Names, node: Node) -> Bool {
+  node.value_count == values.size
+    and (every other in table.depends_on { names.values_of.has(other) })
+    and every setting: Setting {
+      every row in table.rows {
+        if selects(names, setting.values, table, row) {
+          has_ranking(node, setting.values, values, row.ranking)
+        }
+      }
+    }
+}
+
+pub spec fn selects(names: Names, setting: [Int], table: Table, row: Row) -> Bool {
+  row.when.size == table.depends_on.size
+    and every at, other in table.depends_on { names.value_name(setting, other) == row.when[at] }
+}
+
+pub spec fn has_ranking(node: Node, setting: [Int], values: Set<Text>, ranking: [Text]) -> Bool {
+  every value in 0..values.size {
+    is_place(ranking, values.key_at(value), node.rank(setting, value))
+  }
 }

@@ -54,3 +54,126 @@ proof fn circle_is_not_among(tables: [Table], order: [Size], count: Int, options
     }
   }
 }
+
+proof fn faults_are_invalid(tables: [Table]) {
+  claim every error: TableError {
+    if has_fault(tables, error) { not are_valid(tables) }
+  } by {
+    if error is :circular(names) {
+      options = Options { names }
+      prove is_circle(tables, options.names)
+    }
+  }
+}
+
+// Whether the first `count` tables in the order are valid, and have been compiled.
+spec fn are_compiled_up_to(
+  tables: [Table],
+  order: [Size],
+  count: Int,
+  names: Names,
+  nodes: [Node],
+) -> Bool {
+  count == nodes.size == names.values_of.size
+    and count <= order.size
+    and every option, node in nodes {
+      tables.get(order[option]) is some(table)
+        and is_valid(tables, table)
+        and is_compiled(table, names, option, node)
+    }
+}
+
+// Whether `names` has the values of each option that the table depends on.
+spec fn has_dependencies(tables: [Table], table: Table, names: Names) -> Bool {
+  every other in table.depends_on {
+    names.values_of.get(other) is some(values) and are_values_of(tables, other, values)
+  }
+}
+
+proof fn dependencies_are_compiled(
+  tables: [Table],
+  order: [Size],
+  count: Int,
+  names: Names,
+  nodes: [Node],
+) {
+  require are_linked(tables), has_dependencies_first(tables, order), count < order.size
+  require are_compiled_up_to(tables, order, count, names, nodes)
+  claim has_dependencies(tables, tables[order[count]], names)
+  claim not names.values_of.has(tables[order[count]].option)
+
+  prove every option in 0..count {
+    are_values_of(tables, tables[order[option]].option, names.values_of.value_at(option))
+  } by {
+    set_has_the_values(tables, tables[order[option]], names.values_of.value_at(option))
+  }
+}
+
+pub proof fn set_has_the_values(tables: [Table], table: Table, values: Set<Text>) {
+  require are_linked(tables),
+    tables.has(table),
+    table.values.size > 0,
+    is_set_of(table.values, values)
+  claim are_values_of(tables, table.option, values)
+}
+
+// Whether `later` is `earlier` with one more option at its end.
+spec fn has_one_more(earlier: Names, later: Names) -> Bool {
+  later.values_of.size == earlier.values_of.size + 1 and every option in 0..earlier.values_of.size {
+    later.values_of.key_at(option) == earlier.values_of.key_at(option)
+      and identical(later.values_of.value_at(option), earlier.values_of.value_at(option))
+  }
+}
+
+proof fn node_outlasts_names(
+  table: Table,
+  values: Set<Text>,
+  node: Node,
+  earlier: Names,
+  later: Names,
+) {
+  require has_one_more(earlier, later), is_node_of(table, values, earlier, node)
+  claim is_node_of(table, values, later, node)
+
+  prove every other in table.depends_on {
+    later.values_of.position(other) == earlier.values_of.position(other)
+  }
+
+  prove every setting: Setting {
+    every other in table.depends_on {
+      later.value_name(setting.values, other) == earlier.value_name(setting.values, other)
+    }
+  }
+}
+
+proof fn one_more_table(
+  tables: [Table],
+  order: [Size],
+  count: Int,
+  earlier: Names,
+  nodes: [Node],
+  later: Names,
+  node: Node,
+) {
+  require has_dependencies_first(tables, order), count < order.size
+  require are_compiled_up_to(tables, order, count, earlier, nodes), has_one_more(earlier, later)
+
+  spec table = tables[order[count]]
+  spec values = later.values_of.value_at(count)
+
+  require later.values_of.key_at(count) == table.option, is_valid(tables, table)
+  require is_set_of(table.values, values), is_node_of(table, values, earlier, node)
+
+  claim are_compiled_up_to(tables, order, count + 1, later, nodes + [node])
+
+  node_outlasts_names(table, values, node, earlier, later)
+  prove every option, done in nodes { is_compiled(tables[order[option]], later, option, done) } by {
+    node_outlasts_names(
+      tables[order[option]],
+      earlier.values_of.value_at(option),
+      done,
+      earlier,
+      later,
+    )
+  }
+}
