@@ -74,7 +74,7 @@ pub fn Names.setting(self, whole: Configuration) -> List<Size> fails Configurati
 
 pub fn Names.configuration(self, setting: [Size]) -> Configuration {
   require setting.size == @values_of.size
-  claim @numbers(result) == setting
+  claim @is_whole(result) and @numbers(result) == setting
   claim every option, value in setting {
     result.get(@values_of.key_at(option)) == @values_of.value_at(option).key_at(value)
   }

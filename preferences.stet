@@ -3,12 +3,18 @@
 
 pub module
 
-import ./chains
+part proofs/preferences
+
+import ./chains { Chain, Flip }
+import ./meaning { Steps, applies, improves_to, is_improvement, is_known, is_whole, prefers }
 import ./names as naming { Names }
-import ./network { Network }
+import ./network { Network, Node, Setting }
 import ./ordering
+import ./rows { are_values_of }
 import ./search
-import ./tables
+import ./tables { are_compiled, has_ranking, selects }
+import ./validity { are_valid, has_fault, has_row, has_value, is_context, is_ranking }
+import ./words { is_set_of }
 
 pub type Table = tables.Table
 pub type Row = tables.Row
@@ -36,35 +42,39 @@ BadCandidate is Shown {
   fn text(self) -> Text { "the candidate at position {@position}: {@problem}" }
 }
 
-// A set of tables that has passed its checks.
-pub type Preferences { names: Names, network: Network }
+// A set of tables that has passed its checks. `tables` holds them as the user wrote them, for the
+// claims alone.
+pub type Preferences { names: Names, network: Network, tables: ProofOnly<List<Table>> }
   where names.values_of.size == network.nodes.size,
     every option, node in network.nodes {
       node.value_count == names.values_of.value_at(option).size
     }
+  claim are_valid(@tables) and are_compiled(@tables, @names, @network.nodes)
 
 // Takes one table for each option, in any order. It refuses tables that depend on each other in a
 // circle, that lack a row, or that are otherwise malformed.
 pub fn Preferences.new(option_tables: [Table]) -> Preferences fails TableError {
+  claim succeeds == are_valid(option_tables)
+  claim if succeeds { result.tables == option_tables }
+  claim if fails error { has_fault(option_tables, error) }
+  claim terminates
+
   (names, network) = tables.compile(option_tables)
-  Preferences { names, network }
+  Preferences { names, network, tables: proof_only(option_tables) }
 }
 
 // Keeps the values in `fixed`, and gives every other option the value that its table ranks first.
 // The result beats every other configuration that has those fixed values.
 pub fn Preferences.complete(self, fixed: Configuration) -> Configuration fails ConfigurationError {
-  claim succeeds == @names.knows(fixed)
-  claim if succeeds { keeps(result, fixed) }
-  claim if succeeds {
-    every option, _ in @names.values_of { result.has(option) }
-  }
-
+  claim succeeds == is_known(@tables, fixed)
+  claim if succeeds { is_whole(@tables, result) and keeps(result, fixed) }
   claim if succeeds {
     every other: Configuration {
       if keeps(other, fixed) { not @beats(other, result) }
     }
   }
 
+  proof names_are_the_same(self, fixed)
   choices = @names.choices(fixed)
   setting = @network.complete(choices)
   prove every other: Configuration {
@@ -73,14 +83,22 @@ pub fn Preferences.complete(self, fixed: Configuration) -> Configuration fails C
     ordering.completion_is_unbeaten(@network, choices, setting, @names.numbers(other))
   }
 
-  @names.configuration(setting)
+  best = @names.configuration(setting)
+  proof names_are_the_same(self, best)
+  prove every other: Configuration {
+    if keeps(other, fixed) { not @beats(other, best) }
+  } by {
+    numbers_beat_too(self, other, best)
+  }
+
+  best
 }
 
 // Returns the candidates so that none comes after one that it beats. That takes no search, but a
 // candidate needn't beat those that follow it, since two can be incomparable.
 pub fn Preferences.order(self, candidates: [Configuration]) -> List<Configuration>
     fails BadCandidate {
-  claim succeeds == every candidate in candidates { @names.is_whole(candidate) }
+  claim succeeds == every candidate in candidates { is_whole(@tables, candidate) }
   claim if succeeds { is_permutation(result, candidates) }
   claim if succeeds {
     every later in 0..result.size {
@@ -95,7 +113,7 @@ pub fn Preferences.order(self, candidates: [Configuration]) -> List<Configuratio
 // other data about them.
 pub fn Preferences.order_positions(self, candidates: [Configuration]) -> List<Int>
     fails BadCandidate {
-  claim succeeds == every candidate in candidates { @names.is_whole(candidate) }
+  claim succeeds == every candidate in candidates { is_whole(@tables, candidate) }
   claim if succeeds { is_permutation(result, range_list(0, candidates.size)) }
   claim if succeeds {
     every later in 0..result.size {
@@ -103,6 +121,12 @@ pub fn Preferences.order_positions(self, candidates: [Configuration]) -> List<In
         not @beats(candidates[result[later]], candidates[result[earlier]])
       }
     }
+  }
+
+  prove every candidate in candidates {
+    is_whole(@tables, candidate) == @names.is_whole(candidate)
+  } by {
+    names_are_the_same(self, candidate)
   }
 
   var settings = List<List<Size>>()
@@ -117,6 +141,14 @@ pub fn Preferences.order_positions(self, candidates: [Configuration]) -> List<In
     })
   }
 
+  prove every a in 0..candidates.size {
+    every b in 0..candidates.size {
+      if @beats(candidates[a], candidates[b]) { chains.beats(@network, settings[a], settings[b]) }
+    }
+  } by {
+    numbers_beat_too(self, candidates[a], candidates[b])
+  }
+
   ordering.best_first(@network, settings)
 }
 
@@ -128,7 +160,7 @@ pub fn Preferences.compare(
   second: Configuration,
   budget: Size = default_budget,
 ) -> Comparison fails ConfigurationError {
-  claim succeeds == (@names.is_whole(first) and @names.is_whole(second))
+  claim succeeds == (is_whole(@tables, first) and is_whole(@tables, second))
   claim if succeeds { (result is :same) == (first == second) }
   claim if succeeds {
     match result {
@@ -142,9 +174,18 @@ pub fn Preferences.compare(
   claim search.make_flip.calls.size <= budget
   claim if succeeds and result is :undecided { search.make_flip.calls.size == budget }
 
+  proof {
+    names_are_the_same(self, first)
+    names_are_the_same(self, second)
+  }
+
   (a, b) = (@names.setting(first), @names.setting(second))
   if first == second { return :same }
-  proof naming.numbers_tell_apart(@names, first, second)
+  proof {
+    naming.numbers_tell_apart(@names, first, second)
+    numbers_beat_too(self, first, second)
+    numbers_beat_too(self, second, first)
+  }
 
   is_first_ahead = ordering.comes_first(@network, a, b)
   outcome = if is_first_ahead {
@@ -157,6 +198,12 @@ pub fn Preferences.compare(
     :found(flips) => {
       chain = flips.map(flip => @names.step(flip))
       prove chain.filter_map(step => @names.flip(step)) == flips
+      proof if is_first_ahead {
+        numbered_chain_is_chain(self, second, chain, first)
+      } else {
+        numbered_chain_is_chain(self, first, chain, second)
+      }
+
       if is_first_ahead { :better(chain) } else { :worse(chain) }
     }
     :no_chain => :incomparable
@@ -171,14 +218,12 @@ pub spec fn Preferences.is_chain(
   steps: [Step],
   better: Configuration,
 ) -> Bool {
-  flips = steps.filter_map(step => @names.flip(step))
-  flips.size == steps.size
-    and chains.leads(@network, @names.numbers(worse), flips, @names.numbers(better))
+  improves_to(@tables, SpecMap.of(worse), steps, better)
 }
 
 // Whether a chain of one or more single improvements leads from `worse` to `better`.
 pub spec fn Preferences.beats(self, better: Configuration, worse: Configuration) -> Bool {
-  chains.beats(@network, @names.numbers(better), @names.numbers(worse))
+  meaning.beats(@tables, better, worse)
 }
 
 pub spec fn keeps(configuration: Configuration, fixed: Configuration) -> Bool {

@@ -1,0 +1,59 @@
+// What a user's tables say about configurations. The public claims are stated in these terms. Like
+// validity.stet, it's written by name, and uses nothing that the code works out.
+
+import ./names { Configuration, Step }
+import ./tables { Row, Table }
+import ./validity { has_value }
+
+// Whether every option and value in the configuration is in the tables.
+pub spec fn is_known(tables: [Table], configuration: Configuration) -> Bool {
+  every option, value in configuration { has_value(tables, option, value) }
+}
+
+pub spec fn is_whole(tables: [Table], configuration: Configuration) -> Bool {
+  is_known(tables, configuration) and every table in tables { configuration.has(table.option) }
+}
+
+// Whether the row's `when` has the values that the table's dependencies have now.
+pub spec fn applies(table: Table, row: Row, now: SpecMap<Text, Text>) -> Bool {
+  row.when.size == table.depends_on.size
+    and every at, other in table.depends_on { now.get(other) == row.when[at] }
+}
+
+// Whether the ranking lists `better` before `worse`.
+pub spec fn prefers(ranking: [Text], better: Text, worse: Text) -> Bool {
+  any later, value in ranking {
+    value == worse and any earlier in 0..later { ranking[earlier] == better }
+  }
+}
+
+// Whether the step starts from its option's present value, and the row that applies prefers the new
+// one.
+pub spec fn is_improvement(tables: [Table], now: SpecMap<Text, Text>, step: Step) -> Bool {
+  now.get(step.option) == step.from and any table in tables {
+    table.option == step.option and any row in table.rows {
+      applies(table, row, now) and prefers(row.ranking, step.to, step.from)
+    }
+  }
+}
+
+// Whether the steps turn `now` into `goal`, and each one is an improvement when it's made.
+pub spec fn improves_to(
+  tables: [Table],
+  now: SpecMap<Text, Text>,
+  steps: [Step],
+  goal: Configuration,
+) -> Bool {
+  step = steps.first() else return now == SpecMap.of(goal)
+  is_improvement(tables, now, step)
+    and improves_to(tables, now.with_entry(step.option, step.to), steps[1..], goal)
+}
+
+// Lets a claim be about every list of steps, with no limit on its size.
+pub spec data Steps { all: List<Step> }
+
+pub spec fn beats(tables: [Table], better: Configuration, worse: Configuration) -> Bool {
+  any steps: Steps {
+    steps.all.size > 0 and improves_to(tables, SpecMap.of(worse), steps.all, better)
+  }
+}
