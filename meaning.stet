@@ -20,6 +20,15 @@ pub spec fn applies(table: Table, row: Row, now: SpecMap<Text, Text>) -> Bool {
     and every at, other in table.depends_on { now.get(other) == row.when[at] }
 }
 
+// Whether the table's option has the value that comes first in the row that applies.
+pub spec fn has_first_choice(table: Table, configuration: Configuration) -> Bool {
+  any row in table.rows {
+    applies(table, row, SpecMap.of(configuration))
+      and row.ranking.first() is some(value)
+      and configuration.get(table.option) == value
+  }
+}
+
 // Whether the ranking lists `better` before `worse`.
 pub spec fn prefers(ranking: [Text], better: Text, worse: Text) -> Bool {
   any later, value in ranking {

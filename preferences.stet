@@ -6,7 +6,9 @@ pub module
 part proofs/preferences
 
 import ./chains { Chain, Flip }
-import ./meaning { Steps, applies, improves_to, is_improvement, is_known, is_whole, prefers }
+import ./meaning {
+  Steps, applies, has_first_choice, improves_to, is_improvement, is_known, is_whole, prefers,
+}
 import ./names as naming { Names }
 import ./network { Network, Node, Setting }
 import ./ordering
@@ -69,8 +71,20 @@ pub fn Preferences.complete(self, fixed: Configuration) -> Configuration fails C
   claim succeeds == is_known(@tables, fixed)
   claim if succeeds { is_whole(@tables, result) and keeps(result, fixed) }
   claim if succeeds {
+    every table in @tables { fixed.has(table.option) or has_first_choice(table, result) }
+  }
+
+  claim if succeeds {
     every other: Configuration {
       if keeps(other, fixed) { not @beats(other, result) }
+    }
+  }
+
+  claim if succeeds {
+    every other: Configuration {
+      if is_whole(@tables, other) and keeps(other, fixed) and other != result {
+        @beats(result, other)
+      }
     }
   }
 
@@ -89,6 +103,17 @@ pub fn Preferences.complete(self, fixed: Configuration) -> Configuration fails C
     if keeps(other, fixed) { not @beats(other, best) }
   } by {
     numbers_beat_too(self, other, best)
+  }
+
+  prove every table in @tables { fixed.has(table.option) or has_first_choice(table, best) } by {
+    rank_0_is_first_choice(self, best, table)
+  }
+
+  prove every other: Configuration {
+    if is_whole(@tables, other) and keeps(other, fixed) and other != best { @beats(best, other) }
+  } by {
+    names_are_the_same(self, other)
+    first_choices_win(self, best, other)
   }
 
   best

@@ -15,7 +15,7 @@ spec fn precedes(network: Network, a: [Int], b: [Int]) -> Bool {
   any option in 0..a.size { wins_at(network, a, b, option) }
 }
 
-proof fn same_row(network: Network, a: [Int], b: [Int], option: Int) {
+pub proof fn same_row(network: Network, a: [Int], b: [Int], option: Int) {
   require a.size == b.size == network.nodes.size and 0 <= option < a.size
   require every earlier in 0..option { a[earlier] == b[earlier] }
   claim row_start(network.nodes[option].parents, a) == row_start(network.nodes[option].parents, b)
