@@ -22,7 +22,15 @@ pub fn end_to_end(
     is_in_range(parent_values, context) and row.size == width
   }
 
+  proved require every _, row in rows {
+    every rank in row { rank < width }
+  }
+
   claim if succeeds { has_every_context(rows, parent_values) }
+  claim if succeeds {
+    every rank in result { rank < width }
+  }
+
   claim if succeeds { result.size == context_count(parent_values, 0) * width }
   claim if succeeds {
     every context, row in rows {
@@ -39,7 +47,7 @@ pub fn end_to_end(
   var ranks = List<Size>(), context = List.filled(parent_values.size, Size(0))
   proof zeros_come_first(parent_values, context, 0)
   loop {
-    invariant is_in_range(parent_values, context)
+    invariant is_in_range(parent_values, context) and every rank in ranks { rank < width }
     invariant is_laid_out(rows, parent_values, width, row_number(parent_values, context, 0), ranks)
     decreases context_count(parent_values, 0) - row_number(parent_values, context, 0)
 
@@ -86,6 +94,9 @@ fn advance(edit context: [Size], parent_values: [Set<Text>]) -> Bool {
 // Gives each option the stride that leads to the rows that `end_to_end` laid out.
 pub fn parents(options: [Size], parent_values: [Set<Text>], width: Size) -> List<Parent> {
   require options.size == parent_values.size
+  proved require every values in parent_values { values.size > 0 }
+  proved require context_count(parent_values, 0) * width <= 1 << 56
+  claim never panics
   claim every parent in result { options.has(parent.option) }
   claim every setting: Setting {
     row_start(result, setting.values)
@@ -102,6 +113,8 @@ pub fn parents(options: [Size], parent_values: [Set<Text>], width: Size) -> List
     }
 
     parents.push(Parent { option, stride })
+    proof later_parents_have_fewer(parent_values, at)
+    prove context_count(parent_values, at) * width <= context_count(parent_values, 0) * width
     stride *= parent_values[at].size
   }
 

@@ -60,6 +60,7 @@ pub fn Preferences.new(option_tables: [Table]) -> Preferences fails TableError {
   claim if succeeds { result.tables == option_tables }
   claim if fails error { has_fault(option_tables, error) }
   claim terminates
+  claim never panics
 
   (names, network) = tables.compile(option_tables)
   Preferences { names, network, tables: proof_only(option_tables) }

@@ -21,6 +21,10 @@ pub fn ranks_in_order(
   proved require is_set_of(table.values, values), are_parent_values(all, table, parent_values)
   claim if succeeds { has_valid_rows(all, table) }
   claim if succeeds { result.size == context_count(parent_values, 0) * values.size }
+  claim if succeeds {
+    every rank in result { rank < values.size }
+  }
+
   claim if succeeds { has_ranks_of(table, values, parent_values, result) }
   claim if fails error { is_fault_of(all, table, error) }
 

@@ -174,7 +174,12 @@ fn compile_table(
     has_valid_rows(all, table) and is_node_of(table, values, earlier, result)
   }
 
+  claim if succeeds {
+    every parent in result.parents { parent.option < earlier.values_of.size }
+  }
+
   claim if fails error { is_fault_of(all, table, error) }
+  claim never panics
 
   options: List<Size> = table.depends_on.map(
     other => earlier.values_of.position(other) else panic("dependencies are compiled first")

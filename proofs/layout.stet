@@ -24,6 +24,13 @@ spec fn is_laid_out(
     }
 }
 
+proof fn later_parents_have_fewer(parent_values: [Set<Text>], from: Int) {
+  require 0 <= from <= parent_values.size, every values in parent_values { values.size > 0 }
+  claim context_count(parent_values, from) <= context_count(parent_values, 0)
+
+  if from > 0 { later_parents_have_fewer(parent_values, from - 1) }
+}
+
 proof fn row_number_is_in_range(parent_values: [Set<Text>], context: [Int], from: Int) {
   require is_in_range(parent_values, context), 0 <= from <= context.size
   decreases context.size - from

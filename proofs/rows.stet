@@ -3,7 +3,7 @@
 part of rows
 
 spec fn are_places(ranking: [Text], values: Set<Text>, ranks: [Size]) -> Bool {
-  ranks.size == values.size
+  ranks.size == ranking.size == values.size
     and every value, rank in ranks { is_place(ranking, values.key_at(value), rank) }
 }
 
