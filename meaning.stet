@@ -1,9 +1,9 @@
 // What a user's tables say about configurations. The public claims are stated in these terms. Like
 // validity.stet, it's written by name, and uses nothing that the code works out.
 
-import ./names { Configuration, Step }
+import ./names { Configuration, ConfigurationError, Step }
 import ./tables { Row, Table }
-import ./validity { has_value }
+import ./validity { has_table, has_value }
 
 // Whether every option and value in the configuration is in the tables.
 pub spec fn is_known(tables: [Table], configuration: Configuration) -> Bool {
@@ -12,6 +12,21 @@ pub spec fn is_known(tables: [Table], configuration: Configuration) -> Bool {
 
 pub spec fn is_whole(tables: [Table], configuration: Configuration) -> Bool {
   is_known(tables, configuration) and every table in tables { configuration.has(table.option) }
+}
+
+// Whether the configuration really has the problem that the error describes.
+pub spec fn has_problem(
+  tables: [Table],
+  configuration: Configuration,
+  error: ConfigurationError,
+) -> Bool {
+  match error {
+    :unknown_option(option) => configuration.has(option) and not has_table(tables, option)
+    :unknown_value(option, value) => configuration.get(option) == value
+      and has_table(tables, option)
+      and not has_value(tables, option, value)
+    :missing_option(option) => has_table(tables, option) and not configuration.has(option)
+  }
 }
 
 // Whether the row's `when` has the values that the table's dependencies have now.

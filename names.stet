@@ -35,6 +35,10 @@ pub data Names { values_of: Map<Text, Set<Text>> }
 // Returns the number of each option's value, or none for an option that hasn't been chosen.
 pub fn Names.choices(self, partial: Configuration) -> List<Size?> fails ConfigurationError {
   claim succeeds == @knows(partial)
+  claim if fails error {
+    @has_problem(partial, error) and error is not :missing_option(_)
+  }
+
   claim if succeeds { result.size == @values_of.size }
   claim if succeeds {
     every name, value in partial {
@@ -62,6 +66,7 @@ pub fn Names.choices(self, partial: Configuration) -> List<Size?> fails Configur
 
 pub fn Names.setting(self, whole: Configuration) -> List<Size> fails ConfigurationError {
   claim succeeds == @is_whole(whole)
+  claim if fails error { @has_problem(whole, error) }
   claim if succeeds { result == @numbers(whole) }
 
   var setting = List<Size>()
@@ -113,6 +118,20 @@ pub spec fn Names.knows(self, configuration: Configuration) -> Bool {
 pub spec fn Names.is_whole(self, configuration: Configuration) -> Bool {
   @knows(configuration)
     and every option in 0..@values_of.size { configuration.has(@values_of.key_at(option)) }
+}
+
+pub spec fn Names.has_problem(
+  self,
+  configuration: Configuration,
+  error: ConfigurationError,
+) -> Bool {
+  match error {
+    :unknown_option(option) => configuration.has(option) and not @values_of.has(option)
+    :unknown_value(option, value) => configuration.get(option) == value
+      and @values_of.get(option) is some(values)
+      and not values.has(value)
+    :missing_option(option) => @values_of.has(option) and not configuration.has(option)
+  }
 }
 
 // The setting that a whole configuration stands for.

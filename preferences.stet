@@ -7,7 +7,8 @@ part proofs/preferences
 
 import ./chains { Chain, Flip }
 import ./meaning {
-  Steps, applies, has_first_choice, improves_to, is_improvement, is_known, is_whole, prefers,
+  Steps, applies, has_first_choice, has_problem, improves_to, is_improvement, is_known, is_whole,
+  prefers,
 }
 import ./names as naming { Names }
 import ./network { Network, Node, Setting }
@@ -70,6 +71,10 @@ pub fn Preferences.new(option_tables: [Table]) -> Preferences fails TableError {
 // The result beats every other configuration that has those fixed values.
 pub fn Preferences.complete(self, fixed: Configuration) -> Configuration fails ConfigurationError {
   claim succeeds == is_known(@tables, fixed)
+  claim if fails error {
+    has_problem(@tables, fixed, error) and error is not :missing_option(_)
+  }
+
   claim if succeeds { is_whole(@tables, result) and keeps(result, fixed) }
   claim if succeeds {
     every table in @tables { fixed.has(table.option) or has_first_choice(table, result) }
@@ -125,6 +130,7 @@ pub fn Preferences.complete(self, fixed: Configuration) -> Configuration fails C
 pub fn Preferences.order(self, candidates: [Configuration]) -> List<Configuration>
     fails BadCandidate {
   claim succeeds == every candidate in candidates { is_whole(@tables, candidate) }
+  claim if fails bad { @is_first_bad(candidates, bad) }
   claim if succeeds { is_permutation(result, candidates) }
   claim if succeeds {
     every later in 0..result.size {
@@ -140,6 +146,7 @@ pub fn Preferences.order(self, candidates: [Configuration]) -> List<Configuratio
 pub fn Preferences.order_positions(self, candidates: [Configuration]) -> List<Int>
     fails BadCandidate {
   claim succeeds == every candidate in candidates { is_whole(@tables, candidate) }
+  claim if fails bad { @is_first_bad(candidates, bad) }
   claim if succeeds { is_permutation(result, range_list(0, candidates.size)) }
   claim if succeeds {
     every later in 0..result.size {
@@ -163,6 +170,7 @@ pub fn Preferences.order_positions(self, candidates: [Configuration]) -> List<In
     }
 
     settings.push(@names.setting(candidate) catch problem {
+      proof names_are_the_same(self, candidate)
       fail BadCandidate { position, problem }
     })
   }
@@ -187,6 +195,10 @@ pub fn Preferences.compare(
   budget: Size = default_budget,
 ) -> Comparison fails ConfigurationError {
   claim succeeds == (is_whole(@tables, first) and is_whole(@tables, second))
+  claim if fails error {
+    has_problem(@tables, first, error) or has_problem(@tables, second, error)
+  }
+
   claim if succeeds { (result is :same) == (first == second) }
   claim if succeeds {
     match result {
@@ -250,6 +262,12 @@ pub spec fn Preferences.is_chain(
 // Whether a chain of one or more single improvements leads from `worse` to `better`.
 pub spec fn Preferences.beats(self, better: Configuration, worse: Configuration) -> Bool {
   meaning.beats(@tables, better, worse)
+}
+
+pub spec fn Preferences.is_first_bad(self, candidates: [Configuration], bad: BadCandidate) -> Bool {
+  candidates.get(bad.position) is some(candidate)
+    and has_problem(@tables, candidate, bad.problem)
+    and every earlier in 0..bad.position { is_whole(@tables, candidates[earlier]) }
 }
 
 pub spec fn keeps(configuration: Configuration, fixed: Configuration) -> Bool {

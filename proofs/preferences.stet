@@ -13,6 +13,9 @@ proof fn names_are_the_same(preferences: Preferences, configuration: Configurati
   spec (written, names) = (preferences.tables, preferences.names)
   claim meaning.is_known(written, configuration) == names.knows(configuration)
   claim meaning.is_whole(written, configuration) == names.is_whole(configuration)
+  claim every error: ConfigurationError {
+    has_problem(written, configuration, error) == names.has_problem(configuration, error)
+  }
 
   sets_have_the_values(preferences)
 }
