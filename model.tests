@@ -46,6 +46,25 @@ pub fn is_chain(
   current == better
 }
 
+// Whether `a` has the preferred value at the first option on which the two differ, taking the
+// tables in their order, with each one's dependencies moved ahead of it.
+pub fn goes_before(tables: [Table], a: Configuration, b: Configuration) -> Bool {
+  in_order = tables.flat_map(table => after_dependencies(tables, table))
+  first = in_order.first_where(table => a[table.option] != b[table.option]) else return false
+  preferred_values(first, b).has(a[first.option])
+}
+
+fn after_dependencies(tables: [Table], table: Table) -> List<Table> {
+  earlier = table.depends_on.flat_map(option => {
+    after_dependencies(
+      tables,
+      tables.first_where(other => other.option == option) else panic("a table is missing"),
+    )
+  })
+
+  earlier + [table]
+}
+
 // Every configuration, and for each the positions of those that beat it.
 pub data World { all: List<Configuration>, beaten_by: List<Set<Int>> }
 

@@ -1,5 +1,5 @@
 import random
-import ./model { World, all_configurations, is_chain, large_tables, random_tables }
+import ./model { World, all_configurations, goes_before, is_chain, large_tables, random_tables }
 import ./samples { digits, follower, independent }
 
 fn film() -> Preferences {
@@ -181,4 +181,29 @@ test "between incomparable candidates, the earlier table decides" {
   candidates = [digits("011"), digits("100")]
   expect Preferences.new([a, b, c]).order_positions(candidates) == [1, 0]
   expect Preferences.new([b, a, c]).order_positions(candidates) == [0, 1]
+}
+
+test "the first option that differs decides the order, and equal candidates keep theirs" (
+  seed: u32,
+) {
+  var rng = random.new(seed)
+  tables = random_tables(edit rng, 64)
+  (preferences, all) = (Preferences.new(tables), all_configurations(tables))
+  candidates = List.filled_by(40, _ => copy all[rng.below(all.size)])
+
+  positions = preferences.order_positions(candidates)
+  expect preferences.order(candidates) == positions.map(position => candidates[position])
+  for at in 1..positions.size {
+    (a, b) = (positions[at - 1], positions[at])
+    expect if candidates[a] == candidates[b] {
+      a < b
+    } else {
+      goes_before(tables, candidates[a], candidates[b])
+    }
+  }
+}
+
+test "each problem with a configuration prints as a sentence" {
+  expect "{ConfigurationError.unknown_option("sound")}" == "there's no option named sound"
+  expect "{ConfigurationError.unknown_value("audio", "loud")}" == "audio has no value named loud"
 }

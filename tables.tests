@@ -191,3 +191,13 @@ test "names have to be known, and can't be repeated" {
   expect refusal([Table { ..switch("a"), values: ["on", "on"] }])
     == "a lists the value on more than once"
 }
+
+test "a row's fault prints as a sentence that names the row" {
+  when: List<Text> = ["fish", "spring"]
+  expect "{TableError.missing_row("drink", when)}"
+    == "the row for drink when fish, spring is missing"
+  expect "{TableError.bad_ranking("drink", when)}"
+    == "the row for drink when fish, spring has to rank each value exactly once"
+  expect "{TableError.bad_condition("drink", when)}"
+    == "the row for drink when fish, spring needs one value of each option that it depends on, in order"
+}
