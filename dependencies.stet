@@ -24,16 +24,15 @@ pub fn needs_first(needs: [List<Size>]) -> List<Size> fails Circle {
   var path = List<Size>(), met = List.filled(needs.size, Size(0))
   for first in 0..needs.size {
     invariant path.is_empty() and is_tracked(needs, progress, path, order)
-    invariant are_met(needs, progress, met) and has_needs_first(needs, progress, order)
     invariant every done in 0..first { progress[done] is not :unseen }
 
     if progress[first] is not :unseen { continue }
     progress[first] = :waiting(0)
     path.push(first)
     while path.last() is some(item) {
+      // A need that's already waiting in the path closes a circle.
       invariant is_tracked(needs, progress, path, order) and is_path(needs, path)
       invariant are_met(needs, progress, met) and has_needs_first(needs, progress, order)
-      invariant every done in 0..=first { progress[done] is not :unseen }
       decreases (2 * progress.count(state => state is :unseen) + path.size, unmet(needs, path, met))
 
       if needs[item].get(met[item]) is some(other) {

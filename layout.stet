@@ -47,7 +47,7 @@ pub fn end_to_end(
   var ranks = List<Size>(), context = List.filled(parent_values.size, Size(0))
   proof zeros_come_first(parent_values, context, 0)
   loop {
-    invariant is_in_range(parent_values, context) and every rank in ranks { rank < width }
+    // Each context before this one has a row, and that row is in its place.
     invariant is_laid_out(rows, parent_values, width, row_number(parent_values, context, 0), ranks)
     decreases context_count(parent_values, 0) - row_number(parent_values, context, 0)
 
@@ -70,17 +70,11 @@ fn advance(edit context: [Size], parent_values: [Set<Text>]) -> Bool {
     == if result { row_number(parent_values, context, 0) } else { context_count(parent_values, 0) }
 
   for at in reverse 0..context.size {
-    invariant context.size == parent_values.size
-    invariant every other, value in context {
-      value == if other < at { (old context)[other] } else { 0 }
-    }
-
     invariant row_number(parent_values, old context, at) + 1 == context_count(parent_values, at)
 
     context[at] += 1
     if context[at] < parent_values[at].size {
       proof zeros_come_first(parent_values, context, at + 1)
-      prove row_number(parent_values, context, at) == row_number(parent_values, old context, at) + 1
       proof same_start(parent_values, context, old context, at)
       return true
     }
@@ -107,14 +101,9 @@ pub fn parents(options: [Size], parent_values: [Set<Text>], width: Size) -> List
   for at, option in reverse options {
     invariant stride == context_count(parent_values, at) * width
     invariant every parent in parents { options.has(parent.option) }
-    invariant every setting: Setting {
-      row_start(parents, setting.values)
-        == row_number(parent_values, context_in(options, setting.values), at) * width
-    }
 
     parents.push(Parent { option, stride })
     proof later_parents_have_fewer(parent_values, at)
-    prove context_count(parent_values, at) * width <= context_count(parent_values, 0) * width
     stride *= parent_values[at].size
   }
 

@@ -5,7 +5,7 @@ pub module
 
 part proofs/preferences
 
-import ./chains { Chain, Flip }
+import ./chains { Flip }
 import ./meaning {
   Steps, applies, has_first_choice, has_problem, improves_to, is_improvement, is_known, is_whole,
   prefers,
@@ -156,11 +156,7 @@ pub fn Preferences.order_positions(self, candidates: [Configuration]) -> List<In
     }
   }
 
-  prove every candidate in candidates {
-    is_whole(@tables, candidate) == @names.is_whole(candidate)
-  } by {
-    names_are_the_same(self, candidate)
-  }
+  prove every candidate in candidates { is_whole(@tables, candidate) == @names.is_whole(candidate) }
 
   var settings = List<List<Size>>()
   for position, candidate in candidates {

@@ -2,9 +2,7 @@
 
 part proofs/rows
 
-import ./layout {
-  Context, Gap, context_count, has_context, has_every_context, has_row_at, is_in_range, row_number,
-}
+import ./layout { Context, Gap, context_count, has_every_context, is_in_range, row_number }
 import ./tables { Row, Table, TableError }
 import ./validity {
   has_repeat, has_row, has_valid_rows, has_value, is_context, is_fault_of, is_ranking,
@@ -75,15 +73,10 @@ fn by_context(
   for at, row in table.rows {
     invariant are_entries(table.rows[..at], values, parent_values, rows)
     invariant table.rows[..at].all_distinct(done => done.when)
-    invariant every done in table.rows[..at] {
-      is_context(all, table, done.when) and is_ranking(table, done.ranking)
-    }
 
     context = context_of(row, parent_values) else fail :bad_condition(table.option, row.when)
     prove every done in 0..at {
       (table.rows[done].when == row.when) == (rows.key_at(done) == context)
-    } by {
-      numbering_is_exact(parent_values, table.rows[done].when, rows.key_at(done), row.when, context)
     }
 
     if rows.has(context) { fail :repeated_row(table.option, row.when) }

@@ -20,8 +20,10 @@ pub fn find_chain(network: Network, start: [Size], goal: [Size], budget: Size) -
   // Improvements never lead in a circle, so only the dead ends have to be remembered.
   var setting = copy start, chain = List<Flip>(), dead_ends = Set<List<Int>>(), tried = 0
   while setting != goal {
-    // The chain so far is valid, and nothing that's been given up on could reach the goal.
+    // The chain so far is valid.
     invariant leads(network, start, chain, setting)
+
+    // Nothing that's been given up on could reach the goal.
     invariant network.allows(setting) and are_dead_ends(network, dead_ends, goal)
     invariant chain.size <= tried <= budget and make_flip.calls.size == tried
     decreases 2 * (budget - tried) + chain.size

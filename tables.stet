@@ -136,7 +136,6 @@ fn needs_of(tables: [Table]) -> List<List<Size>> fails TableError {
     }
 
     _ = numbered(table.depends_on) catch Repeat { word } {
-      prove is_fault_of(tables, table, :repeated_dependency(table.option, word))
       fail :repeated_dependency(table.option, word)
     }
 

@@ -1,7 +1,7 @@
 // Which lists of tables are valid, and what each refusal means. It's written by name, from the
 // spec, and uses nothing that the code works out.
 
-import ./tables { Row, Table, TableError }
+import ./tables { Table, TableError }
 
 // Whether the tables are well formed, and have no circle and no missing row.
 pub spec fn are_valid(tables: [Table]) -> Bool {

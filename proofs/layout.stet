@@ -48,7 +48,6 @@ proof fn row_numbers_differ(parent_values: [Set<Text>], a: [Int], b: [Int], from
 
   if from < a.size {
     row_number_is_in_range(parent_values, a, from + 1)
-    row_number_is_in_range(parent_values, b, from + 1)
     row_numbers_differ(parent_values, a, b, from + 1)
   }
 }
@@ -97,12 +96,6 @@ proof fn one_more_row(
   } by {
     row_numbers_differ(parent_values, context.values, next, 0)
   }
-
-  prove every context, _ in rows {
-    if row_number(parent_values, context, 0) == count { context == next }
-  } by {
-    row_numbers_differ(parent_values, context, next, 0)
-  }
 }
 
 proof fn all_rows_are_in(
@@ -121,7 +114,5 @@ proof fn all_rows_are_in(
 
   claim every context, row in rows {
     has_row_at(ranks, row_number(parent_values, context, 0) * width, row)
-  } by {
-    row_number_is_in_range(parent_values, context, 0)
   }
 }

@@ -16,8 +16,6 @@ proof fn names_are_the_same(preferences: Preferences, configuration: Configurati
   claim every error: ConfigurationError {
     has_problem(written, configuration, error) == names.has_problem(configuration, error)
   }
-
-  sets_have_the_values(preferences)
 }
 
 proof fn sets_have_the_values(preferences: Preferences) {
@@ -25,8 +23,6 @@ proof fn sets_have_the_values(preferences: Preferences) {
   claim every table in written {
     names.values_of.get(table.option) is some(values)
       and are_values_of(written, table.option, values)
-  } by {
-    tables.set_has_the_values(written, table, names.values_of[table.option])
   }
 }
 
@@ -44,13 +40,6 @@ proof fn only_numbers_stand_for(
   require stands_for(names, setting, now)
   claim if now == SpecMap.of(goal) { setting == names.numbers(goal) }
   claim if names.is_whole(goal) and setting == names.numbers(goal) { now == SpecMap.of(goal) }
-
-  if names.is_whole(goal) { numbers_stand_for(names, goal) }
-  if now == SpecMap.of(goal) {
-    prove every option in 0..setting.size { setting[option] == names.numbers(goal)[option] } by {
-      prove goal.get(names.values_of.key_at(option)) == now.get(names.values_of.key_at(option))
-    }
-  }
 }
 
 // Some row applies, and the node has the ranking of any that does.
@@ -136,10 +125,6 @@ proof fn step_matches_flip(
       }
     } by {
       ranks_follow_the_ranking(table, values, network.nodes[option], setting, row.ranking, step)
-    }
-
-    prove every other in written {
-      if other.option == step.option { other == table }
     }
   }
 }
@@ -227,13 +212,6 @@ proof fn numbers_beat_too(preferences: Preferences, better: Configuration, worse
     }
   } by {
     steps_match_flips(preferences, names.numbers(worse), SpecMap.of(worse), steps.all, better)
-    chain = Chain { flips: steps.all.filter_map(step => names.flip(step)) }
-    prove chains.leads(
-      preferences.network,
-      names.numbers(worse),
-      chain.flips,
-      names.numbers(better),
-    )
   }
 }
 
@@ -321,9 +299,8 @@ proof fn first_choices_are_reached(
   claim can_reach(written, now, best)
 
   if option == setting.size {
+    // Nothing differs any more, so it takes no steps.
     only_numbers_stand_for(names, setting, now, best)
-    empty = Steps { all: [] }
-    prove improves_to(written, now, empty.all, best)
   } else if setting[option] == goal[option] {
     first_choices_are_reached(preferences, best, setting, now, option + 1)
   } else {
@@ -336,12 +313,9 @@ proof fn first_choices_are_reached(
       to: values.key_at(flip.to),
     }
 
-    prove names.flip(step) == flip
     ordering.same_row(network, setting, goal, option)
     ranks_are_not_tied(preferences, best, option, flip.from, flip.to)
-    prove chains.improves(network, setting, flip)
     step_matches_flip(preferences, setting, now, step)
-    flip_stands_for_step(names, setting, now, step, flip)
     next = now.with_entry(step.option, step.to)
     first_choices_are_reached(preferences, best, chains.flipped(setting, flip), next, option + 1)
     prove every rest: Steps {
@@ -363,5 +337,4 @@ proof fn first_choices_win(preferences: Preferences, best: Configuration, other:
 
   numbers_stand_for(names, other)
   first_choices_are_reached(preferences, best, names.numbers(other), SpecMap.of(other), 0)
-  prove SpecMap.of(other) != SpecMap.of(best)
 }

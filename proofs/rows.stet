@@ -32,15 +32,6 @@ proof fn numbering_is_exact(
 
   prove every at in 0..a.size { (a[at] == b[at]) == (a_context[at] == b_context[at]) } by {
     prove parent_values[at].position(a[at]) == a_context[at]
-    prove parent_values[at].position(b[at]) == b_context[at]
-  }
-
-  if a == b {
-    prove every at in 0..a.size { a_context[at] == b_context[at] }
-  }
-
-  if a_context == b_context {
-    prove every at in 0..a.size { a[at] == b[at] }
   }
 }
 
@@ -75,10 +66,4 @@ proof fn context_has_row(
   }
 
   prove is_numbered(parent_values, when, context.values)
-  prove has_context(rows, context.values)
-  prove every at, row in table.rows {
-    if rows.key_at(at) == context.values { row.when == when }
-  } by {
-    numbering_is_exact(parent_values, row.when, rows.key_at(at), when, context.values)
-  }
 }

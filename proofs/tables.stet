@@ -35,7 +35,6 @@ proof fn order_rules_out_circles(tables: [Table], order: [Size]) {
   prove every options: Options { not is_circle(tables, options.names) } by {
     if is_circle(tables, options.names) {
       circle_is_not_among(tables, order, order.size, options.names)
-      prove is_among(tables, order, order.size, options.names[options.names.size - 1])
     }
   }
 }
@@ -45,24 +44,12 @@ proof fn circle_is_not_among(tables: [Table], order: [Size], count: Int, options
   require 0 <= count <= order.size
   claim every option in options { not is_among(tables, order, count, option) }
 
-  if count > 0 {
-    circle_is_not_among(tables, order, count - 1, options)
-    prove every at, option in options { tables[order[count - 1]].option != option } by {
-      next = options[if at + 1 < options.size { at + 1 } else { 0 }]
-      prove depends(tables, option, next)
-      prove not is_among(tables, order, count - 1, next)
-    }
-  }
+  if count > 0 { circle_is_not_among(tables, order, count - 1, options) }
 }
 
 proof fn faults_are_invalid(tables: [Table]) {
   claim every error: TableError {
     if has_fault(tables, error) { not are_valid(tables) }
-  } by {
-    if error is :circular(names) {
-      options = Options { names }
-      prove is_circle(tables, options.names)
-    }
   }
 }
 
@@ -101,20 +88,6 @@ proof fn dependencies_are_compiled(
   require are_compiled_up_to(tables, order, count, names, nodes)
   claim has_dependencies(tables, tables[order[count]], names)
   claim not names.values_of.has(tables[order[count]].option)
-
-  prove every option in 0..count {
-    are_values_of(tables, tables[order[option]].option, names.values_of.value_at(option))
-  } by {
-    set_has_the_values(tables, tables[order[option]], names.values_of.value_at(option))
-  }
-}
-
-pub proof fn set_has_the_values(tables: [Table], table: Table, values: Set<Text>) {
-  require are_linked(tables),
-    tables.has(table),
-    table.values.size > 0,
-    is_set_of(table.values, values)
-  claim are_values_of(tables, table.option, values)
 }
 
 // Whether `later` is `earlier` with one more option at its end.
@@ -134,16 +107,6 @@ proof fn node_outlasts_names(
 ) {
   require has_one_more(earlier, later), is_node_of(table, values, earlier, node)
   claim is_node_of(table, values, later, node)
-
-  prove every other in table.depends_on {
-    later.values_of.position(other) == earlier.values_of.position(other)
-  }
-
-  prove every setting: Setting {
-    every other in table.depends_on {
-      later.value_name(setting.values, other) == earlier.value_name(setting.values, other)
-    }
-  }
 }
 
 proof fn one_more_table(
@@ -167,13 +130,4 @@ proof fn one_more_table(
   claim are_compiled_up_to(tables, order, count + 1, later, nodes + [node])
 
   node_outlasts_names(table, values, node, earlier, later)
-  prove every option, done in nodes { is_compiled(tables[order[option]], later, option, done) } by {
-    node_outlasts_names(
-      tables[order[option]],
-      earlier.values_of.value_at(option),
-      done,
-      earlier,
-      later,
-    )
-  }
 }
