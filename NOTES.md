@@ -20,11 +20,13 @@
    budget stops and says "undecided".
 5. An ordered list has just the candidates that I gave, and none comes after one that it beats.
 6. Tables that depend on each other in a circle, or that lack a row, are refused at construction.
+   Well-formed tables with neither fault are accepted.
 
 ## Other rules
 - A dependency counts as soon as it's declared, so a circle is refused even if every row of a table
   in it has the same ranking. An option that depends on itself is a circle.
-- Only the first fault in a list of tables is reported.
+- Only the first fault that's found in a list of tables is reported. Of several circles, it may be
+  any one.
 - An option may have just one value, and a list of tables may be empty.
 - `compare` fixes nothing: a chain may change an option on which both configurations agree, and
   change it back.

@@ -98,24 +98,40 @@ Comparing is NP-hard, so some pairs stay undecided in any practical budget, most
 options have several dependencies each.
 
 ## What's proved
-`Preferences.new` turns your tables into numbered ones. These are proved of the numbered tables, for
-every call that returns:
-- A completion has every option and keeps every fixed value, and no configuration with those fixed
-  values beats it.
+The claims are about your tables as you wrote them, by name. validity.stet says which tables are
+valid, and meaning.stet says what a single improvement is.
+
+Of `Preferences.new`, for any list of tables:
+- It accepts them just when they have no circle, no missing row and none of the other faults that
+  `TableError` lists. It always ends, and never panics.
+- If it refuses them, they have the fault that the error names. So a circle that it names is one, and
+  a row that it calls missing is needed and isn't there.
+
+Of the other calls, whenever they return an answer or an error:
+- A completion has every option, keeps every fixed value, and gives each other option the first
+  choice of the row that applies. It beats every other whole configuration with those fixed values,
+  and none of them beats it.
 - An ordered list has just the candidates that you gave, and none follows one that it beats.
-- A chain leads from the worse configuration to the better one, and each step changes one option to
-  a value that its table prefers in that context.
+- A chain leads from the worse configuration to the better one. Each step changes one option to a
+  value that comes earlier in your row for that context.
 - `:incomparable` is only returned if there's no chain of any length in either direction, and `:same`
   just when the two are equal.
 - A search ends, tries no more than its budget, and is only undecided once it has used all of that.
 - A configuration is refused just when it has an unknown name or, for ordering and comparing, lacks
-  an option.
+  an option. It has the problem that the error names, and a `BadCandidate` is the first such one.
+
+The proofs don't cover running out of memory or time. They rely on the claims of Stet's own
+libraries, and take it that reading a Map's or a Set's key at a position in range returns.
 
 ## What's only tested
-- That `Preferences.new` refuses circles, missing rows and other malformed tables, and that the
-  numbered tables say what yours do. The tests compare every kind of answer with an exhaustive search
-  that reads random tables by name. That no circle got through is also checked on every call of `new`.
-- That a completion beats every other configuration with the same fixed values.
-- That a larger budget keeps a decided answer, and that a search gets far on a small one.
+- That `complete`, `order` and `compare` never panic. Their indexes and arithmetic are checked at run
+  time.
+- That a search gets far on a small budget. The proofs would let it waste its tries, and then be
+  undecided. The tests check the order of its tries, and that a chain to a completion from a
+  configuration with the same fixed values takes one try for each option that differs.
+- That a larger budget keeps a decided answer, and that the budget is 10,000 if you leave it out.
 - How the order settles incomparable and equal candidates.
-- That no call panics. Indexes and arithmetic are checked at run time.
+- The sentences that errors and steps print as.
+
+The tests also compare each kind of answer with an exhaustive search that reads random tables by
+name. It shares nothing with the claims, so it's a check on how they're worded.
