@@ -2,22 +2,8 @@
 // a small budget only because the search doesn't try the same changes in every order.
 
 import ./network { Node }
-import ./preferences { Comparison, Configuration, Preferences, Table }
-import ./samples { digits, follower, independent }
-
-data Question { tables: List<Table>, first: Configuration, second: Configuration }
-
-// Two configurations that are incomparable, though it takes a search to show it.
-fn near_miss() -> Question {
-  tables: List<Table> = [independent("a"), follower("b", "a"), follower("c", "b")]
-  Question { tables, first: digits("101"), second: digits("000") }
-}
-
-fn Question.add(edit self, table: Table, first: Str, second: Str) {
-  @tables.push(table)
-  @first[table.option] = first
-  @second[table.option] = second
-}
+import ./preferences { Comparison, Preferences }
+import ./samples { Question, follower, independent, near_miss }
 
 fn Question.answer(self, budget: Size) -> Comparison {
   Preferences.new(@tables).compare(@first, @second, budget)

@@ -19,3 +19,18 @@ pub fn follower(option: Str, leader: Str) -> Table {
 pub fn digits(abc: Str) -> Configuration {
   Map.of_pairs([("a", abc[0..1]), ("b", abc[1..2]), ("c", abc[2..3])])
 }
+
+// Some tables, and two configurations to compare.
+pub data Question { tables: List<Table>, first: Configuration, second: Configuration }
+
+// Two configurations that are incomparable, though it takes a search to show it.
+pub fn near_miss() -> Question {
+  tables: List<Table> = [independent("a"), follower("b", "a"), follower("c", "b")]
+  Question { tables, first: digits("101"), second: digits("000") }
+}
+
+pub fn Question.add(edit self, table: Table, first: Str, second: Str) {
+  @tables.push(table)
+  @first[table.option] = first
+  @second[table.option] = second
+}

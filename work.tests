@@ -1,0 +1,61 @@
+// A budget only limits a search if each try costs about the size of the tables, whatever their
+// shape. In a test, a limit on CPU time counts work and not real time, so it's the same on every
+// machine.
+
+import tasks
+import ./preferences { Comparison, Preferences, Row, Table }
+import ./samples { Question, near_miss }
+
+// What a try may cost for each name that's written in the tables. No shape that's been measured
+// needs more than about half of it.
+const nanoseconds_per_name = 200
+
+fn name_count(table: Table) -> Int {
+  in_rows = table.rows.sum(row => row.when.size + row.ranking.size)
+  1 + table.values.size + table.depends_on.size + in_rows
+}
+
+// Fails the test if the comparison costs more than its budget allows. Starting counts as a try.
+fn Question.answer_in_proportion(self, budget: Size) -> Comparison {
+  preferences = Preferences.new(@tables)
+  allowed = 1us * (nanoseconds_per_name * @tables.sum(name_count) * (budget + 1) / 1000)
+  tasks.isolated(
+    limits: tasks.Limits { cpu: :total(allowed) },
+    () => preferences.compare(@first, @second, budget),
+  )
+}
+
+fn numbers(count: Int) -> List<Text> { List.filled_by(count, n => "{n}") }
+
+// The near miss, in which "a" has this many values, and prefers higher ones. It's incomparable once
+// each value above 0 has been tried, and every one of them is a dead end.
+fn long_near_miss(levels: Int) -> Question {
+  var question = near_miss()
+  (values, top) = (numbers(levels), "{levels - 1}")
+  question.tables[0] = Table { option: "a", values, rows: [Row { ranking: values.reversed() }] }
+  question.tables[1].rows = values.map(level => Row {
+    when: [level],
+    ranking: if level == top { ["1", "0"] } else { ["0", "1"] },
+  })
+
+  question.first["a"] = top
+  question
+}
+
+// A table that depends on "a". Each row ranks the values in order, but for one pair of neighbors.
+fn with_swaps(value_count: Int, swaps: [Int]) -> Table {
+  values = numbers(value_count)
+  rows = List.filled_by(swaps.size, level => {
+    var ranking = copy values
+    ranking.swap(swaps[level], swaps[level] + 1)
+    Row { when: ["{level}"], ranking }
+  })
+
+  Table { option: "swapped", values, depends_on: ["a"], rows }
+}
+
+test "a try is cheap when each row only swaps one pair of neighbors" {
+  var question = long_near_miss(199)
+  question.add(with_swaps(200, List.filled_by(199, level => level)), "199", "199")
+  expect question.answer_in_proportion(0) == :undecided
+}
