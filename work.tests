@@ -2,6 +2,7 @@
 // shape. In a test, a limit on CPU time counts work and not real time, so it's the same on every
 // machine.
 
+import random { Rng }
 import tasks
 import ./preferences { Comparison, Preferences, Row, Table }
 import ./samples { Question, near_miss }
@@ -58,4 +59,39 @@ test "a try is cheap when each row only swaps one pair of neighbors" {
   var question = long_near_miss(199)
   question.add(with_swaps(200, List.filled_by(199, level => level)), "199", "199")
   expect question.answer_in_proportion(0) == :undecided
+}
+
+fn few_or_many(edit rng: Rng) -> Int {
+  if rng.chance(0.4) { rng.between(2, 5) } else { rng.between(300, 800) }
+}
+
+// A table that depends on "a", whose rows agree on almost everything or on almost nothing.
+fn any_rankings(edit rng: Rng, levels: Int) -> Table {
+  value_count = min(few_or_many(edit rng), 50_000 / levels)
+  var swaps = List.filled_by(levels, level => level % (value_count - 1))
+  if rng.chance(0.5) { swaps.reverse() }
+  if rng.chance(0.25) { rng.shuffle(edit swaps) }
+  var table = with_swaps(value_count, swaps)
+  if rng.chance(0.25) {
+    for edit row in table.rows { rng.shuffle(edit row.ranking) }
+  }
+
+  table
+}
+
+test "a comparison costs about its tries times the size of the tables" (seed: u32) {
+  var rng = random.new(seed)
+  levels = few_or_many(edit rng)
+  var question = long_near_miss(levels)
+  if rng.chance(0.5) {
+    table = any_rankings(edit rng, levels)
+    value = table.values[rng.below(table.values.size)]
+    question.add(table, value, value)
+  }
+
+  // The search uses all of its budget, so none is left over to pay for a costly try.
+  needed = levels - 1
+  budget = min(needed, 5_000_000 / question.tables.sum(name_count))
+  expect question.answer_in_proportion(budget)
+    == if budget == needed { :incomparable } else { :undecided }
 }
