@@ -23,12 +23,9 @@ pub fn possible_values(network: Network, setting: [Size], goal: [Size]) -> List<
   var possible = List<List<Size>>()
   for option, node in network.nodes {
     starts = row_starts(node, possible)
-    is_ahead = reachable(node, starts, setting[option], :better)
-    is_behind = reachable(node, starts, goal[option], :worse)
-    values = marked_in_both(is_ahead, is_behind)
-    proof next_option_is_covered(
-      network, possible, starts, is_ahead, is_behind, values, setting, goal,
-    )
+    tiers = tiers_of(node, starts)
+    values = values_between(tiers, tiers[goal[option]], tiers[setting[option]])
+    proof next_option_is_covered(network, possible, starts, tiers, values, setting, goal)
     if values.is_empty() { return none }
     possible.push(values)
   }
@@ -76,85 +73,69 @@ fn with_parent(starts: [Size], values: [Size], stride: Size) -> List<Size> {
   sums
 }
 
-table Direction | sign: Int {
-  better        | 1
-  worse         | -1
+// Gives each value a tier, and the best tier has the lowest number. All of these rows agree on the
+// order of the tiers, so an improvement never leads to a later one. Within a tier they disagree,
+// and can lead from any value to any other.
+fn tiers_of(node: Node, starts: [Size]) -> List<Size> {
+  claim result.size == node.value_count
+  claim every start in starts { follows_tiers(node, start, result) }
+
+  // If two rows give a value different ranks, then those and the ranks between are in one tier.
+  first = node.ranks[starts[0]..starts[0] + node.value_count]
+  var joined_to = List.filled(node.value_count, Size(0))
+  for at, start in starts {
+    invariant joined_to.size == node.value_count
+    invariant every done in starts[..at] { joins_rows(node, first, done, first.size, joined_to) }
+
+    for value, rank in node.ranks[start..start + node.value_count] {
+      invariant joined_to.size == node.value_count
+      invariant every done in starts[..at] { joins_rows(node, first, done, first.size, joined_to) }
+      invariant joins_rows(node, first, start, value, joined_to)
+
+      low = min(rank, first[value])
+      joined_to[low] = max(joined_to[low], max(rank, first[value]))
+    }
+  }
+
+  tier_at = merge_spans(joined_to)
+  tiers = first.map(rank => tier_at[rank])
+  prove every start in starts { follows_tiers(node, start, tiers) } by {
+    prove every value, tier in tiers { tier == tier_at[node.ranks[start + value]] }
+  }
+
+  tiers
 }
 
-// Marks `origin`, and each value that it can get to by moving one way through any of these rows.
-fn reachable(node: Node, starts: [Size], origin: Size, direction: Direction) -> List<Bool> {
-  claim origin < result.size == node.value_count and result[origin]
-  claim every start in starts { is_closed(node, start, direction, result) }
+// Each position has a span, which goes from there to `ends[position]`. Spans that overlap are
+// merged, and this returns where each position's merged span begins.
+fn merge_spans(ends: [Size]) -> List<Size> {
+  claim result.size == ends.size and are_merged(ends, result)
 
-  var is_reached = List.filled(node.value_count, false)
-  is_reached[origin] = true
-  loop {
-    decreases is_reached.count(mark => not mark)
-
-    spec unreached = is_reached.count(mark => not mark)
-    var has_grown = false
-    for start in starts {
-      invariant is_reached.count(mark => not mark)
-        <= if has_grown { unreached - 1 } else { unreached }
-
-      if spread(node.ranks[start..start + node.value_count], direction, edit is_reached) {
-        has_grown = true
-      }
+  var beginnings = List<Size>(), beginning = Size(0), end = Size(0)
+  for at, own_end in ends {
+    invariant beginnings.size == at and beginning <= at and are_merged(ends, beginnings)
+    invariant every done in 0..at {
+      beginnings[done] <= beginning
+        and ends[done] <= end
+        and (ends[done] < at or beginnings[done] == beginning)
     }
 
-    if not has_grown { return is_reached }
+    if at > end { beginning = at }
+    end = max(end, own_end)
+    beginnings.push(beginning)
   }
+
+  beginnings
 }
 
-// Marks each value that's further along the row than some marked one, and says if any were new.
-fn spread(row: [Size], direction: Direction, edit is_reached: [Bool]) -> Bool {
-  require is_reached.size == row.size
-  claim is_reached.size == old is_reached.size and every value, was in old is_reached {
-    if was { is_reached[value] }
-  }
-
-  claim if not result {
-    every a in 0..row.size {
-      every b in 0..row.size {
-        if is_reached[a] and direction.sign * row[b] < direction.sign * row[a] { is_reached[b] }
-      }
-    }
-  }
-
-  claim if result {
-    is_reached.count(mark => not mark) < (old is_reached).count(mark => not mark)
-  } else {
-    is_reached == old is_reached
-  }
-
-  var rearmost = Int.min_value(), has_grown = false
-  for value, rank in row {
-    invariant every done in 0..value {
-      if is_reached[done] { direction.sign * row[done] <= rearmost }
-    }
-
-    if is_reached[value] { rearmost = max(rearmost, direction.sign * rank) }
-  }
-
-  for value, rank in row {
-    if direction.sign * rank < rearmost and not is_reached[value] {
-      is_reached[value] = true
-      has_grown = true
-    }
-  }
-
-  has_grown
-}
-
-fn marked_in_both(a: [Bool], b: [Bool]) -> List<Size> {
-  require a.size == b.size
-  claim every value in 0..a.size {
-    if a[value] and b[value] { has_number(result, value) }
+fn values_between(tiers: [Size], best: Size, worst: Size) -> List<Size> {
+  claim every value, tier in tiers {
+    if best <= tier <= worst { has_number(result, value) }
   }
 
   var values = List<Size>()
-  for value in 0..a.size {
-    if a[value] and b[value] { values.push(value) }
+  for value, tier in tiers {
+    if best <= tier <= worst { values.push(value) }
   }
 
   values

@@ -1,3 +1,5 @@
+import random
+
 // Option 0 prefers 2 to 1 to 0. Option 1 prefers 1 when option 0 is 1, and otherwise 0.
 fn pair() -> Network {
   Network {
@@ -28,6 +30,30 @@ test "a parent's values on the way open up their rows" {
 test "reaching a value may take the rows in any order" {
   // The second row improves 0 to 1, and then the first improves 1 to 2.
   node = Node { value_count: 3, parents: [], ranks: [0, 2, 1, 1, 0, 2] }
-  expect reachable(node, [3], 0, :better) == [true, true, false]
-  expect reachable(node, [0, 3], 0, :better) == [true, true, true]
+  expect tiers_of(node, [3]) == [1, 0, 2]
+  expect tiers_of(node, [0, 3]) == [0, 0, 0]
+}
+
+// The proofs would let the tiers be too coarse, which would only waste a search's tries.
+test "a value can be improved to just those in its own tier and in better ones" (seed: u32) {
+  var rng = random.new(seed)
+  values = List.filled_by(rng.between(1, 8), value => Size(value))
+  var row = rng.sample(values, values.size)
+  rows = List.filled_by(rng.between(1, 5), _ => {
+    at = rng.below(row.size)
+    row.swap(at, min(at + rng.below(3), row.size - 1))
+    copy row
+  })
+
+  node = Node { value_count: values.size, parents: [], ranks: rows.flat_map(ranks => ranks) }
+  tiers = tiers_of(node, List.filled_by(rows.size, at => Size(at * values.size)))
+  for origin in values {
+    var reached: List<Size> = [origin]
+    for _ in values {
+      reached =
+        values.filter(to => reached.any(from => rows.any(ranks => ranks[to] <= ranks[from])))
+    }
+
+    expect reached == values.filter(to => tiers[to] <= tiers[origin])
+  }
 }

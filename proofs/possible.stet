@@ -20,33 +20,47 @@ spec fn has_every_sum(starts: [Int], values: [Int], stride: Int, sums: [Int]) ->
   }
 }
 
-// Whether a move along this row from a marked value always ends on another.
-spec fn is_closed(node: Node, start: Int, direction: Direction, marks: [Bool]) -> Bool {
-  0 <= start and start + marks.size <= node.ranks.size and every a in 0..marks.size {
-    every b in 0..marks.size {
-      if marks[a]
-          and direction.sign * node.ranks[start + b] < direction.sign * node.ranks[start + a] {
-        marks[b]
-      }
+// Whether no improvement along this row leads to a later tier.
+spec fn follows_tiers(node: Node, start: Int, tiers: [Int]) -> Bool {
+  0 <= start and start + tiers.size <= node.ranks.size and every a in 0..tiers.size {
+    every b in 0..tiers.size {
+      if node.ranks[start + b] < node.ranks[start + a] { tiers[b] <= tiers[a] }
     }
   }
 }
 
-spec fn stays_marked(is_ahead: [Bool], is_behind: [Bool], option: Int, chain: [Flip]) -> Bool {
-  every flip in chain {
-    if flip.option == option {
-      is_ahead.get(flip.to) == true and is_behind.get(flip.to) == true
+// Whether each of the first `count` values has its ranks in the two rows joined.
+spec fn joins_rows(node: Node, first: [Int], start: Int, count: Int, joined_to: [Int]) -> Bool {
+  0 <= start
+    and count <= first.size
+    and start + first.size <= node.ranks.size
+    and every value in 0..count {
+      joined_to.get(min(node.ranks[start + value], first[value])) is some(end)
+        and end >= max(node.ranks[start + value], first[value])
     }
+}
+
+spec fn are_merged(ends: [Int], beginnings: [Int]) -> Bool {
+  beginnings.size <= ends.size and every later in 0..beginnings.size {
+    every earlier in 0..later {
+      beginnings[earlier] <= beginnings[later]
+        and (ends[earlier] < later or beginnings[earlier] == beginnings[later])
+    }
+  }
+}
+
+spec fn stays_between(tiers: [Int], best: Int, worst: Int, option: Int, chain: [Flip]) -> Bool {
+  every flip in chain {
+    if flip.option == option { tiers.get(flip.to) is some(tier) and best <= tier <= worst }
   }
 }
 
 // This is about the first option that `possible` doesn't have yet.
-proof fn chain_stays_marked(
+proof fn chain_stays_between(
   network: Network,
   possible: [List<Size>],
   starts: [Int],
-  is_ahead: [Bool],
-  is_behind: [Bool],
+  tiers: [Int],
   from: [Int],
   chain: [Flip],
   goal: [Int],
@@ -58,27 +72,15 @@ proof fn chain_stays_marked(
 
   require leads(network, from, chain, goal), stays_within(possible, from, chain)
   require has_every_row(node.parents, possible, starts)
-  require is_ahead.size == is_behind.size == node.value_count
-  require every start in starts {
-    is_closed(node, start, :better, is_ahead) and is_closed(node, start, :worse, is_behind)
-  }
+  require tiers.size == node.value_count,
+    every start in starts { follows_tiers(node, start, tiers) }
+  require 0 <= from[option] < tiers.size, 0 <= goal[option] < tiers.size
 
-  require is_ahead.get(from[option]) == true, is_behind.get(goal[option]) == true
-
-  claim is_ahead.get(goal[option]) == true and is_behind.get(from[option]) == true
-  claim stays_marked(is_ahead, is_behind, option, chain)
+  claim tiers[goal[option]] <= tiers[from[option]]
+  claim stays_between(tiers, tiers[goal[option]], tiers[from[option]], option, chain)
 
   if chain.first() is some(flip) {
-    chain_stays_marked(
-      network,
-      possible,
-      starts,
-      is_ahead,
-      is_behind,
-      flipped(from, flip),
-      chain[1..],
-      goal,
-    )
+    chain_stays_between(network, possible, starts, tiers, flipped(from, flip), chain[1..], goal)
   }
 }
 
@@ -86,8 +88,7 @@ proof fn next_option_is_covered(
   network: Network,
   possible: [List<Size>],
   starts: [Int],
-  is_ahead: [Bool],
-  is_behind: [Bool],
+  tiers: [Int],
   values: List<Size>,
   from: [Int],
   goal: [Int],
@@ -102,14 +103,11 @@ proof fn next_option_is_covered(
   }
 
   require has_every_row(node.parents, possible, starts)
-  require is_ahead.size == is_behind.size == node.value_count
-  require every start in starts {
-    is_closed(node, start, :better, is_ahead) and is_closed(node, start, :worse, is_behind)
-  }
-
-  require is_ahead.get(from[option]) == true, is_behind.get(goal[option]) == true
-  require every value in 0..is_ahead.size {
-    if is_ahead[value] and is_behind[value] { has_number(values, value) }
+  require tiers.size == node.value_count,
+    every start in starts { follows_tiers(node, start, tiers) }
+  require 0 <= from[option] < tiers.size, 0 <= goal[option] < tiers.size
+  require every value, tier in tiers {
+    if tiers[goal[option]] <= tier <= tiers[from[option]] { has_number(values, value) }
   }
 
   claim every chain: Chain {
@@ -117,6 +115,6 @@ proof fn next_option_is_covered(
       values.size > 0 and stays_within(possible + [values], from, chain.flips)
     }
   } by {
-    chain_stays_marked(network, possible, starts, is_ahead, is_behind, from, chain.flips, goal)
+    chain_stays_between(network, possible, starts, tiers, from, chain.flips, goal)
   }
 }
