@@ -5,7 +5,7 @@
 import random { Rng }
 import tasks
 import ./preferences { Comparison, Preferences, Row, Table }
-import ./samples { Question, near_miss }
+import ./samples { Question, independent, near_miss }
 
 // What a try may cost for each name that's written in the tables. No shape that's been measured
 // needs more than about half of it.
@@ -59,6 +59,12 @@ test "a try is cheap when each row only swaps one pair of neighbors" {
   var question = long_near_miss(199)
   question.add(with_swaps(200, List.filled_by(199, level => level)), "199", "199")
   expect question.answer_in_proportion(0) == :undecided
+}
+
+test "a try is cheap when there are many options, and many dead ends to pass over" {
+  var question = long_near_miss(700)
+  for n in 0..700 { question.add(independent("extra {n}"), "1", "1") }
+  expect question.answer_in_proportion(699) == :incomparable
 }
 
 fn few_or_many(edit rng: Rng) -> Int {
