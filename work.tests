@@ -95,6 +95,11 @@ test "a comparison costs about its tries times the size of the tables" (seed: u3
     question.add(table, value, value)
   }
 
+  for n in 0..few_or_many(edit rng) {
+    value = "{rng.below(2)}"
+    question.add(independent("extra {n}"), value, value)
+  }
+
   // The search uses all of its budget, so none is left over to pay for a costly try.
   needed = levels - 1
   budget = min(needed, 5_000_000 / question.tables.sum(name_count))
