@@ -1,69 +1,93 @@
 // Packs a setting into a few numbers, so that a long search can remember many settings.
+//
+// The values are the digits of an Int, and another Int is started whenever that one is full. No two
+// settings of a network are packed alike.
+
+part proofs/packing
 
 import ./network { Network }
 
-// Writes the values as the digits of an Int, and starts another whenever that one is full. No two
-// settings of a network are packed alike.
-pub fn pack(network: Network, setting: [Size]) -> List<Int> {
-  require setting.size == network.nodes.size
-  claim result == packed(network, setting)
+// An option's value, times `weight`, is its share of one of the words.
+pub data Place { word: Size, weight: Int }
 
-  var words = List<Int>(), word = 0, capacity = 1
+// Returns each option's place.
+pub fn places_in(network: Network) -> List<Place> {
+  claim are_places(network, result)
+
+  var places = List<Place>(), word = Size(0), capacity = 1
   for option, node in network.nodes {
-    invariant words == digits(network, setting, option).words
-      and word == digits(network, setting, option).word
-      and capacity == digits(network, setting, option).capacity
-
-    if capacity.checked_mul(node.value_count) is some(larger) {
-      word = word * node.value_count + setting[option]
-      capacity = larger
+    invariant places.size == option and word <= option and are_spaced(network, places)
+    invariant if places.last() is some(last) {
+      word == last.word and capacity == last.weight * network.nodes[option - 1].value_count
     } else {
-      words.push(word)
-      word = setting[option]
-      capacity = node.value_count
+      capacity == 1
     }
+
+    if capacity.checked_mul(node.value_count) is none { (word, capacity) = (word + 1, 1) }
+    places.push(Place { word, weight: capacity })
+    capacity *= node.value_count
   }
 
-  words.push(word)
+  places
+}
+
+pub fn pack(places: [Place], setting: [Size]) -> List<Int> {
+  require setting.size == places.size
+  claim result == packed(places, setting)
+
+  var words = List.filled(if places.last() is some(last) { last.word + 1 } else { 0 }, 0)
+  for option, place in places {
+    invariant words.size == word_count(places)
+    invariant every at, word in words { word == word_at(places, setting, at, option) }
+
+    words[place.word] += place.weight * setting[option]
+  }
+
   words
 }
 
-pub spec fn packed(network: Network, setting: [Int]) -> [Int] {
-  all = digits(network, setting, setting.size)
-  all.words + [all.word]
+// Changes one option's value in a packed setting, without going over the others.
+pub fn repack(edit words: [Int], place: Place, from: Size, to: Size) {
+  claim place.word < words.size
+  claim words
+    == (old words).with_item_at(place.word, (old words)[place.word] + place.weight * (to - from))
+
+  words[place.word] += place.weight * (to - from)
 }
 
-spec data Digits { words: List<Int>, word: Int, capacity: Int }
+pub spec fn packed(places: [Place], setting: [Int]) -> [Int] {
+  range_list(0, word_count(places)).map(word => word_at(places, setting, word, places.size))
+}
 
-// What `pack` has written after this many options.
-spec fn digits(network: Network, setting: [Int], count: Int) -> Digits {
-  if count <= 0 or count > min(setting.size, network.nodes.size) {
-    return Digits { words: [], word: 0, capacity: 1 }
-  }
+spec fn word_count(places: [Place]) -> Int {
+  if places.last() is some(last) { last.word + 1 } else { 0 }
+}
 
-  before = digits(network, setting, count - 1)
-  (base, digit) = (Int(network.nodes[count - 1].value_count), setting[count - 1])
-  if Int.min_value() <= before.capacity * base <= Int.max_value() {
-    Digits { ..before, word: before.word * base + digit, capacity: before.capacity * base }
+// What the first `count` options add to the word.
+spec fn word_at(places: [Place], setting: [Int], word: Int, count: Int) -> Int {
+  if count <= 0 or count > min(places.size, setting.size) { return 0 }
+  place = places[count - 1]
+  word_at(places, setting, word, count - 1)
+    + if place.word == word { place.weight * setting[count - 1] } else { 0 }
+}
+
+pub spec fn are_places(network: Network, places: [Place]) -> Bool {
+  places.size == network.nodes.size and are_spaced(network, places)
+}
+
+// Whether each place starts a new word, or else leaves room for all values of the option before.
+spec fn are_spaced(network: Network, places: [Place]) -> Bool {
+  places.size <= network.nodes.size
+    and (if places.first() is some(first) { first.weight == 1 } else { true })
+    and every option in 1..places.size {
+      follows(places[option - 1], network.nodes[option - 1].value_count, places[option])
+    }
+}
+
+spec fn follows(before: Place, value_count: Int, place: Place) -> Bool {
+  if place.word == before.word {
+    place.weight == before.weight * value_count
   } else {
-    Digits { words: before.words + [before.word], word: digit, capacity: base }
+    place.word == before.word + 1 and place.weight == 1
   }
-}
-
-pub proof fn packing_tells_apart(network: Network, a: [Int], b: [Int]) {
-  require network.allows(a), network.allows(b)
-  claim if packed(network, a) == packed(network, b) { a == b }
-
-  digits_tell_apart(network, a, b, a.size)
-}
-
-proof fn digits_tell_apart(network: Network, a: [Int], b: [Int], count: Int) {
-  require network.allows(a), network.allows(b), 0 <= count <= a.size
-
-  spec of_a = digits(network, a, count)
-  spec of_b = digits(network, b, count)
-  claim of_a.capacity == of_b.capacity and of_a.words.size == of_b.words.size
-  claim if of_a.words == of_b.words and of_a.word == of_b.word { a[..count] == b[..count] }
-
-  if count > 0 { digits_tell_apart(network, a, b, count - 1) }
 }

@@ -3,7 +3,9 @@
 import ./chains { Flip, extend_chain, flipped, improves, leads, reaches, shorten_chain }
 import ./moves
 import ./network { Network, Setting }
-import ./packing { pack, packed, packing_tells_apart }
+import ./packing {
+  Place, are_places, one_word_changes, pack, packed, packing_tells_apart, places_in, repack,
+}
 
 pub type Outcome = found(chain: List<Flip>) | no_chain | out_of_budget
 
@@ -17,6 +19,8 @@ pub fn find_chain(network: Network, start: [Size], goal: [Size], budget: Size) -
   claim if result is :out_of_budget { make_flip.calls.size == budget }
   claim terminates
 
+  places = places_in(network)
+
   // Improvements never lead in a circle, so only the dead ends have to be remembered.
   var setting = copy start, chain = List<Flip>(), dead_ends = Set<List<Int>>(), tried = 0
   while setting != goal {
@@ -24,11 +28,11 @@ pub fn find_chain(network: Network, start: [Size], goal: [Size], budget: Size) -
     invariant leads(network, start, chain, setting)
 
     // Nothing that's been given up on could reach the goal.
-    invariant network.allows(setting) and are_dead_ends(network, dead_ends, goal)
+    invariant network.allows(setting) and are_dead_ends(network, places, dead_ends, goal)
     invariant chain.size <= tried <= budget and make_flip.calls.size == tried
     decreases 2 * (budget - tried) + chain.size
 
-    if next_flip(network, setting, goal, dead_ends) is some(flip) {
+    if next_flip(network, places, setting, goal, dead_ends) is some(flip) {
       if tried == budget { return :out_of_budget }
       tried += 1
       proof extend_chain(network, start, chain, setting, flip)
@@ -36,14 +40,14 @@ pub fn find_chain(network: Network, start: [Size], goal: [Size], budget: Size) -
     } else {
       prove every other: Setting {
         if network.allows(other.values)
-            and packed(network, other.values) == packed(network, setting) {
+            and packed(places, other.values) == packed(places, setting) {
           other.values == setting
         }
       } by {
-        packing_tells_apart(network, other.values, setting)
+        packing_tells_apart(network, places, other.values, setting)
       }
 
-      dead_ends.add(pack(network, setting))
+      dead_ends.add(pack(places, setting))
       proof if chain.size > 0 { shorten_chain(network, start, chain, setting) }
       last = chain.pop() else return :no_chain
       setting[last.option] = last.from
@@ -59,9 +63,16 @@ fn make_flip(edit setting: [Size], edit chain: List<Flip>, flip: Flip) {
 }
 
 // Returns the most promising flip that isn't known to lead to a dead end.
-fn next_flip(network: Network, setting: [Size], goal: [Size], dead_ends: Set<List<Int>>) -> Flip? {
+fn next_flip(
+  network: Network,
+  places: [Place],
+  setting: [Size],
+  goal: [Size],
+  dead_ends: Set<List<Int>>,
+) -> Flip? {
   require setting.size == goal.size == network.nodes.size, setting != goal
-  proved require network.allows(setting), are_dead_ends(network, dead_ends, goal)
+  proved require network.allows(setting), are_places(network, places)
+  proved require are_dead_ends(network, places, dead_ends, goal)
   claim if result is some(flip) {
     improves(network, setting, flip)
   } else {
@@ -69,21 +80,31 @@ fn next_flip(network: Network, setting: [Size], goal: [Size], dead_ends: Set<Lis
   }
 
   flips = moves.worth_trying(network, setting, goal)
+  var key = pack(places, setting)
   for at, flip in flips {
+    invariant key == packed(places, setting)
     invariant every done in flips[..at] { not reaches(network, flipped(setting, done), goal) }
 
-    var next = copy setting
-    next[flip.option] = flip.to
-    if not dead_ends.has(pack(network, next)) { return flip }
+    // Most of the flips may be dead ends, so looking one up mustn't go over all of the options.
+    proof one_word_changes(places, setting, flip.option, flip.to)
+    repack(edit key, places[flip.option], flip.from, flip.to)
+    prove key == packed(places, flipped(setting, flip))
+    if not dead_ends.has(key) { return flip }
+    repack(edit key, places[flip.option], flip.to, flip.from)
   }
 
   none
 }
 
-spec fn are_dead_ends(network: Network, keys: Set<List<Int>>, goal: [Int]) -> Bool {
+spec fn are_dead_ends(
+  network: Network,
+  places: [Place],
+  keys: Set<List<Int>>,
+  goal: [Int],
+) -> Bool {
   every key in keys {
     every setting: Setting {
-      if network.allows(setting.values) and packed(network, setting.values) == key {
+      if network.allows(setting.values) and packed(places, setting.values) == key {
         not reaches(network, setting.values, goal)
       }
     }

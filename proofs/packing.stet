@@ -1,0 +1,89 @@
+// Shows that a packed setting stands for just one setting, and that `repack` keeps it up to date.
+
+part of packing
+
+pub proof fn packing_tells_apart(network: Network, places: [Place], a: [Int], b: [Int]) {
+  require are_places(network, places), network.allows(a), network.allows(b)
+  claim if packed(places, a) == packed(places, b) { a == b }
+
+  if places.size > 0 and packed(places, a) == packed(places, b) {
+    prove every word in 0..word_count(places) {
+      packed(places, a)[word] == word_at(places, a, word, places.size)
+        and packed(places, b)[word] == word_at(places, b, word, places.size)
+    }
+
+    digits_tell_apart(network, places, a, b, places.size)
+  }
+}
+
+// The options before this one add less than its weight to its word, and nothing to later words.
+proof fn earlier_digits_are_less(network: Network, places: [Place], setting: [Int], option: Int) {
+  require are_places(network, places), network.allows(setting), 0 <= option < places.size
+  claim 0 <= word_at(places, setting, places[option].word, option) < places[option].weight
+  claim every word: Size {
+    if word > places[option].word { word_at(places, setting, word, option) == 0 }
+  }
+
+  if option > 0 {
+    earlier_digits_are_less(network, places, setting, option - 1)
+  }
+}
+
+proof fn digits_tell_apart(network: Network, places: [Place], a: [Int], b: [Int], count: Int) {
+  require are_places(network, places), network.allows(a), network.allows(b)
+  require 1 <= count <= places.size
+  require every word in 0..=places[count - 1].word {
+    word_at(places, a, word, count) == word_at(places, b, word, count)
+  }
+
+  claim a[..count] == b[..count]
+
+  earlier_digits_are_less(network, places, a, count - 1)
+  earlier_digits_are_less(network, places, b, count - 1)
+  prove word_at(places, a, places[count - 1].word, count)
+    == word_at(places, b, places[count - 1].word, count)
+  prove a[count - 1] == b[count - 1]
+  if count > 1 { digits_tell_apart(network, places, a, b, count - 1) }
+}
+
+pub proof fn one_word_changes(places: [Place], setting: [Int], option: Int, to: Int) {
+  require 0 <= option < places.size == setting.size
+
+  spec (place, words) = (places[option], packed(places, setting))
+  claim if place.word < words.size {
+    packed(places, setting.with_item_at(option, to))
+      == words.with_item_at(place.word, words[place.word] + place.weight * (to - setting[option]))
+  }
+
+  prove every word in 0..word_count(places) {
+    word_at(places, setting.with_item_at(option, to), word, places.size)
+      == word_at(places, setting, word, places.size)
+        + if word == place.word { place.weight * (to - setting[option]) } else { 0 }
+  } by {
+    one_digit_changes(places, setting, option, to, word, places.size)
+  }
+}
+
+proof fn one_digit_changes(
+  places: [Place],
+  setting: [Int],
+  option: Int,
+  to: Int,
+  word: Int,
+  count: Int,
+) {
+  require 0 <= option < places.size == setting.size, 0 <= count <= places.size
+
+  spec place = places[option]
+  claim word_at(places, setting.with_item_at(option, to), word, count)
+    == word_at(places, setting, word, count)
+      + if option < count and word == place.word {
+        place.weight * (to - setting[option])
+      } else {
+        0
+      }
+
+  if count > 0 {
+    one_digit_changes(places, setting, option, to, word, count - 1)
+  }
+}
