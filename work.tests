@@ -55,6 +55,16 @@ fn with_swaps(value_count: Int, swaps: [Int]) -> Table {
   Table { option: "swapped", values, depends_on: ["a"], rows }
 }
 
+// Makes "a" depend on this many options that have just one value, so it still has one row.
+fn Question.add_constants(edit self, count: Int) {
+  for n in 0..count {
+    option = "constant {n}"
+    @add(Table { option, values: ["0"], rows: [Row { ranking: ["0"] }] }, "0", "0")
+    @tables[0].depends_on.push(option)
+    @tables[0].rows[0].when.push("0")
+  }
+}
+
 test "a try is cheap when each row only swaps one pair of neighbors" {
   var question = long_near_miss(199)
   question.add(with_swaps(200, List.filled_by(199, level => level)), "199", "199")
@@ -65,6 +75,12 @@ test "a try is cheap when there are many options, and many dead ends to pass ove
   var question = long_near_miss(700)
   for n in 0..700 { question.add(independent("extra {n}"), "1", "1") }
   expect question.answer_in_proportion(699) == :incomparable
+}
+
+test "a try is cheap when an option has many values and many dependencies" {
+  var question = long_near_miss(1000)
+  question.add_constants(1000)
+  expect question.answer_in_proportion(5) == :undecided
 }
 
 fn few_or_many(edit rng: Rng) -> Int {
