@@ -116,6 +116,8 @@ test "a comparison costs about its tries times the size of the tables" (seed: u3
     question.add(independent("extra {n}"), value, value)
   }
 
+  question.add_constants(few_or_many(edit rng))
+
   // The search uses all of its budget, so none is left over to pay for a costly try.
   needed = levels - 1
   budget = min(needed, 5_000_000 / question.tables.sum(name_count))
