@@ -42,7 +42,9 @@ pub fn worth_trying(network: Network, setting: [Size], goal: [Size]) -> List<Fli
     group_can_go_first(network, possible, roles, groups, group, setting, chain.flips, goal, flips)
   }
 
-  flips.sort_by(flip => priority(network, setting, goal, flip))
+  // Finding a row goes over its parents, so that's done once, and not for each of its flips.
+  rows = network.nodes.map(node => node.row(setting))
+  flips.sort_by(flip => priority(rows[flip.option], goal[flip.option], flip))
   flips
 }
 
@@ -172,8 +174,7 @@ fn flips_in_group(
 // Flips toward the goal go first, which keeps chains short. Then come later options and smaller
 // improvements, since those give up the least: a parent's flip may take away its children's
 // chances.
-fn priority(network: Network, setting: [Size], goal: [Size], flip: Flip) -> (Int, Int, Int) {
-  target = goal[flip.option]
+fn priority(row: [Size], target: Size, flip: Flip) -> (Int, Int, Int) {
   added_distance = if flip.to == target { -1 } else if flip.from == target { 1 } else { 0 }
-  (added_distance, -flip.option, -network.nodes[flip.option].row(setting)[flip.to])
+  (added_distance, -flip.option, -row[flip.to])
 }

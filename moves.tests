@@ -1,7 +1,6 @@
 // Most of these questions have about 2^40 configurations between their two ends. They're decided in
 // a small budget only because the search doesn't try the same changes in every order.
 
-import ./network { Node }
 import ./preferences { Comparison, Preferences }
 import ./samples { Question, follower, independent, near_miss }
 
@@ -49,11 +48,9 @@ test "a small group that can't be finished is found before a large one is starte
 
 test "flips to the goal go first and those from it last, then later options and smaller steps" {
   // Each option prefers higher values.
-  dial = Node { value_count: 4, parents: [], ranks: [3, 2, 1, 0] }
-  network = Network { nodes: [dial, dial, dial] }
-  (setting, goal) = ([Size(0), 0, 0], [Size(2), 3, 0])
+  (row, goal) = ([Size(3), 2, 1, 0], [Size(2), 3, 0])
   expected: List<Flip> = [(1, 3), (0, 2), (1, 1), (1, 2), (0, 1), (0, 3), (2, 1), (2, 2)].map(
     ((option, to)) => Flip { option, from: 0, to }
   )
-  expect expected.reversed().sorted_by(flip => priority(network, setting, goal, flip)) == expected
+  expect expected.reversed().sorted_by(flip => priority(row, goal[flip.option], flip)) == expected
 }
