@@ -94,6 +94,8 @@ pub fn Preferences.complete(self, fixed: Configuration) -> Configuration fails C
     }
   }
 
+  claim terminates
+
   proof names_are_the_same(self, fixed)
   choices = @names.choices(fixed)
   setting = @network.complete(choices)
@@ -138,6 +140,8 @@ pub fn Preferences.order(self, candidates: [Configuration]) -> List<Configuratio
     }
   }
 
+  claim terminates
+
   @order_positions(candidates).map(position => candidates[position])
 }
 
@@ -155,6 +159,8 @@ pub fn Preferences.order_positions(self, candidates: [Configuration]) -> List<In
       }
     }
   }
+
+  claim terminates
 
   prove every candidate in candidates { is_whole(@tables, candidate) == @names.is_whole(candidate) }
 
@@ -207,6 +213,7 @@ pub fn Preferences.compare(
 
   claim search.make_flip.calls.size <= budget
   claim if succeeds and result is :undecided { search.make_flip.calls.size == budget }
+  claim terminates
 
   proof {
     names_are_the_same(self, first)

@@ -7,8 +7,8 @@ import tasks
 import ./preferences { Comparison, Preferences, Row, Table }
 import ./samples { Question, independent, near_miss }
 
-// What a try may cost for each name that's written in the tables. No shape that's been measured
-// needs more than about half of it.
+// What a try may cost for each name that's written in the tables. The costliest shapes here need
+// about 120.
 const nanoseconds_per_name = 200
 
 fn name_count(table: Table) -> Int {
