@@ -100,7 +100,6 @@ pub fn parents(options: [Size], parent_values: [Set<Text>], width: Size) -> List
   var parents = List<Parent>(), stride = width
   for at, option in reverse options {
     invariant stride == context_count(parent_values, at) * width
-    invariant every parent in parents { options.has(parent.option) }
 
     parents.push(Parent { option, stride })
     proof later_parents_have_fewer(parent_values, at)

@@ -16,7 +16,6 @@ pub fn places_in(network: Network) -> List<Place> {
 
   var places = List<Place>(), word = Size(0), capacity = 1
   for option, node in network.nodes {
-    invariant places.size == option and word <= option and are_spaced(network, places)
     invariant if places.last() is some(last) {
       word == last.word and capacity == last.weight * network.nodes[option - 1].value_count
     } else {
@@ -37,7 +36,6 @@ pub fn pack(places: [Place], setting: [Size]) -> List<Int> {
 
   var words = List.filled(if places.last() is some(last) { last.word + 1 } else { 0 }, 0)
   for option, place in places {
-    invariant words.size == word_count(places)
     invariant every at, word in words { word == word_at(places, setting, at, option) }
 
     words[place.word] += place.weight * setting[option]

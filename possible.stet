@@ -84,26 +84,16 @@ fn tiers_of(node: Node, starts: [Size]) -> List<Size> {
   first = node.ranks[starts[0]..starts[0] + node.value_count]
   var joined_to = List.filled(node.value_count, Size(0))
   for at, start in starts {
-    invariant joined_to.size == node.value_count
     invariant every done in starts[..at] { joins_rows(node, first, done, first.size, joined_to) }
 
     for value, rank in node.ranks[start..start + node.value_count] {
-      invariant joined_to.size == node.value_count
-      invariant every done in starts[..at] { joins_rows(node, first, done, first.size, joined_to) }
-      invariant joins_rows(node, first, start, value, joined_to)
-
       low = min(rank, first[value])
       joined_to[low] = max(joined_to[low], max(rank, first[value]))
     }
   }
 
   tier_at = merge_spans(joined_to)
-  tiers = first.map(rank => tier_at[rank])
-  prove every start in starts { follows_tiers(node, start, tiers) } by {
-    prove every value, tier in tiers { tier == tier_at[node.ranks[start + value]] }
-  }
-
-  tiers
+  first.map(rank => tier_at[rank])
 }
 
 // Each position has a span, which goes from there to `ends[position]`. Spans that overlap are

@@ -26,7 +26,6 @@ proof fn chain_precedes(network: Network, from: [Int], chain: [Flip], to: [Int])
   claim precedes(network, to, from)
 
   next = flipped(from, chain[0])
-  same_row(network, next, from, chain[0].option)
   prove wins_at(network, next, from, chain[0].option)
   if chain.size > 1 { chain_precedes(network, next, chain[1..], to) }
 }

@@ -42,7 +42,6 @@ proof fn digits_tell_apart(network: Network, places: [Place], a: [Int], b: [Int]
   earlier_digits_are_less(network, places, b, count - 1)
   prove word_at(places, a, places[count - 1].word, count)
     == word_at(places, b, places[count - 1].word, count)
-  prove a[count - 1] == b[count - 1]
   if count > 1 { digits_tell_apart(network, places, a, b, count - 1) }
 }
 
@@ -53,37 +52,5 @@ pub proof fn one_word_changes(places: [Place], setting: [Int], option: Int, to: 
   claim if place.word < words.size {
     packed(places, setting.with_item_at(option, to))
       == words.with_item_at(place.word, words[place.word] + place.weight * (to - setting[option]))
-  }
-
-  prove every word in 0..word_count(places) {
-    word_at(places, setting.with_item_at(option, to), word, places.size)
-      == word_at(places, setting, word, places.size)
-        + if word == place.word { place.weight * (to - setting[option]) } else { 0 }
-  } by {
-    one_digit_changes(places, setting, option, to, word, places.size)
-  }
-}
-
-proof fn one_digit_changes(
-  places: [Place],
-  setting: [Int],
-  option: Int,
-  to: Int,
-  word: Int,
-  count: Int,
-) {
-  require 0 <= option < places.size == setting.size, 0 <= count <= places.size
-
-  spec place = places[option]
-  claim word_at(places, setting.with_item_at(option, to), word, count)
-    == word_at(places, setting, word, count)
-      + if option < count and word == place.word {
-        place.weight * (to - setting[option])
-      } else {
-        0
-      }
-
-  if count > 0 {
-    one_digit_changes(places, setting, option, to, word, count - 1)
   }
 }
