@@ -7,6 +7,11 @@
   may not. Missing rows have to be refused, and a catch-all row would hide a forgotten one.
 - **What does the search budget count?** For now, the single improvements that one comparison
   tries. It doesn't count time, so the same question always gets the same answer.
+- **Should a chain be short?** The spec asks only for a chain, so for now it's the first that's
+  found. Say that a dial is improved from its worst value to its best, and that a switch can only be
+  improved at the dial's second best. Three steps would do, but the chain stops at every value, and
+  with more than 10,000 values the default budget runs out. The alternative is a breadth-first
+  search, which finds the shortest chain but could take far more tries when there are many options.
 - **Where do incomparable candidates go in an ordered list?** The tables don't say, and finding out
   whether two are incomparable can take exponential time. So the order only promises rule 5, and
   README.md says how the rest is settled.

@@ -84,8 +84,9 @@ candidates differ decides between them. Equal candidates keep their order.
 
 ## Speed
 Each try goes over the tables once or a few times, so a comparison costs about the number of tries
-times the size of the tables. These times are from bench/main.stet, on random tables, with pairs
-that are chosen to be close.
+times the size of the tables. A try also looks up the dead ends that are one improvement away, and
+each lookup reads a few bits for each option. That only shows when there are thousands of both.
+These times are from bench/main.stet, on random tables, with pairs that are chosen to be close.
 
 | Options | Order 1,000 candidates | Compare a pair, on average | Undecided |
 |-:|-:|-:|-:|
@@ -95,7 +96,8 @@ that are chosen to be close.
 | 10,000 | 0.4 s | 2 s | 0 of 1 |
 
 Comparing is NP-hard, so some pairs stay undecided in any practical budget, most often when many
-options have several dependencies each.
+options have several dependencies each. A search may also go through an option's values one at a
+time, so an option with thousands of them can use up a budget although a short chain exists.
 
 ## What's proved
 The claims are about your tables as you wrote them, by name. validity.stet says which tables are
@@ -107,7 +109,7 @@ Of `Preferences.new`, for any list of tables:
 - If it refuses them, they have the fault that the error names. So a circle that it names is one, and
   a row that it calls missing is needed and isn't there.
 
-Of the other calls, whenever they return an answer or an error:
+The other calls always end too. Whenever they return an answer or an error:
 - A completion has every option, keeps every fixed value, and gives each other option the first
   choice of the row that applies. It beats every other whole configuration with those fixed values,
   and none of them beats it.
@@ -116,7 +118,7 @@ Of the other calls, whenever they return an answer or an error:
   value that comes earlier in your row for that context.
 - `:incomparable` is only returned if there's no chain of any length in either direction, and `:same`
   just when the two are equal.
-- A search ends, tries no more than its budget, and is only undecided once it has used all of that.
+- A search tries no more than its budget, and is only undecided once it has used all of that.
 - A configuration is refused just when it has an unknown name or, for ordering and comparing, lacks
   an option. It has the problem that the error names, and a `BadCandidate` is the first such one.
 
@@ -129,6 +131,8 @@ libraries, and take it that reading a Map's or a Set's key at a position in rang
 - That a search gets far on a small budget. The proofs would let it waste its tries, and then be
   undecided. The tests check the order of its tries, and that a chain to a completion from a
   configuration with the same fixed values takes one try for each option that differs.
+- What a try costs. The tests limit a comparison's work to a multiple of its budget times the size
+  of the tables, with up to 1,000 options, values, rows or dependencies.
 - That a larger budget keeps a decided answer, and that the budget is 10,000 if you leave it out.
 - How the order settles incomparable and equal candidates.
 - The sentences that errors and steps print as.
