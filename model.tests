@@ -46,6 +46,30 @@ pub fn is_chain(
   current == better
 }
 
+// Whether two changes of one option, with no other change of it between them, could be replaced by
+// one at the place of either, or both be left out.
+pub fn has_spare_step(
+  tables: [Table],
+  worse: Configuration,
+  steps: [Step],
+  better: Configuration,
+) -> Bool {
+  for at, first in steps {
+    (head, rest) = (steps[..at], steps[at + 1..])
+    next = rest.find_where(step => step.option == first.option) else continue
+    (between, tail) = (rest[..next], rest[next + 1..])
+    direct: List<Step> = [Step { option: first.option, from: first.from, to: rest[next].to }]
+    if is_chain(tables, worse, head + direct + between + tail, better)
+        or is_chain(tables, worse, head + between + direct + tail, better)
+        or (first.from == rest[next].to
+          and is_chain(tables, worse, head + between + tail, better)) {
+      return true
+    }
+  }
+
+  false
+}
+
 // Whether `a` has the preferred value at the first option on which the two differ, taking the
 // tables in their order, with each one's dependencies moved ahead of it.
 pub fn goes_before(tables: [Table], a: Configuration, b: Configuration) -> Bool {

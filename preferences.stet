@@ -189,7 +189,8 @@ pub fn Preferences.order_positions(self, candidates: [Configuration]) -> List<In
 }
 
 // Says whether `first` is better or worse than `second`. The search tries at most `budget` single
-// improvements, including those that it takes back. The chain needn't be the shortest.
+// improvements, including those that it takes back. The chain has no spare step, but it needn't be
+// the shortest.
 pub fn Preferences.compare(
   self,
   first: Configuration,

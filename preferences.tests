@@ -1,5 +1,7 @@
 import random
-import ./model { World, all_configurations, goes_before, is_chain, large_tables, random_tables }
+import ./model {
+  World, all_configurations, goes_before, has_spare_step, is_chain, large_tables, random_tables,
+}
 import ./samples { digits, follower, independent }
 
 fn film() -> Preferences {
@@ -134,8 +136,14 @@ test "comparisons agree with an exhaustive search" (seed: u32) {
     // No search needs to try a configuration twice, so this budget is always enough.
     match preferences.compare(world.all[a], world.all[b], budget: world.all.size) {
       :same => expect a == b
-      :better(chain) => expect a != b and is_chain(tables, world.all[b], chain, world.all[a])
-      :worse(chain) => expect a != b and is_chain(tables, world.all[a], chain, world.all[b])
+      :better(chain) => {
+        expect a != b and is_chain(tables, world.all[b], chain, world.all[a])
+        expect not has_spare_step(tables, world.all[b], chain, world.all[a])
+      }
+      :worse(chain) => {
+        expect a != b and is_chain(tables, world.all[a], chain, world.all[b])
+        expect not has_spare_step(tables, world.all[a], chain, world.all[b])
+      }
       :incomparable => expect a != b and not world.beats(a, b) and not world.beats(b, a)
       :undecided => expect false
     }

@@ -1,4 +1,4 @@
-// Small tables for the tests, whose options have the values 0 and 1.
+// Tables for the tests. Unless they're given others, their options have the values 0 and 1.
 
 import ./preferences { Configuration, Row, Table }
 
@@ -33,4 +33,34 @@ pub fn Question.add(edit self, table: Table, first: Str, second: Str) {
   @tables.push(table)
   @first[table.option] = first
   @second[table.option] = second
+}
+
+// The numbers from `low` to `high`, by their distance from `target`, and the lower first in a tie.
+pub fn nearest_to(target: Int, low: Int, high: Int) -> List<Text> {
+  List.filled_by(high - low + 1, n => low + n).sorted_by(n => (n - target).abs()).map(n => "{n}")
+}
+
+// An option with the values from `low` to `high`, which prefers those nearest to `target`.
+pub fn dial(option: Str, low: Int, high: Int, target: Int) -> Table {
+  values = nearest_to(low, low, high)
+  Table { option, values, rows: [Row { ranking: nearest_to(target, low, high) }] }
+}
+
+// An option with two values, which prefers `yes` for some of a dial's numbers and `no` for the
+// rest.
+pub fn switch(option: Str, yes: Str, no: Str, dial: Table, prefers_yes: fn(Int) -> Bool) -> Table {
+  rows = dial.values.map(value => {
+    number = value.to_int() else panic("a dial's values are numbers")
+    Row { when: [value], ranking: if prefers_yes(number) { [yes, no] } else { [no, yes] } }
+  })
+
+  Table { option, values: [yes, no], depends_on: [dial.option], rows }
+}
+
+// A dial that has to stop at its second best, since only there can the switch be turned on.
+pub fn dial_and_switch(top: Int) -> Question {
+  var question = Question { tables: [], first: Map(), second: Map() }
+  question.add(dial("dial", 1, top, top), "{top}", "1")
+  question.add(switch("switch", "on", "off", question.tables[0], n => n == top - 1), "on", "off")
+  question
 }

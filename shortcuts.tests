@@ -1,0 +1,107 @@
+import random
+import ./model { has_spare_step, is_chain, large_tables, preferred_values }
+import ./preferences { Configuration, Preferences, Row, Step, Table }
+import ./samples { Question, dial, dial_and_switch, follower, independent, nearest_to, switch }
+import ./tables
+
+// Returns the steps that show the first configuration to be better, once the model has checked
+// them.
+fn Question.steps(self) -> List<Text> {
+  :better(chain) = Preferences.new(@tables).compare(@first, @second) else panic("it isn't better")
+  expect is_chain(@tables, @second, chain, @first)
+  expect not has_spare_step(@tables, @second, chain, @first)
+  chain.map(step => "{step}")
+}
+
+fn no_tables() -> Question { Question { tables: [], first: Map(), second: Map() } }
+
+test "a dial only stops where a switch needs it to" {
+  expect dial_and_switch(100).steps() == ["dial: 1 -> 99", "switch: off -> on", "dial: 99 -> 100"]
+}
+
+test "the chain is the same if the worse configuration is given first" {
+  Question { tables: written, first, second } = dial_and_switch(100)
+  built = Preferences.new(written)
+  expect built.compare(first, second) is :better(chain)
+    and built.compare(second, first) == :worse(chain)
+}
+
+test "the budget counts the tries of the search, and shortening its chain uses none" {
+  Question { tables: written, first, second } = dial_and_switch(100)
+  built = Preferences.new(written)
+  expect built.compare(first, second, budget: each(2, 3, 100)) == :undecided
+  expect built.compare(first, second, budget: 101) == built.compare(first, second)
+}
+
+test "a dial goes past its goal if a switch needs it to" {
+  var question = no_tables()
+  volume = dial("volume", 0, 100, 70)
+  question.add(volume, "45", "1")
+  question.add(switch("subtitles", "on", "off", volume, n => n < 30), "on", "off")
+  question.add(switch("window", "shut", "open", volume, n => n > 50), "shut", "open")
+
+  steps = question.steps()
+  expect [95, 96, 97, 98, 99, 100].any(
+    loud => steps == [
+      "subtitles: off -> on",
+      "volume: 1 -> {loud}",
+      "window: open -> shut",
+      "volume: {loud} -> 45",
+    ]
+  )
+}
+
+test "a dial that depends on a dial has no spare step" {
+  var question = no_tables()
+  var lamp = dial("lamp", 0, 100, 0)
+  lamp.depends_on = ["blinds"]
+  lamp.rows = List.filled_by(101, n => Row { when: ["{n}"], ranking: nearest_to(100 - n, 0, 100) })
+  question.add(dial("blinds", 0, 100, 80), "72", "15")
+  question.add(lamp, "64", "94")
+  question.add(switch("theme", "dark", "light", lamp, n => n < 40), "dark", "light")
+  expect question.steps().size == 5
+}
+
+test "an option only changes and changes back if that's needed" {
+  var question = no_tables(), contrary = follower("c", "b")
+  for edit row in contrary.rows { row.ranking.reverse() }
+  rows: List<Row> = [
+    Row { when: ["0", "0"], ranking: ["1", "0"] },
+    Row { when: ["0", "1"], ranking: ["0", "1"] },
+    Row { when: ["1", "0"], ranking: ["1", "0"] },
+    Row { when: ["1", "1"], ranking: ["1", "0"] },
+  ]
+  question.add(independent("a"), "1", "0")
+  question.add(follower("b", "a"), "1", "1")
+  question.add(contrary, "1", "1")
+  question.add(Table { option: "d", values: ["0", "1"], depends_on: ["b", "c"], rows }, "0", "1")
+
+  expect question.steps() is ["b: 1 -> 0", second, third, "b: 0 -> 1"]
+    and min(second, third) == "a: 0 -> 1"
+    and max(second, third) == "d: 1 -> 0"
+}
+
+// The search's own chains have few kinds of spare step, so this starts from a random walk.
+test "any chain is shortened to one with no spare step" (seed: u32) {
+  var rng = random.new(seed)
+  written = large_tables(edit rng, rng.between(1, 7), rng.between(2, 5), most_parents: 2)
+  (names, network) = tables.compile(written)
+  worse: Configuration = Map.of(written, table => (copy table.option, copy table.values[0]))
+
+  var better = copy worse, walk = List<Flip>()
+  for _ in 0..200 {
+    table = written[rng.below(written.size)]
+    preferred = preferred_values(table, better)
+
+    // Small improvements, and few of them for an option with no parents, make a long walk.
+    if preferred.is_empty() or (table.depends_on.is_empty() and rng.chance(0.8)) { continue }
+    from = names.setting(better)
+    better[table.option] = preferred[preferred.size - 1 - rng.below(min(2, preferred.size))]
+    option = names.values_of.position(table.option) else panic("every table was numbered")
+    walk.push(Flip { option, from: from[option], to: names.setting(better)[option] })
+  }
+
+  chain: List<Step> = shortened(network, names.setting(worse), walk).map(flip => names.step(flip))
+  expect is_chain(written, worse, chain, better)
+  expect not has_spare_step(written, worse, chain, better)
+}
