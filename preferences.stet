@@ -15,6 +15,7 @@ import ./network { Network, Node, Setting }
 import ./ordering
 import ./rows { are_values_of }
 import ./search
+import ./shortcuts
 import ./tables { are_compiled, has_ranking, selects }
 import ./validity { are_valid, has_fault, has_row, has_value, is_context, is_ranking }
 import ./words { is_set_of }
@@ -230,14 +231,10 @@ pub fn Preferences.compare(
   }
 
   is_first_ahead = ordering.comes_first(@network, a, b)
-  outcome = if is_first_ahead {
-    search.find_chain(@network, b, a, budget)
-  } else {
-    search.find_chain(@network, a, b, budget)
-  }
-
-  match outcome {
-    :found(flips) => {
+  (start, goal) = if is_first_ahead { (b, a) } else { (a, b) }
+  match search.find_chain(@network, start, goal, budget) {
+    :found(found) => {
+      flips = shortcuts.shortened(@network, start, found)
       chain = flips.map(flip => @names.step(flip))
       prove chain.filter_map(step => @names.flip(step)) == flips
       proof if is_first_ahead {

@@ -6,12 +6,10 @@ import ./network { Network, Setting }
 import ./packing {
   Place, are_places, one_word_changes, pack, packed, packing_tells_apart, places_in, repack,
 }
-import ./shortcuts
 
 pub type Outcome = found(chain: List<Flip>) | no_chain | out_of_budget
 
-// Makes at most `budget` flips, including those that it takes back. Shortening the chain that
-// it finds makes none.
+// Makes at most `budget` flips, including those that it takes back.
 pub fn find_chain(network: Network, start: [Size], goal: [Size], budget: Size) -> Outcome {
   require start.size == goal.size == network.nodes.size
   proved require network.allows(start)
@@ -56,7 +54,7 @@ pub fn find_chain(network: Network, start: [Size], goal: [Size], budget: Size) -
     }
   }
 
-  :found(shortcuts.shortened(network, start, chain))
+  :found(chain)
 }
 
 fn make_flip(edit setting: [Size], edit chain: List<Flip>, flip: Flip) {

@@ -10,25 +10,56 @@ import ./network { Network }
 pub fn shortened(network: Network, start: [Size], take found: List<Flip>) -> List<Flip> {
   var chain = found
 
-  // A shortcut changes what the flips around it need and allow, which can open others.
+  // A shortcut can open others. Only the options near it are swept again, since one that needs many
+  // rounds mustn't cost a sweep of all the rest each time. The last round covers every option.
+  var is_due = List.filled(network.nodes.size, true)
   loop {
-    size = chain.size
-
-    // A child's spare flips can hold its parents' in place, so children go first.
-    for option in reverse 0..network.nodes.size {
-      if chain.count(flip => flip.option == option) > 1 {
-        chain = sweep(network, start, chain, option)
-      }
+    (size, is_full_round) = (chain.size, is_due.all(due => due))
+    take_round(network, start, edit chain, edit is_due)
+    if chain.size == size {
+      if is_full_round { return chain }
+      is_due.fill(true)
     }
+  }
+}
 
-    if chain.size == size { return chain }
+// Sweeps each option that's due. Children go first, since their spare flips hold their parents' in
+// place.
+fn take_round(network: Network, start: [Size], edit chain: List<Flip>, edit is_due: [Bool]) {
+  counts = flip_counts(chain, network.nodes.size)
+  for option in reverse 0..network.nodes.size {
+    if not replace(edit is_due[option], false) or counts[option] < 2 { continue }
+    is_child = network.nodes.map(node => node.parents.any(parent => parent.option == option))
+    size = chain.size
+    chain = sweep(network, start, chain, option, is_child)
+    if chain.size < size { mark_neighbors(network, option, is_child, edit is_due) }
+  }
+}
+
+fn flip_counts(chain: [Flip], option_count: Size) -> List<Int> {
+  var counts = List.filled(option_count, 0)
+  for flip in chain { counts[flip.option] += 1 }
+  counts
+}
+
+// A shortcut changes the flips of its option and the rows of its children. That matters to those
+// options and to their parents.
+fn mark_neighbors(network: Network, option: Size, is_child: [Bool], edit is_due: [Bool]) {
+  for other, node in network.nodes {
+    if other != option and not is_child[other] { continue }
+    is_due[other] = true
+    for parent in node.parents { is_due[parent.option] = true }
   }
 }
 
 // Goes over the chain once, and takes the shortcuts that it finds for one option's pairs.
-fn sweep(network: Network, start: [Size], chain: [Flip], option: Size) -> List<Flip> {
-  is_child = network.nodes.map(node => node.parents.any(parent => parent.option == option))
-
+fn sweep(
+  network: Network,
+  start: [Size],
+  chain: [Flip],
+  option: Size,
+  is_child: [Bool],
+) -> List<Flip> {
   // `done` leads to `setting`. `open` follows it, and holds the option's latest flip and those
   // since.
   var done = List<Flip>(), setting = copy start, open = List<Flip>()

@@ -3,9 +3,13 @@
 // machine.
 
 import random { Rng }
+import sim
 import tasks
 import ./preferences { Comparison, Preferences, Row, Table }
-import ./samples { Question, independent, near_miss }
+import ./samples { Question, dial, dial_and_switch, follower, independent, near_miss, switch }
+import ./search
+import ./shortcuts
+import ./tables
 
 // What a try may cost for each name that's written in the tables. The costliest shapes here need
 // about 120.
@@ -123,4 +127,63 @@ test "a comparison costs about its tries times the size of the tables" (seed: u3
   budget = min(needed, 5_000_000 / question.tables.sum(name_count))
   expect question.answer_in_proportion(budget)
     == if budget == needed { :incomparable } else { :undecided }
+}
+
+// Reaching the limit is an answer here. Any other stop, such as a panic, still fails the test.
+fn fits_in(allowed: Duration, work: fn()) -> Bool {
+  sim.allow_panics(1)
+  limits = tasks.Limits { cpu: :total(allowed) }
+  tasks.isolated(limits: limits, () => work()) catch tasks.StopReport(report) {
+    expect report.reason is :cpu
+    return false
+  }
+
+  true
+}
+
+// Expects the first configuration to be better, and the chain's spare steps to be left out for less
+// than a quarter of what it took to find it. Returns the number of steps before and after.
+fn Question.shorten_in_proportion(self) -> (Int, Int) {
+  (names, network) = tables.compile(@tables)
+  (start, goal) = (names.setting(@second), names.setting(@first))
+  :found(found) = search.find_chain(network, start, goal, 10_000) else panic("there's a chain")
+
+  var allowed = 10us
+  while not fits_in(allowed, () => { _ = shortcuts.shortened(network, start, found) }) {
+    allowed = allowed * 5 / 4
+  }
+
+  expect not fits_in(allowed * 4, () => { _ = search.find_chain(network, start, goal, 10_000) })
+  (found.size, shortcuts.shortened(network, start, found).size)
+}
+
+// Adds a line of options in which each one has to change and change back, but for the two ends.
+fn Question.add_wave(edit self, length: Int) {
+  @add(independent("wave 0"), "1", "0")
+  for n in 1..length {
+    @add(follower("wave {n}", "wave {n - 1}"), if n == length - 1 { "0" } else { "1" }, "1")
+  }
+}
+
+test "shortening is cheap when nearly every step is spare" {
+  expect dial_and_switch(700).shorten_in_proportion() == (700, 3)
+}
+
+test "shortening is cheap when no step is spare, and each pair is far apart" {
+  var question = Question { tables: [], first: Map(), second: Map() }
+  question.add_wave(300)
+  expect question.shorten_in_proportion() == (598, 598)
+}
+
+test "shortening is cheap when each shortcut only opens the one before it" {
+  // Each switch can be turned on at its own value of the dial, and all of them at 40.
+  var question = Question { tables: [], first: Map(), second: Map() }
+  question.add(dial("dial", 0, 41, 41), "41", "0")
+  for own in 1..=40 {
+    table = switch("switch {own}", "on", "off", question.tables[0], n => n == own or n == 40)
+    question.add(table, "on", "off")
+  }
+
+  question.add_wave(300)
+  expect question.shorten_in_proportion() == (598 + 81, 598 + 42)
 }

@@ -69,6 +69,28 @@ fn many_values() {
   )
 }
 
+// The search goes through every value of the dial, and the chain only keeps the one that's needed.
+fn dial_and_switch() {
+  values = List.filled_by(5000, n => "{n + 1}")
+  rows = values.map(value => Row {
+    when: [value],
+    ranking: if value == "4999" { ["on", "off"] } else { ["off", "on"] },
+  })
+
+  built = Preferences.new([
+    Table { option: "dial", values, rows: [Row { ranking: values.reversed() }] },
+    Table { option: "switch", values: ["on", "off"], depends_on: ["dial"], rows },
+  ])
+  better: Configuration = Map.of_pairs([("dial", "5000"), ("switch", "on")])
+  worse: Configuration = Map.of_pairs([("dial", "1"), ("switch", "off")])
+  check(
+    "a dial of 5,000 values",
+    built.compare(better, worse) is :better(chain)
+      and chain.map(step => "{step}")
+        == ["dial: 1 -> 4999", "switch: off -> on", "dial: 4999 -> 5000"],
+  )
+}
+
 // Each of these options takes one try.
 fn tries_without_a_budget() {
   tables = List.filled_by(10_001, n => digit_table("{n}", [], _ => true))
@@ -84,5 +106,6 @@ fn main() {
   long_line()
   wide_table()
   many_values()
+  dial_and_switch()
   tries_without_a_budget()
 }
