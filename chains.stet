@@ -78,3 +78,35 @@ pub proof fn shorten_chain(network: Network, from: [Int], chain: [Flip], to: [In
     shorten_chain(network, flipped(from, chain[0]), chain[1..], to)
   }
 }
+
+// Where the flips end up, whether or not they're improvements.
+pub spec fn outcome(from: [Int], chain: [Flip]) -> [Int] {
+  claim result.size == from.size
+
+  flip = chain.first() else return from
+  outcome(flipped(from, flip), chain[1..])
+}
+
+// Whether each flip is an improvement when it's made, wherever they end up.
+pub spec fn is_legal(network: Network, from: [Int], chain: [Flip]) -> Bool {
+  leads(network, from, chain, outcome(from, chain))
+}
+
+pub proof fn ends_at_outcome(network: Network, from: [Int], chain: [Flip], to: [Int]) {
+  claim if leads(network, from, chain, to) { to == outcome(from, chain) }
+
+  if chain.size > 0 {
+    ends_at_outcome(network, flipped(from, chain[0]), chain[1..], to)
+  }
+}
+
+// A chain can be cut in two anywhere.
+pub proof fn split_chain(network: Network, from: [Int], first: [Flip], second: [Flip], to: [Int]) {
+  require leads(network, from, first + second, to)
+  claim is_legal(network, from, first) and leads(network, outcome(from, first), second, to)
+
+  if first.size > 0 {
+    prove (first + second)[1..] == first[1..] + second
+    split_chain(network, flipped(from, first[0]), first[1..], second, to)
+  }
+}

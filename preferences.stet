@@ -234,6 +234,7 @@ pub fn Preferences.compare(
   (start, goal) = if is_first_ahead { (b, a) } else { (a, b) }
   match search.find_chain(@network, start, goal, budget) {
     :found(found) => {
+      proof chains.ends_at_outcome(@network, start, found, goal)
       flips = shortcuts.shortened(@network, start, found)
       chain = flips.map(flip => @names.step(flip))
       prove chain.filter_map(step => @names.flip(step)) == flips

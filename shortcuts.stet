@@ -3,18 +3,32 @@
 // A pair is two flips of one option with no other flip of it between them. It has a shortcut if one
 // flip could do for both, in the place of either, or if both could be left out.
 
-import ./chains { Flip }
-import ./network { Network }
+part proofs/shortcuts
+
+import ./chains {
+  Flip, ends_at_outcome, extend_chain, flipped, improves, is_legal, join_chains, leads, outcome,
+  split_chain,
+}
+import ./network { Network, row_start }
 
 // Takes shortcuts in a chain from `start`, until no pair has one.
 pub fn shortened(network: Network, start: [Size], take found: List<Flip>) -> List<Flip> {
+  proved require is_legal(network, start, found)
+  claim leads(network, start, result, outcome(start, old found)) and result.size <= old found.size
+  claim terminates
+
   var chain = found
 
   // A shortcut can open others. Only the options near it are swept again, since one that needs many
   // rounds mustn't cost a sweep of all the rest each time. The last round covers every option.
   var is_due = List.filled(network.nodes.size, true)
   loop {
+    invariant leads(network, start, chain, outcome(start, old found))
+      and chain.size <= old found.size
+    decreases (chain.size, if is_due.all(due => due) { 0 } else { 1 })
+
     (size, is_full_round) = (chain.size, is_due.all(due => due))
+    proof ends_at_outcome(network, start, chain, outcome(start, old found))
     take_round(network, start, edit chain, edit is_due)
     if chain.size == size {
       if is_full_round { return chain }
@@ -26,11 +40,18 @@ pub fn shortened(network: Network, start: [Size], take found: List<Flip>) -> Lis
 // Sweeps each option that's due. Children go first, since their spare flips hold their parents' in
 // place.
 fn take_round(network: Network, start: [Size], edit chain: List<Flip>, edit is_due: [Bool]) {
+  proved require is_legal(network, start, chain)
+  claim leads(network, start, chain, outcome(start, old chain)) and chain.size <= old chain.size
+
   counts = flip_counts(chain, network.nodes.size)
   for option in reverse 0..network.nodes.size {
+    invariant leads(network, start, chain, outcome(start, old chain))
+      and chain.size <= old chain.size
+
     if not replace(edit is_due[option], false) or counts[option] < 2 { continue }
     is_child = network.nodes.map(node => node.parents.any(parent => parent.option == option))
     size = chain.size
+    proof ends_at_outcome(network, start, chain, outcome(start, old chain))
     chain = sweep(network, start, chain, option, is_child)
     if chain.size < size { mark_neighbors(network, option, is_child, edit is_due) }
   }
@@ -60,46 +81,98 @@ fn sweep(
   option: Size,
   is_child: [Bool],
 ) -> List<Flip> {
+  proved require is_legal(network, start, chain), are_children(network, option, is_child)
+  claim leads(network, start, result, outcome(start, chain)) and result.size <= chain.size
+
   // `done` leads to `setting`. `open` follows it, and holds the option's latest flip and those
   // since.
   var done = List<Flip>(), setting = copy start, open = List<Flip>()
-  for flip in chain {
+  spec var now = outcome(start, [])
+  for at, flip in chain {
+    invariant leads(network, start, done, setting) and leads(network, setting, open, now)
+    invariant leads(network, now, chain[at..], outcome(start, chain))
+    invariant done.size + open.size <= at
+    invariant every later in 1..open.size { open[later].option != option }
+
+    proof extend_chain(network, setting, open, now, flip)
+    spec now = flipped(now, flip)
     open.push(flip)
     if flip.option != option { continue }
     if open.size > 1 and open[0].option == option {
+      proof ends_at_outcome(network, setting, open, now)
       if shortcut(network, is_child, setting, open) is some(shorter) { open = shorter }
     }
 
     latest = open.find_last_where(other => other.option == option) else open.size
-    for other in open[..latest] { setting[other.option] = other.to }
+    prove open == open[..latest] + open[latest..]
+    proof split_chain(network, setting, open[..latest], open[latest..], now)
+    proof join_chains(
+      network,
+      start,
+      done,
+      setting,
+      open[..latest],
+      outcome(setting, open[..latest]),
+    )
+    make_flips(edit setting, open[..latest])
     done.extend(open[..latest])
     open.remove_range(0, latest)
   }
 
+  proof join_chains(network, start, done, setting, open, now)
   done + open
+}
+
+fn make_flips(edit setting: [Size], flips: [Flip]) {
+  claim setting == outcome(old setting, flips)
+
+  for at, flip in flips {
+    invariant outcome(setting, flips[at..]) == outcome(old setting, flips)
+
+    setting[flip.option] = flip.to
+  }
 }
 
 // The flips start at `before`, and their first and last are a pair. Returns fewer that would do.
 fn shortcut(network: Network, is_child: [Bool], before: [Size], flips: [Flip]) -> List<Flip>? {
+  proved require is_pair(flips, 0, flips.size - 1), is_legal(network, before, flips)
+  proved require are_children(network, flips[0].option, is_child)
+  claim if result is some(shorter) {
+    leads(network, before, shorter, outcome(before, flips)) and shorter.size < flips.size
+  }
+
   (first, between, last) = (flips[0], flips[1..flips.size - 1], flips[flips.size - 1])
   direct = Flip { option: first.option, from: first.from, to: last.to }
+  proof between_a_pair(network, is_child, before, flips)
 
   var late = copy before
   if replay(network, is_child, edit late, between) {
     if direct.from == direct.to { return between }
-    if is_preferred(network, late, direct) { return between + [direct] }
+    if is_preferred(network, late, direct) {
+      proof extend_chain(network, before, between, late, direct)
+      return between + [direct]
+    }
   }
 
   if not is_preferred(network, before, direct) { return none }
   var early = copy before
   early[direct.option] = direct.to
+  prove ([direct] + between)[1..] == between
   if replay(network, is_child, edit early, between) { [direct] + between } else { none }
 }
 
 // Makes flips that were improvements when one option had another value, and stops with false at one
 // that no longer is. Only that option's children can be affected.
 fn replay(network: Network, is_child: [Bool], edit setting: [Size], flips: [Flip]) -> Bool {
-  for flip in flips {
+  proved require is_legal_but_for(network, is_child, setting, flips)
+  claim result == is_legal(network, old setting, flips)
+  claim if result { setting == outcome(old setting, flips) }
+
+  for at, flip in flips {
+    invariant is_legal_but_for(network, is_child, setting, flips[at..])
+    invariant outcome(setting, flips[at..]) == outcome(old setting, flips)
+    invariant is_legal(network, setting, flips[at..]) == is_legal(network, old setting, flips)
+
     if is_child[flip.option] and not is_preferred(network, setting, flip) { return false }
     setting[flip.option] = flip.to
   }
@@ -110,4 +183,11 @@ fn replay(network: Network, is_child: [Bool], edit setting: [Size], flips: [Flip
 fn is_preferred(network: Network, setting: [Size], flip: Flip) -> Bool {
   row = network.nodes[flip.option].row(setting)
   row[flip.to] < row[flip.from]
+}
+
+// Whether these are flips of one option, with no other flip of it between them.
+pub spec fn is_pair(chain: [Flip], first: Int, last: Int) -> Bool {
+  0 <= first < last < chain.size
+    and chain[first].option == chain[last].option
+    and every at in first + 1..last { chain[at].option != chain[first].option }
 }
