@@ -81,3 +81,38 @@ pub spec fn beats(tables: [Table], better: Configuration, worse: Configuration) 
     steps.all.size > 0 and improves_to(tables, SpecMap.of(worse), steps.all, better)
   }
 }
+
+// Whether the chain would still lead to `better` with fewer steps for some two changes of one
+// option that have no other change of it between them.
+pub spec fn has_spare_step(
+  tables: [Table],
+  worse: Configuration,
+  steps: [Step],
+  better: Configuration,
+) -> Bool {
+  any last in 0..steps.size {
+    any first in 0..last {
+      is_spare_pair(tables, SpecMap.of(worse), steps, better, first, last)
+    }
+  }
+}
+
+// One change could replace both, at the place of either, or they undo each other and could both go.
+pub spec fn is_spare_pair(
+  tables: [Table],
+  start: SpecMap<Text, Text>,
+  steps: [Step],
+  goal: Configuration,
+  first: Int,
+  last: Int,
+) -> Bool {
+  require 0 <= first < last < steps.size
+
+  (head, between, tail) = (steps[..first], steps[first + 1..last], steps[last + 1..])
+  direct = Step { option: steps[first].option, from: steps[first].from, to: steps[last].to }
+  steps[last].option == direct.option
+    and (every step in between { step.option != direct.option })
+    and (improves_to(tables, start, head + ([direct] + between) + tail, goal)
+      or improves_to(tables, start, head + (between + [direct]) + tail, goal)
+      or (direct.from == direct.to and improves_to(tables, start, head + between + tail, goal)))
+}

@@ -7,8 +7,8 @@ part proofs/preferences
 
 import ./chains { Flip }
 import ./meaning {
-  Steps, applies, has_first_choice, has_problem, improves_to, is_improvement, is_known, is_whole,
-  prefers,
+  Steps, applies, has_first_choice, has_problem, is_spare_pair, improves_to, is_improvement,
+  is_known, is_whole, prefers,
 }
 import ./names as naming { Names }
 import ./network { Network, Node, Setting }
@@ -213,6 +213,14 @@ pub fn Preferences.compare(
     }
   }
 
+  claim if succeeds {
+    match result {
+      :better(chain) => not meaning.has_spare_step(@tables, second, chain, first)
+      :worse(chain) => not meaning.has_spare_step(@tables, first, chain, second)
+      :same | :incomparable | :undecided => true
+    }
+  }
+
   claim search.make_flip.calls.size <= budget
   claim if succeeds and result is :undecided { search.make_flip.calls.size == budget }
   claim terminates
@@ -240,8 +248,10 @@ pub fn Preferences.compare(
       prove chain.filter_map(step => @names.flip(step)) == flips
       proof if is_first_ahead {
         numbered_chain_is_chain(self, second, chain, first)
+        tight_chain_has_no_spare_step(self, second, chain, flips, first)
       } else {
         numbered_chain_is_chain(self, first, chain, second)
+        tight_chain_has_no_spare_step(self, first, chain, flips, second)
       }
 
       if is_first_ahead { :better(chain) } else { :worse(chain) }

@@ -15,6 +15,7 @@ import ./network { Network, row_start }
 pub fn shortened(network: Network, start: [Size], take found: List<Flip>) -> List<Flip> {
   proved require is_legal(network, start, found)
   claim leads(network, start, result, outcome(start, old found)) and result.size <= old found.size
+  claim every option in 0..network.nodes.size { is_tight(network, start, result, option) }
   claim terminates
 
   var chain = found
@@ -40,14 +41,29 @@ pub fn shortened(network: Network, start: [Size], take found: List<Flip>) -> Lis
 // Sweeps each option that's due. Children go first, since their spare flips hold their parents' in
 // place.
 fn take_round(network: Network, start: [Size], edit chain: List<Flip>, edit is_due: [Bool]) {
-  proved require is_legal(network, start, chain)
+  proved require is_legal(network, start, chain), is_due.size == network.nodes.size
   claim leads(network, start, chain, outcome(start, old chain)) and chain.size <= old chain.size
+  claim if chain.size == old chain.size {
+    chain == old chain and every option, due in old is_due {
+      if due { is_tight(network, start, chain, option) }
+    }
+  }
 
   counts = flip_counts(chain, network.nodes.size)
   for option in reverse 0..network.nodes.size {
     invariant leads(network, start, chain, outcome(start, old chain))
       and chain.size <= old chain.size
+    invariant if chain.size == old chain.size {
+      chain == old chain and every other, due in old is_due {
+        if other < option {
+          is_due[other] == due
+        } else {
+          not due or is_tight(network, start, chain, other)
+        }
+      }
+    }
 
+    proof one_flip_is_no_pair(network, start, chain, option)
     if not replace(edit is_due[option], false) or counts[option] < 2 { continue }
     is_child = network.nodes.map(node => node.parents.any(parent => parent.option == option))
     size = chain.size
@@ -58,8 +74,18 @@ fn take_round(network: Network, start: [Size], edit chain: List<Flip>, edit is_d
 }
 
 fn flip_counts(chain: [Flip], option_count: Size) -> List<Int> {
+  claim result.size == option_count
+  claim every option, count in result { count == chain.count(flip => flip.option == option) }
+
   var counts = List.filled(option_count, 0)
-  for flip in chain { counts[flip.option] += 1 }
+  for at, flip in chain {
+    invariant every option, count in counts {
+      count == chain[..at].count(done => done.option == option)
+    }
+
+    counts[flip.option] += 1
+  }
+
   counts
 }
 
@@ -83,6 +109,7 @@ fn sweep(
 ) -> List<Flip> {
   proved require is_legal(network, start, chain), are_children(network, option, is_child)
   claim leads(network, start, result, outcome(start, chain)) and result.size <= chain.size
+  claim if result.size == chain.size { result == chain and is_tight(network, start, chain, option) }
 
   // `done` leads to `setting`. `open` follows it, and holds the option's latest flip and those
   // since.
@@ -93,6 +120,12 @@ fn sweep(
     invariant leads(network, now, chain[at..], outcome(start, chain))
     invariant done.size + open.size <= at
     invariant every later in 1..open.size { open[later].option != option }
+    invariant if done.size + open.size == at {
+      done == chain[..done.size]
+        and open == chain[done.size..at]
+        and (done.size == 0 or (open.size > 0 and open[0].option == option))
+        and is_tight_up_to(network, start, chain, option, at)
+    }
 
     proof extend_chain(network, setting, open, now, flip)
     spec now = flipped(now, flip)
@@ -100,6 +133,7 @@ fn sweep(
     if flip.option != option { continue }
     if open.size > 1 and open[0].option == option {
       proof ends_at_outcome(network, setting, open, now)
+      proof ends_at_outcome(network, start, done, setting)
       if shortcut(network, is_child, setting, open) is some(shorter) { open = shorter }
     }
 
@@ -139,11 +173,18 @@ fn shortcut(network: Network, is_child: [Bool], before: [Size], flips: [Flip]) -
   proved require are_children(network, flips[0].option, is_child)
   claim if result is some(shorter) {
     leads(network, before, shorter, outcome(before, flips)) and shorter.size < flips.size
+  } else {
+    not has_shortcut(network, before, flips)
   }
 
   (first, between, last) = (flips[0], flips[1..flips.size - 1], flips[flips.size - 1])
   direct = Flip { option: first.option, from: first.from, to: last.to }
   proof between_a_pair(network, is_child, before, flips)
+  proof if is_legal(network, before, between + [direct]) {
+    split_chain(network, before, between, [direct], outcome(before, between + [direct]))
+  }
+
+  prove ([direct] + between)[1..] == between
 
   var late = copy before
   if replay(network, is_child, edit late, between) {
@@ -157,7 +198,6 @@ fn shortcut(network: Network, is_child: [Bool], before: [Size], flips: [Flip]) -
   if not is_preferred(network, before, direct) { return none }
   var early = copy before
   early[direct.option] = direct.to
-  prove ([direct] + between)[1..] == between
   if replay(network, is_child, edit early, between) { [direct] + between } else { none }
 }
 
@@ -190,4 +230,35 @@ pub spec fn is_pair(chain: [Flip], first: Int, last: Int) -> Bool {
   0 <= first < last < chain.size
     and chain[first].option == chain[last].option
     and every at in first + 1..last { chain[at].option != chain[first].option }
+}
+
+// Whether the pair at the two ends of `flips` could be merged, or left out.
+pub spec fn has_shortcut(network: Network, before: [Int], flips: [Flip]) -> Bool {
+  if flips.size < 2 { return false }
+  (first, between, last) = (flips[0], flips[1..flips.size - 1], flips[flips.size - 1])
+  direct = Flip { option: first.option, from: first.from, to: last.to }
+  is_legal(network, before, [direct] + between)
+    or is_legal(network, before, between + [direct])
+    or (direct.from == direct.to and is_legal(network, before, between))
+}
+
+// Whether none of the option's pairs has a shortcut.
+pub spec fn is_tight(network: Network, start: [Int], chain: [Flip], option: Int) -> Bool {
+  is_tight_up_to(network, start, chain, option, chain.size)
+}
+
+spec fn is_tight_up_to(
+  network: Network,
+  start: [Int],
+  chain: [Flip],
+  option: Int,
+  count: Int,
+) -> Bool {
+  every last in 0..count {
+    every first in 0..last {
+      if is_pair(chain, first, last) and chain[first].option == option {
+        not has_shortcut(network, outcome(start, chain[..first]), chain[first..last + 1])
+      }
+    }
+  }
 }

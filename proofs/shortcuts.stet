@@ -1,4 +1,4 @@
-// Shows that a shortcut leaves a chain between the same two settings.
+// Shows that a shortcut leaves a chain between the same two settings, and that none is missed.
 
 part of shortcuts
 
@@ -68,4 +68,40 @@ proof fn between_a_pair(network: Network, is_child: [Bool], before: [Int], flips
   only_children_care(network, is_child, next, between, middle, option, last.to)
   prove next.with_item_at(option, first.from) == before
   prove next.with_item_at(option, last.to) == before.with_item_at(option, last.to)
+}
+
+proof fn one_flip_is_no_pair(network: Network, start: [Int], chain: [Flip], option: Int) {
+  claim if chain.count(flip => flip.option == option) < 2 {
+    is_tight(network, start, chain, option)
+  }
+
+  prove every last in 0..chain.size {
+    every first in 0..last {
+      if chain[first].option == option and chain[last].option == option {
+        chain.count(flip => flip.option == option) >= 2
+      }
+    }
+  } by {
+    prove chain == chain[..last] + chain[last..]
+    prove chain[..last][first].option == option and chain[last..][0].option == option
+    prove chain[..last].count(flip => flip.option == option) >= 1
+    prove chain[last..].count(flip => flip.option == option) >= 1
+  }
+}
+
+// A shortcut for the whole chain is one for the flips that it spans.
+pub proof fn middle_is_legal(
+  network: Network,
+  start: [Int],
+  head: [Flip],
+  middle: [Flip],
+  tail: [Flip],
+  goal: [Int],
+) {
+  require leads(network, start, head + middle + tail, goal)
+  claim is_legal(network, outcome(start, head), middle)
+
+  split_chain(network, start, head + middle, tail, goal)
+  split_chain(network, start, head, middle, outcome(start, head + middle))
+  ends_at_outcome(network, outcome(start, head), middle, outcome(start, head + middle))
 }
