@@ -110,3 +110,19 @@ pub proof fn split_chain(network: Network, from: [Int], first: [Flip], second: [
     split_chain(network, flipped(from, first[0]), first[1..], second, to)
   }
 }
+
+// Whether the flip is between two values that its option has.
+pub spec fn is_in_range(network: Network, flip: Flip) -> Bool {
+  network.nodes.get(flip.option) is some(node)
+    and flip.from < node.value_count
+    and flip.to < node.value_count
+}
+
+pub proof fn stays_in_range(network: Network, from: [Int], chain: [Flip], to: [Int]) {
+  require network.allows(from), leads(network, from, chain, to)
+  claim network.allows(to) and every flip in chain { is_in_range(network, flip) }
+
+  if chain.size > 0 {
+    stays_in_range(network, flipped(from, chain[0]), chain[1..], to)
+  }
+}

@@ -5,16 +5,19 @@ part proofs/moves
 import graph { UnionFind }
 import ./chains { Chain, Flip, flipped, improves, join_chains, leads, reaches }
 import ./network { Network, Parent, row_start }
-import ./possible { is_possible, possible_values, stays_within }
+import ./possible { are_values, is_possible, possible_values, stays_within }
 
 // Returns improvements of `setting`, the most promising first. If any chain leads to the goal, then
 // one does that starts with one of these.
 pub fn worth_trying(network: Network, setting: [Size], goal: [Size]) -> List<Flip> {
   require setting.size == goal.size == network.nodes.size, setting != goal
+  proved require network.allows(setting), network.allows(goal), network.nodes.size <= 1 << 32
   claim every flip in result { improves(network, setting, flip) }
   claim if reaches(network, setting, goal) {
     any flip in result { reaches(network, flipped(setting, flip), goal) }
   }
+
+  claim never panics
 
   possible = possible_values(network, setting, goal) else return []
   roles = roles_of(network, setting, goal, possible)
@@ -59,6 +62,7 @@ type Role =
 fn roles_of(network: Network, setting: [Size], goal: [Size], possible: [List<Size>]) -> List<Role> {
   require setting.size == goal.size == possible.size == network.nodes.size
   claim are_roles(network, possible, result, setting, goal)
+  claim never panics
 
   var roles = List.filled_by(setting.size, option => if setting[option] == goal[option] {
     Role.settled
@@ -88,11 +92,14 @@ fn roles_of(network: Network, setting: [Size], goal: [Size], possible: [List<Siz
 // need to try anything else.
 fn finishing_flip(network: Network, setting: [Size], goal: [Size], roles: [Role]) -> Flip? {
   require setting.size == goal.size == roles.size == network.nodes.size
+  proved require network.allows(setting), network.allows(goal)
   claim if result is some(flip) {
     improves(network, setting, flip)
       and roles[flip.option] is :leaf
       and flip.to == goal[flip.option]
   }
+
+  claim never panics
 
   for option, node in reverse network.nodes {
     if roles[option] is not :leaf { continue }
@@ -107,7 +114,10 @@ fn finishing_flip(network: Network, setting: [Size], goal: [Size], roles: [Role]
 // settled.
 fn group_labels(network: Network, roles: [Role]) -> List<Size> {
   require roles.size == network.nodes.size
+  proved require network.nodes.size <= 1 << 32
   claim are_groups(network, roles, result)
+  claim every group in result { group < result.size }
+  claim never panics
 
   var groups = UnionFind.new()
   for option, node in network.nodes {
@@ -129,10 +139,14 @@ fn group_labels(network: Network, roles: [Role]) -> List<Size> {
 // A small group is quick to finish or to rule out, so it shouldn't wait behind a large one.
 fn smallest_unfinished(groups: [Size], setting: [Size], goal: [Size]) -> Size {
   require groups.size == setting.size == goal.size
+  proved require setting != goal, every group in groups { group < groups.size }
   claim any option, group in groups { group == result and setting[option] != goal[option] }
+  claim never panics
 
   var sizes = List.filled(groups.size, 0), unfinished = List<Size>()
   for option, group in groups {
+    invariant unfinished.size > 0 or every done in 0..option { setting[done] == goal[done] }
+
     sizes[group] += 1
     if setting[option] != goal[option] { unfinished.push(group) }
   }
@@ -148,8 +162,10 @@ fn flips_in_group(
   group: Size,
 ) -> List<Flip> {
   require setting.size == possible.size == groups.size == network.nodes.size
+  proved require network.allows(setting), are_values(network, possible)
   claim every flip in result { improves(network, setting, flip) }
   claim has_flips_of_group(network, setting, possible, groups, group, result)
+  claim never panics
 
   var flips = List<Flip>()
   for option, node in network.nodes {

@@ -98,7 +98,10 @@ pub fn Names.configuration(self, setting: [Size]) -> Configuration {
 }
 
 pub fn Names.step(self, flip: Flip) -> Step {
+  proved require flip.option < @values_of.size
+  proved require max(flip.from, flip.to) < @values_of.value_at(flip.option).size
   claim @flip(result) == flip
+  claim never panics
 
   values = @values_of.value_at(flip.option)
   Step {

@@ -12,24 +12,48 @@ pub data Node { value_count: Size, parents: List<Parent>, ranks: List<Size> }
   where every rank in ranks { rank < value_count }
 
 // Since parents come first, no option depends on itself, directly or through others.
-pub data Network { nodes: List<Node> }
+pub type Network { pub readonly nodes: List<Node> }
   where every option, node in nodes {
     every parent in node.parents { parent.option < option }
   }
+  claim has_all_rows(@nodes)
+
+pub fn Network.new(take nodes: List<Node>) -> Network {
+  require every option, node in nodes {
+    every parent in node.parents { parent.option < option }
+  }
+
+  proved require has_all_rows(nodes)
+
+  Network { nodes }
+}
 
 // Returns the rank of each of the option's values, given its parents' values in `setting`.
 pub fn Node.row(self, setting: [Size]) -> [Size] {
+  proved require @has_row(setting)
   claim result.size == @value_count
   claim every value, rank in result { rank == @rank(setting, value) }
+  claim never panics
 
-  start = @parents.sum(parent => setting[parent.option] * parent.stride)
+  var start = 0
+  for at, parent in @parents {
+    invariant start == row_start(@parents[..at], setting)
+
+    proof shares_add_up(@parents, setting, at)
+    start += setting[parent.option] * parent.stride
+  }
+
   @ranks[start..start + @value_count]
 }
 
 // Gives each option that isn't fixed the value that its table ranks first.
 pub fn Network.complete(self, fixed: [Size?]) -> List<Size> {
   require fixed.size == @nodes.size
-  claim result.size == @nodes.size
+  proved require every option, choice in fixed {
+    if choice is some(value) { value < @nodes[option].value_count }
+  }
+
+  claim @allows(result)
   claim every option, choice in fixed {
     if choice is some(value) { result[option] == value }
   }
@@ -39,12 +63,20 @@ pub fn Network.complete(self, fixed: [Size?]) -> List<Size> {
   }
 
   var setting = List.filled(@nodes.size, Size(0))
-  for option, node in @nodes { setting[option] = fixed[option] else node.favorite(setting) }
+  for option, node in @nodes {
+    invariant @allows(setting)
+
+    setting[option] = fixed[option] else node.favorite(setting)
+  }
 
   setting
 }
 
 fn Node.favorite(self, setting: [Size]) -> Size {
+  proved require @has_row(setting)
+  claim result < @value_count and @rank(setting, result) == 0
+  claim never panics
+
   @row(setting).find(0) else panic("every row ranks some value first")
 }
 
@@ -58,10 +90,41 @@ pub spec fn row_start(parents: [Parent], setting: [Int]) -> Int {
 }
 
 // Whether the setting has one of its own values for each option.
-pub spec fn Network.allows(self, setting: [Int]) -> Bool {
-  setting.size == @nodes.size
-    and every option, value in setting { 0 <= value < @nodes[option].value_count }
+pub spec fn Network.allows(self, setting: [Int]) -> Bool { is_allowed(@nodes, setting) }
+
+pub spec fn is_allowed(nodes: [Node], setting: [Int]) -> Bool {
+  setting.size == nodes.size
+    and every option, value in setting { 0 <= value < nodes[option].value_count }
+}
+
+// Whether each option has a value, and a row for whatever values its parents have.
+pub spec fn has_all_rows(nodes: [Node]) -> Bool {
+  (every node in nodes { node.value_count > 0 }) and every setting: Setting {
+    if is_allowed(nodes, setting.values) {
+      every node in nodes { node.has_row(setting.values) }
+    }
+  }
+}
+
+// Whether the setting leads to a whole row, in which some value comes first.
+pub spec fn Node.has_row(self, setting: [Int]) -> Bool {
+  (every parent in @parents { parent.option < setting.size })
+    and 0 <= row_start(@parents, setting) <= @ranks.size - @value_count
+    and any value in 0..@value_count { @rank(setting, value) == 0 }
 }
 
 // Lets a claim be about every setting, with no limit on its size.
 pub spec data Setting { values: List<Int> }
+
+// Each parent's share only moves the start further on.
+pub proof fn shares_add_up(parents: [Parent], setting: [Int], at: Int) {
+  require 0 <= at < parents.size, every value in setting { value >= 0 }
+  decreases parents.size - at
+
+  spec share = (setting.get(parents[at].option) else 0) * parents[at].stride
+  claim row_start(parents[..at + 1], setting) == row_start(parents[..at], setting) + share
+  claim 0 <= share and 0 <= row_start(parents[..at], setting)
+  claim row_start(parents[..at + 1], setting) <= row_start(parents, setting)
+
+  if at + 1 < parents.size { shares_add_up(parents, setting, at + 1) }
+}

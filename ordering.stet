@@ -11,12 +11,16 @@ import ./network { Network, row_start }
 // Returns the positions of the settings, best first. Equal settings keep their order.
 pub fn best_first(network: Network, settings: [List<Size>]) -> List<Int> {
   require every setting in settings { setting.size == network.nodes.size }
+  proved require every setting in settings { network.allows(setting) }
   claim is_permutation(result, range_list(0, settings.size))
   claim every later in 0..result.size {
     every earlier in 0..later {
       not beats(network, settings[result[later]], settings[result[earlier]])
     }
   }
+
+  claim every position in result { 0 <= position < settings.size }
+  claim never panics
 
   keys = settings.map(setting => ranks(network, setting))
   var positions = List.filled_by(settings.size, position => position)
@@ -37,6 +41,7 @@ pub fn best_first(network: Network, settings: [List<Size>]) -> List<Int> {
 // Says which of two settings could beat the other, since only the one that comes first can.
 pub fn comes_first(network: Network, a: [Size], b: [Size]) -> Bool {
   require a.size == b.size == network.nodes.size
+  proved require network.allows(a), network.allows(b)
   claim if result { not beats(network, b, a) } else { not beats(network, a, b) }
 
   (a_ranks, b_ranks) = (ranks(network, a), ranks(network, b))
@@ -51,7 +56,9 @@ pub fn comes_first(network: Network, a: [Size], b: [Size]) -> Bool {
 // Returns the rank of each option's value in its own context.
 fn ranks(network: Network, setting: [Size]) -> List<Size> {
   require setting.size == network.nodes.size
+  proved require network.allows(setting)
   claim are_ranks(network, setting, result)
+  claim never panics
 
   List.filled_by(setting.size, option => network.nodes[option].row(setting)[setting[option]])
 }

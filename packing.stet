@@ -13,6 +13,7 @@ pub data Place { word: Size, weight: Int }
 // Returns each option's place.
 pub fn places_in(network: Network) -> List<Place> {
   claim are_places(network, result)
+  claim never panics
 
   var places = List<Place>(), word = Size(0), capacity = 1
   for option, node in network.nodes {
@@ -32,12 +33,18 @@ pub fn places_in(network: Network) -> List<Place> {
 
 pub fn pack(places: [Place], setting: [Size]) -> List<Int> {
   require setting.size == places.size
+  proved require are_packable(places, setting)
   claim result == packed(places, setting)
+  claim never panics
 
   var words = List.filled(if places.last() is some(last) { last.word + 1 } else { 0 }, 0)
   for option, place in places {
     invariant every at, word in words { word == word_at(places, setting, at, option) }
 
+    prove word_at(places, setting, place.word, option + 1)
+      == words[place.word] + place.weight * setting[option]
+    prove 0 <= word_at(places, setting, place.word, option + 1) <= Int.max_value()
+    prove 0 <= word_at(places, setting, place.word, option) <= Int.max_value()
     words[place.word] += place.weight * setting[option]
   }
 
@@ -46,9 +53,12 @@ pub fn pack(places: [Place], setting: [Size]) -> List<Int> {
 
 // Changes one option's value in a packed setting, without going over the others.
 pub fn repack(edit words: [Int], place: Place, from: Size, to: Size) {
+  proved require place.word < words.size, 0 <= words[place.word] <= Int.max_value()
+  proved require 0 <= words[place.word] + place.weight * (to - from) <= Int.max_value()
   claim place.word < words.size
   claim words
     == (old words).with_item_at(place.word, (old words)[place.word] + place.weight * (to - from))
+  claim never panics
 
   words[place.word] += place.weight * (to - from)
 }
@@ -69,8 +79,24 @@ spec fn word_at(places: [Place], setting: [Int], word: Int, count: Int) -> Int {
     + if place.word == word { place.weight * setting[count - 1] } else { 0 }
 }
 
+// Whether each option has a word, and no word overflows as its options are added.
+pub spec fn are_packable(places: [Place], setting: [Int]) -> Bool {
+  (every place in places { place.word < word_count(places) }) and every count in 0..=places.size {
+    every word in 0..word_count(places) {
+      0 <= word_at(places, setting, word, count) <= Int.max_value()
+    }
+  }
+}
+
 pub spec fn are_places(network: Network, places: [Place]) -> Bool {
-  places.size == network.nodes.size and are_spaced(network, places)
+  places.size == network.nodes.size and are_spaced(network, places) and have_room(network, places)
+}
+
+// Whether all values of each option fit in its word.
+spec fn have_room(network: Network, places: [Place]) -> Bool {
+  places.size <= network.nodes.size and every option, place in places {
+    place.weight * network.nodes[option].value_count <= Int.max_value()
+  }
 }
 
 // Whether each place starts a new word, or else leaves room for all values of the option before.

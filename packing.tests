@@ -2,7 +2,7 @@ import ./network { Node }
 
 fn uniform(options: Size, value_count: Size) -> Network {
   node = Node { value_count, parents: [], ranks: List.filled_by(value_count, value => Size(value)) }
-  Network { nodes: List.filled(options, node) }
+  Network.new(List.filled(options, node))
 }
 
 test "an option with two values takes about a bit" {

@@ -8,21 +8,29 @@
 part proofs/possible
 
 import ./chains { Chain, Flip, flipped, leads }
-import ./network { Network, Node, Parent, Setting, row_start }
+import ./network { Network, Node, Parent, Setting, row_start, shares_add_up }
 
 // Returns each option's possible values, or none if some option can't get to its goal.
 pub fn possible_values(network: Network, setting: [Size], goal: [Size]) -> List<List<Size>>? {
   require setting.size == goal.size == network.nodes.size
-  claim if result is some(possible) { possible.size == setting.size }
+  proved require network.allows(setting), network.allows(goal)
+  claim if result is some(possible) {
+    possible.size == setting.size and are_values(network, possible)
+  }
+
   claim every chain: Chain {
     if leads(network, setting, chain.flips, goal) {
       result is some(possible) and stays_within(possible, setting, chain.flips)
     }
   }
 
+  claim never panics
+
   var possible = List<List<Size>>()
   for option, node in network.nodes {
-    starts = row_starts(node, possible)
+    invariant are_values(network, possible)
+
+    starts = row_starts(network, option, possible)
     tiers = tiers_of(node, starts)
     values = values_between(tiers, tiers[goal[option]], tiers[setting[option]])
     proof next_option_is_covered(network, possible, starts, tiers, values, setting, goal)
@@ -42,6 +50,13 @@ pub spec fn stays_within(possible: [List<Size>], setting: [Int], chain: [Flip]) 
     }
 }
 
+// Whether each option that's covered so far has some possible values, and all are its own.
+pub spec fn are_values(network: Network, possible: [List<Size>]) -> Bool {
+  possible.size <= network.nodes.size and every option, values in possible {
+    values.size > 0 and every value in values { value < network.nodes[option].value_count }
+  }
+}
+
 pub spec fn is_possible(possible: [List<Size>], option: Int, value: Int) -> Bool {
   possible.get(option) is some(values) and has_number(values, value)
 }
@@ -49,12 +64,28 @@ pub spec fn is_possible(possible: [List<Size>], option: Int, value: Int) -> Bool
 // Unlike `has` on a list of Sizes, this takes any number.
 pub spec fn has_number(numbers: [Int], number: Int) -> Bool { numbers.has(number) }
 
-// Returns where each row starts in `node.ranks`, for the rows that the parents' values allow.
-fn row_starts(node: Node, possible: [List<Size>]) -> List<Size> {
-  claim has_every_row(node.parents, possible, result)
+// Returns where each of the option's rows starts, for the rows that the parents' values allow.
+fn row_starts(network: Network, option: Size, possible: [List<Size>]) -> List<Size> {
+  proved require option == possible.size < network.nodes.size, are_values(network, possible)
+  claim has_every_row(network.nodes[option].parents, possible, result)
+  claim are_starts(network.nodes[option], result)
+  claim never panics
+
+  // No row starts later than the one for the parents' highest values.
+  node = network.nodes[option]
+  spec highest = Setting { values: network.nodes.map(other => other.value_count - 1) }
+  prove network.allows(highest.values) and node.has_row(highest.values)
 
   var starts: List<Size> = [0]
-  for parent in node.parents {
+  for at, parent in node.parents {
+    invariant starts.size > 0
+    invariant every start in starts { start <= row_start(node.parents[..at], highest.values) }
+
+    proof shares_add_up(node.parents, highest.values, at)
+    prove every value in possible[parent.option] {
+      value * parent.stride <= highest.values[parent.option] * parent.stride
+    }
+
     starts = with_parent(starts, possible[parent.option], parent.stride)
   }
 
@@ -63,7 +94,18 @@ fn row_starts(node: Node, possible: [List<Size>]) -> List<Size> {
 
 // Each row so far becomes one row for each of the parent's values.
 fn with_parent(starts: [Size], values: [Size], stride: Size) -> List<Size> {
+  proved require every value in values {
+    every start in starts { start + value * stride <= 1 << 56 }
+  }
+
   claim has_every_sum(starts, values, stride, result)
+  claim every sum in result {
+    any value in values {
+      any start in starts { sum == start + value * stride }
+    }
+  }
+
+  claim never panics
 
   var sums = List<Size>()
   for value in values {
@@ -77,8 +119,10 @@ fn with_parent(starts: [Size], values: [Size], stride: Size) -> List<Size> {
 // order of the tiers, so an improvement never leads to a later one. Within a tier they disagree,
 // and can lead from any value to any other.
 fn tiers_of(node: Node, starts: [Size]) -> List<Size> {
+  proved require are_starts(node, starts)
   claim result.size == node.value_count
   claim every start in starts { follows_tiers(node, start, result) }
+  claim never panics
 
   // If two rows give a value different ranks, then those and the ranks between are in one tier.
   first = node.ranks[starts[0]..starts[0] + node.value_count]
@@ -122,6 +166,8 @@ fn values_between(tiers: [Size], best: Size, worst: Size) -> List<Size> {
   claim every value, tier in tiers {
     if best <= tier <= worst { has_number(result, value) }
   }
+
+  claim every value in result { value < tiers.size }
 
   var values = List<Size>()
   for value, tier in tiers {

@@ -2,16 +2,10 @@ import random
 
 // Option 0 prefers 2 to 1 to 0. Option 1 prefers 1 when option 0 is 1, and otherwise 0.
 fn pair() -> Network {
-  Network {
-    nodes: [
-      Node { value_count: 3, parents: [], ranks: [2, 1, 0] },
-      Node {
-        value_count: 2,
-        parents: [Parent { option: 0, stride: 2 }],
-        ranks: [0, 1, 1, 0, 0, 1],
-      },
-    ],
-  }
+  Network.new([
+    Node { value_count: 3, parents: [], ranks: [2, 1, 0] },
+    Node { value_count: 2, parents: [Parent { option: 0, stride: 2 }], ranks: [0, 1, 1, 0, 0, 1] },
+  ])
 }
 
 test "an option that would have to get worse rules the goal out" {

@@ -96,6 +96,7 @@ pub fn Preferences.complete(self, fixed: Configuration) -> Configuration fails C
   }
 
   claim terminates
+  claim never panics
 
   proof names_are_the_same(self, fixed)
   choices = @names.choices(fixed)
@@ -142,6 +143,7 @@ pub fn Preferences.order(self, candidates: [Configuration]) -> List<Configuratio
   }
 
   claim terminates
+  claim never panics
 
   @order_positions(candidates).map(position => candidates[position])
 }
@@ -162,6 +164,7 @@ pub fn Preferences.order_positions(self, candidates: [Configuration]) -> List<In
   }
 
   claim terminates
+  claim never panics
 
   prove every candidate in candidates { is_whole(@tables, candidate) == @names.is_whole(candidate) }
 
@@ -224,6 +227,7 @@ pub fn Preferences.compare(
   claim search.make_flip.calls.size <= budget
   claim if succeeds and result is :undecided { search.make_flip.calls.size == budget }
   claim terminates
+  claim never panics
 
   proof {
     names_are_the_same(self, first)
@@ -244,6 +248,7 @@ pub fn Preferences.compare(
     :found(found) => {
       proof chains.ends_at_outcome(@network, start, found, goal)
       flips = shortcuts.shortened(@network, start, found)
+      proof chains.stays_in_range(@network, start, flips, goal)
       chain = flips.map(flip => @names.step(flip))
       prove chain.filter_map(step => @names.flip(step)) == flips
       proof if is_first_ahead {

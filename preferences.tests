@@ -65,6 +65,12 @@ test "candidates are ordered best first, and repeats keep their order" {
   expect film().order([]).is_empty()
 }
 
+test "777 copies of a candidate all come back, in order" {
+  candidates = List.filled(777, showing("native", "off"))
+  expect film().order(candidates) == candidates
+  expect film().order_positions(candidates) == List.filled_by(777, position => position)
+}
+
 test "a candidate that isn't whole is refused by its position" {
   partial: Configuration = Map.of_pairs([("audio", "native")])
   _ = film().order([showing("native", "on"), partial]) catch e {

@@ -5,6 +5,7 @@ import ./moves
 import ./network { Network, Setting }
 import ./packing {
   Place, are_places, one_word_changes, pack, packed, packing_tells_apart, places_in, repack,
+  settings_are_packable,
 }
 
 pub type Outcome = found(chain: List<Flip>) | no_chain | out_of_budget
@@ -12,12 +13,13 @@ pub type Outcome = found(chain: List<Flip>) | no_chain | out_of_budget
 // Makes at most `budget` flips, including those that it takes back.
 pub fn find_chain(network: Network, start: [Size], goal: [Size], budget: Size) -> Outcome {
   require start.size == goal.size == network.nodes.size
-  proved require network.allows(start)
+  proved require network.allows(start), network.allows(goal), network.nodes.size <= 1 << 32
   claim if result is :found(chain) { leads(network, start, chain, goal) and chain.size <= budget }
   claim if result is :no_chain { not reaches(network, start, goal) }
   claim make_flip.calls.size <= budget
   claim if result is :out_of_budget { make_flip.calls.size == budget }
   claim terminates
+  claim never panics
 
   places = places_in(network)
 
@@ -47,6 +49,7 @@ pub fn find_chain(network: Network, start: [Size], goal: [Size], budget: Size) -
         packing_tells_apart(network, places, other.values, setting)
       }
 
+      proof settings_are_packable(network, places, setting)
       dead_ends.add(pack(places, setting))
       proof if chain.size > 0 { shorten_chain(network, start, chain, setting) }
       last = chain.pop() else return :no_chain
@@ -58,6 +61,8 @@ pub fn find_chain(network: Network, start: [Size], goal: [Size], budget: Size) -
 }
 
 fn make_flip(edit setting: [Size], edit chain: List<Flip>, flip: Flip) {
+  proved require flip.option < setting.size
+
   setting[flip.option] = flip.to
   chain.push(flip)
 }
@@ -73,19 +78,24 @@ fn next_flip(
   require setting.size == goal.size == network.nodes.size, setting != goal
   proved require network.allows(setting), are_places(network, places)
   proved require are_dead_ends(network, places, dead_ends, goal)
+  proved require network.allows(goal), network.nodes.size <= 1 << 32
   claim if result is some(flip) {
     improves(network, setting, flip)
   } else {
     not reaches(network, setting, goal)
   }
 
+  claim never panics
+
   flips = moves.worth_trying(network, setting, goal)
+  proof settings_are_packable(network, places, setting)
   var key = pack(places, setting)
   for at, flip in flips {
     invariant key == packed(places, setting)
     invariant every done in flips[..at] { not reaches(network, flipped(setting, done), goal) }
 
     // Most of the flips may be dead ends, so looking one up mustn't go over all of the options.
+    proof settings_are_packable(network, places, flipped(setting, flip))
     proof one_word_changes(places, setting, flip.option, flip.to)
     repack(edit key, places[flip.option], flip.from, flip.to)
     prove key == packed(places, flipped(setting, flip))

@@ -6,17 +6,19 @@
 part proofs/shortcuts
 
 import ./chains {
-  Flip, ends_at_outcome, extend_chain, flipped, improves, is_legal, join_chains, leads, outcome,
-  split_chain,
+  Flip, ends_at_outcome, extend_chain, flipped, improves, is_in_range, is_legal, stays_in_range,
+  join_chains, leads, outcome, split_chain,
 }
 import ./network { Network, row_start }
 
 // Takes shortcuts in a chain from `start`, until no pair has one.
 pub fn shortened(network: Network, start: [Size], take found: List<Flip>) -> List<Flip> {
   proved require is_legal(network, start, found)
+  proved require network.allows(start)
   claim leads(network, start, result, outcome(start, old found)) and result.size <= old found.size
   claim every option in 0..network.nodes.size { is_tight(network, start, result, option) }
   claim terminates
+  claim never panics
 
   var chain = found
 
@@ -42,6 +44,7 @@ pub fn shortened(network: Network, start: [Size], take found: List<Flip>) -> Lis
 // place.
 fn take_round(network: Network, start: [Size], edit chain: List<Flip>, edit is_due: [Bool]) {
   proved require is_legal(network, start, chain), is_due.size == network.nodes.size
+  proved require network.allows(start)
   claim leads(network, start, chain, outcome(start, old chain)) and chain.size <= old chain.size
   claim if chain.size == old chain.size {
     chain == old chain and every option, due in old is_due {
@@ -49,6 +52,9 @@ fn take_round(network: Network, start: [Size], edit chain: List<Flip>, edit is_d
     }
   }
 
+  claim never panics
+
+  proof stays_in_range(network, start, chain, outcome(start, chain))
   counts = flip_counts(chain, network.nodes.size)
   for option in reverse 0..network.nodes.size {
     invariant leads(network, start, chain, outcome(start, old chain))
@@ -74,8 +80,10 @@ fn take_round(network: Network, start: [Size], edit chain: List<Flip>, edit is_d
 }
 
 fn flip_counts(chain: [Flip], option_count: Size) -> List<Int> {
+  proved require every flip in chain { flip.option < option_count }
   claim result.size == option_count
   claim every option, count in result { count == chain.count(flip => flip.option == option) }
+  claim never panics
 
   var counts = List.filled(option_count, 0)
   for at, flip in chain {
@@ -108,8 +116,10 @@ fn sweep(
   is_child: [Bool],
 ) -> List<Flip> {
   proved require is_legal(network, start, chain), are_children(network, option, is_child)
+  proved require network.allows(start)
   claim leads(network, start, result, outcome(start, chain)) and result.size <= chain.size
   claim if result.size == chain.size { result == chain and is_tight(network, start, chain, option) }
+  claim never panics
 
   // `done` leads to `setting`. `open` follows it, and holds the option's latest flip and those
   // since.
@@ -131,6 +141,7 @@ fn sweep(
     spec now = flipped(now, flip)
     open.push(flip)
     if flip.option != option { continue }
+    proof stays_in_range(network, start, done, setting)
     if open.size > 1 and open[0].option == option {
       proof ends_at_outcome(network, setting, open, now)
       proof ends_at_outcome(network, start, done, setting)
@@ -148,6 +159,7 @@ fn sweep(
       open[..latest],
       outcome(setting, open[..latest]),
     )
+    proof stays_in_range(network, setting, open, now)
     make_flips(edit setting, open[..latest])
     done.extend(open[..latest])
     open.remove_range(0, latest)
@@ -158,7 +170,9 @@ fn sweep(
 }
 
 fn make_flips(edit setting: [Size], flips: [Flip]) {
+  proved require every flip in flips { flip.option < setting.size }
   claim setting == outcome(old setting, flips)
+  claim never panics
 
   for at, flip in flips {
     invariant outcome(setting, flips[at..]) == outcome(old setting, flips)
@@ -171,11 +185,14 @@ fn make_flips(edit setting: [Size], flips: [Flip]) {
 fn shortcut(network: Network, is_child: [Bool], before: [Size], flips: [Flip]) -> List<Flip>? {
   proved require is_pair(flips, 0, flips.size - 1), is_legal(network, before, flips)
   proved require are_children(network, flips[0].option, is_child)
+  proved require network.allows(before)
   claim if result is some(shorter) {
     leads(network, before, shorter, outcome(before, flips)) and shorter.size < flips.size
   } else {
     not has_shortcut(network, before, flips)
   }
+
+  claim never panics
 
   (first, between, last) = (flips[0], flips[1..flips.size - 1], flips[flips.size - 1])
   direct = Flip { option: first.option, from: first.from, to: last.to }
@@ -205,11 +222,14 @@ fn shortcut(network: Network, is_child: [Bool], before: [Size], flips: [Flip]) -
 // that no longer is. Only that option's children can be affected.
 fn replay(network: Network, is_child: [Bool], edit setting: [Size], flips: [Flip]) -> Bool {
   proved require is_legal_but_for(network, is_child, setting, flips)
+  proved require network.allows(setting)
   claim result == is_legal(network, old setting, flips)
   claim if result { setting == outcome(old setting, flips) }
+  claim network.allows(setting)
+  claim never panics
 
   for at, flip in flips {
-    invariant is_legal_but_for(network, is_child, setting, flips[at..])
+    invariant network.allows(setting) and is_legal_but_for(network, is_child, setting, flips[at..])
     invariant outcome(setting, flips[at..]) == outcome(old setting, flips)
     invariant is_legal(network, setting, flips[at..]) == is_legal(network, old setting, flips)
 
@@ -221,6 +241,9 @@ fn replay(network: Network, is_child: [Bool], edit setting: [Size], flips: [Flip
 }
 
 fn is_preferred(network: Network, setting: [Size], flip: Flip) -> Bool {
+  proved require network.allows(setting), is_in_range(network, flip)
+  claim never panics
+
   row = network.nodes[flip.option].row(setting)
   row[flip.to] < row[flip.from]
 }

@@ -5,11 +5,11 @@ part proofs/tables
 import ./dependencies { needs_first }
 import ./layout { Context, context_in }
 import ./names { Names }
-import ./network { Network, Node, Setting }
+import ./network { Network, Node, Setting, has_all_rows, is_allowed, row_start }
 import ./rows { are_values_of, is_numbered, is_place }
 import ./validity {
-  Options, are_linked, are_valid, depends, has_circle, has_fault, has_repeat, has_table,
-  has_valid_rows, is_circle, is_fault_of, is_valid,
+  Options, are_linked, are_valid, depends, has_circle, has_fault, has_repeat, has_row, has_table,
+  has_value, is_context, is_ranking, has_valid_rows, is_circle, is_fault_of, is_valid,
 }
 import ./words { Repeat, is_set_of, numbered }
 
@@ -93,7 +93,8 @@ pub fn compile(tables: [Table]) -> (Names, Network) fails TableError {
     nodes.push(node)
   }
 
-  (names, Network { nodes })
+  proof nodes_have_all_rows(tables, names, nodes)
+  (names, Network.new(nodes))
 }
 
 // Returns the tables' positions in the order given, except that a table's dependencies are moved
@@ -239,7 +240,8 @@ pub spec fn selects(names: Names, setting: [Int], table: Table, row: Row) -> Boo
 }
 
 pub spec fn has_ranking(node: Node, setting: [Int], values: Set<Text>, ranking: [Text]) -> Bool {
-  every value in 0..values.size {
-    is_place(ranking, values.key_at(value), node.rank(setting, value))
-  }
+  0 <= row_start(node.parents, setting) <= node.ranks.size - values.size
+    and every value in 0..values.size {
+      is_place(ranking, values.key_at(value), node.rank(setting, value))
+    }
 }

@@ -1,4 +1,5 @@
-// Shows that a packed setting stands for just one setting, and that `repack` keeps it up to date.
+// Shows that a packed setting stands for just one setting, that no word overflows, and that
+// `repack` keeps it up to date.
 
 part of packing
 
@@ -52,5 +53,41 @@ pub proof fn one_word_changes(places: [Place], setting: [Int], option: Int, to: 
   claim if place.word < words.size {
     packed(places, setting.with_item_at(option, to))
       == words.with_item_at(place.word, words[place.word] + place.weight * (to - setting[option]))
+  }
+}
+
+proof fn words_go_up(network: Network, places: [Place], option: Int) {
+  require are_places(network, places), 0 <= option < places.size
+  decreases places.size - option
+  claim places[option].word < word_count(places)
+
+  if option + 1 < places.size { words_go_up(network, places, option + 1) }
+}
+
+proof fn word_fits(network: Network, places: [Place], setting: [Int], word: Int, count: Int) {
+  require are_places(network, places), network.allows(setting), 0 <= count <= places.size
+  claim 0 <= word_at(places, setting, word, count) <= Int.max_value()
+
+  if count > 0 {
+    word_fits(network, places, setting, word, count - 1)
+    earlier_digits_are_less(network, places, setting, count - 1)
+  }
+}
+
+pub proof fn settings_are_packable(network: Network, places: [Place], setting: [Int]) {
+  require are_places(network, places), network.allows(setting)
+  claim are_packable(places, setting)
+  claim every word in packed(places, setting) { 0 <= word <= Int.max_value() }
+
+  prove every option, place in places { place.word < word_count(places) } by {
+    words_go_up(network, places, option)
+  }
+
+  prove every count in 0..=places.size {
+    every word in 0..word_count(places) {
+      0 <= word_at(places, setting, word, count) <= Int.max_value()
+    }
+  } by {
+    word_fits(network, places, setting, word, count)
   }
 }

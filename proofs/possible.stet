@@ -14,6 +14,11 @@ spec fn has_every_row(parents: [Parent], possible: [List<Size>], starts: [Int]) 
   }
 }
 
+// Whether there's some start, and a whole row at each.
+spec fn are_starts(node: Node, starts: [Size]) -> Bool {
+  starts.size > 0 and every start in starts { start + node.value_count <= node.ranks.size }
+}
+
 spec fn has_every_sum(starts: [Int], values: [Int], stride: Int, sums: [Int]) -> Bool {
   every value in values {
     every start in starts { sums.has(start + value * stride) }

@@ -1,4 +1,4 @@
-// Shows that `compile` accepts just the valid tables.
+// Shows that `compile` accepts just the valid tables, and that its nodes lack no row.
 
 part of tables
 
@@ -130,4 +130,52 @@ proof fn one_more_table(
   claim are_compiled_up_to(tables, order, count + 1, later, nodes + [node])
 
   node_outlasts_names(table, values, node, earlier, later)
+}
+
+// Valid tables have a row for every context, and its first value has rank 0.
+proof fn node_has_row(tables: [Table], names: Names, nodes: [Node], setting: [Int], option: Int) {
+  require are_valid(tables), are_compiled(tables, names, nodes)
+  require is_allowed(nodes, setting), 0 <= option < nodes.size
+  require every parent in nodes[option].parents { parent.option < option }
+  claim nodes[option].has_row(setting)
+
+  (name, values) = (names.values_of.key_at(option), names.values_of.value_at(option))
+  if tables.first_where(table => table.option == name) is some(table) {
+    when = table.depends_on.map(other => names.value_name(setting, other) else "")
+    prove every at, other in table.depends_on {
+      names.value_name(setting, other) == when[at] and has_value(tables, other, when[at])
+    }
+
+    prove is_context(tables, table, when)
+    prove has_row(table, when)
+    if table.rows.first_where(row => row.when == when) is some(row) {
+      selected = Setting { values: setting }
+      prove selects(names, selected.values, table, row)
+      prove has_ranking(nodes[option], setting, values, row.ranking)
+      prove is_ranking(table, row.ranking) and row.ranking.has(table.values[0])
+      prove values.position(row.ranking[0]) is some(first)
+        and nodes[option].rank(setting, first) == 0
+    }
+  }
+}
+
+proof fn nodes_have_all_rows(tables: [Table], names: Names, nodes: [Node]) {
+  require are_valid(tables), are_compiled(tables, names, nodes)
+  require every option, node in nodes {
+    every parent in node.parents { parent.option < option }
+  }
+
+  claim has_all_rows(nodes)
+
+  prove every option, node in nodes { node.value_count > 0 } by {
+    prove has_table(tables, names.values_of.key_at(option))
+  }
+
+  prove every setting: Setting {
+    every option, node in nodes {
+      if is_allowed(nodes, setting.values) { node.has_row(setting.values) }
+    }
+  } by {
+    node_has_row(tables, names, nodes, setting.values, option)
+  }
 }
