@@ -106,7 +106,6 @@ pub proof fn split_chain(network: Network, from: [Int], first: [Flip], second: [
   claim is_legal(network, from, first) and leads(network, outcome(from, first), second, to)
 
   if first.size > 0 {
-    prove (first + second)[1..] == first[1..] + second
     split_chain(network, flipped(from, first[0]), first[1..], second, to)
   }
 }

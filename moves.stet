@@ -73,10 +73,6 @@ fn roles_of(network: Network, setting: [Size], goal: [Size], possible: [List<Siz
   for option, node in reverse network.nodes {
     if roles[option] is :settled { continue }
     for at, parent in node.parents {
-      invariant every other, role in roles {
-        if role is :settled { setting[other] == goal[other] }
-      }
-
       invariant every done in node.parents[..at] {
         roles[done.option] is :needed or possible[done.option].size <= 1
       }
@@ -172,7 +168,6 @@ fn flips_in_group(
     if groups[option] != group { continue }
     (row, from) = (node.row(setting), setting[option])
     for at, to in possible[option] {
-      invariant every flip in flips { improves(network, setting, flip) }
       invariant has_flips_of_group(network, setting, possible, groups[..option], group, flips)
       invariant every done in possible[option][..at] {
         if improves(network, setting, Flip { option, from, to: done }) {

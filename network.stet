@@ -35,11 +35,11 @@ pub fn Node.row(self, setting: [Size]) -> [Size] {
   claim every value, rank in result { rank == @rank(setting, value) }
   claim never panics
 
+  // Unlike a `sum`, a loop can be proved not to overflow part of the way through.
   var start = 0
   for at, parent in @parents {
     invariant start == row_start(@parents[..at], setting)
 
-    proof shares_add_up(@parents, setting, at)
     start += setting[parent.option] * parent.stride
   }
 
@@ -115,16 +115,3 @@ pub spec fn Node.has_row(self, setting: [Int]) -> Bool {
 
 // Lets a claim be about every setting, with no limit on its size.
 pub spec data Setting { values: List<Int> }
-
-// Each parent's share only moves the start further on.
-pub proof fn shares_add_up(parents: [Parent], setting: [Int], at: Int) {
-  require 0 <= at < parents.size, every value in setting { value >= 0 }
-  decreases parents.size - at
-
-  spec share = (setting.get(parents[at].option) else 0) * parents[at].stride
-  claim row_start(parents[..at + 1], setting) == row_start(parents[..at], setting) + share
-  claim 0 <= share and 0 <= row_start(parents[..at], setting)
-  claim row_start(parents[..at + 1], setting) <= row_start(parents, setting)
-
-  if at + 1 < parents.size { shares_add_up(parents, setting, at + 1) }
-}

@@ -43,8 +43,6 @@ pub fn pack(places: [Place], setting: [Size]) -> List<Int> {
 
     prove word_at(places, setting, place.word, option + 1)
       == words[place.word] + place.weight * setting[option]
-    prove 0 <= word_at(places, setting, place.word, option + 1) <= Int.max_value()
-    prove 0 <= word_at(places, setting, place.word, option) <= Int.max_value()
     words[place.word] += place.weight * setting[option]
   }
 

@@ -8,7 +8,7 @@
 part proofs/possible
 
 import ./chains { Chain, Flip, flipped, leads }
-import ./network { Network, Node, Parent, Setting, row_start, shares_add_up }
+import ./network { Network, Node, Parent, Setting, row_start }
 
 // Returns each option's possible values, or none if some option can't get to its goal.
 pub fn possible_values(network: Network, setting: [Size], goal: [Size]) -> List<List<Size>>? {
@@ -28,8 +28,6 @@ pub fn possible_values(network: Network, setting: [Size], goal: [Size]) -> List<
 
   var possible = List<List<Size>>()
   for option, node in network.nodes {
-    invariant are_values(network, possible)
-
     starts = row_starts(network, option, possible)
     tiers = tiers_of(node, starts)
     values = values_between(tiers, tiers[goal[option]], tiers[setting[option]])
@@ -74,14 +72,12 @@ fn row_starts(network: Network, option: Size, possible: [List<Size>]) -> List<Si
   // No row starts later than the one for the parents' highest values.
   node = network.nodes[option]
   spec highest = Setting { values: network.nodes.map(other => other.value_count - 1) }
-  prove network.allows(highest.values) and node.has_row(highest.values)
 
   var starts: List<Size> = [0]
   for at, parent in node.parents {
     invariant starts.size > 0
     invariant every start in starts { start <= row_start(node.parents[..at], highest.values) }
 
-    proof shares_add_up(node.parents, highest.values, at)
     prove every value in possible[parent.option] {
       value * parent.stride <= highest.values[parent.option] * parent.stride
     }

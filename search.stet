@@ -98,7 +98,6 @@ fn next_flip(
     proof settings_are_packable(network, places, flipped(setting, flip))
     proof one_word_changes(places, setting, flip.option, flip.to)
     repack(edit key, places[flip.option], flip.from, flip.to)
-    prove key == packed(places, flipped(setting, flip))
     if not dead_ends.has(key) { return flip }
     repack(edit key, places[flip.option], flip.to, flip.from)
   }

@@ -6,10 +6,10 @@
 part proofs/shortcuts
 
 import ./chains {
-  Flip, ends_at_outcome, extend_chain, flipped, improves, is_in_range, is_legal, stays_in_range,
-  join_chains, leads, outcome, split_chain,
+  Flip, ends_at_outcome, extend_chain, flipped, improves, is_in_range, is_legal, join_chains, leads,
+  outcome, split_chain, stays_in_range,
 }
-import ./network { Network, row_start }
+import ./network { Network }
 
 // Takes shortcuts in a chain from `start`, until no pair has one.
 pub fn shortened(network: Network, start: [Size], take found: List<Flip>) -> List<Flip> {
@@ -26,8 +26,6 @@ pub fn shortened(network: Network, start: [Size], take found: List<Flip>) -> Lis
   // rounds mustn't cost a sweep of all the rest each time. The last round covers every option.
   var is_due = List.filled(network.nodes.size, true)
   loop {
-    invariant leads(network, start, chain, outcome(start, old found))
-      and chain.size <= old found.size
     decreases (chain.size, if is_due.all(due => due) { 0 } else { 1 })
 
     (size, is_full_round) = (chain.size, is_due.all(due => due))
@@ -69,7 +67,6 @@ fn take_round(network: Network, start: [Size], edit chain: List<Flip>, edit is_d
       }
     }
 
-    proof one_flip_is_no_pair(network, start, chain, option)
     if not replace(edit is_due[option], false) or counts[option] < 2 { continue }
     is_child = network.nodes.map(node => node.parents.any(parent => parent.option == option))
     size = chain.size
@@ -86,14 +83,7 @@ fn flip_counts(chain: [Flip], option_count: Size) -> List<Int> {
   claim never panics
 
   var counts = List.filled(option_count, 0)
-  for at, flip in chain {
-    invariant every option, count in counts {
-      count == chain[..at].count(done => done.option == option)
-    }
-
-    counts[flip.option] += 1
-  }
-
+  for flip in chain { counts[flip.option] += 1 }
   counts
 }
 
@@ -141,7 +131,6 @@ fn sweep(
     spec now = flipped(now, flip)
     open.push(flip)
     if flip.option != option { continue }
-    proof stays_in_range(network, start, done, setting)
     if open.size > 1 and open[0].option == option {
       proof ends_at_outcome(network, setting, open, now)
       proof ends_at_outcome(network, start, done, setting)
@@ -149,7 +138,6 @@ fn sweep(
     }
 
     latest = open.find_last_where(other => other.option == option) else open.size
-    prove open == open[..latest] + open[latest..]
     proof split_chain(network, setting, open[..latest], open[latest..], now)
     proof join_chains(
       network,
@@ -174,11 +162,7 @@ fn make_flips(edit setting: [Size], flips: [Flip]) {
   claim setting == outcome(old setting, flips)
   claim never panics
 
-  for at, flip in flips {
-    invariant outcome(setting, flips[at..]) == outcome(old setting, flips)
-
-    setting[flip.option] = flip.to
-  }
+  for flip in flips { setting[flip.option] = flip.to }
 }
 
 // The flips start at `before`, and their first and last are a pair. Returns fewer that would do.

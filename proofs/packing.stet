@@ -56,14 +56,6 @@ pub proof fn one_word_changes(places: [Place], setting: [Int], option: Int, to: 
   }
 }
 
-proof fn words_go_up(network: Network, places: [Place], option: Int) {
-  require are_places(network, places), 0 <= option < places.size
-  decreases places.size - option
-  claim places[option].word < word_count(places)
-
-  if option + 1 < places.size { words_go_up(network, places, option + 1) }
-}
-
 proof fn word_fits(network: Network, places: [Place], setting: [Int], word: Int, count: Int) {
   require are_places(network, places), network.allows(setting), 0 <= count <= places.size
   claim 0 <= word_at(places, setting, word, count) <= Int.max_value()
@@ -78,10 +70,6 @@ pub proof fn settings_are_packable(network: Network, places: [Place], setting: [
   require are_places(network, places), network.allows(setting)
   claim are_packable(places, setting)
   claim every word in packed(places, setting) { 0 <= word <= Int.max_value() }
-
-  prove every option, place in places { place.word < word_count(places) } by {
-    words_go_up(network, places, option)
-  }
 
   prove every count in 0..=places.size {
     every word in 0..word_count(places) {

@@ -295,9 +295,6 @@ proof fn spare_pair_has_shortcut(
   step = Step { option: steps[first].option, from: steps[first].from, to: steps[last].to }
   flip = Flip { option: flips[first].option, from: flips[first].from, to: flips[last].to }
   (between, others) = (steps[first + 1..last], flips[first + 1..last])
-  prove names.flip(step) == flip
-  prove every at in first + 1..last { between[at - first - 1] == steps[at] }
-  prove flips[first..last + 1][1..last - first] == others
   other_middle_is_legal(
     preferences,
     worse,

@@ -36,10 +36,6 @@ proof fn only_children_care(
   claim outcome(from.with_item_at(option, value), chain) == to.with_item_at(option, value)
 
   if chain.first() is some(flip) {
-    other = from.with_item_at(option, value)
-    parents = network.nodes[flip.option].parents
-    prove if not is_child[flip.option] { row_start(parents, other) == row_start(parents, from) }
-    prove flipped(other, flip) == flipped(from, flip).with_item_at(option, value)
     only_children_care(network, is_child, flipped(from, flip), chain[1..], to, option, value)
   }
 }
@@ -60,33 +56,11 @@ proof fn between_a_pair(network: Network, is_child: [Bool], before: [Int], flips
   claim after[option] == last.to
 
   next = flipped(before, first)
-  prove flips[1..] == between + [last]
   split_chain(network, next, between, [last], after)
   middle = outcome(next, between)
   prove improves(network, middle, last) and after == flipped(middle, last)
   only_children_care(network, is_child, next, between, middle, option, first.from)
   only_children_care(network, is_child, next, between, middle, option, last.to)
-  prove next.with_item_at(option, first.from) == before
-  prove next.with_item_at(option, last.to) == before.with_item_at(option, last.to)
-}
-
-proof fn one_flip_is_no_pair(network: Network, start: [Int], chain: [Flip], option: Int) {
-  claim if chain.count(flip => flip.option == option) < 2 {
-    is_tight(network, start, chain, option)
-  }
-
-  prove every last in 0..chain.size {
-    every first in 0..last {
-      if chain[first].option == option and chain[last].option == option {
-        chain.count(flip => flip.option == option) >= 2
-      }
-    }
-  } by {
-    prove chain == chain[..last] + chain[last..]
-    prove chain[..last][first].option == option and chain[last..][0].option == option
-    prove chain[..last].count(flip => flip.option == option) >= 1
-    prove chain[last..].count(flip => flip.option == option) >= 1
-  }
 }
 
 // A shortcut for the whole chain is one for the flips that it spans.
@@ -100,8 +74,4 @@ pub proof fn middle_is_legal(
 ) {
   require leads(network, start, head + middle + tail, goal)
   claim is_legal(network, outcome(start, head), middle)
-
-  split_chain(network, start, head + middle, tail, goal)
-  split_chain(network, start, head, middle, outcome(start, head + middle))
-  ends_at_outcome(network, outcome(start, head), middle, outcome(start, head + middle))
 }

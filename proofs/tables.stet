@@ -146,7 +146,6 @@ proof fn node_has_row(tables: [Table], names: Names, nodes: [Node], setting: [In
       names.value_name(setting, other) == when[at] and has_value(tables, other, when[at])
     }
 
-    prove is_context(tables, table, when)
     prove has_row(table, when)
     if table.rows.first_where(row => row.when == when) is some(row) {
       selected = Setting { values: setting }
@@ -166,10 +165,6 @@ proof fn nodes_have_all_rows(tables: [Table], names: Names, nodes: [Node]) {
   }
 
   claim has_all_rows(nodes)
-
-  prove every option, node in nodes { node.value_count > 0 } by {
-    prove has_table(tables, names.values_of.key_at(option))
-  }
 
   prove every setting: Setting {
     every option, node in nodes {
