@@ -14,8 +14,8 @@ There are none.
 6. Tables that depend on each other in a circle, or that lack a row, are refused at construction.
    Well-formed tables with neither fault are accepted.
 7. A chain that I'm given has no spare step. Take two changes of one option, from x to y and from y
-   to z, with no other change of it between them. It mustn't still be a chain if one change from x to
-   z, at the place of either, replaces both, or if z is x and both are left out.
+   to z, with no other change of it between them. It mustn't still be a chain if one change from x
+   to z, at the place of either, replaces both, or if z is x and both are left out.
 8. Completing, ordering and comparing never panic, whatever I give them.
 
 ## Other rules
@@ -25,4 +25,4 @@ There are none.
   any one.
 - An option may have just one value, and a list of tables may be empty.
 - `compare` fixes nothing: a chain may change an option on which both configurations agree, and
-  change it back, if a step between the two needs that.
+  change it back, so long as that keeps rule 7.
