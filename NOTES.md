@@ -1,22 +1,31 @@
 # Notes
 
 ## Open questions about the spec
-There are none.
+- Should a program that forbids nothing also compile unchanged, beyond README.md's example? It's
+  taken that it needn't. One that lists the failures of `new` or `complete`, or matches every case of
+  a failure with no `else`, has to name the new ones.
 
 ## Rules that must always hold
 1. A value that I fixed is never changed.
-2. Nothing that keeps my fixed values beats the completion that I'm given.
+2. A completion is allowed, and no allowed configuration that keeps my fixed values beats it. Of
+   those, it's the one that ordering puts first, and never a second best.
 3. A chain leads from the worse configuration to the better one, and each step changes one option to
    a value that its table prefers in that context.
 4. I'm only told "incomparable" if there's no chain in either direction. A search that reaches its
    budget stops and says "undecided".
 5. An ordered list has just the candidates that I gave, and none comes after one that it beats.
 6. Tables that depend on each other in a circle, or that lack a row, are refused at construction.
-   Well-formed tables with neither fault are accepted.
+   Well-formed tables with neither fault are accepted, with any well-formed combinations.
 7. A chain that I'm given has no spare step. Take two changes of one option, from x to y and from y
    to z, with no other change of it between them. It mustn't still be a chain if one change from x
    to z, at the place of either, replaces both, or if z is x and both are left out.
 8. Completing, ordering and comparing never panic, whatever I give them.
+9. I'm only told "impossible" if every whole configuration with my fixed values matches one of the
+   combinations named.
+10. If the tables' first choices complete my fixed values to an allowed configuration, I get that one
+    at any budget, and it beats every other configuration with those fixed values.
+11. Ordering and comparing refuse a forbidden configuration. Their answers for allowed ones don't
+    depend on what's forbidden.
 
 ## Other rules
 - A dependency counts as soon as it's declared, so a circle is refused even if every row of a table
@@ -26,3 +35,8 @@ There are none.
 - An option may have just one value, and a list of tables may be empty.
 - `compare` fixes nothing: a chain may change an option on which both configurations agree, and
   change it back, so long as that keeps rule 7.
+- Of several faults in one combination, the first as it's written is reported.
+- A configuration that isn't whole is refused for that, even if it also matches a combination.
+  `compare` reports any problem of its first configuration before any of its second.
+- The fixed values alone only match a combination if every option that it names is fixed, even an
+  option that it lists with all of its values.
