@@ -6,6 +6,7 @@ pub module
 part proofs/preferences
 
 import ./chains { Flip }
+import ./combinations { Pattern }
 import ./meaning {
   Steps, applies, has_first_choice, has_problem, is_spare_pair, improves_to, is_improvement,
   is_known, is_whole, prefers,
@@ -23,6 +24,10 @@ import ./words { is_set_of }
 pub type Table = tables.Table
 pub type Row = tables.Row
 pub type TableError = tables.TableError
+pub type OneOf = combinations.OneOf
+pub type Combination = combinations.Combination
+pub type CombinationError = combinations.CombinationError
+pub type BadCombination = combinations.BadCombination
 pub type Configuration = naming.Configuration
 pub type ConfigurationError = naming.ConfigurationError
 pub type Step = naming.Step
@@ -48,7 +53,12 @@ BadCandidate is Shown {
 
 // A set of tables that has passed its checks. `tables` holds them as the user wrote them, for the
 // claims alone.
-pub type Preferences { names: Names, network: Network, tables: ProofOnly<List<Table>> }
+pub type Preferences {
+  names: Names,
+  network: Network,
+  patterns: List<Pattern>,
+  tables: ProofOnly<List<Table>>,
+}
   where names.values_of.size == network.nodes.size,
     every option, node in network.nodes {
       node.value_count == names.values_of.value_at(option).size
@@ -56,16 +66,18 @@ pub type Preferences { names: Names, network: Network, tables: ProofOnly<List<Ta
   claim are_valid(@tables) and are_compiled(@tables, @names, @network.nodes)
 
 // Takes one table for each option, in any order. It refuses tables that depend on each other in a
-// circle, that lack a row, or that are otherwise malformed.
-pub fn Preferences.new(option_tables: [Table]) -> Preferences fails TableError {
-  claim succeeds == are_valid(option_tables)
+// circle, that lack a row, or that are otherwise malformed, and then malformed combinations.
+pub fn Preferences.new(option_tables: [Table], forbidden: [Combination] = []) -> Preferences
+    fails TableError | BadCombination {
+  claim (fails TableError(_)) == not are_valid(option_tables)
   claim if succeeds { result.tables == option_tables }
-  claim if fails error { has_fault(option_tables, error) }
+  claim if fails TableError(error) { has_fault(option_tables, error) }
   claim terminates
   claim never panics
 
   (names, network) = tables.compile(option_tables)
-  Preferences { names, network, tables: proof_only(option_tables) }
+  patterns = combinations.compile(names, forbidden)
+  Preferences { names, network, patterns, tables: proof_only(option_tables) }
 }
 
 // Keeps the values in `fixed`, and gives every other option the value that its table ranks first.

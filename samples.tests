@@ -1,6 +1,6 @@
 // Tables for the tests. Unless they're given others, their options have the values 0 and 1.
 
-import ./preferences { Configuration, Row, Table }
+import ./preferences { Combination, Configuration, OneOf, Row, Table }
 
 // An option that prefers 1, whatever the others are.
 pub fn independent(option: Str) -> Table {
@@ -63,4 +63,41 @@ pub fn dial_and_switch(top: Int) -> Question {
   question.add(dial("dial", 1, top, top), "{top}", "1")
   question.add(switch("switch", "on", "off", question.tables[0], n => n == top - 1), "on", "off")
   question
+}
+
+// An option with no dependencies, whose values are listed from the best to the worst.
+pub fn ranked(option: Str, ranking: List<Text>) -> Table {
+  Table { option, values: ranking, rows: [Row { ranking }] }
+}
+
+// Reads a combination such as "device=laptop,phone quality=4k".
+pub fn combination(text: Str) -> Combination {
+  text.words().map(word => {
+    (option, values) = word.cut('=')
+    OneOf { option, values: values?.split(',').map(value => copy value) else [] }
+  })
+}
+
+// A video player, in which the best quality depends on the link.
+pub fn player_tables() -> List<Table> {
+  qualities: List<Text> = ["4k", "hd", "sd"]
+  rows: List<Row> = [
+    Row { when: ["wired"], ranking: qualities },
+    Row { when: ["wifi"], ranking: qualities },
+    Row { when: ["mobile"], ranking: qualities.reversed() },
+  ]
+  [
+    ranked("device", ["tv", "laptop", "phone"]),
+    ranked("link", ["wired", "wifi", "mobile"]),
+    Table { option: "quality", values: qualities, depends_on: ["link"], rows },
+  ]
+}
+
+pub fn unplayable() -> List<Combination> {
+  [
+    combination("device=phone link=wired"),
+    combination("device=tv link=mobile"),
+    combination("device=laptop,phone quality=4k"),
+    combination("device=laptop,phone link=mobile quality=hd"),
+  ]
 }
