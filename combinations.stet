@@ -70,3 +70,8 @@ fn listed_values(one_of: OneOf, known: Set<Text>) -> Set<Size> fails Combination
 
   values
 }
+
+// Returns the position of the first pattern that the setting matches.
+pub fn first_match(patterns: [Pattern], setting: [Size]) -> Size? {
+  patterns.find_where(pattern => pattern.all((option, values) => values.has(setting[option])))
+}

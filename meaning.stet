@@ -1,6 +1,7 @@
 // What a user's tables say about configurations. The public claims are stated in these terms. Like
 // validity.stet, it's written by name, and uses nothing that the code works out.
 
+import ./combinations { Combination }
 import ./names { Configuration, ConfigurationError, Step }
 import ./tables { Row, Table }
 import ./validity { has_table, has_value }
@@ -14,9 +15,31 @@ pub spec fn is_whole(tables: [Table], configuration: Configuration) -> Bool {
   is_known(tables, configuration) and every table in tables { configuration.has(table.option) }
 }
 
+// Whether every option that the combination names has one of its listed values.
+pub spec fn matches(configuration: Configuration, combination: Combination) -> Bool {
+  every one_of in combination {
+    configuration.get(one_of.option) is some(value) and one_of.values.has(value)
+  }
+}
+
+pub spec fn matches_none(configuration: Configuration, forbidden: [Combination]) -> Bool {
+  every combination in forbidden { not matches(configuration, combination) }
+}
+
+pub spec fn is_first_match(
+  configuration: Configuration,
+  forbidden: [Combination],
+  position: Int,
+) -> Bool {
+  0 <= position < forbidden.size
+    and matches(configuration, forbidden[position])
+    and every earlier in 0..position { not matches(configuration, forbidden[earlier]) }
+}
+
 // Whether the configuration really has the problem that the error describes.
 pub spec fn has_problem(
   tables: [Table],
+  forbidden: [Combination],
   configuration: Configuration,
   error: ConfigurationError,
 ) -> Bool {
@@ -26,6 +49,8 @@ pub spec fn has_problem(
       and has_table(tables, option)
       and not has_value(tables, option, value)
     :missing_option(option) => has_table(tables, option) and not configuration.has(option)
+    :forbidden(position) =>
+      is_whole(tables, configuration) and is_first_match(configuration, forbidden, position)
   }
 }
 

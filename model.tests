@@ -2,7 +2,7 @@
 // the package's code.
 
 import random { Rng }
-import ./preferences { Configuration, Row, Step, Table }
+import ./preferences { Combination, Configuration, OneOf, Row, Step, Table }
 
 // Every configuration of the tables' options.
 pub fn all_configurations(tables: [Table]) -> List<Configuration> {
@@ -17,6 +17,17 @@ pub fn all_configurations(tables: [Table]) -> List<Configuration> {
 pub fn changed(take configuration: Configuration, option: Str, value: Str) -> Configuration {
   configuration[option] = value
   configuration
+}
+
+// A partial configuration only matches if it has every option that's named.
+pub fn matches(configuration: Configuration, combination: Combination) -> Bool {
+  combination.all(
+    one_of => configuration.get(one_of.option) is some(value) and one_of.values.has(value)
+  )
+}
+
+pub fn first_match(configuration: Configuration, forbidden: [Combination]) -> Int? {
+  forbidden.find_where(combination => matches(configuration, combination))
 }
 
 // The values that the table prefers to the one that its option has now.
@@ -166,4 +177,19 @@ pub fn random_table(edit rng: Rng, option: Str, size: Int, parents: [Table]) -> 
     depends_on: parents.map(parent => copy parent.option),
     rows: rng.sample(rows, rows.size),
   }
+}
+
+// Well-formed combinations, which vary from ruling out nothing to ruling out everything. Some
+// repeat a value, and some list all of an option's values.
+pub fn random_combinations(edit rng: Rng, tables: [Table]) -> List<Combination> {
+  (fewest_options, most_values) = (rng.between(1, 3), rng.between(1, 3))
+  List.filled_by(rng.below(5 * tables.size), _ => {
+    rng.sample(tables, fewest_options + rng.below(2)).map(table => OneOf {
+      option: table.option,
+      values: List.filled_by(
+        rng.between(1, most_values),
+        _ => copy table.values[rng.below(table.values.size)],
+      ),
+    })
+  })
 }

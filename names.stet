@@ -12,12 +12,14 @@ Step is Shown {
   fn text(self) -> Text { "{@option}: {@from} -> {@to}" }
 }
 
-// Why a configuration doesn't fit the tables.
+// Why a configuration was refused.
 pub type ConfigurationError =
   | unknown_option(option: Text)
   | unknown_value(option: Text, value: Text)
-  // Only a whole configuration can be ordered or compared.
+  // Only a whole configuration can be ordered or compared, and only an allowed one.
   | missing_option(option: Text)
+  // The position of the first combination that it matches.
+  | forbidden(combination: Int)
 
 ConfigurationError is Shown {
   fn text(self) -> Text {
@@ -25,6 +27,7 @@ ConfigurationError is Shown {
       :unknown_option(option) => "there's no option named {option}"
       :unknown_value(option, value) => "{option} has no value named {value}"
       :missing_option(option) => "no value is given for {option}"
+      :forbidden(combination) => "the configuration is forbidden by combination {combination}"
     }
   }
 }
@@ -134,6 +137,7 @@ pub spec fn Names.has_problem(
       and @values_of.get(option) is some(values)
       and not values.has(value)
     :missing_option(option) => @values_of.has(option) and not configuration.has(option)
+    :forbidden(_) => false
   }
 }
 

@@ -9,7 +9,7 @@ import ./chains { Flip }
 import ./combinations { Pattern }
 import ./meaning {
   Steps, applies, has_first_choice, has_problem, is_spare_pair, improves_to, is_improvement,
-  is_known, is_whole, prefers,
+  is_known, is_whole, matches_none, prefers,
 }
 import ./names as naming { Names }
 import ./network { Network, Node, Setting }
@@ -44,20 +44,21 @@ pub type Comparison =
   // The budget ran out first.
   | undecided
 
-// The first candidate that doesn't fit the tables. Positions start at 0.
+// The first candidate that isn't whole, or is forbidden. Positions start at 0.
 pub data BadCandidate { position: Int, problem: ConfigurationError }
 
 BadCandidate is Shown {
   fn text(self) -> Text { "the candidate at position {@position}: {@problem}" }
 }
 
-// A set of tables that has passed its checks. `tables` holds them as the user wrote them, for the
-// claims alone.
+// Tables and forbidden combinations that have passed their checks. `tables` and `forbidden` hold
+// them as the user wrote them, for the claims alone.
 pub type Preferences {
   names: Names,
   network: Network,
   patterns: List<Pattern>,
   tables: ProofOnly<List<Table>>,
+  forbidden: ProofOnly<List<Combination>>,
 }
   where names.values_of.size == network.nodes.size,
     every option, node in network.nodes {
@@ -70,14 +71,23 @@ pub type Preferences {
 pub fn Preferences.new(option_tables: [Table], forbidden: [Combination] = []) -> Preferences
     fails TableError | BadCombination {
   claim (fails TableError(_)) == not are_valid(option_tables)
-  claim if succeeds { result.tables == option_tables }
+  claim if succeeds {
+    result.tables == option_tables and result.forbidden == forbidden
+  }
+
   claim if fails TableError(error) { has_fault(option_tables, error) }
   claim terminates
   claim never panics
 
   (names, network) = tables.compile(option_tables)
   patterns = combinations.compile(names, forbidden)
-  Preferences { names, network, patterns, tables: proof_only(option_tables) }
+  Preferences {
+    names,
+    network,
+    patterns,
+    tables: proof_only(option_tables),
+    forbidden: proof_only(forbidden),
+  }
 }
 
 // Keeps the values in `fixed`, and gives every other option the value that its table ranks first.
@@ -85,7 +95,7 @@ pub fn Preferences.new(option_tables: [Table], forbidden: [Combination] = []) ->
 pub fn Preferences.complete(self, fixed: Configuration) -> Configuration fails ConfigurationError {
   claim succeeds == is_known(@tables, fixed)
   claim if fails error {
-    has_problem(@tables, fixed, error) and error is not :missing_option(_)
+    has_problem(@tables, @forbidden, fixed, error) and error is not :missing_option(_)
   }
 
   claim if succeeds { is_whole(@tables, result) and keeps(result, fixed) }
@@ -145,7 +155,7 @@ pub fn Preferences.complete(self, fixed: Configuration) -> Configuration fails C
 // candidate needn't beat those that follow it, since two can be incomparable.
 pub fn Preferences.order(self, candidates: [Configuration]) -> List<Configuration>
     fails BadCandidate {
-  claim succeeds == every candidate in candidates { is_whole(@tables, candidate) }
+  claim succeeds == every candidate in candidates { @allows(candidate) }
   claim if fails bad { @is_first_bad(candidates, bad) }
   claim if succeeds { is_permutation(result, candidates) }
   claim if succeeds {
@@ -164,7 +174,7 @@ pub fn Preferences.order(self, candidates: [Configuration]) -> List<Configuratio
 // other data about them.
 pub fn Preferences.order_positions(self, candidates: [Configuration]) -> List<Int>
     fails BadCandidate {
-  claim succeeds == every candidate in candidates { is_whole(@tables, candidate) }
+  claim succeeds == every candidate in candidates { @allows(candidate) }
   claim if fails bad { @is_first_bad(candidates, bad) }
   claim if succeeds { is_permutation(result, range_list(0, candidates.size)) }
   claim if succeeds {
@@ -187,8 +197,7 @@ pub fn Preferences.order_positions(self, candidates: [Configuration]) -> List<In
       @names.is_whole(candidates[done]) and settings[done] == @names.numbers(candidates[done])
     }
 
-    settings.push(@names.setting(candidate) catch problem {
-      proof names_are_the_same(self, candidate)
+    settings.push(@allowed_setting(candidate) catch problem {
       fail BadCandidate { position, problem }
     })
   }
@@ -206,16 +215,17 @@ pub fn Preferences.order_positions(self, candidates: [Configuration]) -> List<In
 
 // Says whether `first` is better or worse than `second`. The search tries at most `budget` single
 // improvements, including those that it takes back. The chain has no spare step, but it needn't be
-// the shortest.
+// the shortest, and it may pass through forbidden configurations.
 pub fn Preferences.compare(
   self,
   first: Configuration,
   second: Configuration,
   budget: Size = default_budget,
 ) -> Comparison fails ConfigurationError {
-  claim succeeds == (is_whole(@tables, first) and is_whole(@tables, second))
+  claim succeeds == (@allows(first) and @allows(second))
   claim if fails error {
-    has_problem(@tables, first, error) or has_problem(@tables, second, error)
+    has_problem(@tables, @forbidden, first, error)
+      or has_problem(@tables, @forbidden, second, error)
   }
 
   claim if succeeds { (result is :same) == (first == second) }
@@ -246,7 +256,7 @@ pub fn Preferences.compare(
     names_are_the_same(self, second)
   }
 
-  (a, b) = (@names.setting(first), @names.setting(second))
+  (a, b) = (@allowed_setting(first), @allowed_setting(second))
   if first == second { return :same }
   proof {
     naming.numbers_tell_apart(@names, first, second)
@@ -278,6 +288,17 @@ pub fn Preferences.compare(
   }
 }
 
+fn Preferences.allowed_setting(self, whole: Configuration) -> List<Size> fails ConfigurationError {
+  setting = @names.setting(whole)
+  if combinations.first_match(@patterns, setting) is some(position) { fail :forbidden(position) }
+  setting
+}
+
+// Whether the configuration is whole, and matches no forbidden combination.
+pub spec fn Preferences.allows(self, configuration: Configuration) -> Bool {
+  is_whole(@tables, configuration) and matches_none(configuration, @forbidden)
+}
+
 // Whether the steps lead from `worse` to `better`, and each one is a single improvement.
 pub spec fn Preferences.is_chain(
   self,
@@ -295,8 +316,8 @@ pub spec fn Preferences.beats(self, better: Configuration, worse: Configuration)
 
 pub spec fn Preferences.is_first_bad(self, candidates: [Configuration], bad: BadCandidate) -> Bool {
   candidates.get(bad.position) is some(candidate)
-    and has_problem(@tables, candidate, bad.problem)
-    and every earlier in 0..bad.position { is_whole(@tables, candidates[earlier]) }
+    and has_problem(@tables, @forbidden, candidate, bad.problem)
+    and every earlier in 0..bad.position { @allows(candidates[earlier]) }
 }
 
 pub spec fn keeps(configuration: Configuration, fixed: Configuration) -> Bool {

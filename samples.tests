@@ -101,3 +101,12 @@ pub fn unplayable() -> List<Combination> {
     combination("device=laptop,phone link=mobile quality=hd"),
   ]
 }
+
+pub fn playing(device: Str, link: Str, quality: Str) -> Configuration {
+  Map.of_pairs([("device", device), ("link", link), ("quality", quality)])
+}
+
+// Reads a configuration such as "link=mobile quality=hd".
+pub fn choosing(text: Str) -> Configuration {
+  Map.of(combination(text), one_of => (copy one_of.option, copy one_of.values[0]))
+}

@@ -14,7 +14,9 @@ proof fn names_are_the_same(preferences: Preferences, configuration: Configurati
   claim meaning.is_known(written, configuration) == names.knows(configuration)
   claim meaning.is_whole(written, configuration) == names.is_whole(configuration)
   claim every error: ConfigurationError {
-    has_problem(written, configuration, error) == names.has_problem(configuration, error)
+    error is :forbidden(_)
+      or has_problem(written, preferences.forbidden, configuration, error)
+        == names.has_problem(configuration, error)
   }
 }
 
