@@ -7,6 +7,7 @@ part proofs/preferences
 
 import ./chains { Flip }
 import ./combinations { Pattern }
+import ./completing
 import ./meaning {
   Steps, applies, has_first_choice, has_problem, is_spare_pair, improves_to, is_improvement,
   is_known, is_whole, matches_none, prefers,
@@ -15,6 +16,7 @@ import ./names as naming { Names }
 import ./network { Network, Node, Setting }
 import ./ordering
 import ./rows { are_values_of }
+import ./rules
 import ./search
 import ./shortcuts
 import ./tables { are_compiled, has_ranking, selects }
@@ -30,6 +32,7 @@ pub type CombinationError = combinations.CombinationError
 pub type BadCombination = combinations.BadCombination
 pub type Configuration = naming.Configuration
 pub type ConfigurationError = naming.ConfigurationError
+pub type NoCompletion = rules.NoCompletion
 pub type Step = naming.Step
 
 pub const default_budget = 10_000
@@ -90,26 +93,40 @@ pub fn Preferences.new(option_tables: [Table], forbidden: [Combination] = []) ->
   }
 }
 
-// Keeps the values in `fixed`, and gives every other option the value that its table ranks first.
-// The result beats every other configuration that has those fixed values.
-pub fn Preferences.complete(self, fixed: Configuration) -> Configuration fails ConfigurationError {
-  claim succeeds == is_known(@tables, fixed)
-  claim if fails error {
-    has_problem(@tables, @forbidden, fixed, error) and error is not :missing_option(_)
+// Of the allowed configurations that keep the values in `fixed`, returns the one that `order` puts
+// first. It backs out of at most `budget` dead ends, and never settles for a second best.
+pub fn Preferences.complete(
+  self,
+  fixed: Configuration,
+  budget: Size = default_budget,
+) -> Configuration fails ConfigurationError | NoCompletion {
+  claim (fails ConfigurationError(_)) == not is_known(@tables, fixed)
+  claim if fails ConfigurationError(error) {
+    has_problem(@tables, @forbidden, fixed, error)
+      and error is :unknown_option(_) | :unknown_value(_, _)
   }
 
-  claim if succeeds { is_whole(@tables, result) and keeps(result, fixed) }
+  claim if succeeds { @allows(result) and keeps(result, fixed) }
   claim if succeeds {
-    every table in @tables { fixed.has(table.option) or has_first_choice(table, result) }
+    every other: Configuration {
+      if @allows(other) and keeps(other, fixed) { not @beats(other, result) }
+    }
   }
 
-  claim if succeeds {
+  // If the tables' first choices are allowed, the combinations and the budget change nothing.
+  claim every ideal: Configuration {
+    if is_known(@tables, fixed) and @is_ideal(ideal, fixed) and @allows(ideal) {
+      succeeds and result == ideal
+    }
+  }
+
+  claim if succeeds and @is_ideal(result, fixed) {
     every other: Configuration {
       if keeps(other, fixed) { not @beats(other, result) }
     }
   }
 
-  claim if succeeds {
+  claim if succeeds and @is_ideal(result, fixed) {
     every other: Configuration {
       if is_whole(@tables, other) and keeps(other, fixed) and other != result {
         @beats(result, other)
@@ -122,7 +139,7 @@ pub fn Preferences.complete(self, fixed: Configuration) -> Configuration fails C
 
   proof names_are_the_same(self, fixed)
   choices = @names.choices(fixed)
-  setting = @network.complete(choices)
+  setting = completing.best_allowed(@network, @patterns, choices, budget)
   prove every other: Configuration {
     if keeps(other, fixed) { not chains.beats(@network, @names.numbers(other), setting) }
   } by {
@@ -297,6 +314,13 @@ fn Preferences.allowed_setting(self, whole: Configuration) -> List<Size> fails C
 // Whether the configuration is whole, and matches no forbidden combination.
 pub spec fn Preferences.allows(self, configuration: Configuration) -> Bool {
   is_whole(@tables, configuration) and matches_none(configuration, @forbidden)
+}
+
+// Whether the configuration keeps the fixed values, and has its table's first choice for the rest.
+pub spec fn Preferences.is_ideal(self, configuration: Configuration, fixed: Configuration) -> Bool {
+  is_whole(@tables, configuration) and keeps(configuration, fixed) and every table in @tables {
+    fixed.has(table.option) or has_first_choice(table, configuration)
+  }
 }
 
 // Whether the steps lead from `worse` to `better`, and each one is a single improvement.

@@ -1,6 +1,6 @@
 // Tables for the tests. Unless they're given others, their options have the values 0 and 1.
 
-import ./preferences { Combination, Configuration, OneOf, Row, Table }
+import ./preferences { Combination, Configuration, OneOf, Preferences, Row, Table }
 
 // An option that prefers 1, whatever the others are.
 pub fn independent(option: Str) -> Table {
@@ -110,3 +110,14 @@ pub fn playing(device: Str, link: Str, quality: Str) -> Configuration {
 pub fn choosing(text: Str) -> Configuration {
   Map.of(combination(text), one_of => (copy one_of.option, copy one_of.values[0]))
 }
+
+// Tables, and the combinations that are forbidden.
+pub data Product { tables: List<Table> = [], forbidden: List<Combination> = [] }
+
+pub fn Product.add(edit self, option: Str, ranking: List<Text>) {
+  @tables.push(ranked(option, ranking))
+}
+
+pub fn Product.forbid(edit self, text: Str) { @forbidden.push(combination(text)) }
+
+pub fn Product.built(self) -> Preferences { Preferences.new(@tables, @forbidden) }
