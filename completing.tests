@@ -1,3 +1,8 @@
+import random { Rng }
+import ./model {
+  World, all_configurations, are_linked, has_no_dead_end, keeps, matches, random_combinations,
+  random_tables, random_value, tight_combinations,
+}
 import ./preferences { Combination, Configuration, Preferences }
 import ./samples { Product, choosing, combination, independent, player_tables, playing, unplayable }
 
@@ -79,4 +84,94 @@ test "each reason for having no completion prints as a sentence" {
   expect "{NoCompletion.impossible([1, 3])}"
     == "every completion is forbidden by one of the combinations 1, 3"
   expect "{NoCompletion.undecided}" == "the budget ran out before the best completion was found"
+}
+
+type Answer = completed(Configuration) | refused(NoCompletion)
+
+fn answer(preferences: Preferences, fixed: Configuration, budget: Size) -> Answer {
+  :completed(preferences.complete(fixed, budget) catch NoCompletion(why) { return :refused(why) })
+}
+
+fn random_product(edit rng: Rng, most: Int) -> Product {
+  tables = random_tables(edit rng, most)
+  if rng.chance(0.5) {
+    return Product { tables, forbidden: random_combinations(edit rng, tables) }
+  }
+
+  Product { tables, forbidden: tight_combinations(edit rng, tables) }
+}
+
+fn Product.random_fixed(self, edit rng: Rng) -> Configuration {
+  share = if rng.chance(0.5) { 0.1 } else { 0.4 }
+  Map.of(
+    @tables.filter(_ => rng.chance(share)),
+    table => (copy table.option, random_value(edit rng, table)),
+  )
+}
+
+fn Product.expect_explained(self, fixed: Configuration, positions: [Int]) {
+  if model.first_match(fixed, @forbidden) is some(first) { expect positions == [first] }
+  expect every at in 1..positions.size { positions[at - 1] < positions[at] }
+
+  named = positions.map(position => copy @forbidden[position])
+  candidates = all_configurations(@tables).filter(candidate => keeps(candidate, fixed))
+  expect candidates.all(candidate => named.any(each => matches(candidate, each)))
+  expect named.all(each => candidates.any(candidate => matches(candidate, each)))
+  expect are_linked(named, fixed)
+}
+
+test "completions agree with an exhaustive search" (seed: u32) {
+  var rng = random.new(seed)
+  product = random_product(edit rng, 150)
+  preferences = product.built()
+  for _ in 0..5 {
+    fixed = product.random_fixed(edit rng)
+    expected = model.best_allowed(product.tables, product.forbidden, fixed)
+    match answer(preferences, fixed, 10_000) {
+      :completed(best) => expect best == expected
+      :refused(:impossible(positions)) => product.expect_explained(fixed, positions)
+      :refused(:undecided) => expect false
+    }
+  }
+}
+
+test "ordering puts the completion first, and nothing allowed beats it" (seed: u32) {
+  var rng = random.new(seed)
+  product = random_product(edit rng, 64)
+  (preferences, fixed) = (product.built(), product.random_fixed(edit rng))
+  best = preferences.complete(fixed) catch :impossible(_) { return }
+
+  world = World.of(product.tables)
+  rivals = world.all.filter(
+    rival => keeps(rival, fixed) and model.first_match(rival, product.forbidden) is none
+  )
+  expect preferences.order(rivals)[0] == best
+  expect not rivals.any(rival => world.beats(world.position(rival), world.position(best)))
+}
+
+test "only dead ends use the budget, and a larger one never changes a decided answer" (seed: u32) {
+  var rng = random.new(seed)
+  product = random_product(edit rng, 1000)
+  preferences = product.built()
+  for _ in 0..5 {
+    fixed = product.random_fixed(edit rng)
+    answers = List.filled_by(12, budget => answer(preferences, fixed, budget))
+    undecided = answers.count(each => each == :refused(:undecided))
+    final = answer(preferences, fixed, 10_000)
+    expect answers[undecided..].all(each => each == final)
+    if has_no_dead_end(product.tables, product.forbidden, fixed) {
+      expect answers[0] is :completed(_)
+    }
+
+    if model.first_match(fixed, product.forbidden) is not none { expect undecided == 0 }
+  }
+}
+
+test "a completion that's allowed stays the same at any budget" (seed: u32) {
+  var rng = random.new(seed)
+  var product = random_product(edit rng, 1000)
+  fixed = product.random_fixed(edit rng)
+  ideal = Preferences.new(product.tables).complete(fixed)
+  product.forbidden.retain(each => not matches(ideal, each))
+  expect product.built().complete(fixed, 0) == ideal
 }

@@ -30,11 +30,16 @@ pub fn first_match(configuration: Configuration, forbidden: [Combination]) -> In
   forbidden.find_where(combination => matches(configuration, combination))
 }
 
-// The values that the table prefers to the one that its option has now.
-pub fn preferred_values(table: Table, configuration: Configuration) -> List<Text> {
+fn ranking(table: Table, configuration: Configuration) -> List<Text> {
   context = table.depends_on.map(option => copy configuration[option])
   row = table.rows.first_where(row => row.when == context) else panic("a row is missing")
-  copy row.ranking[..row.ranking.find(configuration[table.option]) else panic("a value is missing")]
+  row.ranking
+}
+
+// The values that the table prefers to the one that its option has now.
+pub fn preferred_values(table: Table, configuration: Configuration) -> List<Text> {
+  values = ranking(table, configuration)
+  copy values[..values.find(configuration[table.option]) else panic("a value is missing")]
 }
 
 // Whether the steps lead from `worse` to `better`, each to a value that its table prefers.
@@ -87,6 +92,54 @@ pub fn goes_before(tables: [Table], a: Configuration, b: Configuration) -> Bool 
   in_order = tables.flat_map(table => after_dependencies(tables, table))
   first = in_order.first_where(table => a[table.option] != b[table.option]) else return false
   preferred_values(first, b).has(a[first.option])
+}
+
+pub fn keeps(configuration: Configuration, fixed: Configuration) -> Bool {
+  fixed.all((option, value) => configuration[option] == value)
+}
+
+// Of the allowed configurations that keep the fixed values, the one that goes before all the rest.
+pub fn best_allowed(
+  tables: [Table],
+  forbidden: [Combination],
+  fixed: Configuration,
+) -> Configuration? {
+  var best: Configuration? = none
+  for other in all_configurations(tables) {
+    if not keeps(other, fixed) or first_match(other, forbidden) is not none { continue }
+    if best is not some(leader) or goes_before(tables, other, leader) { best = other }
+  }
+
+  best
+}
+
+// Whether the end is reached if each unfixed option in turn takes its best value that doesn't yet
+// make a match.
+pub fn has_no_dead_end(tables: [Table], forbidden: [Combination], fixed: Configuration) -> Bool {
+  var chosen = copy fixed
+  for table in tables.flat_map(table => after_dependencies(tables, table)) {
+    if chosen.has(table.option) { continue }
+    chosen[table.option] = ranking(table, chosen)
+        .first_where(value => first_match(changed(chosen, table.option, value), forbidden) is none)
+      else return false
+  }
+
+  first_match(chosen, forbidden) is none
+}
+
+// Whether the combinations are all linked to each other through shared options that aren't fixed.
+pub fn are_linked(combinations: [Combination], fixed: Configuration) -> Bool {
+  unfixed = combinations.map(
+    each => Set.of(each.map(one_of => copy one_of.option).filter(option => not fixed.has(option)))
+  )
+  var reached = copy unfixed[0]
+  for _ in unfixed {
+    for options in unfixed {
+      if reached.has_any(options) { reached.add_all(options) }
+    }
+  }
+
+  unfixed[1..].all(options => reached.has_any(options))
 }
 
 fn after_dependencies(tables: [Table], table: Table) -> List<Table> {
@@ -186,10 +239,24 @@ pub fn random_combinations(edit rng: Rng, tables: [Table]) -> List<Combination> 
   List.filled_by(rng.below(5 * tables.size), _ => {
     rng.sample(tables, fewest_options + rng.below(2)).map(table => OneOf {
       option: table.option,
-      values: List.filled_by(
-        rng.between(1, most_values),
-        _ => copy table.values[rng.below(table.values.size)],
-      ),
+      values: List.filled_by(rng.between(1, most_values), _ => random_value(edit rng, table)),
     })
   })
+}
+
+// Many narrow combinations, which lead to dead ends far more often. They leave one configuration
+// allowed, or a few.
+pub fn tight_combinations(edit rng: Rng, tables: [Table]) -> List<Combination> {
+  survivor = Map.of(tables, table => (copy table.option, random_value(edit rng, table)))
+  open = tables.filter(table => table.values.size > 1)
+  drawn = List.filled_by(rng.between(4, 12) * open.size, _ => {
+    rng.sample(open, 3)
+      .map(table => OneOf { option: table.option, values: [random_value(edit rng, table)] })
+  })
+
+  drawn.filter(combination => not matches(survivor, combination))
+}
+
+pub fn random_value(edit rng: Rng, table: Table) -> Text {
+  table.values[rng.below(table.values.size)]
 }
