@@ -6,6 +6,7 @@
 
 import ./combinations { Pattern }
 import ./network { Network }
+import ./rulebook { Rulebook }
 import ./rules { NoCompletion, Rule, combinations_behind, joint_premises }
 
 // Backs out of at most `budget` dead ends.
@@ -15,40 +16,34 @@ pub fn best_allowed(
   fixed: [Size?],
   budget: Size,
 ) -> List<Size> fails NoCompletion {
-  var setting = network.complete(fixed)
-  if combinations.first_match(patterns, setting) is none { return setting }
+  ideal = network.complete(fixed)
+  if combinations.first_match(patterns, ideal) is none { return ideal }
 
-  var known = rules.from_combinations(network, patterns, fixed), backed_out = 0, option: Size = 0
-  var rules_on = List.filled(setting.size, List<Size>())
-  for at, rule in known { rules_on[rule.option].push(at) }
+  var book = Rulebook.new(network, ideal), backed_out = 0, option: Size = 0
+  var is_involved = List.filled(fixed.size, false)
+  for rule in take rules.from_combinations(network, patterns, fixed) { book.add(rule) }
   while network.nodes.get(option) is some(node) {
-    reasons = List.filled_by(node.value_count, value => {
-      rules_on[option]
-        .filter(at => is_against(known[at], setting, value))
-        .min_by(at => known[at].premises.keys().max() else -1)
-        .map(at => at)
-    })
+    var reasons = List<Size?>()
+    for value in 0..node.value_count {
+      reasons.push(book.reason_against(option, value, is_involved))
+    }
 
-    if (fixed[option] else best_left(node.row(setting), reasons)) is some(value) {
-      setting[option] = value
+    if (fixed[option] else best_left(node.row(book.setting), reasons)) is some(value) {
+      if value != book.setting[option] { _ = book.change(option, value) }
       option += 1
     } else {
       blamed = Set.of(reasons.filter_map(reason => reason))
-      lesson = Rule.against(joint_premises(known, blamed), :dead_end(blamed))
-        else fail :impossible(combinations_behind(known, blamed))
+      lesson = Rule.against(joint_premises(book.rules, blamed), :dead_end(blamed))
+        else fail :impossible(combinations_behind(book.rules, blamed))
       if backed_out == budget { fail :undecided }
       backed_out += 1
       option = lesson.option
-      rules_on[option].push(known.size)
-      known.push(lesson)
+      is_involved[option] = true
+      book.add(lesson)
     }
   }
 
-  setting
-}
-
-fn is_against(rule: Rule, setting: [Size], value: Size) -> Bool {
-  rule.values.has(value) and rule.premises.all((option, values) => values.has(setting[option]))
+  book.setting
 }
 
 // Returns the value with the lowest rank, of those that have no reason against them.

@@ -121,3 +121,16 @@ pub fn Product.add(edit self, option: Str, ranking: List<Text>) {
 pub fn Product.forbid(edit self, text: Str) { @forbidden.push(combination(text)) }
 
 pub fn Product.built(self) -> Preferences { Preferences.new(@tables, @forbidden) }
+
+// Adds one more option than there are values, and forbids any two of them to be equal. Nothing is
+// allowed, but it takes a great many dead ends to find that out. `between` runs after each option.
+pub fn Product.add_pigeons(edit self, holes: Int, between: fn(edit Product, Int)) {
+  for pigeon in 0..=holes {
+    @add("pigeon{pigeon}", List.filled_by(holes, hole => "{hole}"))
+    for other in 0..pigeon {
+      for hole in 0..holes { @forbid("pigeon{other}={hole} pigeon{pigeon}={hole}") }
+    }
+
+    between(edit self, pigeon)
+  }
+}
