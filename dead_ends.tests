@@ -1,14 +1,34 @@
-// What completing may cost. In a test, a limit on CPU time counts work and not real time, so it's
-// the same on every machine.
+// What completing may cost, in budget and in work. In a test, a limit on CPU time counts work and
+// not real time, so it's the same on every machine.
 
+import random
 import tasks
-import ./preferences { Preferences }
-import ./samples { Product }
+import ./model { random_tables, random_value, tight_combinations }
+import ./preferences { OneOf, Row, Table }
+import ./samples { Product, choosing, follower }
 
-// Fails the test if it takes longer than `allowed` to use up the budget.
-fn expect_undecided_in(allowed: Duration, preferences: Preferences, budget: Size) {
+// The least budget at which completing with nothing fixed is decided.
+fn Product.budget_needed(self) -> Int {
+  preferences = @built()
+  for budget in 0..1000 {
+    _ = preferences.complete(Map(), budget) catch e {
+      if e is :undecided { continue }
+    }
+
+    return budget
+  }
+
+  panic("it needs a large budget")
+}
+
+// Fails the test if completing takes more than 25 us for each dead end that the budget allows, plus
+// 5 us for each table and combination. Returns whether it was decided.
+fn Product.is_decided_in_proportion(self, budget: Size) -> Bool {
+  preferences = @built()
+  allowed = 25us * budget + 5us * (@tables.size + @forbidden.size)
   tasks.isolated(limits: tasks.Limits { cpu: :total(allowed) }, () => {
-    expect preferences.complete(Map(), budget) fails :undecided
+    _ = preferences.complete(Map(), budget) catch :undecided { return false }
+    true
   })
 }
 
@@ -16,7 +36,109 @@ test "a dead end costs no more for all those that came before it" {
   var product = Product {}
   product.add_pigeons(12, (edit _, _) => {})
   expect product.forbidden.size == 936
+  expect not product.is_decided_in_proportion(each(100, 10_000))
+}
 
-  budget: Size = each(100, 10_000)
-  expect_undecided_in(10ms + 100us * budget, product.built(), budget)
+// How a lamp is tied to the pigeons on either side of it.
+type Tie = loose | by_table | to_earlier | to_later | to_both | between | always_against | in_threes
+
+fn Product.add_lamp(edit self, lamp: Str, tie: Tie, earlier: Str, later: Str) {
+  @add(lamp, ["bright", "dim", "off"])
+  match tie {
+    :loose => {}
+    :by_table => {
+      edit table = @tables[@tables.size - 1]
+      table.depends_on = [earlier]
+      table.rows = List.filled_by(12, hole => Row {
+        when: ["{hole}"],
+        ranking: if hole % 2 == 0 { ["bright", "dim", "off"] } else { ["dim", "bright", "off"] },
+      })
+    }
+    :to_earlier => @forbid("{earlier}=0,2,4,6,8,10 {lamp}=bright")
+    :to_later => @forbid("{lamp}=off {later}=11")
+    :to_both => @forbid("{earlier}=0 {lamp}=off {later}=11")
+    :between => {
+      @forbid("{earlier}=0,2,4,6,8,10 {lamp}=bright")
+      @forbid("{lamp}=off {later}=11")
+    }
+    :always_against => @forbid("{lamp}=bright,dim,off {later}=0")
+    :in_threes => @forbid("pigeon0=0 {lamp}=bright {later}=0")
+  }
+}
+
+test "2,000 lamps in the middle of a clash don't add to what each dead end costs" {
+  tie = each(Tie.all)
+  var product = Product {}
+  product.add_pigeons(12, (edit so_far, pigeon) => {
+    if pigeon != 10 { return }
+    for n in 0..2000 { so_far.add_lamp("lamp{n}", tie, "pigeon10", "pigeon11") }
+  })
+
+  expect not product.is_decided_in_proportion(2000)
+}
+
+// Each clash lies inside the one before it, so backing out of one passes over all the later ones.
+fn nested_clashes(count: Int, is_tied_to_plan: Bool) -> Product {
+  var product = Product {}
+  product.add("plan", ["basic", "full"])
+  for n in 0..count { product.add("first{n}", ["1", "0"]) }
+  for n in reverse 0..count {
+    product.add("last{n}", ["1", "0"])
+    for value in 0..=1 {
+      product.forbid("{if is_tied_to_plan { "plan=basic" } else { "" }} first{n}=1 last{n}={value}")
+    }
+  }
+
+  product
+}
+
+test "separate clashes add up, and don't multiply" {
+  is_tied_to_plan = each(false, true)
+  expect nested_clashes(30, is_tied_to_plan).budget_needed() == 30
+  expect nested_clashes(2000, is_tied_to_plan).is_decided_in_proportion(2000)
+}
+
+test "a dead end isn't counted if it only comes from an option that's waiting its turn" {
+  var product = Product {}
+  product.add("plan", ["1", "0"])
+  product.tables.push(follower("size", "plan"))
+  product.add("last", ["1", "0"])
+  for text in ["plan=1 last=0", "plan=1 last=1", "size=1 last=0", "size=1 last=1"] {
+    product.forbid(text)
+  }
+
+  expect product.built().complete(Map(), 1) == choosing("plan=0 size=0 last=1")
+}
+
+test "a dead end rules out all of the listed values at once" {
+  var product = Product {}
+  for n in 0..20 { product.add("lamp{n}", ["bright", "dim", "off"]) }
+  product.add("last", ["1", "0"])
+  lit = List.filled_by(20, n => "lamp{n}=bright,dim").join(" ")
+  for value in 0..=1 { product.forbid("{lit} last={value}") }
+  expect product.budget_needed() == 1
+}
+
+test "options that have no part in a dead end use no budget, wherever they are" (seed: u32) {
+  var rng = random.new(seed)
+  tables = random_tables(edit rng, 300)
+  var product = Product { tables, forbidden: tight_combinations(edit rng, tables) }
+  needed = product.budget_needed()
+  product.tables = model.in_turn(tables)
+
+  for n in 0..10 {
+    at = rng.between(1, product.tables.size)
+    product.tables.insert(at, samples.ranked("lamp{n}", ["bright", "dim", "off"]))
+    for (other, value) in [
+      (product.tables[rng.below(at)], "bright"),
+      (tables[rng.below(tables.size)], "off"),
+    ] {
+      product.forbidden.push([
+        OneOf { option: other.option, values: [random_value(edit rng, other)] },
+        OneOf { option: "lamp{n}", values: [value] },
+      ])
+    }
+  }
+
+  expect product.budget_needed() == needed
 }

@@ -89,7 +89,7 @@ pub fn has_spare_step(
 // Whether `a` has the preferred value at the first option on which the two differ, taking the
 // tables in their order, with each one's dependencies moved ahead of it.
 pub fn goes_before(tables: [Table], a: Configuration, b: Configuration) -> Bool {
-  in_order = tables.flat_map(table => after_dependencies(tables, table))
+  in_order = in_turn(tables)
   first = in_order.first_where(table => a[table.option] != b[table.option]) else return false
   preferred_values(first, b).has(a[first.option])
 }
@@ -117,7 +117,7 @@ pub fn best_allowed(
 // make a match.
 pub fn has_no_dead_end(tables: [Table], forbidden: [Combination], fixed: Configuration) -> Bool {
   var chosen = copy fixed
-  for table in tables.flat_map(table => after_dependencies(tables, table)) {
+  for table in in_turn(tables) {
     if chosen.has(table.option) { continue }
     chosen[table.option] = ranking(table, chosen)
         .first_where(value => first_match(changed(chosen, table.option, value), forbidden) is none)
@@ -140,6 +140,14 @@ pub fn are_linked(combinations: [Combination], fixed: Configuration) -> Bool {
   }
 
   unfixed[1..].all(options => reached.has_any(options))
+}
+
+// The tables in their order, with each one's dependencies moved ahead of it.
+pub fn in_turn(tables: [Table]) -> List<Table> {
+  var seen = Set<Text>()
+  tables
+    .flat_map(table => after_dependencies(tables, table))
+    .filter(table => seen.add(table.option))
 }
 
 fn after_dependencies(tables: [Table], table: Table) -> List<Table> {
