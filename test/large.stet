@@ -1,6 +1,8 @@
 // Runs tables that are far larger than a person would write through a real build.
 
-import preferences { Configuration, Preferences, Row, Table }
+import preferences {
+  Combination, Configuration, ConfigurationError, NoCompletion, OneOf, Preferences, Row, Table,
+}
 
 data WrongAnswer { about: Text }
 
@@ -102,10 +104,68 @@ fn tries_without_a_budget() {
   check("making 10,000 tries", built.compare(ones, start) is :better(_))
 }
 
+fn both_at(first: Str, second: Str, value: Str) -> Combination {
+  [OneOf { option: first, values: [value] }, OneOf { option: second, values: [value] }]
+}
+
+fn no_two_neighbors() {
+  tables = List.filled_by(30_000, n => digit_table("{n}", [], _ => true))
+  forbidden = List.filled_by(29_999, n => both_at("{n}", "{n + 1}", "1"))
+  started = Clock.monotonic()
+  best = Preferences.new(tables, forbidden).complete(Map(), budget: 0)
+  check("the time for 30,000 neighbors", Clock.monotonic() - started < 1s)
+  check(
+    "30,000 neighbors",
+    best.size == 30_000 and every n in 0..30_000 { best["{n}"] == "{1 - n % 2}" },
+  )
+}
+
+fn is_undecided(complete: fn() -> Configuration fails ConfigurationError | NoCompletion) -> Bool {
+  _ = complete() catch e { return e is :undecided }
+  false
+}
+
+fn thirteen_in_twelve() {
+  values = List.filled_by(12, n => "{n}")
+  var tables = List<Table>(), forbidden = List<Combination>()
+  for n in 0..13 {
+    tables.push(Table { option: "{n}", values, rows: [Row { ranking: values }] })
+    for other in 0..n {
+      forbidden.append(values.map(value => both_at("{other}", "{n}", value)))
+    }
+  }
+
+  built = Preferences.new(tables, forbidden)
+  started = Clock.monotonic()
+  check("13 in 12, at a budget of 100", is_undecided(() => built.complete(Map(), budget: 100)))
+  check("13 in 12, at the default budget", is_undecided(() => built.complete(Map())))
+  check("the time for 13 in 12", Clock.monotonic() - started < 3s)
+}
+
+// The last option can't be 1, and each has to be 1 if the one before it is. So all but the first
+// are at a dead end once.
+fn dead_ends_without_a_budget() {
+  tables = List.filled_by(10_002, n => digit_table("{n}", [], _ => true))
+  var forbidden: List<Combination> = List.filled_by(10_001, n => [
+    OneOf { option: "{n}", values: ["1"] },
+    OneOf { option: "{n + 1}", values: ["0"] },
+  ])
+  forbidden.push([OneOf { option: "10001", values: ["1"] }])
+  built = Preferences.new(tables, forbidden)
+  check("stopping after 10,000 dead ends", is_undecided(() => built.complete(Map())))
+  check(
+    "backing out of 10,000 dead ends",
+    built.complete(all_at(tables[..1], "0")).values().all(value => value == "0"),
+  )
+}
+
 fn main() {
   long_line()
   wide_table()
   many_values()
   dial_and_switch()
   tries_without_a_budget()
+  no_two_neighbors()
+  thirteen_in_twelve()
+  dead_ends_without_a_budget()
 }
