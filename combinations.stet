@@ -35,7 +35,10 @@ BadCombination is Shown {
 }
 
 // A combination by number, which maps each of its options to the values that are listed.
-pub type Pattern = Map<Size, Set<Size>>
+pub type Pattern = Map<Size, Values>
+
+// A search copies these into most of the rules that it learns, so they're shared.
+pub type Values = Frozen<Set<Size>>
 
 // Checks the combinations, and numbers their options and values.
 pub fn compile(names: Names, forbidden: [Combination]) -> List<Pattern> fails BadCombination {
@@ -61,14 +64,14 @@ fn pattern_of(names: Names, combination: Combination) -> Pattern fails Combinati
   pattern
 }
 
-fn listed_values(one_of: OneOf, known: Set<Text>) -> Set<Size> fails CombinationError {
+fn listed_values(one_of: OneOf, known: Set<Text>) -> Values fails CombinationError {
   if one_of.values.is_empty() { fail :no_values(one_of.option) }
   var values = Set<Size>()
   for value in one_of.values {
     values.add(known.position(value) else fail :unknown_value(one_of.option, value))
   }
 
-  values
+  Frozen.of(values)
 }
 
 // Returns the position of the first pattern that the setting matches.

@@ -1,7 +1,7 @@
 // What one completion knows about the values that it can't choose. A rule comes from a forbidden
 // combination, or is learned at a dead end.
 
-import ./combinations { Pattern }
+import ./combinations { Pattern, Values }
 import ./network { Network }
 
 // Why `complete` has no configuration to give.
@@ -26,7 +26,7 @@ pub type Origin = combination(position: Size) | dead_end(reasons: Set<Size>)
 
 // The option can't have these values while the premises hold. Those are all about earlier options,
 // and none is about a fixed one.
-pub data Rule { option: Size, values: Set<Size>, premises: Pattern, origin: Origin }
+pub data Rule { option: Size, values: Values, premises: Pattern, origin: Origin }
 
 // Turns a pattern that mustn't match into a rule on its last option. An empty one has none.
 pub fn Rule.against(take pattern: Pattern, take origin: Origin) -> Rule? {
@@ -76,14 +76,18 @@ pub fn joint_premises(rules: [Rule], reasons: Set<Size>) -> Pattern {
   for reason in reasons {
     for option, values in rules[reason].premises {
       joint[option] = if joint.get(option) is some(others) {
-        others.intersection(values)
+        common(values, others)
       } else {
-        copy values
+        values
       }
     }
   }
 
   joint
+}
+
+fn common(a: Values, b: Values) -> Values {
+  if b.has_all(a) { a } else { Frozen.of(a.intersection(b)) }
 }
 
 // Returns the positions of the combinations that these rules go back to, in rising order.
