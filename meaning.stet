@@ -1,7 +1,7 @@
 // What a user's tables say about configurations. The public claims are stated in these terms. Like
 // validity.stet, it's written by name, and uses nothing that the code works out.
 
-import ./combinations { Combination }
+import ./combinations { Combination, OneOf }
 import ./names { Configuration, ConfigurationError, Step }
 import ./tables { Row, Table }
 import ./validity { has_table, has_value }
@@ -16,7 +16,7 @@ pub spec fn is_whole(tables: [Table], configuration: Configuration) -> Bool {
 }
 
 // Whether every option that the combination names has one of its listed values.
-pub spec fn matches(configuration: Configuration, combination: Combination) -> Bool {
+pub spec fn matches(configuration: Configuration, combination: [OneOf]) -> Bool {
   every one_of in combination {
     configuration.get(one_of.option) is some(value) and one_of.values.has(value)
   }

@@ -6,7 +6,7 @@ pub module
 part proofs/preferences
 
 import ./chains { Flip }
-import ./combinations { Pattern }
+import ./combinations { Pattern, are_patterns_of }
 import ./completing
 import ./meaning {
   Steps, applies, has_first_choice, has_problem, is_spare_pair, improves_to, is_improvement,
@@ -20,7 +20,10 @@ import ./rules
 import ./search
 import ./shortcuts
 import ./tables { are_compiled, has_ranking, selects }
-import ./validity { are_valid, has_fault, has_row, has_value, is_context, is_ranking }
+import ./validity {
+  are_valid, are_well_formed, has_fault, has_row, has_value, is_context, is_first_malformed,
+  is_ranking,
+}
 import ./words { is_set_of }
 
 pub type Table = tables.Table
@@ -68,22 +71,25 @@ pub type Preferences {
       node.value_count == names.values_of.value_at(option).size
     }
   claim are_valid(@tables) and are_compiled(@tables, @names, @network.nodes)
+  claim are_patterns_of(@forbidden, @names, @patterns)
 
 // Takes one table for each option, in any order. It refuses tables that depend on each other in a
 // circle, that lack a row, or that are otherwise malformed, and then malformed combinations.
 pub fn Preferences.new(option_tables: [Table], forbidden: [Combination] = []) -> Preferences
     fails TableError | BadCombination {
+  claim succeeds == (are_valid(option_tables) and are_well_formed(option_tables, forbidden))
   claim (fails TableError(_)) == not are_valid(option_tables)
   claim if succeeds {
     result.tables == option_tables and result.forbidden == forbidden
   }
 
   claim if fails TableError(error) { has_fault(option_tables, error) }
+  claim if fails BadCombination(bad) { is_first_malformed(option_tables, forbidden, bad) }
   claim terminates
   claim never panics
 
   (names, network) = tables.compile(option_tables)
-  patterns = combinations.compile(names, forbidden)
+  patterns = combinations.compile(forbidden, names, proof_only(option_tables))
   Preferences {
     names,
     network,
@@ -205,13 +211,13 @@ pub fn Preferences.order_positions(self, candidates: [Configuration]) -> List<In
   claim terminates
   claim never panics
 
-  prove every candidate in candidates { is_whole(@tables, candidate) == @names.is_whole(candidate) }
-
   var settings = List<List<Size>>()
   for position, candidate in candidates {
     invariant settings.size == position
     invariant every done in 0..position {
-      @names.is_whole(candidates[done]) and settings[done] == @names.numbers(candidates[done])
+      @allows(candidates[done])
+        and @names.is_whole(candidates[done])
+        and settings[done] == @names.numbers(candidates[done])
     }
 
     settings.push(@allowed_setting(candidate) catch problem {
@@ -268,11 +274,6 @@ pub fn Preferences.compare(
   claim terminates
   claim never panics
 
-  proof {
-    names_are_the_same(self, first)
-    names_are_the_same(self, second)
-  }
-
   (a, b) = (@allowed_setting(first), @allowed_setting(second))
   if first == second { return :same }
   proof {
@@ -306,7 +307,14 @@ pub fn Preferences.compare(
 }
 
 fn Preferences.allowed_setting(self, whole: Configuration) -> List<Size> fails ConfigurationError {
+  claim succeeds == @allows(whole)
+  claim if succeeds { @names.is_whole(whole) and result == @names.numbers(whole) }
+  claim if fails error { has_problem(@tables, @forbidden, whole, error) }
+
+  proof names_are_the_same(self, whole)
   setting = @names.setting(whole)
+  proof patterns_fit(self)
+  proof matches_are_the_same(self, whole)
   if combinations.first_match(@patterns, setting) is some(position) { fail :forbidden(position) }
   setting
 }

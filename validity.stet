@@ -1,6 +1,7 @@
-// Which lists of tables are valid, and what each refusal means. It's written by name, from the
-// spec, and uses nothing that the code works out.
+// Which tables and combinations are valid, and what each refusal means. It's written by name, from
+// the spec, and uses nothing that the code works out.
 
+import ./combinations { BadCombination, Combination, CombinationError, OneOf }
 import ./tables { Table, TableError }
 
 // Whether the tables are well formed, and have no circle and no missing row.
@@ -63,6 +64,52 @@ pub spec fn is_fault_of(tables: [Table], table: Table, error: TableError) -> Boo
       option == table.option and is_context(tables, table, when) and not has_row(table, when)
     :repeated_option(_) | :circular(_) => false
   }
+}
+
+// Whether the combination names some options, each of them once, and with some of its own values.
+pub spec fn is_well_formed(tables: [Table], combination: [OneOf]) -> Bool {
+  combination.size > 0
+    and combination.all_distinct(one_of => one_of.option)
+    and every one_of in combination {
+      one_of.values.size > 0
+        and every value in one_of.values { has_value(tables, one_of.option, value) }
+    }
+}
+
+pub spec fn are_well_formed(tables: [Table], forbidden: [Combination]) -> Bool {
+  every combination in forbidden { is_well_formed(tables, combination) }
+}
+
+// Whether the combination really has the fault that the error describes.
+pub spec fn is_malformed_by(
+  tables: [Table],
+  combination: [OneOf],
+  error: CombinationError,
+) -> Bool {
+  match error {
+    :no_options => combination.size == 0
+    :unknown_option(option) => not has_table(tables, option)
+      and any one_of in combination { one_of.option == option }
+    :repeated_option(option) => any later, one_of in combination {
+      one_of.option == option and any earlier in 0..later { combination[earlier].option == option }
+    }
+    :no_values(option) => any one_of in combination {
+      one_of.option == option and one_of.values.size == 0
+    }
+    :unknown_value(option, value) => has_table(tables, option)
+      and not has_value(tables, option, value)
+      and any one_of in combination { one_of.option == option and one_of.values.has(value) }
+  }
+}
+
+pub spec fn is_first_malformed(
+  tables: [Table],
+  forbidden: [Combination],
+  bad: BadCombination,
+) -> Bool {
+  forbidden.get(bad.position) is some(combination)
+    and is_malformed_by(tables, combination, bad.problem)
+    and every earlier in 0..bad.position { is_well_formed(tables, forbidden[earlier]) }
 }
 
 // Lets a claim be about every list of options, with no limit on its size.

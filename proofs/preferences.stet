@@ -20,6 +20,32 @@ proof fn names_are_the_same(preferences: Preferences, configuration: Configurati
   }
 }
 
+proof fn patterns_fit(preferences: Preferences) {
+  claim every pattern in preferences.patterns { combinations.fits(preferences.network, pattern) }
+}
+
+proof fn matches_are_the_same(preferences: Preferences, whole: Configuration) {
+  require preferences.names.is_whole(whole)
+
+  spec setting = preferences.names.numbers(whole)
+  claim every position, pattern in preferences.patterns {
+    combinations.matches(setting, pattern)
+      == meaning.matches(whole, preferences.forbidden[position])
+  } by {
+    pattern_matches_too(preferences.names, preferences.forbidden[position], pattern, whole)
+  }
+}
+
+proof fn pattern_matches_too(
+  names: Names,
+  combination: [OneOf],
+  pattern: Pattern,
+  whole: Configuration,
+) {
+  require names.is_whole(whole), combinations.is_pattern_of(combination, names, pattern)
+  claim combinations.matches(names.numbers(whole), pattern) == meaning.matches(whole, combination)
+}
+
 proof fn sets_have_the_values(preferences: Preferences) {
   spec (written, names) = (preferences.tables, preferences.names)
   claim every table in written {

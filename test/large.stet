@@ -121,7 +121,7 @@ fn no_two_neighbors() {
 }
 
 fn is_undecided(complete: fn() -> Configuration fails ConfigurationError | NoCompletion) -> Bool {
-  _ = complete() catch e { return e is :undecided }
+  _ = complete() catch NoCompletion(why) { return why is :undecided }
   false
 }
 
