@@ -5,7 +5,7 @@
 // the others wait until the clash is settled, however many dead ends that takes.
 
 pub type Agenda {
-  is_due: List<Bool>,
+  pub readonly is_due: List<Bool>,
   // Whether each option has been at a dead end, or been blamed for one.
   pub readonly is_involved: List<Bool>,
   pub readonly is_retrying: Bool,
@@ -13,48 +13,92 @@ pub type Agenda {
   due: Heap<Size>,
   involved: Heap<Size>,
   // For each option, the later ones whose choice rests on its present value.
-  readers: List<Set<Size>>,
+  pub readonly readers: List<Set<Size>>,
 }
+  claim @is_due.size == @is_involved.size == @readers.size
+  claim are_below(@due, @is_due.size)
+    and are_below(@involved, @is_due.size)
+    and has_all_due(@due, @is_due)
+  claim every option, readers in @readers {
+    every reader in readers { option < reader < @readers.size }
+  }
 
-// At first, every option that isn't fixed is due.
-pub fn Agenda.new(fixed: [Size?]) -> Agenda {
+// At first, every option is due.
+pub fn Agenda.new(option_count: Size) -> Agenda {
+  claim result.is_due.size == option_count and every is_due in result.is_due { is_due }
+
   var agenda = Agenda {
-    is_due: List.filled(fixed.size, false),
-    is_involved: List.filled(fixed.size, false),
+    is_due: List.filled(option_count, false),
+    is_involved: List.filled(option_count, false),
     is_retrying: false,
     due: Heap(),
     involved: Heap(),
-    readers: List.filled(fixed.size, Set<Size>()),
+    readers: List.filled(option_count, Set<Size>()),
   }
 
-  for option, choice in fixed {
-    if choice is none { agenda.add(option) }
-  }
-
+  agenda.add(List.filled_by(option_count, option => Size(option)))
   agenda
 }
 
 // Takes the option whose turn it is, or returns none if no option is due.
 pub fn Agenda.next(edit self) -> Size? {
+  claim is_taken(old @is_due, result, @is_due) and identical(@readers, old @readers)
+  claim if result is none {
+    every is_due in @is_due { not is_due }
+  }
+
+  claim if @is_retrying { old @is_retrying }
+  claim terminates
+  claim never panics
+
   if @is_retrying and take_first(edit @involved, edit @is_due) is some(option) { return option }
   @is_retrying = false
   take_first(edit @due, edit @is_due)
 }
 
-pub fn Agenda.add(edit self, option: Size) {
-  if @is_due[option] { return }
-  @is_due[option] = true
-  @due.push(option, is_earlier)
-  if @is_involved[option] { @involved.push(option, is_earlier) }
+pub fn Agenda.add(edit self, options: [Size]) {
+  proved require every option in options { option < @is_due.size }
+  claim are_added(old @is_due, options, @is_due)
+  claim identical(@readers, old @readers) and @is_retrying == old @is_retrying
+  claim never panics
+
+  for at, option in options {
+    invariant are_added(old @is_due, options[..at], @is_due)
+    invariant are_below(@due, @is_due.size)
+      and are_below(@involved, @is_due.size)
+      and has_all_due(@due, @is_due)
+
+    if replace(edit @is_due[option], true) { continue }
+    @due.push(option, is_earlier)
+    if @is_involved[option] { @involved.push(option, is_earlier) }
+  }
 }
 
-// Notes that the reader is due again as soon as one of these options changes.
+// Notes that the reader's choice rests on these options.
 pub fn Agenda.watch(edit self, reader: Size, options: [Size]) {
+  proved require reader < @is_due.size, every option in options { option < reader }
+  claim @is_due == old @is_due and @is_retrying == old @is_retrying
+  claim every option in options { @readers[option].has(reader) }
+  claim every option, readers in old @readers {
+    every other in readers { @readers[option].has(other) }
+  }
+
+  claim never panics
+
   for option in options { @readers[option].add(reader) }
 }
 
-pub fn Agenda.add_readers_of(edit self, option: Size) {
-  for reader in replace(edit @readers[option], Set()) { @add(reader) }
+// Returns the options whose choice rests on this one, and forgets them.
+pub fn Agenda.take_readers(edit self, option: Size) -> List<Size> {
+  proved require option < @is_due.size
+  claim @is_due == old @is_due and @is_retrying == old @is_retrying
+  claim result == old @readers[option].keys()
+    and every reader in result { option < reader < @is_due.size }
+  claim every other, readers in old @readers {
+    other == option or identical(@readers[other], readers)
+  }
+
+  replace(edit @readers[option], Set()).into_list()
 }
 
 // Whether a dead end that blames these options may only be there because one of them is waiting.
@@ -72,7 +116,18 @@ pub fn Agenda.retry(edit self, options: [Size]) {
 }
 
 fn take_first(edit heap: Heap<Size>, edit is_due: [Bool]) -> Size? {
+  proved require are_below(heap, is_due.size)
+  claim is_taken(old is_due, result, is_due) and are_below(heap, is_due.size)
+  claim if has_all_due(old heap, old is_due) { has_all_due(heap, is_due) }
+  claim if result is none { heap.size == 0 }
+  claim terminates
+  claim never panics
+
   while heap.pop(is_earlier) is some(option) {
+    invariant is_due == old is_due and are_below(heap, is_due.size)
+    invariant if has_all_due(old heap, old is_due) { has_all_due(heap, is_due) }
+    decreases heap.size
+
     if replace(edit is_due[option], false) { return option }
   }
 
@@ -80,3 +135,26 @@ fn take_first(edit heap: Heap<Size>, edit is_due: [Bool]) -> Size? {
 }
 
 fn is_earlier(a: Size, b: Size) -> Bool { a < b }
+
+pub spec fn is_taken(before: [Bool], taken: Size?, after: [Bool]) -> Bool {
+  option = taken else return after == before
+  option < before.size and before[option] and after == before.with_item_at(option, false)
+}
+
+pub spec fn are_added(before: [Bool], options: [Size], after: [Bool]) -> Bool {
+  after.size == before.size and every option, is_due in after {
+    is_due == (before[option] or any added in options { added == option })
+  }
+}
+
+spec fn are_below(heap: Heap<Size>, count: Int) -> Bool {
+  every option in heap.items() { option < count }
+}
+
+spec fn has_all_due(heap: Heap<Size>, is_due: [Bool]) -> Bool {
+  every option in 0..is_due.size {
+    if is_due[option] {
+      any held in heap.items() { held == option }
+    }
+  }
+}

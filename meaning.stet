@@ -36,6 +36,13 @@ pub spec fn is_first_match(
     and every earlier in 0..position { not matches(configuration, forbidden[earlier]) }
 }
 
+// Whether the combination lists the fixed value of each option that has one.
+pub spec fn can_match(fixed: Configuration, combination: [OneOf]) -> Bool {
+  every one_of in combination {
+    if fixed.get(one_of.option) is some(value) { one_of.values.has(value) }
+  }
+}
+
 // Whether the configuration really has the problem that the error describes.
 pub spec fn has_problem(
   tables: [Table],

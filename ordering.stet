@@ -19,15 +19,21 @@ pub fn best_first(network: Network, settings: [List<Size>]) -> List<Int> {
     }
   }
 
+  claim every later in 0..result.size {
+    every earlier in 0..later {
+      not precedes(network, settings[result[later]], settings[result[earlier]])
+    }
+  }
+
   claim every position in result { 0 <= position < settings.size }
   claim never panics
 
   keys = settings.map(setting => ranks(network, setting))
-  var positions = List.filled_by(settings.size, position => position)
-  positions.sort_by(position => keys[position][..])
+  positions = lowest_first(keys)
   prove every later in 0..positions.size {
     every earlier in 0..later {
-      not beats(network, settings[positions[later]], settings[positions[earlier]])
+      not precedes(network, settings[positions[later]], settings[positions[earlier]])
+        and not beats(network, settings[positions[later]], settings[positions[earlier]])
     }
   } by {
     (a, b) = (positions[later], positions[earlier])
@@ -35,6 +41,20 @@ pub fn best_first(network: Network, settings: [List<Size>]) -> List<Int> {
     ranks_follow_precedence(network, settings[a], settings[b], keys[a], keys[b])
   }
 
+  positions
+}
+
+fn lowest_first(keys: [List<Size>]) -> List<Int> {
+  claim is_permutation(result, range_list(0, keys.size))
+  claim every position in result { 0 <= position < keys.size }
+  claim every later in 0..result.size {
+    every earlier in 0..later { not (keys[result[later]][..] < keys[result[earlier]][..]) }
+  }
+
+  claim never panics
+
+  var positions = List.filled_by(keys.size, position => position)
+  positions.sort_by(position => keys[position][..])
   positions
 }
 
@@ -66,4 +86,17 @@ fn ranks(network: Network, setting: [Size]) -> List<Size> {
 spec fn are_ranks(network: Network, setting: [Int], key: [Int]) -> Bool {
   key.size == setting.size == network.nodes.size
     and every option, rank in key { rank == network.nodes[option].rank(setting, setting[option]) }
+}
+
+// Whether the settings agree before this option, and its table prefers the value in `a`.
+pub spec fn wins_at(network: Network, a: [Int], b: [Int], option: Int) -> Bool {
+  a.size == b.size == network.nodes.size
+    and 0 <= option < a.size
+    and (every earlier in 0..option { a[earlier] == b[earlier] })
+    and network.nodes[option].rank(a, a[option]) < network.nodes[option].rank(b, b[option])
+}
+
+// Whether `a` has the preferred value at the first option where the two differ.
+pub spec fn precedes(network: Network, a: [Int], b: [Int]) -> Bool {
+  any option in 0..a.size { wins_at(network, a, b, option) }
 }

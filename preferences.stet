@@ -3,20 +3,20 @@
 
 pub module
 
-part proofs/preferences
+part proofs/preferences, proofs/forbidding
 
 import ./chains { Flip }
 import ./combinations { Pattern, are_patterns_of }
 import ./completing
 import ./meaning {
   Steps, applies, has_first_choice, has_problem, is_spare_pair, improves_to, is_improvement,
-  is_known, is_whole, matches_none, prefers,
+  is_first_match, is_known, is_whole, matches_none, prefers,
 }
 import ./names as naming { Names }
 import ./network { Network, Node, Setting }
 import ./ordering
 import ./rows { are_values_of }
-import ./rules
+import ./rules { Request }
 import ./search
 import ./shortcuts
 import ./tables { are_compiled, has_ranking, selects }
@@ -119,58 +119,43 @@ pub fn Preferences.complete(
     }
   }
 
+  claim if succeeds {
+    every other: Configuration {
+      if @allows(other) and keeps(other, fixed) and other != result { @goes_before(result, other) }
+    }
+  }
+
+  claim if fails :impossible(positions) { @rules_out(fixed, positions) }
+  claim every position in 0..@forbidden.size {
+    if is_known(@tables, fixed) and is_first_match(fixed, @forbidden, position) {
+      fails :impossible(positions) and positions == [position]
+    }
+  }
+
   // If the tables' first choices are allowed, the combinations and the budget change nothing.
   claim every ideal: Configuration {
-    if is_known(@tables, fixed) and @is_ideal(ideal, fixed) and @allows(ideal) {
-      succeeds and result == ideal
-    }
+    if @is_ideal(ideal, fixed) and @allows(ideal) { succeeds and result == ideal }
   }
 
-  claim if succeeds and @is_ideal(result, fixed) {
-    every other: Configuration {
-      if keeps(other, fixed) { not @beats(other, result) }
-    }
-  }
-
-  claim if succeeds and @is_ideal(result, fixed) {
-    every other: Configuration {
-      if is_whole(@tables, other) and keeps(other, fixed) and other != result {
-        @beats(result, other)
-      }
-    }
-  }
-
+  claim if succeeds and @is_ideal(result, fixed) { @beats_the_rest(result, fixed) }
+  claim completing.back_out.calls.size <= budget
+  claim if fails :undecided { completing.back_out.calls.size == budget }
   claim terminates
   claim never panics
 
   proof names_are_the_same(self, fixed)
   choices = @names.choices(fixed)
-  setting = completing.best_allowed(@network, @patterns, choices, budget)
-  prove every other: Configuration {
-    if keeps(other, fixed) { not chains.beats(@network, @names.numbers(other), setting) }
-  } by {
-    ordering.completion_is_unbeaten(@network, choices, setting, @names.numbers(other))
+  request = Request { network: @network, patterns: @patterns, fixed: choices }
+  proof request_means_the_same(self, fixed, request)
+
+  var setting = @network.complete(choices)
+  proof first_choices_are_the_ideal(self, fixed, request, setting)
+  if combinations.first_match(@patterns, setting) is not none {
+    setting = completing.best_allowed(request, setting, budget)
   }
 
   best = @names.configuration(setting)
-  proof names_are_the_same(self, best)
-  prove every other: Configuration {
-    if keeps(other, fixed) { not @beats(other, best) }
-  } by {
-    numbers_beat_too(self, other, best)
-  }
-
-  prove every table in @tables { fixed.has(table.option) or has_first_choice(table, best) } by {
-    rank_0_is_first_choice(self, best, table)
-  }
-
-  prove every other: Configuration {
-    if is_whole(@tables, other) and keeps(other, fixed) and other != best { @beats(best, other) }
-  } by {
-    names_are_the_same(self, other)
-    first_choices_win(self, best, other)
-  }
-
+  proof best_setting_is_best(self, fixed, request, best)
   best
 }
 
@@ -184,6 +169,12 @@ pub fn Preferences.order(self, candidates: [Configuration]) -> List<Configuratio
   claim if succeeds {
     every later in 0..result.size {
       every earlier in 0..later { not @beats(result[later], result[earlier]) }
+    }
+  }
+
+  claim if succeeds {
+    every later in 0..result.size {
+      every earlier in 0..later { not @goes_before(result[later], result[earlier]) }
     }
   }
 
@@ -204,6 +195,14 @@ pub fn Preferences.order_positions(self, candidates: [Configuration]) -> List<In
     every later in 0..result.size {
       every earlier in 0..later {
         not @beats(candidates[result[later]], candidates[result[earlier]])
+      }
+    }
+  }
+
+  claim if succeeds {
+    every later in 0..result.size {
+      every earlier in 0..later {
+        not @goes_before(candidates[result[later]], candidates[result[earlier]])
       }
     }
   }
@@ -329,6 +328,36 @@ pub spec fn Preferences.is_ideal(self, configuration: Configuration, fixed: Conf
   is_whole(@tables, configuration) and keeps(configuration, fixed) and every table in @tables {
     fixed.has(table.option) or has_first_choice(table, configuration)
   }
+}
+
+// Whether the positions rise, each combination there can match, and every whole configuration with
+// the fixed values matches one of them.
+pub spec fn Preferences.rules_out(self, fixed: Configuration, positions: [Int]) -> Bool {
+  (every at in 1..positions.size { positions[at - 1] < positions[at] })
+    and (every position in positions {
+      0 <= position < @forbidden.size and meaning.can_match(fixed, @forbidden[position])
+    })
+    and every whole: Configuration {
+      if is_whole(@tables, whole) and keeps(whole, fixed) {
+        any position in positions { meaning.matches(whole, @forbidden[position]) }
+      }
+    }
+}
+
+// Whether it beats every other whole configuration with the fixed values, and none beats it.
+pub spec fn Preferences.beats_the_rest(self, best: Configuration, fixed: Configuration) -> Bool {
+  every other: Configuration {
+    if keeps(other, fixed) {
+      not @beats(other, best)
+        and (other == best or not is_whole(@tables, other) or @beats(best, other))
+    }
+  }
+}
+
+// Whether `first` has the preferred value at the first option on which the two differ. The options
+// are taken as `new` numbered them.
+pub spec fn Preferences.goes_before(self, first: Configuration, second: Configuration) -> Bool {
+  ordering.precedes(@network, @names.numbers(first), @names.numbers(second))
 }
 
 // Whether the steps lead from `worse` to `better`, and each one is a single improvement.

@@ -2,19 +2,6 @@
 
 part of ordering
 
-// Whether the settings agree before this option, and its table prefers the value in `a`.
-spec fn wins_at(network: Network, a: [Int], b: [Int], option: Int) -> Bool {
-  a.size == b.size == network.nodes.size
-    and 0 <= option < a.size
-    and (every earlier in 0..option { a[earlier] == b[earlier] })
-    and network.nodes[option].rank(a, a[option]) < network.nodes[option].rank(b, b[option])
-}
-
-// Whether `a` has the preferred value at the first option where the two differ.
-spec fn precedes(network: Network, a: [Int], b: [Int]) -> Bool {
-  any option in 0..a.size { wins_at(network, a, b, option) }
-}
-
 pub proof fn same_row(network: Network, a: [Int], b: [Int], option: Int) {
   require a.size == b.size == network.nodes.size and 0 <= option < a.size
   require every earlier in 0..option { a[earlier] == b[earlier] }
@@ -30,7 +17,7 @@ proof fn chain_precedes(network: Network, from: [Int], chain: [Flip], to: [Int])
   if chain.size > 1 { chain_precedes(network, next, chain[1..], to) }
 }
 
-proof fn winner_precedes(network: Network, better: [Int], worse: [Int]) {
+pub proof fn winner_precedes(network: Network, better: [Int], worse: [Int]) {
   claim if beats(network, better, worse) { precedes(network, better, worse) }
 
   prove every chain: Chain {

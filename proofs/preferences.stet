@@ -20,32 +20,6 @@ proof fn names_are_the_same(preferences: Preferences, configuration: Configurati
   }
 }
 
-proof fn patterns_fit(preferences: Preferences) {
-  claim every pattern in preferences.patterns { combinations.fits(preferences.network, pattern) }
-}
-
-proof fn matches_are_the_same(preferences: Preferences, whole: Configuration) {
-  require preferences.names.is_whole(whole)
-
-  spec setting = preferences.names.numbers(whole)
-  claim every position, pattern in preferences.patterns {
-    combinations.matches(setting, pattern)
-      == meaning.matches(whole, preferences.forbidden[position])
-  } by {
-    pattern_matches_too(preferences.names, preferences.forbidden[position], pattern, whole)
-  }
-}
-
-proof fn pattern_matches_too(
-  names: Names,
-  combination: [OneOf],
-  pattern: Pattern,
-  whole: Configuration,
-) {
-  require names.is_whole(whole), combinations.is_pattern_of(combination, names, pattern)
-  claim combinations.matches(names.numbers(whole), pattern) == meaning.matches(whole, combination)
-}
-
 proof fn sets_have_the_values(preferences: Preferences) {
   spec (written, names) = (preferences.tables, preferences.names)
   claim every table in written {
@@ -383,7 +357,7 @@ proof fn rank_0_is_first_choice(preferences: Preferences, best: Configuration, t
 
   spec setting = names.numbers(best)
   spec option = names.values_of.position(table.option) else 0
-  claim if nodes[option].rank(setting, setting[option]) == 0 { has_first_choice(table, best) }
+  claim (nodes[option].rank(setting, setting[option]) == 0) == has_first_choice(table, best)
 
   numbers_stand_for(names, best)
   node_follows_its_row(preferences, setting, SpecMap.of(best), table, option)
