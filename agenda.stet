@@ -124,8 +124,6 @@ fn take_first(edit heap: Heap<Size>, edit is_due: [Bool]) -> Size? {
   claim never panics
 
   while heap.pop(is_earlier) is some(option) {
-    invariant is_due == old is_due and are_below(heap, is_due.size)
-    invariant if has_all_due(old heap, old is_due) { has_all_due(heap, is_due) }
     decreases heap.size
 
     if replace(edit is_due[option], false) { return option }

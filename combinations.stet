@@ -106,9 +106,7 @@ fn listed_values(one_of: OneOf, known: Set<Text>) -> Values fails CombinationErr
 
   if one_of.values.is_empty() { fail :no_values(one_of.option) }
   var values = Set<Size>()
-  for at, value in one_of.values {
-    invariant are_numbers_of(one_of.values[..at], known, values)
-
+  for value in one_of.values {
     values.add(known.position(value) else fail :unknown_value(one_of.option, value))
   }
 

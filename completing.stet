@@ -8,10 +8,10 @@ part proofs/completing
 
 import ./agenda { Agenda }
 import ./combinations { lists }
-import ./network { Network, Node, Setting, row_start }
+import ./network { Node, Setting, row_start }
 import ./ordering { precedes, wins_at }
 import ./rulebook { Rulebook, clear_rule_is_kept }
-import ./rules { NoCompletion, Request, Rule, breaks_none, one_more_rule, solutions_break_no_rule }
+import ./rules { NoCompletion, Request, Rule, breaks_none, solutions_break_no_rule }
 
 // Starts from any setting that has the fixed values, and backs out of at most `budget` dead ends.
 pub fn best_allowed(request: Request, take start: List<Size>, budget: Size) -> List<Size>
@@ -144,12 +144,6 @@ fn reasons_by_value(
 
   var against = List<Size?>()
   for value in 0..value_count {
-    invariant identical(book.rules, old book.rules)
-      and book.setting == old book.setting
-      and book.has_shape_of(old book)
-    invariant book.stays_clear_except(old book, [])
-    invariant against.size == value and are_reasons(book, option, against)
-
     against.push(book.reason_against(option, value, is_involved))
   }
 
@@ -227,7 +221,6 @@ fn back_out(
   claim is_book_of(request, book) and are_settled(request, book, agenda, stuck)
   claim never panics
 
-  proof one_more_rule(request, book.rules, lesson)
   agenda.add([lesson.option])
   book.add(lesson)
 }

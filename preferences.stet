@@ -312,7 +312,6 @@ fn Preferences.allowed_setting(self, whole: Configuration) -> List<Size> fails C
 
   proof names_are_the_same(self, whole)
   setting = @names.setting(whole)
-  proof patterns_fit(self)
   proof matches_are_the_same(self, whole)
   if combinations.first_match(@patterns, setting) is some(position) { fail :forbidden(position) }
   setting

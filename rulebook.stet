@@ -91,8 +91,6 @@ pub fn Rulebook.reason_against(edit self, option: Size, value: Size, is_restless
   claim never panics
 
   while @awake[option][value].peek() is some(first) {
-    invariant identical(@rules, old @rules) and @setting == old @setting and @has_shape_of(old self)
-    invariant @stays_clear_except(old self, [])
     decreases @awake[option][value].size
 
     other = false_premise(@rules[first.rule], @setting, is_restless) else return first.rule

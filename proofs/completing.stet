@@ -9,8 +9,8 @@ spec fn is_book_of(request: Request, book: Rulebook) -> Bool {
     and request.are_covered(request.patterns, book.rules)
 }
 
-// Whether each option that's neither fixed nor due has its best value left, apart from one that's
-// having its turn.
+// Whether each option that's neither fixed nor due has its best value left, apart from the one
+// that's having its turn. Between turns, that's -1.
 spec fn are_settled(request: Request, book: Rulebook, agenda: Agenda, except: Int) -> Bool {
   agenda.is_due.size == book.setting.size == request.fixed.size
     and every option, value in book.setting {
@@ -112,18 +112,12 @@ proof fn settled_is_best(request: Request, book: Rulebook, agenda: Agenda) {
     clear_rule_is_kept(book, at)
   }
 
-  found = Setting { values: book.setting }
-  prove request.is_solution(found.values)
+  // Where a rival first differs, it agrees on all that the option's choice rested on.
   prove every rival: Setting {
     every option in 0..book.setting.size {
       if request.is_solution(rival.values) {
         not wins_at(request.network, rival.values, book.setting, option)
       }
-    }
-  } by {
-    if wins_at(request.network, rival.values, book.setting, option) {
-      ordering.same_row(request.network, rival.values, book.setting, option)
-      prove agrees_where_read(rival.values, book.setting, agenda.readers, option)
     }
   }
 }

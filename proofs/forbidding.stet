@@ -3,10 +3,6 @@
 
 part of preferences
 
-proof fn patterns_fit(preferences: Preferences) {
-  claim every pattern in preferences.patterns { combinations.fits(preferences.network, pattern) }
-}
-
 proof fn matches_are_the_same(preferences: Preferences, whole: Configuration) {
   require preferences.names.is_whole(whole)
 
@@ -47,13 +43,6 @@ spec fn are_choices_of(names: Names, fixed: Configuration, choices: [Size?]) -> 
   }
 }
 
-proof fn request_is_valid(preferences: Preferences, fixed: Configuration, request: Request) {
-  require is_request_for(preferences, fixed, request)
-  claim request.is_valid()
-
-  patterns_fit(preferences)
-}
-
 proof fn candidates_are_the_same(
   preferences: Preferences,
   fixed: Configuration,
@@ -68,7 +57,6 @@ proof fn candidates_are_the_same(
   claim combinations.matches_none(setting, request.patterns)
     == matches_none(whole, preferences.forbidden)
 
-  names_are_the_same(preferences, whole)
   numbers_stand_for(preferences.names, whole)
   matches_are_the_same(preferences, whole)
 }
@@ -124,8 +112,6 @@ proof fn numbers_rule_out_too(
   } by {
     candidates_are_the_same(preferences, fixed, request, whole)
     matches_are_the_same(preferences, whole)
-    setting = Setting { values: preferences.names.numbers(whole) }
-    prove request.is_candidate(setting.values)
   }
 }
 
@@ -184,10 +170,7 @@ proof fn one_precedes(preferences: Preferences, whole: Configuration, other: [In
     if setting[option] == other[option] {
       one_precedes(preferences, whole, other, option + 1)
     } else {
-      ordering.same_row(network, setting, other, option)
       ranks_are_not_tied(preferences, whole, option, setting[option], other[option])
-      prove ordering.wins_at(network, setting, other, option)
-        or ordering.wins_at(network, other, setting, option)
     }
   }
 }
@@ -238,7 +221,6 @@ proof fn request_means_the_same(preferences: Preferences, fixed: Configuration, 
     numbers_rule_out_too(preferences, fixed, request, positions)
   }
 
-  request_is_valid(preferences, fixed, request)
   fixed_matches_are_the_same(preferences, fixed, request)
 }
 
@@ -268,15 +250,6 @@ proof fn first_choices_are_the_ideal(
     ideal_has_first_ranks(preferences, fixed, request, ideal)
     one_precedes(preferences, ideal, setting, 0)
     first_ranks_are_best(request, setting, preferences.names.numbers(ideal))
-    first_ranks_are_best(request, preferences.names.numbers(ideal), setting)
-  }
-
-  prove every rival: Setting {
-    if request.is_candidate(rival.values) {
-      not ordering.precedes(request.network, rival.values, setting)
-    }
-  } by {
-    first_ranks_are_best(request, setting, rival.values)
   }
 }
 
@@ -307,11 +280,9 @@ proof fn best_setting_is_best(
   } by {
     candidates_are_the_same(preferences, fixed, request, other)
     rival = Setting { values: names.numbers(other) }
-    prove not ordering.precedes(preferences.network, rival.values, names.numbers(best))
     numbers_beat_too(preferences, other, best)
     ordering.winner_precedes(preferences.network, rival.values, names.numbers(best))
     one_precedes(preferences, best, rival.values, 0)
-    naming.numbers_tell_apart(names, other, best)
   }
 
   names_are_the_same(preferences, best)

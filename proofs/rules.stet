@@ -25,7 +25,7 @@ spec fn is_within(pattern: Pattern, narrower: Pattern) -> Bool {
   }
 }
 
-pub proof fn one_more_rule(request: Request, rules: [Rule], rule: Rule) {
+proof fn one_more_rule(request: Request, rules: [Rule], rule: Rule) {
   require request.are_sound(rules), request.is_sound(rules, rule)
   claim request.are_sound(rules + [rule])
 }
@@ -36,7 +36,5 @@ pub proof fn solutions_break_no_rule(request: Request, rules: [Rule], setting: [
 
   if rules.size > 0 {
     solutions_break_no_rule(request, rules[..rules.size - 1], setting)
-    named = Setting { values: setting }
-    prove not rules[rules.size - 1].is_broken_by(named.values)
   }
 }
