@@ -17,7 +17,10 @@ NoCompletion is Shown {
   fn text(self) -> Text {
     match self {
       :impossible([only]) => "every completion is forbidden by combination {only}"
-      :impossible(positions) => "every completion is forbidden by one of the combinations {positions.map(position => "{position}").join(", ")}"
+      :impossible(positions) => {
+        numbers = positions.map(position => "{position}").join(", ")
+        "every completion is forbidden by one of the combinations {numbers}"
+      }
       :undecided => "the budget ran out before the best completion was found"
     }
   }
