@@ -2,8 +2,8 @@
 
 ## Open questions about the spec
 - Should a program that forbids nothing also compile unchanged, beyond README.md's example? It's
-  taken that it needn't. One that lists the failures of `new` or `complete`, or matches every case of
-  a failure with no `else`, has to name the new ones.
+  taken that it needn't. One that lists the failures of `new` or `complete`, or matches every case
+  of a failure with no `else`, has to name the new ones.
 
 ## Rules that must always hold
 1. A value that I fixed is never changed.
@@ -22,8 +22,8 @@
 8. Completing, ordering and comparing never panic, whatever I give them.
 9. I'm only told "impossible" if every whole configuration with my fixed values matches one of the
    combinations named.
-10. If the tables' first choices complete my fixed values to an allowed configuration, I get that one
-    at any budget, and it beats every other configuration with those fixed values.
+10. If the tables' first choices complete my fixed values to an allowed configuration, I get that
+    one at any budget, and it beats every other configuration with those fixed values.
 11. Ordering and comparing refuse a forbidden configuration. Their answers for allowed ones don't
     depend on what's forbidden.
 

@@ -4,6 +4,7 @@ A Stet package for preferences in which the best value of one option depends on 
 "subtitles when the audio is foreign, and none otherwise". You give each option a table that ranks
 its values (together they're an acyclic CP-net). The package completes a partial configuration,
 orders candidates, and shows that one configuration beats another by a chain of single improvements.
+You can also forbid combinations that don't exist, and it completes around them.
 
 Add it to your program with `stet add PATH/TO/THIS/FOLDER local/preferences`, and then:
 
@@ -56,8 +57,8 @@ A `Configuration` is a Map from options' names to values' names. Names have to m
 
 | Call | What it does | Fails with |
 |-|-|-|
-| `Preferences.new(tables)` | Checks the tables, which may be in any order. | `TableError` |
-| `complete(fixed)` | Keeps the fixed values, and gives every other option its table's first choice. | `ConfigurationError` |
+| `Preferences.new(tables, forbidden)` | Checks the tables, which may be in any order, and then any forbidden combinations. | `TableError`, `BadCombination` |
+| `complete(fixed, budget)` | Keeps the fixed values, and gives every other option its table's first choice, or the best that's allowed. | `ConfigurationError`, `NoCompletion` |
 | `order(candidates)` | Sorts whole configurations, so that none follows one that it beats. | `BadCandidate` |
 | `order_positions(candidates)` | The same, but returns their positions in your list. | `BadCandidate` |
 | `compare(first, second, budget)` | Searches for a chain between two whole configurations. | `ConfigurationError` |
@@ -78,7 +79,7 @@ from x to y and then from y to z, with no other change of that option between th
 longer be a chain if one change from x to z replaced both, at the place of either, or if z is x and
 both were left out.
 
-**The budget** is how many single improvements a comparison may try, counting those that it takes
+**A comparison's budget** is how many single improvements it may try, counting those that it takes
 back. It's 10,000 if you leave it out. `:undecided` means that it ran out, and `:incomparable` means
 that no budget would find a chain. Leaving out spare steps comes after the search and uses none of
 the budget, so a chain of three steps may have taken many more tries. A larger budget never changes
@@ -88,6 +89,85 @@ an answer that was decided, or its chain.
 may be incomparable, so ask `compare` if you need to know. The options are taken in the order of
 their tables, with each one's dependencies moved ahead of it, and the first option on which two
 candidates differ decides between them. Equal candidates keep their order.
+
+## Forbidding combinations
+A `Combination` is a list that names some options, each with some of its values. A configuration
+*matches* it if every named option has one of its listed values, and is *allowed* if it matches
+none. Combinations are known by their positions, from 0.
+
+```stet
+import local/preferences { Configuration, NoCompletion, OneOf, Preferences, Row, Table }
+
+fn ranked(option: Str, ranking: List<Text>) -> Table {
+  Table { option, values: ranking, rows: [Row { ranking }] }
+}
+
+fn play(player: Preferences, fixed: Configuration) -> Text {
+  best = player.complete(fixed) catch NoCompletion(why) {
+    return match why {
+      :impossible(combinations) => "ruled out by {combinations}"
+      :undecided => "try a larger budget"
+    }
+  }
+
+  "{best["device"]} on {best["link"]}"
+}
+
+fn main() {
+  player = Preferences.new(
+    [ranked("device", ["tv", "phone"]), ranked("link", ["wired", "wifi"])],
+    forbidden: [
+      [OneOf { option: "device", values: ["phone"] }, OneOf { option: "link", values: ["wired"] }],
+    ],
+  )
+
+  Console.print(play(player, Map.of_pairs([("device", "phone")])))  // phone on wifi
+
+  // ruled out by [0]
+  Console.print(play(player, Map.of_pairs([("device", "phone"), ("link", "wired")])))
+}
+```
+
+`new` refuses a combination that names no option, an unknown option or value, an option twice, or an
+option with no values. Repeated values and combinations are fine, and so is leaving nothing allowed.
+A combination isn't a dependency, and tables still need every row.
+
+**Completing** refuses unknown names first, and then has one of three answers. It returns the first,
+and fails with the other two, which are the cases of `NoCompletion`.
+- *A completion.* Of the allowed configurations that keep your fixed values, it's the one that
+  `order` puts first. So **options with later tables give way first**, and you should list first the
+  options that matter most. If a tv can't be wired, then with the device's table first you get a tv
+  on wifi, and with the link's first you get the best device that can be wired. An option's
+  dependencies count as earlier than it, wherever you list them.
+- *`:impossible(combinations)`*, if there's none. It names, in rising order, combinations that are
+  enough to rule out your fixed values. If those alone match some, it names just the first.
+  Otherwise they needn't be the fewest, but each can match with your fixed values, and all are
+  linked through shared options that you didn't fix.
+- *`:undecided`*, if the budget ran out. You never get a second-best completion instead.
+
+**A completion's budget** is how many dead ends it may back out of, and is 10,000 if you leave it
+out. A larger one never changes an answer that was decided. The unfixed options take turns in the
+order above, and each takes its best value that's left. A value isn't left if, with the fixed values
+and the earlier options' values, it would make a match or repeat what a dead end has ruled out. A
+*dead end* is a turn with no value left.
+- Backing out of one uses 1, however far back it goes. It finds the earlier choices that are to
+  blame, rules them out together for the rest of the call, along with other values that would fail
+  for the same reasons, and gives the last of them another turn. If that option has no value left
+  either, it's another dead end.
+- Nothing else counts. Passing over a value is free, so if every turn finds one, a budget of 0 is
+  enough. Finding that the fixed values alone match is free, and so is a dead end that no earlier
+  choice is to blame for, which ends the call as impossible.
+- If a combination lists all of an unfixed option's values, the turns take it not to name that
+  option.
+- After a dead end, the options that have been at one or been blamed for one take their turns first,
+  while the others keep their values. A dead end that blames one of those others only counts if it's
+  still there once they've had their turns.
+
+**Ordering and comparing** refuse a forbidden configuration with `:forbidden(combination)`, which is
+the first that it matches. For allowed ones, the combinations change nothing. A chain is a reason
+and not a route, so it may pass through forbidden configurations. A completion that had to give way
+may be incomparable with other allowed configurations, but none that keeps your fixed values beats
+it.
 
 ## Speed
 Each try goes over the tables once or a few times, so a comparison costs about the number of tries
@@ -111,29 +191,58 @@ One step that's left out can make others spare, so the options near it get anoth
 them get a last one. On chains of up to 5,000 steps, that added at most 7% to the instructions that
 a comparison ran. That's measured, and isn't a bound: tables could be made to need many passes.
 
-## What's proved
-The claims are about your tables as you wrote them, by name. validity.stet says which tables are
-valid, and meaning.stet says what a single improvement and a spare step are.
+Completing around combinations is NP-hard too. These times are from bench/forbidding.stet, with
+nothing fixed and the default budget. The first four rows are averages over 100 random products.
 
-Of `Preferences.new`, for any list of tables:
+| Product | Build | Complete | Undecided |
+|-|-:|-:|-:|
+| 40 options of 3 values, 40 combinations | 0.1 ms | 0.05 ms | 0 of 100 |
+| The same, with 200 combinations | 0.2 ms | 0.1 ms | 0 of 100 |
+| The same, with 400 combinations | 0.3 ms | 4 ms | 1 of 100 |
+| 1,000 options, 2,000 combinations | 2 ms | 1 ms | 0 of 100 |
+| 30,000 options, of which no two neighbors may both have their best value | 20 ms | 25 ms | 0 of 1 |
+| 13 options that must all differ, with 12 values: 10,000 dead ends | 0.3 ms | 45 ms | 1 of 1 |
+| The same, with 10,000 lamps in the middle that are named with options on both sides | 11 ms | 60 ms | 1 of 1 |
+
+Options that have had no part in a dead end use no budget, and wait while a clash is worked out.
+They get another turn once it's settled or draws in a new option, and only if something that their
+choice rests on has changed. Separate clashes add up, and don't multiply. A dead end costs more when
+the options in the clash are large, since a turn goes over all of an option's values, and a change
+goes over the combinations that only that option kept from matching. With 10,000 values and two
+combinations for each, one took about 1 ms. What's learned is kept until the call returns, which was
+1.3 KB for each dead end among the 13 options.
+
+## What's proved
+The claims are about your tables and combinations as you wrote them, by name. validity.stet says
+which are valid, and meaning.stet says what a match, a single improvement and a spare step are.
+
+Of `Preferences.new`, for any tables and combinations:
 - It accepts them just when they have no circle, no missing row and none of the other faults that
-  `TableError` lists. It always ends, and never panics.
-- If it refuses them, they have the fault that the error names. So a circle that it names is one, and
-  a row that it calls missing is needed and isn't there.
+  `TableError` and `CombinationError` list. It always ends, and never panics.
+- If it refuses them, they have the fault that the error names. So a circle that it names is one,
+  and a row that it calls missing is needed and isn't there. Faults in the tables come first, and a
+  `BadCombination` is the first such one.
 
 `complete`, `order`, `order_positions` and `compare` always end too, and never panic, whatever you
 give them. So each returns an answer or one of its errors, and:
-- A completion has every option, keeps every fixed value, and gives each other option the first
-  choice of the row that applies. It beats every other whole configuration with those fixed values,
-  and none of them beats it.
+- A completion has every option, keeps every fixed value and is allowed. No allowed configuration
+  with those fixed values beats it, and `order` would put it ahead of each of them.
+- If giving each unfixed option the first choice of the row that applies is allowed, that's the
+  completion, at any budget. It beats every other whole configuration with those fixed values, and
+  none of them beats it.
+- `:impossible` is only returned if every whole configuration with the fixed values matches one of
+  the combinations named. They're in rising order, and each can match with the fixed values. If
+  those alone match some, you're told impossible at any budget, with just the first of them.
 - An ordered list has just the candidates that you gave, and none follows one that it beats.
 - A chain leads from the worse configuration to the better one. Each step changes one option to a
   value that comes earlier in your row for that context, and no step is spare.
-- `:incomparable` is only returned if there's no chain of any length in either direction, and `:same`
-  just when the two are equal.
-- A search tries no more than its budget, and is only undecided once it has used all of that.
+- `:incomparable` is only returned if there's no chain of any length in either direction, and
+  `:same` just when the two are equal.
+- A comparison makes no more tries than its budget, and a completion backs out no more often. Each
+  is only undecided once it has used all of that.
 - A configuration is refused just when it has an unknown name or, for ordering and comparing, lacks
-  an option. It has the problem that the error names, and a `BadCandidate` is the first such one.
+  an option or is forbidden. It has the problem that the error names, a combination that's named is
+  the first that it matches, and a `BadCandidate` is the first such one.
 
 The proofs don't cover running out of time or memory, which includes filling a Map or a Set. Those
 hold fewer than 2^32 entries, so that also limits the options, an option's values and the dead ends
@@ -148,9 +257,15 @@ only assume. They take it that reading a Map's or a Set's key at a position in r
   of the tables, with up to 1,000 options, values, rows or dependencies.
 - What leaving out spare steps costs. The tests limit it to a quarter of the search's work, on three
   kinds of chain with hundreds of steps.
-- That a larger budget keeps a decided answer and its chain, and that the budget is 10,000 if you
-  leave it out.
-- How the order settles incomparable and equal candidates.
+- What counts as a dead end, and what one costs. The proofs would let completing waste its budget.
+  The tests check that it needs none if every turn finds a value, that options with no part in a
+  dead end use none, that 2,000 of them don't add to what each dead end costs, and that clashes add
+  up.
+- That the combinations that `:impossible` names are linked.
+- That the combinations change no order or chain of allowed configurations.
+- That a larger budget keeps a decided answer and its chain, and that both budgets are 10,000 if you
+  leave them out.
+- How the order settles incomparable and equal candidates, and so that later tables give way first.
 - The sentences that errors and steps print as.
 
 The tests also compare each kind of answer with an exhaustive search that reads random tables by
