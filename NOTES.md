@@ -1,9 +1,11 @@
 # Notes
 
 ## Open questions about the spec
-- Should a program that forbids nothing also compile unchanged, beyond README.md's example? It's
-  taken that it needn't. One that lists the failures of `new` or `complete`, or matches every case
-  of a failure with no `else`, has to name the new ones.
+- What order should a chain have if the tables' order would break rule 3 or 7? With audio listed
+  before subtitles, (foreign, off) only improves to (native, on) if the subtitles go on first, while
+  the audio is still foreign. And two steps of one option are always spare if they're side by side.
+  It's taken that those rules come first, so such a chain is only as near to the tables' order as
+  rule 13 says. A screen that wants that order regardless has to sort the steps itself.
 
 ## Rules that must always hold
 1. A value that I fixed is never changed.
@@ -26,6 +28,10 @@
     one at any budget, and it beats every other configuration with those fixed values.
 11. Ordering and comparing refuse a forbidden configuration. Their answers for allowed ones don't
     depend on what's forbidden.
+12. Putting a chain's steps in order adds, drops and alters none, and those of one option keep their
+    order. It uses none of the budget, and never changes the kind of answer.
+13. A chain's steps are in the order in which I gave their tables, if that keeps rules 3 and 7.
+    Otherwise two neighbors are only out of that order if swapping them would break one of those.
 
 ## Other rules
 - A dependency counts as soon as it's declared, so a circle is refused even if every row of a table
