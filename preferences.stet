@@ -8,6 +8,7 @@ part proofs/preferences, proofs/forbidding
 import ./chains { Flip }
 import ./combinations { Pattern, are_patterns_of }
 import ./completing
+import ./listing
 import ./meaning {
   Steps, applies, has_first_choice, has_problem, is_spare_pair, improves_to, is_improvement,
   is_first_match, is_known, is_whole, matches_none, prefers,
@@ -62,11 +63,13 @@ BadCandidate is Shown {
 pub type Preferences {
   names: Names,
   network: Network,
+  // The position of each option's table, in the list that the user gave.
+  table_positions: List<Size>,
   patterns: List<Pattern>,
   tables: ProofOnly<List<Table>>,
   forbidden: ProofOnly<List<Combination>>,
 }
-  where names.values_of.size == network.nodes.size,
+  where names.values_of.size == network.nodes.size == table_positions.size,
     every option, node in network.nodes {
       node.value_count == names.values_of.value_at(option).size
     }
@@ -88,11 +91,12 @@ pub fn Preferences.new(option_tables: [Table], forbidden: [Combination] = []) ->
   claim terminates
   claim never panics
 
-  (names, network) = tables.compile(option_tables)
+  (names, network, table_positions) = tables.compile(option_tables)
   patterns = combinations.compile(forbidden, names, proof_only(option_tables))
   Preferences {
     names,
     network,
+    table_positions,
     patterns,
     tables: proof_only(option_tables),
     forbidden: proof_only(forbidden),
@@ -237,7 +241,8 @@ pub fn Preferences.order_positions(self, candidates: [Configuration]) -> List<In
 
 // Says whether `first` is better or worse than `second`. The search tries at most `budget` single
 // improvements, including those that it takes back. The chain has no spare step, but it needn't be
-// the shortest, and it may pass through forbidden configurations.
+// the shortest, and it may pass through forbidden configurations. Its steps are in the order of
+// their tables, unless it would then be no chain, or have a spare step.
 pub fn Preferences.compare(
   self,
   first: Configuration,
@@ -286,7 +291,8 @@ pub fn Preferences.compare(
   match search.find_chain(@network, start, goal, budget) {
     :found(found) => {
       proof chains.ends_at_outcome(@network, start, found, goal)
-      flips = shortcuts.shortened(@network, start, found)
+      short = shortcuts.shortened(@network, start, found)
+      flips = listing.in_table_order(@network, @table_positions, start, short)
       proof chains.stays_in_range(@network, start, flips, goal)
       chain = flips.map(flip => @names.step(flip))
       prove chain.filter_map(step => @names.flip(step)) == flips

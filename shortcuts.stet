@@ -76,7 +76,7 @@ fn take_round(network: Network, start: [Size], edit chain: List<Flip>, edit is_d
   }
 }
 
-fn flip_counts(chain: [Flip], option_count: Size) -> List<Int> {
+pub fn flip_counts(chain: [Flip], option_count: Size) -> List<Int> {
   proved require every flip in chain { flip.option < option_count }
   claim result.size == option_count
   claim every option, count in result { count == chain.count(flip => flip.option == option) }
@@ -204,7 +204,7 @@ fn shortcut(network: Network, is_child: [Bool], before: [Size], flips: [Flip]) -
 
 // Makes flips that were improvements when one option had another value, and stops with false at one
 // that no longer is. Only that option's children can be affected.
-fn replay(network: Network, is_child: [Bool], edit setting: [Size], flips: [Flip]) -> Bool {
+pub fn replay(network: Network, is_child: [Bool], edit setting: [Size], flips: [Flip]) -> Bool {
   proved require is_legal_but_for(network, is_child, setting, flips)
   proved require network.allows(setting)
   claim result == is_legal(network, old setting, flips)

@@ -85,7 +85,7 @@ test "an option only changes and changes back if that's needed" {
 test "any chain is shortened to one with no spare step" (seed: u32) {
   var rng = random.new(seed)
   written = large_tables(edit rng, rng.between(1, 7), rng.between(2, 5), most_parents: 2)
-  (names, network) = tables.compile(written)
+  (names, network, _) = tables.compile(written)
   worse: Configuration = Map.of(written, table => (copy table.option, copy table.values[0]))
 
   var better = copy worse, walk = List<Flip>()

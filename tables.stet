@@ -70,10 +70,12 @@ fn row_name(option: Str, when: [Text]) -> Text {
   }
 }
 
-// Checks the tables, and numbers their options and values.
-pub fn compile(tables: [Table]) -> (Names, Network) fails TableError {
+// Checks the tables, and numbers their options and values. The list has the position of each
+// option's table.
+pub fn compile(tables: [Table]) -> (Names, Network, List<Size>) fails TableError {
   claim succeeds == are_valid(tables)
   claim if succeeds { are_compiled(tables, result.0, result.1.nodes) }
+  claim if succeeds { are_positions(tables, result.0.values_of.keys(), result.2) }
   claim if fails error { has_fault(tables, error) }
   claim terminates
 
@@ -94,7 +96,7 @@ pub fn compile(tables: [Table]) -> (Names, Network) fails TableError {
   }
 
   proof nodes_have_all_rows(tables, names, nodes)
-  (names, Network.new(nodes))
+  (names, Network.new(nodes), order)
 }
 
 // Returns the tables' positions in the order given, except that a table's dependencies are moved

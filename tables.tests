@@ -43,12 +43,12 @@ fn refusal(tables: [Table]) -> Text {
 }
 
 test "options keep their order, except that dependencies come first" {
-  (names, _) = compile([switch("a"), switch("b", ["d"]), switch("c"), switch("d")])
+  (names, _, _) = compile([switch("a"), switch("b", ["d"]), switch("c"), switch("d")])
   expect names.values_of.keys() == ["a", "d", "b", "c"]
 }
 
 test "rows may be in any order" {
-  (_, network) = compile(with_rows([
+  (_, network, _) = compile(with_rows([
     Row { when: ["off"], ranking: ["off", "on"] },
     Row { when: ["on"], ranking: ["on", "off"] },
   ]))

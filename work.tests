@@ -144,7 +144,7 @@ fn fits_in(allowed: Duration, work: fn()) -> Bool {
 // Expects the first configuration to be better, and the chain's spare steps to be left out for less
 // than a quarter of what it took to find it. Returns the number of steps before and after.
 fn Question.shorten_in_proportion(self) -> (Int, Int) {
-  (names, network) = tables.compile(@tables)
+  (names, network, _) = tables.compile(@tables)
   (start, goal) = (names.setting(@second), names.setting(@first))
   :found(found) = search.find_chain(network, start, goal, 10_000) else panic("there's a chain")
 

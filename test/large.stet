@@ -104,6 +104,19 @@ fn tries_without_a_budget() {
   check("making 10,000 tries", built.compare(ones, start) is :better(_))
 }
 
+fn steps_in_order() {
+  tables = List.filled_by(1000, n => digit_table("o{n + 1}", [], _ => true))
+  (built, zeros, ones) = (Preferences.new(tables), all_at(tables, "0"), all_at(tables, "1"))
+  started = Clock.monotonic()
+  check(
+    "1,000 steps in order",
+    built.compare(ones, zeros, budget: 1000) is :better(chain)
+      and chain.map(step => "{step}") == tables.map(table => "{table.option}: 0 -> 1"),
+  )
+  check("the time for 1,000 steps", Clock.monotonic() - started < 500ms)
+  check("1,000 steps in 999 tries", built.compare(ones, zeros, budget: 999) is :undecided)
+}
+
 fn both_at(first: Str, second: Str, value: Str) -> Combination {
   [OneOf { option: first, values: [value] }, OneOf { option: second, values: [value] }]
 }
@@ -165,6 +178,7 @@ fn main() {
   many_values()
   dial_and_switch()
   tries_without_a_budget()
+  steps_in_order()
   no_two_neighbors()
   thirteen_in_twelve()
   dead_ends_without_a_budget()
