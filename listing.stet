@@ -2,10 +2,11 @@
 //
 // That order isn't always a chain, since a flip may only be an improvement before or after one of a
 // parent's. And two flips of one option would be side by side, where one could always do for both.
+// In those cases, neighbors are swapped toward that order for as long as neither goes wrong.
 
-import ./chains { Flip, is_legal, leads, outcome }
+import ./chains { Flip, is_in_range, is_legal, leads, outcome }
 import ./network { Network }
-import ./shortcuts { flip_counts, is_tight, replay }
+import ./shortcuts { can_shorten, flip_counts, is_preferred, make_flips }
 
 // `positions` has the position of each option's table.
 pub fn in_table_order(
@@ -17,11 +18,133 @@ pub fn in_table_order(
   proved require network.allows(start), positions.size == start.size
   proved require is_legal(network, start, chain)
 
-  if flip_counts(chain, start.size).all(count => count < 2) {
-    var sorted = copy chain, setting = copy start
+  // Swaps alone could miss this order, since those on the way to it needn't all be chains.
+  counts = flip_counts(chain, start.size)
+  if counts.all(count => count < 2) {
+    var sorted = copy chain
     sorted.sort_by_int(flip => positions[flip.option])
-    if replay(network, List.filled(start.size, true), edit setting, sorted) { return sorted }
+    if are_improvements(network, start, sorted) { return sorted }
   }
 
-  chain
+  // A swap can allow one that was refused earlier.
+  loop {
+    if not move_flips_up(network, positions, counts, start, edit chain) { return chain }
+  }
+}
+
+// Moves each flip in turn ahead of those from later tables, as far as it can go. Returns whether
+// any moved.
+fn move_flips_up(
+  network: Network,
+  positions: [Size],
+  counts: [Int],
+  start: [Size],
+  edit chain: [Flip],
+) -> Bool {
+  var setting = copy start, has_moved = false
+  for next in 0..chain.size {
+    var at = next
+    while at > 0 and positions[chain[at].option] < positions[chain[at - 1].option] {
+      if not try_swap(network, counts, start, edit setting, edit chain, at) { break }
+      setting[chain[at].option] = chain[at].from
+      at -= 1
+      has_moved = true
+    }
+
+    make_flips(edit setting, chain[at..next + 1])
+  }
+
+  has_moved
+}
+
+// Swaps the flip at `at` with the one before it, if that leaves a chain with no shortcut. `setting`
+// is the one between the two, and is left as it was.
+fn try_swap(
+  network: Network,
+  counts: [Int],
+  start: [Size],
+  edit setting: [Size],
+  edit chain: [Flip],
+  at: Size,
+) -> Bool {
+  // Only the later option can depend on the other, and no other table can tell the difference.
+  (a, b) = (chain[at - 1], chain[at])
+  (child, other, value) = if a.option < b.option {
+    (b, a.option, a.from)
+  } else {
+    (a, b.option, b.to)
+  }
+
+  parents = network.nodes[child.option].parents
+  if not parents.any(parent => parent.option == other) {
+    chain.swap(at - 1, at)
+    return true
+  }
+
+  if not is_preferred_if(network, edit setting, child, other, value) { return false }
+  chain.swap(at - 1, at)
+  for option in parents.map(parent => parent.option) + [child.option] {
+    if counts[option] < 2 { continue }
+    if opens_shortcut(network, start, edit setting, chain, child, option, at - 1)
+        or opens_shortcut(network, start, edit setting, chain, child, option, at + 1) {
+      chain.swap(at - 1, at)
+      return false
+    }
+  }
+
+  true
+}
+
+// Whether the option's last flip before `at` and its next one have gained a shortcut, now that the
+// child's flip is no longer made in `setting`.
+fn opens_shortcut(
+  network: Network,
+  start: [Size],
+  edit setting: [Size],
+  chain: [Flip],
+  child: Flip,
+  option: Size,
+  at: Size,
+) -> Bool {
+  first = chain[..at].find_last_where(flip => flip.option == option) else return false
+  last = at + (chain[at..].find_where(flip => flip.option == option) else return false)
+
+  // A parent's pair can't have, unless that flip was in its way. This saves a pass over the tables.
+  if option != child.option
+      and is_preferred_if(network, edit setting, child, option, chain[first].from)
+      and is_preferred_if(network, edit setting, child, option, chain[last].to) {
+    return false
+  }
+
+  var before = copy start
+  make_flips(edit before, chain[..first])
+  can_shorten(network, before, chain[first..last + 1])
+}
+
+// Whether the flip would be an improvement if the option had this value. It only edits `setting` to
+// save a copy, and leaves it as it was.
+fn is_preferred_if(
+  network: Network,
+  edit setting: [Size],
+  flip: Flip,
+  option: Size,
+  value: Size,
+) -> Bool {
+  actual = replace(edit setting[option], value)
+  answer = is_preferred(network, setting, flip)
+  setting[option] = actual
+  answer
+}
+
+fn are_improvements(network: Network, start: [Size], flips: [Flip]) -> Bool {
+  var setting = copy start
+  for flip in flips {
+    if setting[flip.option] != flip.from or not is_preferred(network, setting, flip) {
+      return false
+    }
+
+    setting[flip.option] = flip.to
+  }
+
+  true
 }

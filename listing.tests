@@ -1,7 +1,10 @@
-import random
+import random { Rng }
+import ./names as naming { Names }
 import ./model { has_spare_step, is_chain, large_tables, preferred_values, random_value }
 import ./preferences { Configuration, Preferences, Row, Step, Table }
-import ./samples { Question, combination, digits, follower, independent, player_tables, playing }
+import ./samples {
+  Question, combination, dial_and_switch, digits, follower, independent, player_tables, playing,
+}
 import ./search
 import ./tables
 
@@ -75,30 +78,12 @@ test "a step passes two others if it's an improvement after both, though not bet
     == ["a: 0 -> 1", "b: 0 -> 1", "c: 0 -> 1"]
 }
 
-// Random tables, and a configuration that some random improvements have made better than another.
-fn random_question(seed: u32) -> Question {
-  var rng = random.new(seed)
-  written = large_tables(edit rng, rng.between(2, 8), rng.between(2, 4), most_parents: 3)
-  worse = Map.of(written, table => (copy table.option, random_value(edit rng, table)))
-  var better = copy worse
-  for _ in 0..rng.below(60) {
-    table = written[rng.below(written.size)]
-    if table.depends_on.is_empty() and rng.chance(0.7) { continue }
-    if preferred_values(table, better).last() is some(value) { better[table.option] = value }
-  }
-
-  Question { tables: written, first: better, second: worse }
-}
-
-// No search tries a configuration twice, and those tables have fewer than this.
-const enough = 100_000
-
-// The chain before it's put in order.
-fn Question.steps_as_found(self) -> List<Step> {
-  (names, network, _) = tables.compile(@tables)
-  (start, goal) = (names.setting(@second), names.setting(@first))
-  :found(found) = search.find_chain(network, start, goal, enough) else panic("there's a chain")
-  shortcuts.shortened(network, start, found).map(flip => names.step(flip))
+test "a step that has to wait doesn't keep the others out of order" {
+  var question = dial_and_switch(100)
+  question.add(independent("fan"), "1", "0")
+  question.add(independent("lamp"), "1", "0")
+  expect steps_between(Preferences.new(question.tables), question.first, question.second)
+    == ["dial: 1 -> 99", "switch: off -> on", "dial: 99 -> 100", "fan: 0 -> 1", "lamp: 0 -> 1"]
 }
 
 fn Question.keeps_the_rules(self, steps: [Step]) -> Bool {
@@ -109,15 +94,75 @@ fn Question.position(self, step: Step) -> Int {
   @tables.find_where(table => table.option == step.option) else panic("every step has a table")
 }
 
-test "a chain keeps its steps, and has the tables' order if the rules allow" (seed: u32) {
-  question = random_question(seed)
-  if question.first == question.second { return }
-  answer = Preferences.new(question.tables).compare(question.first, question.second, enough)
-  :better(chain) = answer else panic("it isn't better")
-  expect question.keeps_the_rules(chain)
+// Expects `chain` to have the steps that were found, in the tables' order where the rules allow.
+fn Question.expect_in_order(self, found: [Step], chain: [Step]) {
+  expect @keeps_the_rules(chain)
 
   // Sorting is stable, so this also says that each option's steps have kept their order.
-  sorted = question.steps_as_found().sorted_by(step => question.position(step))
-  expect chain.sorted_by(step => question.position(step)) == sorted
-  if question.keeps_the_rules(sorted) { expect chain == sorted }
+  sorted = found.sorted_by(step => @position(step))
+  expect chain.sorted_by(step => @position(step)) == sorted
+  if @keeps_the_rules(sorted) { expect chain == sorted }
+  for at in 1..chain.size {
+    if @position(chain[at - 1]) <= @position(chain[at]) { continue }
+    var swapped = copy chain
+    swapped.swap(at - 1, at)
+    expect not @keeps_the_rules(swapped)
+  }
+}
+
+// Random tables, and random improvements that lead from the second configuration to the first.
+fn random_walk(edit rng: Rng) -> (Question, List<Step>) {
+  written = large_tables(edit rng, rng.between(2, 8), rng.between(2, 4), most_parents: 3)
+  worse = Map.of(written, table => (copy table.option, random_value(edit rng, table)))
+  var better = copy worse, walk = List<Step>()
+  for _ in 0..rng.below(100) {
+    table = written[rng.below(written.size)]
+    if table.depends_on.is_empty() and rng.chance(0.7) { continue }
+    to = preferred_values(table, better).last() else continue
+    walk.push(Step { option: table.option, from: better[table.option], to })
+    better[table.option] = to
+  }
+
+  (Question { tables: written, first: better, second: worse }, walk)
+}
+
+// No search tries a configuration twice, and those tables have fewer than this.
+const enough = 100_000
+
+test "a chain keeps its steps, and has the tables' order where the rules allow" (seed: u32) {
+  var rng = random.new(seed)
+  (question, walk) = random_walk(edit rng)
+  if walk.is_empty() { return }
+  (names, network, _) = tables.compile(question.tables)
+  (start, goal) = (names.setting(question.second), names.setting(question.first))
+  :found(found) = search.find_chain(network, start, goal, enough) else panic("there's a chain")
+  short = shortcuts.shortened(network, start, found)
+
+  answer = Preferences.new(question.tables).compare(question.first, question.second, enough)
+  :better(chain) = answer else panic("it isn't better")
+  question.expect_in_order(short.map(flip => names.step(flip)), chain)
+}
+
+// The search's own chains seldom change an option twice, so this starts from the walk itself.
+test "any chain with no spare step is put in order, and gains none" (seed: u32) {
+  var rng = random.new(seed)
+  for _ in 0..20 {
+    (question, walk) = random_walk(edit rng)
+    (names, network, positions) = tables.compile(question.tables)
+    start = names.setting(question.second)
+    short = shortcuts.shortened(network, start, walk.map(step => flip_of(names, step)))
+    listed = in_table_order(network, positions, start, short)
+    question.expect_in_order(
+      short.map(flip => names.step(flip)),
+      listed.map(flip => names.step(flip)),
+    )
+  }
+}
+
+fn flip_of(names: Names, step: Step) -> Flip {
+  option = names.values_of.position(step.option) else panic("every table was numbered")
+  values = names.values_of.value_at(option)
+  (some(from), some(to)) =
+    (values.position(step.from), values.position(step.to)) else panic("every value was numbered")
+  Flip { option, from, to }
 }

@@ -108,7 +108,7 @@ test "a chain starts from the worse configuration, whichever is given first" {
 test "a chain may have to change an option and change it back" {
   tables = [independent("a"), follower("b", "a"), follower("c", "b")]
   expect Preferences.new(tables).compare(digits("110"), digits("011")) is :better(chain)
-    and chain.map(step => step.option) == ["b", "c", "a", "b"]
+    and chain.map(step => step.option) == ["b", "a", "c", "b"]
 }
 
 test "a budget that's too small for the chain gives undecided" {

@@ -68,12 +68,21 @@ fn take_round(network: Network, start: [Size], edit chain: List<Flip>, edit is_d
     }
 
     if not replace(edit is_due[option], false) or counts[option] < 2 { continue }
-    is_child = network.nodes.map(node => node.parents.any(parent => parent.option == option))
+    is_child = children_of(network, option)
     size = chain.size
     proof ends_at_outcome(network, start, chain, outcome(start, old chain))
     chain = sweep(network, start, chain, option, is_child)
     if chain.size < size { mark_neighbors(network, option, is_child, edit is_due) }
   }
+}
+
+// Whether the pair at the two ends of `flips`, which start at `before`, has a shortcut.
+pub fn can_shorten(network: Network, before: [Size], flips: [Flip]) -> Bool {
+  shortcut(network, children_of(network, flips[0].option), before, flips) is not none
+}
+
+fn children_of(network: Network, option: Size) -> List<Bool> {
+  network.nodes.map(node => node.parents.any(parent => parent.option == option))
 }
 
 pub fn flip_counts(chain: [Flip], option_count: Size) -> List<Int> {
@@ -157,7 +166,7 @@ fn sweep(
   done + open
 }
 
-fn make_flips(edit setting: [Size], flips: [Flip]) {
+pub fn make_flips(edit setting: [Size], flips: [Flip]) {
   proved require every flip in flips { flip.option < setting.size }
   claim setting == outcome(old setting, flips)
   claim never panics
@@ -204,7 +213,7 @@ fn shortcut(network: Network, is_child: [Bool], before: [Size], flips: [Flip]) -
 
 // Makes flips that were improvements when one option had another value, and stops with false at one
 // that no longer is. Only that option's children can be affected.
-pub fn replay(network: Network, is_child: [Bool], edit setting: [Size], flips: [Flip]) -> Bool {
+fn replay(network: Network, is_child: [Bool], edit setting: [Size], flips: [Flip]) -> Bool {
   proved require is_legal_but_for(network, is_child, setting, flips)
   proved require network.allows(setting)
   claim result == is_legal(network, old setting, flips)
@@ -224,7 +233,7 @@ pub fn replay(network: Network, is_child: [Bool], edit setting: [Size], flips: [
   true
 }
 
-fn is_preferred(network: Network, setting: [Size], flip: Flip) -> Bool {
+pub fn is_preferred(network: Network, setting: [Size], flip: Flip) -> Bool {
   proved require network.allows(setting), is_in_range(network, flip)
   claim never panics
 

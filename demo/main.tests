@@ -14,8 +14,8 @@ test "the demo completes, orders and compares" {
     Comparing audio=native subtitles=off screen=television
          with audio=foreign subtitles=on screen=phone, in 100 tries:
       The first is better. From the second, improve:
-        screen: phone -> television
         audio: foreign -> native
+        screen: phone -> television
         subtitles: on -> off
     Comparing audio=native subtitles=off screen=television
          with audio=foreign subtitles=on screen=phone, in 2 tries:
