@@ -5,6 +5,7 @@
 import random { Rng }
 import sim
 import tasks
+import ./listing
 import ./preferences { Comparison, Preferences, Row, Table }
 import ./samples { Question, dial, dial_and_switch, follower, independent, near_miss, switch }
 import ./search
@@ -141,6 +142,13 @@ fn fits_in(allowed: Duration, work: fn()) -> Bool {
   true
 }
 
+// The time that the work needs, or up to a quarter more.
+fn time_for(work: fn()) -> Duration {
+  var allowed = 10us
+  while not fits_in(allowed, () => work()) { allowed = allowed * 5 / 4 }
+  allowed
+}
+
 // Expects the first configuration to be better, and the chain's spare steps to be left out for less
 // than a quarter of what it took to find it. Returns the number of steps before and after.
 fn Question.shorten_in_proportion(self) -> (Int, Int) {
@@ -148,11 +156,7 @@ fn Question.shorten_in_proportion(self) -> (Int, Int) {
   (start, goal) = (names.setting(@second), names.setting(@first))
   :found(found) = search.find_chain(network, start, goal, 10_000) else panic("there's a chain")
 
-  var allowed = 10us
-  while not fits_in(allowed, () => { _ = shortcuts.shortened(network, start, found) }) {
-    allowed = allowed * 5 / 4
-  }
-
+  allowed = time_for(() => { _ = shortcuts.shortened(network, start, found) })
   expect not fits_in(allowed * 4, () => { _ = search.find_chain(network, start, goal, 10_000) })
   (found.size, shortcuts.shortened(network, start, found).size)
 }
@@ -186,4 +190,46 @@ test "shortening is cheap when each shortcut only opens the one before it" {
 
   question.add_wave(300)
   expect question.shorten_in_proportion() == (598 + 81, 598 + 42)
+}
+
+// Expects the first configuration to be better, and the chain to be put in order for less than a
+// quarter of what it took to find it. Returns the option of each step.
+fn Question.list_in_proportion(self) -> List<Text> {
+  (names, network, positions) = tables.compile(@tables)
+  (start, goal) = (names.setting(@second), names.setting(@first))
+  :found(found) = search.find_chain(network, start, goal, 10_000) else panic("there's a chain")
+  short = shortcuts.shortened(network, start, found)
+
+  allowed = time_for(() => { _ = listing.in_table_order(network, positions, start, short) })
+  expect not fits_in(allowed * 4, () => { _ = search.find_chain(network, start, goal, 10_000) })
+  listing.in_table_order(network, positions, start, short).map(flip => names.step(flip).option)
+}
+
+test "listing is cheap when the steps were found backward, and one pair has to stay that way" {
+  var question = Question { tables: [], first: Map(), second: Map() }
+  for n in 0..400 { question.add(independent("{n}"), "1", "0") }
+  question.add_wave(2)
+  expect question.list_in_proportion() == numbers(400) + ["wave 1", "wave 0"]
+}
+
+test "listing is cheap when nearly every option changes twice" {
+  var question = Question { tables: [], first: Map(), second: Map() }
+  question.add_wave(300)
+  if each(false, true) { question.tables.reverse() }
+  expect question.list_in_proportion().size == 598
+}
+
+test "listing is cheap when many steps pass each stop of a dial that they depend on" {
+  var question = Question { tables: [], first: Map(), second: Map() }
+  question.add(dial("dial", 0, 20, 20), "20", "0")
+  for own in 0..20 {
+    table = switch("switch {own}", "on", "off", question.tables[0], n => n == own)
+    question.add(table, "on", "off")
+  }
+
+  for lamp in numbers(200) {
+    question.add(switch(lamp, "on", "off", question.tables[0], _ => true), "on", "off")
+  }
+
+  expect question.list_in_proportion()[40..] == numbers(200)
 }

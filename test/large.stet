@@ -117,6 +117,17 @@ fn steps_in_order() {
   check("1,000 steps in 999 tries", built.compare(ones, zeros, budget: 999) is :undecided)
 }
 
+// The last option can only improve to 1 before the one ahead of it does.
+fn one_step_out_of_order() {
+  var tables = List.filled_by(9999, n => digit_table("{n}", [], _ => true))
+  tables.push(digit_table("9999", ["9998"], when => when[0] == "0"))
+  check(
+    "10,000 steps, with one out of order",
+    Preferences.new(tables).compare(all_at(tables, "1"), all_at(tables, "0")) is :better(chain)
+      and chain.map(step => step.option) == List.filled_by(9998, n => "{n}") + ["9999", "9998"],
+  )
+}
+
 fn both_at(first: Str, second: Str, value: Str) -> Combination {
   [OneOf { option: first, values: [value] }, OneOf { option: second, values: [value] }]
 }
@@ -179,6 +190,7 @@ fn main() {
   dial_and_switch()
   tries_without_a_budget()
   steps_in_order()
+  one_step_out_of_order()
   no_two_neighbors()
   thirteen_in_twelve()
   dead_ends_without_a_budget()
