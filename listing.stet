@@ -4,8 +4,13 @@
 // parent's. And two flips of one option would be side by side, where one could always do for both.
 // In those cases, neighbors are swapped toward that order for as long as neither goes wrong.
 
-import ./chains { Flip, is_in_range, is_legal, leads, outcome }
-import ./network { Network }
+part proofs/listing
+
+import ./chains {
+  Flip, ends_at_outcome, extend_chain, flipped, improves, is_in_range, is_legal, join_chains, leads,
+  outcome, split_chain, stays_in_range,
+}
+import ./network { Network, row_start }
 import ./shortcuts { can_shorten, flip_counts, is_preferred, make_flips }
 
 // `positions` has the position of each option's table.
@@ -17,17 +22,28 @@ pub fn in_table_order(
 ) -> List<Flip> {
   proved require network.allows(start), positions.size == start.size
   proved require is_legal(network, start, chain)
+  claim leads(network, start, result, outcome(start, old chain))
+  claim has_same_flips(result, old chain)
+  claim terminates
+  claim never panics
+
+  proof stays_in_range(network, start, chain, outcome(start, chain))
 
   // Swaps alone could miss this order, since those on the way to it needn't all be chains.
   counts = flip_counts(chain, start.size)
   if counts.all(count => count < 2) {
     var sorted = copy chain
     sorted.sort_by_int(flip => positions[flip.option])
+    proof single_flips_commute(start, chain, sorted)
     if are_improvements(network, start, sorted) { return sorted }
   }
 
   // A swap can allow one that was refused earlier.
   loop {
+    invariant is_legal(network, start, chain) and outcome(start, chain) == outcome(start, old chain)
+    invariant has_same_flips(chain, old chain)
+    decreases disorder(positions, chain)
+
     if not move_flips_up(network, positions, counts, start, edit chain) { return chain }
   }
 }
@@ -41,16 +57,38 @@ fn move_flips_up(
   start: [Size],
   edit chain: [Flip],
 ) -> Bool {
+  proved require network.allows(start), positions.size == counts.size == start.size
+  proved require is_legal(network, start, chain)
+  claim is_rearranged(network, start, old chain, chain)
+  claim disorder(positions, chain) + (if result { 1 } else { 0 }) <= disorder(positions, old chain)
+  claim terminates
+  claim never panics
+
+  proof stays_in_range(network, start, chain, outcome(start, chain))
   var setting = copy start, has_moved = false
   for next in 0..chain.size {
+    invariant is_rearranged(network, start, old chain, chain)
+    invariant setting == setting_at(start, chain, next)
+    invariant disorder(positions, chain) + (if has_moved { 1 } else { 0 })
+      <= disorder(positions, old chain)
+
     var at = next
     while at > 0 and positions[chain[at].option] < positions[chain[at - 1].option] {
+      invariant is_rearranged(network, start, old chain, chain)
+      invariant 0 <= at <= next and setting == setting_at(start, chain, at)
+      invariant disorder(positions, chain) + (if has_moved { 1 } else { 0 })
+        <= disorder(positions, old chain)
+
+      proof swap_lowers_disorder(positions, chain, at)
+      proof flip_is_legal(network, start, chain, at - 1)
+      proof swap_keeps_setting(start, chain, at, at - 1)
       if not try_swap(network, counts, start, edit setting, edit chain, at) { break }
       setting[chain[at].option] = chain[at].from
       at -= 1
       has_moved = true
     }
 
+    proof setting_moves_on(start, chain, at, next + 1)
     make_flips(edit setting, chain[at..next + 1])
   }
 
@@ -58,7 +96,7 @@ fn move_flips_up(
 }
 
 // Swaps the flip at `at` with the one before it, if that leaves a chain with no shortcut. `setting`
-// is the one between the two, and is left as it was.
+// is the one between the two.
 fn try_swap(
   network: Network,
   counts: [Int],
@@ -67,6 +105,17 @@ fn try_swap(
   edit chain: [Flip],
   at: Size,
 ) -> Bool {
+  proved require network.allows(start), counts.size == start.size, is_legal(network, start, chain)
+  proved require 0 < at < chain.size, chain[at - 1].option != chain[at].option
+  proved require setting == setting_at(start, chain, at)
+  claim setting == old setting and chain == if result { swapped(old chain, at) } else { old chain }
+  claim is_rearranged(network, start, old chain, chain)
+  claim never panics
+
+  proof stays_in_range(network, start, chain, outcome(start, chain))
+  proof flip_is_legal(network, start, chain, at)
+  proof swap_keeps_flips(chain, at)
+
   // Only the later option can depend on the other, and no other table can tell the difference.
   (a, b) = (chain[at - 1], chain[at])
   (child, other, value) = if a.option < b.option {
@@ -76,14 +125,16 @@ fn try_swap(
   }
 
   parents = network.nodes[child.option].parents
-  if not parents.any(parent => parent.option == other) {
-    chain.swap(at - 1, at)
-    return true
-  }
-
-  if not is_preferred_if(network, edit setting, child, other, value) { return false }
+  is_linked = parents.any(parent => parent.option == other)
+  if is_linked and not is_preferred_if(network, edit setting, child, other, value) { return false }
+  proof swap_is_legal(network, start, chain, at)
   chain.swap(at - 1, at)
+  prove chain == swapped(old chain, at)
+  if not is_linked { return true }
+
   for option in parents.map(parent => parent.option) + [child.option] {
+    invariant setting == old setting and chain == swapped(old chain, at)
+
     if counts[option] < 2 { continue }
     if opens_shortcut(network, start, edit setting, chain, child, option, at - 1)
         or opens_shortcut(network, start, edit setting, chain, child, option, at + 1) {
@@ -106,6 +157,12 @@ fn opens_shortcut(
   option: Size,
   at: Size,
 ) -> Bool {
+  proved require network.allows(start), is_legal(network, start, chain), at <= chain.size
+  proved require network.allows(setting), is_in_range(network, child)
+  claim setting == old setting
+  claim never panics
+
+  proof stays_in_range(network, start, chain, outcome(start, chain))
   first = chain[..at].find_last_where(flip => flip.option == option) else return false
   last = at + (chain[at..].find_where(flip => flip.option == option) else return false)
 
@@ -116,13 +173,14 @@ fn opens_shortcut(
     return false
   }
 
+  proof part_is_legal(network, start, chain, first, last + 1)
   var before = copy start
   make_flips(edit before, chain[..first])
   can_shorten(network, before, chain[first..last + 1])
 }
 
 // Whether the flip would be an improvement if the option had this value. It only edits `setting` to
-// save a copy, and leaves it as it was.
+// save a copy.
 fn is_preferred_if(
   network: Network,
   edit setting: [Size],
@@ -130,6 +188,11 @@ fn is_preferred_if(
   option: Size,
   value: Size,
 ) -> Bool {
+  proved require network.allows(setting), is_in_range(network, flip)
+  proved require option < setting.size, value < network.nodes[option].value_count
+  claim setting == old setting and result == prefers_if(network, setting, flip, option, value)
+  claim never panics
+
   actual = replace(edit setting[option], value)
   answer = is_preferred(network, setting, flip)
   setting[option] = actual
@@ -137,8 +200,15 @@ fn is_preferred_if(
 }
 
 fn are_improvements(network: Network, start: [Size], flips: [Flip]) -> Bool {
+  proved require network.allows(start), every flip in flips { is_in_range(network, flip) }
+  claim result == is_legal(network, start, flips)
+  claim never panics
+
   var setting = copy start
-  for flip in flips {
+  for at, flip in flips {
+    invariant network.allows(setting)
+    invariant is_legal(network, setting, flips[at..]) == is_legal(network, start, flips)
+
     if setting[flip.option] != flip.from or not is_preferred(network, setting, flip) {
       return false
     }

@@ -292,6 +292,7 @@ pub fn Preferences.compare(
     :found(found) => {
       proof chains.ends_at_outcome(@network, start, found, goal)
       short = shortcuts.shortened(@network, start, found)
+      proof chains.ends_at_outcome(@network, start, short, goal)
       flips = listing.in_table_order(@network, @table_positions, start, short)
       proof chains.stays_in_range(@network, start, flips, goal)
       chain = flips.map(flip => @names.step(flip))

@@ -78,6 +78,11 @@ fn take_round(network: Network, start: [Size], edit chain: List<Flip>, edit is_d
 
 // Whether the pair at the two ends of `flips`, which start at `before`, has a shortcut.
 pub fn can_shorten(network: Network, before: [Size], flips: [Flip]) -> Bool {
+  proved require is_pair(flips, 0, flips.size - 1), is_legal(network, before, flips)
+  proved require network.allows(before)
+  claim result or not has_shortcut(network, before, flips)
+  claim never panics
+
   shortcut(network, children_of(network, flips[0].option), before, flips) is not none
 }
 
