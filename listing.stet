@@ -11,7 +11,9 @@ import ./chains {
   outcome, split_chain, stays_in_range,
 }
 import ./network { Network, row_start }
-import ./shortcuts { can_shorten, flip_counts, is_preferred, make_flips }
+import ./shortcuts {
+  can_shorten, flip_counts, has_shortcut, is_pair, is_preferred, is_tight, make_flips,
+}
 
 // `positions` has the position of each option's table.
 pub fn in_table_order(
@@ -21,9 +23,9 @@ pub fn in_table_order(
   take chain: List<Flip>,
 ) -> List<Flip> {
   proved require network.allows(start), positions.size == start.size
-  proved require is_legal(network, start, chain)
+  proved require is_legal(network, start, chain), is_all_tight(network, start, chain)
   claim leads(network, start, result, outcome(start, old chain))
-  claim has_same_flips(result, old chain)
+  claim has_same_flips(result, old chain) and is_all_tight(network, start, result)
   claim terminates
   claim never panics
 
@@ -35,13 +37,16 @@ pub fn in_table_order(
     var sorted = copy chain
     sorted.sort_by_int(flip => positions[flip.option])
     proof single_flips_commute(start, chain, sorted)
+    prove every option in 0..start.size { is_tight(network, start, sorted, option) } by {
+      single_flip_is_tight(network, start, sorted, option)
+    }
+
     if are_improvements(network, start, sorted) { return sorted }
   }
 
   // A swap can allow one that was refused earlier.
   loop {
-    invariant is_legal(network, start, chain) and outcome(start, chain) == outcome(start, old chain)
-    invariant has_same_flips(chain, old chain)
+    invariant is_rearranged(network, start, old chain, chain)
     decreases disorder(positions, chain)
 
     if not move_flips_up(network, positions, counts, start, edit chain) { return chain }
@@ -58,7 +63,8 @@ fn move_flips_up(
   edit chain: [Flip],
 ) -> Bool {
   proved require network.allows(start), positions.size == counts.size == start.size
-  proved require is_legal(network, start, chain)
+  proved require is_legal(network, start, chain), is_all_tight(network, start, chain)
+  proved require are_counts(counts, chain)
   claim is_rearranged(network, start, old chain, chain)
   claim disorder(positions, chain) + (if result { 1 } else { 0 }) <= disorder(positions, old chain)
   claim terminates
@@ -106,6 +112,7 @@ fn try_swap(
   at: Size,
 ) -> Bool {
   proved require network.allows(start), counts.size == start.size, is_legal(network, start, chain)
+  proved require is_all_tight(network, start, chain), are_counts(counts, chain)
   proved require 0 < at < chain.size, chain[at - 1].option != chain[at].option
   proved require setting == setting_at(start, chain, at)
   claim setting == old setting and chain == if result { swapped(old chain, at) } else { old chain }
@@ -130,11 +137,21 @@ fn try_swap(
   proof swap_is_legal(network, start, chain, at)
   chain.swap(at - 1, at)
   prove chain == swapped(old chain, at)
-  if not is_linked { return true }
+  if not is_linked {
+    proof swap_stays_tight(network, start, old chain, at)
+    return true
+  }
 
-  for option in parents.map(parent => parent.option) + [child.option] {
+  affected = parents.map(parent => parent.option) + [child.option]
+  for next, option in affected {
     invariant setting == old setting and chain == swapped(old chain, at)
+    invariant every done in affected[..next] {
+      is_tight(network, start, chain, done)
+        or (stays_closed(network, start, setting, chain, child, done, at - 1)
+          and stays_closed(network, start, setting, chain, child, done, at + 1))
+    }
 
+    proof if counts[option] < 2 { single_flip_is_tight(network, start, chain, option) }
     if counts[option] < 2 { continue }
     if opens_shortcut(network, start, edit setting, chain, child, option, at - 1)
         or opens_shortcut(network, start, edit setting, chain, child, option, at + 1) {
@@ -143,6 +160,13 @@ fn try_swap(
     }
   }
 
+  prove every option in 0..start.size {
+    if option == child.option or is_parent(network, option, child.option) {
+      any done in affected { done == option }
+    }
+  }
+
+  proof swap_stays_tight(network, start, old chain, at)
   true
 }
 
@@ -160,6 +184,7 @@ fn opens_shortcut(
   proved require network.allows(start), is_legal(network, start, chain), at <= chain.size
   proved require network.allows(setting), is_in_range(network, child)
   claim setting == old setting
+  claim result or stays_closed(network, start, setting, chain, child, option, at)
   claim never panics
 
   proof stays_in_range(network, start, chain, outcome(start, chain))

@@ -1,4 +1,4 @@
-// Shows that a swap leaves a chain with the same flips, and that the swaps come to an end.
+// Shows that a swap leaves a chain with the same flips and no shortcut, and that the swaps end.
 
 part of listing
 
@@ -195,11 +195,13 @@ proof fn swap_lowers_disorder(positions: [Size], chain: [Flip], at: Int) {
   }
 }
 
-// Whether `now` is a chain with the flips of `earlier`, which leads to the same place.
+// Whether `now` is a chain with the flips of `earlier` and no shortcut, which leads to the same
+// place.
 spec fn is_rearranged(network: Network, start: [Int], earlier: [Flip], now: [Flip]) -> Bool {
   is_legal(network, start, now)
     and outcome(start, now) == outcome(start, earlier)
     and has_same_flips(now, earlier)
+    and is_all_tight(network, start, now)
     and every flip in now { is_in_range(network, flip) }
 }
 
@@ -235,5 +237,344 @@ proof fn single_flips_commute(start: [Int], chain: [Flip], other: [Flip]) {
   } by {
     last_flip_decides(start, chain, option)
     last_flip_decides(start, other, option)
+  }
+}
+
+// Whether no pair of any option has a shortcut.
+spec fn is_all_tight(network: Network, start: [Int], chain: [Flip]) -> Bool {
+  every option in 0..network.nodes.size { is_tight(network, start, chain, option) }
+}
+
+spec fn are_counts(counts: [Int], chain: [Flip]) -> Bool {
+  every option, count in counts { count == chain.filter(flip => flip.option == option).size }
+}
+
+proof fn single_flip_is_tight(network: Network, start: [Int], chain: [Flip], option: Int) {
+  require chain.filter(flip => flip.option == option).size < 2
+  claim is_tight(network, start, chain, option)
+
+  prove every last in 0..chain.size {
+    every first in 0..last {
+      chain[first].option != option or chain[last].option != option
+    }
+  } by {
+    filter_join(chain[..last], chain[last..], flip => flip.option == option)
+    prove chain == chain[..last] + chain[last..]
+    prove chain[..last][first] == chain[first] and chain[last..][0] == chain[last]
+  }
+}
+
+// Whether each flip from `from` up to `to` would be an improvement if the option had this value.
+spec fn all_hold_if(
+  network: Network,
+  start: [Int],
+  chain: [Flip],
+  from: Int,
+  to: Int,
+  option: Int,
+  value: Int,
+) -> Bool {
+  0 <= from and to <= chain.size and every at in from..to {
+    prefers_if(network, setting_at(start, chain, at), chain[at], option, value)
+  }
+}
+
+proof fn legal_if_all_hold(
+  network: Network,
+  start: [Int],
+  chain: [Flip],
+  from: Int,
+  to: Int,
+  option: Int,
+  value: Int,
+) {
+  require network.allows(start), is_legal(network, start, chain), 0 <= from <= to <= chain.size
+  require 0 <= option < start.size, every at in from..to { chain[at].option != option }
+  decreases to - from
+
+  spec before = setting_at(start, chain, from).with_item_at(option, value)
+  claim is_legal(network, before, chain[from..to])
+    == all_hold_if(network, start, chain, from, to, option, value)
+  claim outcome(before, chain[from..to]) == setting_at(start, chain, to).with_item_at(option, value)
+
+  if from < to {
+    flip_is_legal(network, start, chain, from)
+    legal_if_all_hold(network, start, chain, from + 1, to, option, value)
+    prove flipped(before, chain[from])
+      == setting_at(start, chain, from + 1).with_item_at(option, value)
+    prove chain[from..to][1..] == chain[from + 1..to]
+  }
+}
+
+// Like `has_shortcut`, but it asks about each flip in its own setting, which a swap seldom changes.
+spec fn has_shortcut_at(
+  network: Network,
+  start: [Int],
+  chain: [Flip],
+  first: Int,
+  last: Int,
+) -> Bool {
+  require 0 <= first < last < chain.size
+
+  (option, from, to) = (chain[first].option, chain[first].from, chain[last].to)
+  direct = Flip { option, from, to }
+  (prefers_if(network, setting_at(start, chain, first), direct, option, from)
+      and all_hold_if(network, start, chain, first + 1, last, option, to))
+    or ((from == to or prefers_if(network, setting_at(start, chain, last), direct, option, from))
+      and all_hold_if(network, start, chain, first + 1, last, option, from))
+}
+
+proof fn shortcuts_agree(network: Network, start: [Int], chain: [Flip], first: Int, last: Int) {
+  require network.allows(start), is_legal(network, start, chain), is_pair(chain, first, last)
+  claim has_shortcut(network, setting_at(start, chain, first), chain[first..last + 1])
+    == has_shortcut_at(network, start, chain, first, last)
+
+  (option, from, to) = (chain[first].option, chain[first].from, chain[last].to)
+  (direct, between) = (Flip { option, from, to }, chain[first + 1..last])
+  (before, next) = (setting_at(start, chain, first), setting_at(start, chain, first + 1))
+  flip_is_legal(network, start, chain, first)
+  flip_is_legal(network, start, chain, last)
+  legal_if_all_hold(network, start, chain, first + 1, last, option, from)
+  legal_if_all_hold(network, start, chain, first + 1, last, option, to)
+  prove before == next.with_item_at(option, from) and before == before.with_item_at(option, from)
+  prove flipped(before, direct) == next.with_item_at(option, to)
+  prove chain[first..last + 1][1..last - first] == between
+  prove ([direct] + between)[1..] == between
+  prove is_legal(network, before, [direct] + between)
+    == (prefers_if(network, before, direct, option, from)
+      and is_legal(network, flipped(before, direct), between))
+  last_flip_is_legal(network, before, between, direct)
+}
+
+proof fn last_flip_is_legal(network: Network, start: [Int], head: [Flip], last: Flip) {
+  claim is_legal(network, start, head + [last])
+    == (is_legal(network, start, head) and improves(network, outcome(start, head), last))
+
+  if head.size > 0 {
+    last_flip_is_legal(network, flipped(start, head[0]), head[1..], last)
+  }
+}
+
+// Where the flip at `position` is once it's swapped, or was before.
+spec fn moved(position: Int, at: Int) -> Int {
+  if position == at { at - 1 } else if position == at - 1 { at } else { position }
+}
+
+// Whether the swap takes the flip at `position` past one of a parent's.
+spec fn passes_parent(network: Network, chain: [Flip], at: Int, position: Int) -> Bool {
+  require 0 < at < chain.size
+
+  at - 1 <= position <= at
+    and is_parent(network, chain[moved(position, at)].option, chain[position].option)
+}
+
+// Otherwise its table has the same row as before the swap, whatever value one option is given.
+proof fn swap_keeps_row(
+  network: Network,
+  start: [Int],
+  chain: [Flip],
+  at: Int,
+  position: Int,
+  flip: Flip,
+  option: Int,
+  value: Int,
+) {
+  require network.allows(start), is_legal(network, start, chain), 0 <= option < start.size
+  require 0 < at < chain.size, chain[at - 1].option != chain[at].option
+  require 0 <= position < chain.size, flip.option == chain[position].option
+
+  spec before = setting_at(start, chain, position)
+  spec after = setting_at(start, swapped(chain, at), moved(position, at))
+  claim passes_parent(network, chain, at, position)
+    or prefers_if(network, before, flip, option, value)
+      == prefers_if(network, after, flip, option, value)
+
+  swap_keeps_setting(start, chain, at, moved(position, at))
+  flip_is_legal(network, start, chain, at - 1)
+  flip_is_legal(network, start, chain, position)
+  only_parents_matter(
+    network,
+    before.with_item_at(option, value),
+    after.with_item_at(option, value),
+    flip.option,
+  )
+}
+
+proof fn only_children_mind(
+  network: Network,
+  start: [Int],
+  chain: [Flip],
+  at: Int,
+  option: Int,
+  value: Int,
+) {
+  require network.allows(start), is_legal(network, start, chain), 0 <= at < chain.size
+  require 0 <= option < start.size
+  claim is_parent(network, option, chain[at].option)
+    or prefers_if(network, setting_at(start, chain, at), chain[at], option, value)
+
+  before = setting_at(start, chain, at)
+  flip_is_legal(network, start, chain, at)
+  only_parents_matter(network, before, before.with_item_at(option, value), chain[at].option)
+}
+
+// What `opens_shortcut` finds when it returns false.
+spec fn stays_closed(
+  network: Network,
+  start: [Int],
+  setting: [Int],
+  chain: [Flip],
+  child: Flip,
+  option: Int,
+  at: Int,
+) -> Bool {
+  every last in 0..chain.size {
+    every first in 0..last {
+      if first < at <= last and is_pair(chain, first, last) and chain[first].option == option {
+        (option != child.option
+            and prefers_if(network, setting, child, option, chain[first].from)
+            and prefers_if(network, setting, child, option, chain[last].to))
+          or not has_shortcut(network, setting_at(start, chain, first), chain[first..last + 1])
+      }
+    }
+  }
+}
+
+// Whether the option's pairs were checked, if a flip that the swap takes past a parent's concerns
+// them.
+spec fn is_checked(
+  network: Network,
+  start: [Int],
+  chain: [Flip],
+  at: Int,
+  position: Int,
+  option: Int,
+) -> Bool {
+  require 0 < at < chain.size, at - 1 <= position <= at
+
+  (setting, child, after) = (setting_at(start, chain, at), chain[position], swapped(chain, at))
+  if passes_parent(network, chain, at, position)
+      and (option == child.option or is_parent(network, option, child.option)) {
+    stays_closed(network, start, setting, after, child, option, at - 1)
+      and stays_closed(network, start, setting, after, child, option, at + 1)
+  }
+}
+
+// The flips between a pair hold for this value before the swap, if they do after it.
+proof fn held_before_swap(
+  network: Network,
+  start: [Int],
+  chain: [Flip],
+  at: Int,
+  first: Int,
+  last: Int,
+  option: Int,
+  value: Int,
+) {
+  require network.allows(start), is_legal(network, start, chain), 0 <= option < start.size
+  require 0 < at < chain.size, chain[at - 1].option != chain[at].option
+  require is_pair(swapped(chain, at), first, last), swapped(chain, at)[first].option == option
+  require every position in at - 1..at + 1 {
+    if moved(first, at) < position < moved(last, at)
+        and passes_parent(network, chain, at, position)
+        and is_parent(network, option, chain[position].option) {
+      prefers_if(network, setting_at(start, chain, at), chain[position], option, value)
+    }
+  }
+
+  claim if all_hold_if(network, start, swapped(chain, at), first + 1, last, option, value) {
+    all_hold_if(network, start, chain, moved(first, at) + 1, moved(last, at), option, value)
+  }
+
+  if all_hold_if(network, start, swapped(chain, at), first + 1, last, option, value) {
+    prove every position in moved(first, at) + 1..moved(last, at) {
+      prefers_if(network, setting_at(start, chain, position), chain[position], option, value)
+    } by {
+      swap_keeps_row(network, start, chain, at, position, chain[position], option, value)
+      only_children_mind(network, start, chain, position, option, value)
+      flip_is_legal(network, start, chain, at - 1)
+      only_parents_matter(
+        network,
+        setting_at(start, chain, at - 1).with_item_at(option, value),
+        setting_at(start, chain, at).with_item_at(option, value),
+        chain[at - 1].option,
+      )
+      prove swapped(chain, at)[moved(position, at)] == chain[position]
+    }
+  }
+}
+
+// A pair that had a shortcut after the swap would have had one before it.
+proof fn pair_stays_tight(
+  network: Network,
+  start: [Int],
+  chain: [Flip],
+  at: Int,
+  first: Int,
+  last: Int,
+  option: Int,
+) {
+  require network.allows(start), is_legal(network, start, chain), 0 <= option < start.size
+  require 0 < at < chain.size, chain[at - 1].option != chain[at].option
+
+  spec after = swapped(chain, at)
+
+  require is_legal(network, start, after), is_tight(network, start, chain, option)
+  require is_pair(after, first, last), after[first].option == option
+  require is_checked(network, start, chain, at, at - 1, option),
+    is_checked(network, start, chain, at, at, option)
+
+  claim not has_shortcut(network, setting_at(start, after, first), after[first..last + 1])
+
+  if has_shortcut(network, setting_at(start, after, first), after[first..last + 1]) {
+    (old_first, old_last) = (moved(first, at), moved(last, at))
+    direct = Flip { option, from: after[first].from, to: after[last].to }
+    prove chain[old_first] == after[first] and chain[old_last] == after[last]
+    prove every position in old_first + 1..old_last { chain[position].option != option } by {
+      prove after[moved(position, at)] == chain[position]
+    }
+
+    prove is_pair(chain, old_first, old_last)
+    shortcuts_agree(network, start, after, first, last)
+    shortcuts_agree(network, start, chain, old_first, old_last)
+    prove not has_shortcut_at(network, start, chain, old_first, old_last)
+    prove not passes_parent(network, chain, at, old_first)
+      and not passes_parent(network, chain, at, old_last)
+    swap_keeps_row(network, start, chain, at, old_first, direct, option, direct.from)
+    swap_keeps_row(network, start, chain, at, old_last, direct, option, direct.from)
+    held_before_swap(network, start, chain, at, first, last, option, direct.from)
+    held_before_swap(network, start, chain, at, first, last, option, direct.to)
+  }
+}
+
+proof fn swap_stays_tight(network: Network, start: [Int], chain: [Flip], at: Int) {
+  require network.allows(start),
+    is_legal(network, start, chain),
+    is_all_tight(network, start, chain)
+  require 0 < at < chain.size, chain[at - 1].option != chain[at].option
+
+  spec after = swapped(chain, at)
+
+  require is_legal(network, start, after)
+  require every option in 0..start.size {
+    is_tight(network, start, after, option)
+      or (is_checked(network, start, chain, at, at - 1, option)
+        and is_checked(network, start, chain, at, at, option))
+  }
+
+  claim is_all_tight(network, start, after)
+
+  prove every option in 0..start.size { is_tight(network, start, after, option) } by {
+    if not is_tight(network, start, after, option) {
+      prove every last in 0..after.size {
+        every first in 0..last {
+          if is_pair(after, first, last) and after[first].option == option {
+            not has_shortcut(network, outcome(start, after[..first]), after[first..last + 1])
+          }
+        }
+      } by {
+        pair_stays_tight(network, start, chain, at, first, last, option)
+      }
+    }
   }
 }
