@@ -7,8 +7,8 @@
 part proofs/listing
 
 import ./chains {
-  Flip, ends_at_outcome, extend_chain, flipped, improves, is_in_range, is_legal, join_chains, leads,
-  outcome, split_chain, stays_in_range,
+  Chain, Flip, ends_at_outcome, extend_chain, flipped, improves, is_in_range, is_legal, join_chains,
+  leads, outcome, split_chain, stays_in_range,
 }
 import ./network { Network, row_start }
 import ./shortcuts {
@@ -26,6 +26,7 @@ pub fn in_table_order(
   proved require is_legal(network, start, chain), is_all_tight(network, start, chain)
   claim leads(network, start, result, outcome(start, old chain))
   claim has_same_flips(result, old chain) and is_all_tight(network, start, result)
+  claim is_sorted_if_possible(network, positions, start, result)
   claim terminates
   claim never panics
 
@@ -33,6 +34,7 @@ pub fn in_table_order(
 
   // Swaps alone could miss this order, since those on the way to it needn't all be chains.
   counts = flip_counts(chain, start.size)
+  proof rising_flips_are_single(positions, chain)
   if counts.all(count => count < 2) {
     var sorted = copy chain
     sorted.sort_by_int(flip => positions[flip.option])
@@ -41,7 +43,14 @@ pub fn in_table_order(
       single_flip_is_tight(network, start, sorted, option)
     }
 
+    proof only_one_order_rises(positions, sorted)
     if are_improvements(network, start, sorted) { return sorted }
+  }
+
+  prove every other: Chain {
+    if is_permutation(other.flips, chain) and is_rising(positions, other.flips) {
+      not is_legal(network, start, other.flips)
+    }
   }
 
   // A swap can allow one that was refused earlier.

@@ -114,6 +114,18 @@ pub spec fn beats(tables: [Table], better: Configuration, worse: Configuration) 
   }
 }
 
+// Whether each step's table is listed later than that of the step before it. Two steps of one
+// option are left out, since side by side they'd be spare.
+pub spec fn is_in_table_order(tables: [Table], steps: [Step]) -> Bool {
+  every at in 1..steps.size {
+    table_position(tables, steps[at - 1].option) < table_position(tables, steps[at].option)
+  }
+}
+
+pub spec fn table_position(tables: [Table], option: Text) -> Int {
+  tables.find_where(table => table.option == option) else tables.size
+}
+
 // Whether the chain would still lead to `better` with fewer steps for some two changes of one
 // option that have no other change of it between them.
 pub spec fn has_spare_step(

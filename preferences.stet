@@ -20,7 +20,7 @@ import ./rows { are_values_of }
 import ./rules { Request }
 import ./search
 import ./shortcuts
-import ./tables { are_compiled, has_ranking, selects }
+import ./tables { are_compiled, are_positions, has_ranking, selects }
 import ./validity {
   are_valid, are_well_formed, has_fault, has_row, has_value, is_context, is_first_malformed,
   is_ranking,
@@ -74,6 +74,7 @@ pub type Preferences {
       node.value_count == names.values_of.value_at(option).size
     }
   claim are_valid(@tables) and are_compiled(@tables, @names, @network.nodes)
+  claim are_positions(@tables, @names.values_of.keys(), @table_positions)
   claim are_patterns_of(@forbidden, @names, @patterns)
 
 // Takes one table for each option, in any order. It refuses tables that depend on each other in a
@@ -273,6 +274,14 @@ pub fn Preferences.compare(
     }
   }
 
+  claim if succeeds {
+    match result {
+      :better(chain) => @is_in_order_if_possible(second, chain, first)
+      :worse(chain) => @is_in_order_if_possible(first, chain, second)
+      :same | :incomparable | :undecided => true
+    }
+  }
+
   claim search.make_flip.calls.size <= budget
   claim if succeeds and result is :undecided { search.make_flip.calls.size == budget }
   claim terminates
@@ -300,9 +309,11 @@ pub fn Preferences.compare(
       proof if is_first_ahead {
         numbered_chain_is_chain(self, second, chain, first)
         tight_chain_has_no_spare_step(self, second, chain, flips, first)
+        sorted_chain_is_in_order(self, second, chain, flips, first)
       } else {
         numbered_chain_is_chain(self, first, chain, second)
         tight_chain_has_no_spare_step(self, first, chain, flips, second)
+        sorted_chain_is_in_order(self, first, chain, flips, second)
       }
 
       if is_first_ahead { :better(chain) } else { :worse(chain) }
@@ -374,6 +385,22 @@ pub spec fn Preferences.is_chain(
   better: Configuration,
 ) -> Bool {
   improves_to(@tables, SpecMap.of(worse), steps, better)
+}
+
+// Whether the steps are in the order of their tables, if they'd be a chain in that order.
+pub spec fn Preferences.is_in_order_if_possible(
+  self,
+  worse: Configuration,
+  steps: [Step],
+  better: Configuration,
+) -> Bool {
+  every other: Steps {
+    if is_permutation(other.all, steps)
+        and meaning.is_in_table_order(@tables, other.all)
+        and @is_chain(worse, other.all, better) {
+      steps == other.all
+    }
+  }
 }
 
 // Whether a chain of one or more single improvements leads from `worse` to `better`.

@@ -9,6 +9,31 @@ pub spec fn has_same_flips(a: [Flip], b: [Flip]) -> Bool {
   }
 }
 
+// Whether each flip's table is listed later than that of the flip before it.
+pub spec fn is_rising(positions: [Size], flips: [Flip]) -> Bool {
+  every at in 1..flips.size {
+    position_of(positions, flips[at - 1]) < position_of(positions, flips[at])
+  }
+}
+
+spec fn position_of(positions: [Size], flip: Flip) -> Int { positions.get(flip.option) else 0 }
+
+// Whether the flips are in rising order, if they'd be a chain in that order.
+pub spec fn is_sorted_if_possible(
+  network: Network,
+  positions: [Size],
+  start: [Int],
+  flips: [Flip],
+) -> Bool {
+  every other: Chain {
+    if is_permutation(other.flips, flips)
+        and is_rising(positions, other.flips)
+        and is_legal(network, start, other.flips) {
+      flips == other.flips
+    }
+  }
+}
+
 // The setting in which the flip at `at` is made.
 spec fn setting_at(start: [Int], chain: [Flip], at: Int) -> [Int] {
   require 0 <= at <= chain.size
@@ -155,7 +180,7 @@ proof fn swap_is_legal(network: Network, start: [Int], chain: [Flip], at: Int) {
 
 proof fn swap_keeps_flips(chain: [Flip], at: Int) {
   require 0 < at < chain.size, chain[at - 1].option != chain[at].option
-  claim has_same_flips(swapped(chain, at), chain)
+  claim has_same_flips(swapped(chain, at), chain) and is_permutation(swapped(chain, at), chain)
 
   (head, tail) = (chain[..at - 1], chain[at + 1..])
   (a, b) = (chain[at - 1], chain[at])
@@ -179,12 +204,12 @@ spec fn disorder(positions: [Size], chain: [Flip]) -> Int {
   claim result >= 0
 
   flip = chain.first() else return 0
-  chain.size * (positions.get(flip.option) else 0) + disorder(positions, chain[1..])
+  chain.size * position_of(positions, flip) + disorder(positions, chain[1..])
 }
 
 proof fn swap_lowers_disorder(positions: [Size], chain: [Flip], at: Int) {
   require 0 < at < chain.size
-  require (positions.get(chain[at].option) else 0) < (positions.get(chain[at - 1].option) else 0)
+  require position_of(positions, chain[at]) < position_of(positions, chain[at - 1])
   claim disorder(positions, swapped(chain, at)) < disorder(positions, chain)
 
   if at > 1 {
@@ -200,6 +225,7 @@ proof fn swap_lowers_disorder(positions: [Size], chain: [Flip], at: Int) {
 spec fn is_rearranged(network: Network, start: [Int], earlier: [Flip], now: [Flip]) -> Bool {
   is_legal(network, start, now)
     and outcome(start, now) == outcome(start, earlier)
+    and is_permutation(now, earlier)
     and has_same_flips(now, earlier)
     and is_all_tight(network, start, now)
     and every flip in now { is_in_range(network, flip) }
@@ -237,6 +263,44 @@ proof fn single_flips_commute(start: [Int], chain: [Flip], other: [Flip]) {
   } by {
     last_flip_decides(start, chain, option)
     last_flip_decides(start, other, option)
+  }
+}
+
+proof fn rising_has_no_repeat(positions: [Size], flips: [Flip], option: Int) {
+  require is_rising(positions, flips)
+  claim flips.count(flip => flip.option == option) < 2
+  claim every flip in flips {
+    position_of(positions, flips[0]) <= position_of(positions, flip)
+  }
+
+  if flips.size > 0 { rising_has_no_repeat(positions, flips[1..], option) }
+}
+
+proof fn rising_flips_are_single(positions: [Size], chain: [Flip]) {
+  claim every other: Chain {
+    every option in 0..positions.size {
+      if is_permutation(other.flips, chain) and is_rising(positions, other.flips) {
+        chain.count(flip => flip.option == option) < 2
+      }
+    }
+  } by {
+    rising_has_no_repeat(positions, other.flips, option)
+    permutation_filter(other.flips, chain, flip => flip.option == option)
+  }
+}
+
+proof fn only_one_order_rises(positions: [Size], sorted: [Flip]) {
+  require sorted.sorted((a, b) => position_of(positions, a) < position_of(positions, b))
+  claim every other: Chain {
+    if is_permutation(other.flips, sorted) and is_rising(positions, other.flips) {
+      sorted == other.flips
+    }
+  } by {
+    permutation_sorted(
+      sorted,
+      other.flips,
+      (a, b) => position_of(positions, a) < position_of(positions, b),
+    )
   }
 }
 

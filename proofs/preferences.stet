@@ -350,6 +350,56 @@ proof fn tight_chain_has_no_spare_step(
   }
 }
 
+proof fn positions_are_the_same(preferences: Preferences, step: Step, flip: Flip) {
+  require preferences.names.flip(step) == flip
+  claim preferences.table_positions.get(flip.option)
+    == meaning.table_position(preferences.tables, step.option)
+}
+
+proof fn sorted_chain_is_in_order(
+  preferences: Preferences,
+  worse: Configuration,
+  steps: [Step],
+  flips: [Flip],
+  better: Configuration,
+) {
+  spec (names, network, positions) =
+    (preferences.names, preferences.network, preferences.table_positions)
+
+  require names.is_whole(worse), are_steps_of(names, steps, flips)
+  require listing.is_sorted_if_possible(network, positions, names.numbers(worse), flips)
+
+  claim preferences.is_in_order_if_possible(worse, steps, better)
+
+  prove every other: Steps {
+    if is_permutation(other.all, steps)
+        and meaning.is_in_table_order(preferences.tables, other.all)
+        and preferences.is_chain(worse, other.all, better) {
+      steps == other.all
+    }
+  } by {
+    unknown = Flip { option: 0, from: 0, to: 0 }
+    sorted = chains.Chain { flips: other.all.map(step => names.flip(step) else unknown) }
+    prove flips == steps.map(step => names.flip(step) else unknown)
+    permutation_map(other.all, steps, step => names.flip(step) else unknown)
+    permutation_all(other.all, steps, step => names.flip(step) is not none)
+    prove are_steps_of(names, other.all, sorted.flips)
+    steps_have_those_flips(names, other.all, sorted.flips)
+    numbers_stand_for(names, worse)
+    steps_match_flips(preferences, names.numbers(worse), SpecMap.of(worse), other.all, better)
+    chains.ends_at_outcome(network, names.numbers(worse), sorted.flips, names.numbers(better))
+    prove every at, flip in sorted.flips {
+      positions.get(flip.option) == meaning.table_position(preferences.tables, other.all[at].option)
+    } by {
+      positions_are_the_same(preferences, other.all[at], flip)
+    }
+
+    prove listing.is_rising(positions, sorted.flips)
+    prove flips == sorted.flips
+    prove every at in 0..steps.size { steps[at] == other.all[at] }
+  }
+}
+
 proof fn rank_0_is_first_choice(preferences: Preferences, best: Configuration, table: Table) {
   spec (names, nodes) = (preferences.names, preferences.network.nodes)
 

@@ -2,7 +2,7 @@
 
 part of tables
 
-spec fn are_positions(tables: [Table], options: [Text], positions: [Size]) -> Bool {
+pub spec fn are_positions(tables: [Table], options: [Text], positions: [Size]) -> Bool {
   positions.size == options.size and every at, position in positions {
     position < tables.size and tables[position].option == options[at]
   }
