@@ -39,9 +39,7 @@ pub fn in_table_order(
     var sorted = copy chain
     sorted.sort_by_int(flip => positions[flip.option])
     proof single_flips_commute(start, chain, sorted)
-    prove every option in 0..start.size { is_tight(network, start, sorted, option) } by {
-      single_flip_is_tight(network, start, sorted, option)
-    }
+    prove every option in 0..start.size { is_tight(network, start, sorted, option) }
 
     proof only_one_order_rises(positions, sorted)
     if are_improvements(network, start, sorted) { return sorted }
@@ -84,8 +82,6 @@ fn move_flips_up(
   for next in 0..chain.size {
     invariant is_rearranged(network, start, old chain, chain)
     invariant setting == setting_at(start, chain, next)
-    invariant disorder(positions, chain) + (if has_moved { 1 } else { 0 })
-      <= disorder(positions, old chain)
 
     var at = next
     while at > 0 and positions[chain[at].option] < positions[chain[at - 1].option] {
@@ -96,7 +92,6 @@ fn move_flips_up(
 
       proof swap_lowers_disorder(positions, chain, at)
       proof flip_is_legal(network, start, chain, at - 1)
-      proof swap_keeps_setting(start, chain, at, at - 1)
       if not try_swap(network, counts, start, edit setting, edit chain, at) { break }
       setting[chain[at].option] = chain[at].from
       at -= 1
@@ -145,7 +140,6 @@ fn try_swap(
   if is_linked and not is_preferred_if(network, edit setting, child, other, value) { return false }
   proof swap_is_legal(network, start, chain, at)
   chain.swap(at - 1, at)
-  prove chain == swapped(old chain, at)
   if not is_linked {
     proof swap_stays_tight(network, start, old chain, at)
     return true
@@ -240,7 +234,6 @@ fn are_improvements(network: Network, start: [Size], flips: [Flip]) -> Bool {
 
   var setting = copy start
   for at, flip in flips {
-    invariant network.allows(setting)
     invariant is_legal(network, setting, flips[at..]) == is_legal(network, start, flips)
 
     if setting[flip.option] != flip.from or not is_preferred(network, setting, flip) {

@@ -68,17 +68,9 @@ proof fn only_parents_matter(network: Network, a: [Int], b: [Int], option: Int) 
   }
 }
 
-proof fn outcomes_join(start: [Int], head: [Flip], tail: [Flip]) {
-  claim outcome(start, head + tail) == outcome(outcome(start, head), tail)
-
-  if head.size > 0 { outcomes_join(flipped(start, head[0]), head[1..], tail) }
-}
-
 proof fn setting_moves_on(start: [Int], chain: [Flip], from: Int, to: Int) {
   require 0 <= from <= to <= chain.size
   claim setting_at(start, chain, to) == outcome(setting_at(start, chain, from), chain[from..to])
-
-  outcomes_join(start, chain[..from], chain[from..to])
 }
 
 proof fn part_is_legal(network: Network, start: [Int], chain: [Flip], from: Int, to: Int) {
@@ -119,24 +111,18 @@ proof fn swap_keeps_setting(start: [Int], chain: [Flip], at: Int, other: Int) {
     }
 
   after = swapped(chain, at)
-  prove after[..at - 1] == chain[..at - 1]
   if other >= at {
     setting_moves_on(start, after, at - 1, at)
     setting_moves_on(start, after, at, at + 1)
     setting_moves_on(start, chain, at - 1, at)
     setting_moves_on(start, chain, at, at + 1)
     prove setting_at(start, after, at) == flipped(setting_at(start, chain, at - 1), chain[at])
-    prove setting_at(start, after, at + 1) == flipped(setting_at(start, after, at), chain[at - 1])
-    prove setting_at(start, chain, at) == flipped(setting_at(start, chain, at - 1), chain[at - 1])
     prove setting_at(start, chain, at + 1) == flipped(setting_at(start, chain, at), chain[at])
     prove setting_at(start, after, at + 1) == setting_at(start, chain, at + 1)
     if other > at {
       setting_moves_on(start, after, at + 1, other)
       setting_moves_on(start, chain, at + 1, other)
-      prove after[at + 1..other] == chain[at + 1..other]
     }
-  } else {
-    prove after[..other] == chain[..other]
   }
 }
 
@@ -172,9 +158,7 @@ proof fn swap_is_legal(network: Network, start: [Int], chain: [Flip], at: Int) {
   part_is_legal(network, start, chain, at + 1, chain.size)
   head = chain[..at - 1]
   extend_chain(network, start, head, before, b)
-  extend_chain(network, start, head + [b], flipped(before, b), a)
   join_chains(network, start, head + [b] + [a], after, chain[at + 1..], goal)
-  prove swapped(chain, at) == head + [b] + [a] + chain[at + 1..]
   ends_at_outcome(network, start, swapped(chain, at), goal)
 }
 
@@ -190,12 +174,9 @@ proof fn swap_keeps_flips(chain: [Flip], at: Int) {
     swapped(chain, at).filter(flip => flip.option == option)
       == chain.filter(flip => flip.option == option)
   } by {
-    filter_join(head + [a, b], tail, flip => flip.option == option)
     filter_join(head + [b, a], tail, flip => flip.option == option)
     filter_join(head, [a, b], flip => flip.option == option)
     filter_join(head, [b, a], flip => flip.option == option)
-    prove [a, b].filter(flip => flip.option == option)
-      == [b, a].filter(flip => flip.option == option)
   }
 }
 
@@ -212,12 +193,7 @@ proof fn swap_lowers_disorder(positions: [Size], chain: [Flip], at: Int) {
   require position_of(positions, chain[at]) < position_of(positions, chain[at - 1])
   claim disorder(positions, swapped(chain, at)) < disorder(positions, chain)
 
-  if at > 1 {
-    swap_lowers_disorder(positions, chain[1..], at - 1)
-    prove swapped(chain, at)[1..] == swapped(chain[1..], at - 1)
-  } else {
-    prove swapped(chain, at)[1..][1..] == chain[1..][1..]
-  }
+  if at > 1 { swap_lowers_disorder(positions, chain[1..], at - 1) }
 }
 
 // Whether `now` is a chain with the flips of `earlier` and no shortcut, which leads to the same
@@ -285,7 +261,6 @@ proof fn rising_flips_are_single(positions: [Size], chain: [Flip]) {
     }
   } by {
     rising_has_no_repeat(positions, other.flips, option)
-    permutation_filter(other.flips, chain, flip => flip.option == option)
   }
 }
 
@@ -295,12 +270,6 @@ proof fn only_one_order_rises(positions: [Size], sorted: [Flip]) {
     if is_permutation(other.flips, sorted) and is_rising(positions, other.flips) {
       sorted == other.flips
     }
-  } by {
-    permutation_sorted(
-      sorted,
-      other.flips,
-      (a, b) => position_of(positions, a) < position_of(positions, b),
-    )
   }
 }
 
@@ -316,16 +285,6 @@ spec fn are_counts(counts: [Int], chain: [Flip]) -> Bool {
 proof fn single_flip_is_tight(network: Network, start: [Int], chain: [Flip], option: Int) {
   require chain.filter(flip => flip.option == option).size < 2
   claim is_tight(network, start, chain, option)
-
-  prove every last in 0..chain.size {
-    every first in 0..last {
-      chain[first].option != option or chain[last].option != option
-    }
-  } by {
-    filter_join(chain[..last], chain[last..], flip => flip.option == option)
-    prove chain == chain[..last] + chain[last..]
-    prove chain[..last][first] == chain[first] and chain[last..][0] == chain[last]
-  }
 }
 
 // Whether each flip from `from` up to `to` would be an improvement if the option had this value.
@@ -364,9 +323,6 @@ proof fn legal_if_all_hold(
   if from < to {
     flip_is_legal(network, start, chain, from)
     legal_if_all_hold(network, start, chain, from + 1, to, option, value)
-    prove flipped(before, chain[from])
-      == setting_at(start, chain, from + 1).with_item_at(option, value)
-    prove chain[from..to][1..] == chain[from + 1..to]
   }
 }
 
@@ -401,12 +357,6 @@ proof fn shortcuts_agree(network: Network, start: [Int], chain: [Flip], first: I
   legal_if_all_hold(network, start, chain, first + 1, last, option, from)
   legal_if_all_hold(network, start, chain, first + 1, last, option, to)
   prove before == next.with_item_at(option, from) and before == before.with_item_at(option, from)
-  prove flipped(before, direct) == next.with_item_at(option, to)
-  prove chain[first..last + 1][1..last - first] == between
-  prove ([direct] + between)[1..] == between
-  prove is_legal(network, before, [direct] + between)
-    == (prefers_if(network, before, direct, option, from)
-      and is_legal(network, flipped(before, direct), between))
   last_flip_is_legal(network, before, between, direct)
 }
 
@@ -455,13 +405,6 @@ proof fn swap_keeps_row(
 
   swap_keeps_setting(start, chain, at, moved(position, at))
   flip_is_legal(network, start, chain, at - 1)
-  flip_is_legal(network, start, chain, position)
-  only_parents_matter(
-    network,
-    before.with_item_at(option, value),
-    after.with_item_at(option, value),
-    flip.option,
-  )
 }
 
 proof fn only_children_mind(
@@ -476,10 +419,6 @@ proof fn only_children_mind(
   require 0 <= option < start.size
   claim is_parent(network, option, chain[at].option)
     or prefers_if(network, setting_at(start, chain, at), chain[at], option, value)
-
-  before = setting_at(start, chain, at)
-  flip_is_legal(network, start, chain, at)
-  only_parents_matter(network, before, before.with_item_at(option, value), chain[at].option)
 }
 
 // What `opens_shortcut` finds when it returns false.
@@ -594,16 +533,12 @@ proof fn pair_stays_tight(
     (old_first, old_last) = (moved(first, at), moved(last, at))
     direct = Flip { option, from: after[first].from, to: after[last].to }
     prove chain[old_first] == after[first] and chain[old_last] == after[last]
-    prove every position in old_first + 1..old_last { chain[position].option != option } by {
-      prove after[moved(position, at)] == chain[position]
-    }
 
-    prove is_pair(chain, old_first, old_last)
     shortcuts_agree(network, start, after, first, last)
     shortcuts_agree(network, start, chain, old_first, old_last)
+
+    // The steps below show that it did have one, which contradicts this.
     prove not has_shortcut_at(network, start, chain, old_first, old_last)
-    prove not passes_parent(network, chain, at, old_first)
-      and not passes_parent(network, chain, at, old_last)
     swap_keeps_row(network, start, chain, at, old_first, direct, option, direct.from)
     swap_keeps_row(network, start, chain, at, old_last, direct, option, direct.from)
     held_before_swap(network, start, chain, at, first, last, option, direct.from)

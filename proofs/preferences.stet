@@ -382,8 +382,6 @@ proof fn sorted_chain_is_in_order(
     sorted = chains.Chain { flips: other.all.map(step => names.flip(step) else unknown) }
     prove flips == steps.map(step => names.flip(step) else unknown)
     permutation_map(other.all, steps, step => names.flip(step) else unknown)
-    permutation_all(other.all, steps, step => names.flip(step) is not none)
-    prove are_steps_of(names, other.all, sorted.flips)
     steps_have_those_flips(names, other.all, sorted.flips)
     numbers_stand_for(names, worse)
     steps_match_flips(preferences, names.numbers(worse), SpecMap.of(worse), other.all, better)
@@ -394,9 +392,7 @@ proof fn sorted_chain_is_in_order(
       positions_are_the_same(preferences, other.all[at], flip)
     }
 
-    prove listing.is_rising(positions, sorted.flips)
     prove flips == sorted.flips
-    prove every at in 0..steps.size { steps[at] == other.all[at] }
   }
 }
 
