@@ -4,6 +4,7 @@ import ./model { has_spare_step, is_chain, large_tables, preferred_values, rando
 import ./preferences { Configuration, Preferences, Row, Step, Table }
 import ./samples {
   Question, combination, dial_and_switch, digits, follower, independent, player_tables, playing,
+  ranked,
 }
 import ./search
 import ./tables
@@ -84,6 +85,26 @@ test "a step that has to wait doesn't keep the others out of order" {
   question.add(independent("lamp"), "1", "0")
   expect steps_between(Preferences.new(question.tables), question.first, question.second)
     == ["dial: 1 -> 99", "switch: off -> on", "dial: 99 -> 100", "fan: 0 -> 1", "lamp: 0 -> 1"]
+}
+
+test "the tables' order isn't used if it's a chain, but has a spare step" {
+  rankings = ["102", "201", "102", "012", "021", "210", "012", "120", "021"]
+  rows = List.filled_by(9, n => Row {
+    when: ["{n / 3}", "{n % 3}"],
+    ranking: List.filled_by(3, at => copy rankings[n][at..at + 1]),
+  })
+
+  written: List<Table> = [
+    ranked("a", ["0", "2", "1"]),
+    Table { option: "b", values: ["0", "1", "2"], depends_on: ["a", "c"], rows },
+    ranked("c", ["1", "2", "0"]),
+  ]
+  (better, worse) = (digits("011"), digits("100"))
+  :better(chain) = Preferences.new(written).compare(better, worse) else panic("it isn't better")
+  expect chain.map(step => "{step}") == ["a: 1 -> 2", "c: 0 -> 1", "b: 0 -> 1", "a: 2 -> 0"]
+
+  sorted = chain.sorted_by(step => copy step.option)
+  expect is_chain(written, worse, sorted, better) and has_spare_step(written, worse, sorted, better)
 }
 
 fn Question.keeps_the_rules(self, steps: [Step]) -> Bool {
