@@ -79,11 +79,24 @@ from x to y and then from y to z, with no other change of that option between th
 longer be a chain if one change from x to z replaced both, at the place of either, or if z is x and
 both were left out.
 
+**The steps come in the order in which you listed their tables,** for `:better` and `:worse` alike.
+Dependencies aren't moved ahead, as they are for ordering. The exception is when the steps would be
+no chain in that order, or would have a spare step:
+- A step may only be an improvement before or after the step of an option that it depends on. Above,
+  (foreign, off) only improves to (native, on) if the subtitles go on first, while the audio is
+  still foreign.
+- An option may change more than once. Its steps keep their order, and always have another option's
+  between them, since side by side they'd be spare.
+
+Such a chain is as near to your order as swapping neighbors can bring it: two neighbors are only out
+of order if swapping them would make a step no improvement, or leave a spare one. You can sort the
+steps yourself for display, but they may then not hold when they're read one after another.
+
 **A comparison's budget** is how many single improvements it may try, counting those that it takes
 back. It's 10,000 if you leave it out. `:undecided` means that it ran out, and `:incomparable` means
-that no budget would find a chain. Leaving out spare steps comes after the search and uses none of
-the budget, so a chain of three steps may have taken many more tries. A larger budget never changes
-an answer that was decided, or its chain.
+that no budget would find a chain. Leaving out spare steps and putting the rest in order come after
+the search and use none of the budget, so a chain of three steps may have taken many more tries. A
+larger budget never changes an answer that was decided, or its chain.
 
 **Ordering** takes no search. Coming first doesn't mean that a candidate beats the next, since they
 may be incomparable, so ask `compare` if you need to know. The options are taken in the order of
@@ -191,6 +204,10 @@ One step that's left out can make others spare, so the options near it get anoth
 them get a last one. On chains of up to 5,000 steps, that added at most 7% to the instructions that
 a comparison ran. That's measured, and isn't a bound: tables could be made to need many passes.
 
+Putting the steps in order takes a sort and one pass, if the tables' order is a chain. Otherwise it
+swaps neighbors, which may take a swap for each pair of steps. On chains of about 1,000 steps, that
+added at most 10% to the instructions that a comparison ran. That isn't a bound either.
+
 Completing around combinations is NP-hard too. These times are from bench/forbidding.stet, with
 nothing fixed and the default budget. The first four rows are averages over 100 random products.
 
@@ -236,6 +253,9 @@ give them. So each returns an answer or one of its errors, and:
 - An ordered list has just the candidates that you gave, and none follows one that it beats.
 - A chain leads from the worse configuration to the better one. Each step changes one option to a
   value that comes earlier in your row for that context, and no step is spare.
+- If a chain changes no option twice, and its steps would be a chain in the order of your tables,
+  they're in that order. Putting them in order adds, drops and alters none, and those of one option
+  keep their order.
 - `:incomparable` is only returned if there's no chain of any length in either direction, and
   `:same` just when the two are equal.
 - A comparison makes no more tries than its budget, and a completion backs out no more often. Each
@@ -257,6 +277,9 @@ only assume. They take it that reading a Map's or a Set's key at a position in r
   of the tables, with up to 1,000 options, values, rows or dependencies.
 - What leaving out spare steps costs. The tests limit it to a quarter of the search's work, on three
   kinds of chain with hundreds of steps.
+- How near a chain comes to the tables' order if it can't have it, and what putting it in order
+  costs. The tests try swapping each two neighbors that are out of order, and limit the cost to a
+  quarter of the search's work, on three kinds of chain with hundreds of steps.
 - What counts as a dead end, and what one costs. The proofs would let completing waste its budget.
   The tests check that it needs none if every turn finds a value, that options with no part in a
   dead end use none, that 2,000 of them don't add to what each dead end costs, and that clashes add
