@@ -204,9 +204,9 @@ One step that's left out can make others spare, so the options near it get anoth
 them get a last one. On chains of up to 5,000 steps, that added at most 7% to the instructions that
 a comparison ran. That's measured, and isn't a bound: tables could be made to need many passes.
 
-Putting the steps in order takes a sort and one pass, if the tables' order is a chain. Otherwise it
-swaps neighbors, which may take a swap for each pair of steps. On chains of about 1,000 steps, that
-added at most 10% to the instructions that a comparison ran. That isn't a bound either.
+Putting the steps in order takes a sort and one pass, if they can have the tables' order. Otherwise
+it swaps neighbors, which may take a swap for each pair of steps. On chains of about 1,000 steps,
+that added at most 10% to the instructions that a comparison ran. That isn't a bound either.
 
 Completing around combinations is NP-hard too. These times are from bench/forbidding.stet, with
 nothing fixed and the default budget. The first four rows are averages over 100 random products.
