@@ -240,16 +240,19 @@ Of `Preferences.new`, for any tables and combinations:
   and a row that it calls missing is needed and isn't there. Faults in the tables come first, and a
   `BadCombination` is the first such one.
 
-`complete`, `order`, `order_positions` and `compare` always end too, and never panic, whatever you
-give them. So each returns an answer or one of its errors, and:
+`complete`, `order`, `order_positions` and `compare` always end too, and never panic, whatever
+configurations you give them. A budget has to be a `Size`, from 0 to 2^56: if you pass a negative
+Int, your program panics at the call. Each returns an answer or one of its errors, and:
 - A completion has every option, keeps every fixed value and is allowed. No allowed configuration
-  with those fixed values beats it, and `order` would put it ahead of each of them.
+  with those fixed values beats it, and `order` would put it ahead of all the others. Which options
+  count first in that order, and so which give way, isn't proved.
 - If giving each unfixed option the first choice of the row that applies is allowed, that's the
   completion, at any budget. It beats every other whole configuration with those fixed values, and
   none of them beats it.
 - `:impossible` is only returned if every whole configuration with the fixed values matches one of
-  the combinations named. They're in rising order, and each can match with the fixed values. If
-  those alone match some, you're told impossible at any budget, with just the first of them.
+  the combinations named. They're in rising order, and each can match with the fixed values. If the
+  fixed values alone match a combination, you get `:impossible` at any budget, and it names just the
+  first one that they match.
 - An ordered list has just the candidates that you gave, and none follows one that it beats.
 - A chain leads from the worse configuration to the better one. Each step changes one option to a
   value that comes earlier in your row for that context, and no step is spare.
@@ -258,16 +261,17 @@ give them. So each returns an answer or one of its errors, and:
   keep their order.
 - `:incomparable` is only returned if there's no chain of any length in either direction, and
   `:same` just when the two are equal.
-- A comparison makes no more tries than its budget, and a completion backs out no more often. Each
-  is only undecided once it has used all of that.
+- A comparison tries no more improvements than its budget, and a completion backs out of no more
+  dead ends than its budget. Each is only undecided once its whole budget is used. That limits a
+  count, and not the time or memory that a call takes.
 - A configuration is refused just when it has an unknown name or, for ordering and comparing, lacks
-  an option or is forbidden. It has the problem that the error names, a combination that's named is
-  the first that it matches, and a `BadCandidate` is the first such one.
+  an option or is forbidden. It really has the problem that the error names. `:forbidden` names the
+  first combination that it matches, and a `BadCandidate` is the first bad one in your list.
 
-The proofs don't cover running out of time or memory, which includes filling a Map or a Set. Those
-hold fewer than 2^32 entries, so that also limits the options, an option's values and the dead ends
-of one search. The proofs rely on the claims of Stet's own libraries, some of which those libraries
-only assume. They take it that reading a Map's or a Set's key at a position in range returns.
+The proofs don't cover running out of time or memory. Nor do they cover 2^32 or more options, values
+of one option or dead ends in one search, which is more than a Map or a Set holds. They rely on the
+claims of Stet's own libraries, some of which are only assumed there. They also assume that reading
+a Map's or a Set's key at a valid position always finishes.
 
 ## What's only tested
 - That a search gets far on a small budget. The proofs would let it waste its tries, and then be
@@ -289,6 +293,8 @@ only assume. They take it that reading a Map's or a Set's key at a position in r
 - That a larger budget keeps a decided answer and its chain, and that both budgets are 10,000 if you
   leave them out.
 - How the order settles incomparable and equal candidates, and so that later tables give way first.
+  There's a known exception: dependencies that are moved ahead of a table come in the order of its
+  `depends_on`, and not that of their own tables (see REVIEWS.md).
 - The sentences that errors and steps print as.
 
 The tests also compare each kind of answer with an exhaustive search that reads random tables by
