@@ -54,3 +54,46 @@ two more forbid `oi` = 1 with `zi` = 0, and with `zi` = 1. Complete with nothing
   but rule 8 says "whatever I give them". A program that works out what budget is left could hit it.
 - **A chain that's sorted for the screen may be false.** About one in five of my random chains
   couldn't have the tables' order. NOTES.md's open question already asks about those.
+
+## 2027-01-09, at 2c13c1b
+The code is as it was for the review above, so I tried what that one didn't, from a program of my
+own. I didn't run its bugs again.
+- 4,000 pairs of random products, shuffled into one, at 80 budgets each. Whenever both had a
+  completion, the whole had both answers, and needed just the sum of their budgets.
+- About 1,500 lists of 300 candidates with many ties were ordered as README.md says. Those orders,
+  and 20 comparisons for each at budgets from 0 to 2^56, were the same with nothing forbidden.
+- The sentences of 23 refusals, some with two faults, were right. So were the answers in a caller's
+  own test, and those of 2,000 tasks that shared one `Preferences`.
+- Products that a user might have: a catalog of 10,000 models, 10,000 cities in 200 countries,
+  queens, seats, versions, and times that must be in order. Only the times were slow.
+
+### Bug
+**Completing takes minutes for a few times of day that must be in order.**
+List `t0` to `t5`, with no dependencies. Each is a minute from 0 to 1439, and prefers later ones.
+For each option but the last, and each minute m, one combination forbids that option being m with
+the next being any of 0 to m. One more forbids `t5` being any of 721 to 1439, which says "finish by
+noon". Complete with nothing fixed, at the default budget.
+- Right: 715, 716, 717, 718, 719, 720, in seconds at most. Construction takes under 0.4 s. If each
+  combination instead forbids the next option being m with this one being any of m to 1439, which
+  allows the same configurations and is just as long, completing takes under 0.15 s.
+- Seen: that answer after 115 s, and after 155 s in another run. With just two options, a start and
+  an end, it's 19 to 27 s, against 0.03 s written the other way, and a budget of 100 takes 6 s to
+  say `:undecided`. Two options of 2,880 values take 167 s. Six take 0.6 s with 288 values, and
+  0.02 s with 96.
+- README.md warns that a dead end costs more with large options, but its example is about 1 ms with
+  10,000 values. Here it's 25 to 60 ms with 1,440, and nothing says that the wording matters. Unlike
+  bug 2 above, this needs only two options, and no combination names more than two.
+
+### Gaps, for the owner to decide
+- **Small products that have an easy completion can be undecided** at the default budget. README.md
+  says that completing is NP-hard, but its undecided examples are dense and random, or impossible.
+  - Eight guests each prefer seats 0 to 7 in that order. No two may share one, and only the first
+    guest may have seat 7. The answer is 7, 0, 1, 2, 3, 4, 5, 6, and needs a budget of about 14,000.
+    With nine guests and seats it's about 110,000.
+  - Twenty parts each have versions 0 to 29, and prefer newer ones. The last may be at most 2. For
+    each other part and each v from 3, one combination forbids version v with the next part below
+    v - 2. Another does so for the part five on, or the last if there's none. One pass from the end
+    gives the answer, but it's undecided. With 30 parts, and ten on in place of five, it's still
+    undecided at a budget of 200,000.
+- **A `Preferences` with combinations can't be a `const`,** though one without can. The caller gets
+  "A constant can't hold a Frozen", about a private field. Building it at run time works.
