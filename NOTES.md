@@ -1,11 +1,7 @@
 # Notes
 
 ## Open questions about the spec
-- What order should a chain have if the tables' order would break rule 3 or 7? With audio listed
-  before subtitles, (foreign, off) only improves to (native, on) if the subtitles go on first, while
-  the audio is still foreign. And two steps of one option are always spare if they're side by side.
-  It's taken that those rules come first, so such a chain is only as near to the tables' order as
-  rule 13 says. A screen that wants that order regardless has to sort the steps itself.
+None.
 
 ## Rules that must always hold
 1. A value that I fixed is never changed.
