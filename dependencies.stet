@@ -14,7 +14,7 @@ type Progress = unseen | waiting(Size) | placed(Size)
 // Returns the items from 0 up, except that what an item needs is moved ahead of it.
 pub fn needs_first(needs: [List<Size>]) -> List<Size> fails Circle {
   proved require are_items(needs)
-  claim if succeeds { is_order(needs, result) }
+  claim if succeeds { is_order(needs, result) and is_earliest(needs, result) }
   claim if fails circle { is_circle(needs, circle.items) }
   claim terminates
 
@@ -73,6 +73,25 @@ pub spec fn is_order(needs: [List<Size>], order: [Size]) -> Bool {
       }
     }
 }
+
+// Whether no order has an item sooner than this one does, unless it moves a lower item.
+pub spec fn is_earliest(needs: [List<Size>], order: [Size]) -> Bool {
+  every rival: Order {
+    if is_order(needs, rival.items) { not has_one_sooner(rival.items, order) }
+  }
+}
+
+// Whether the lowest item that the two put in different places is sooner in the rival.
+pub spec fn has_one_sooner(rival: [Size], order: [Size]) -> Bool {
+  any at, item in order {
+    (any sooner, same in rival { sooner < at and same == item }) and every place, lower in order {
+      if lower < item { rival.get(place) == lower }
+    }
+  }
+}
+
+// Lets a claim be about every order.
+pub spec data Order { items: List<Size> }
 
 pub spec fn is_circle(needs: [List<Size>], items: [Size]) -> Bool {
   items.size > 0 and is_path(needs, items) and needs[items[items.size - 1]].has(items[0])

@@ -87,7 +87,7 @@ pub fn has_spare_step(
 }
 
 // Whether `a` has the preferred value at the first option on which the two differ, taking the
-// tables in their order, with each one's dependencies moved ahead of it.
+// tables in turn.
 pub fn goes_before(tables: [Table], a: Configuration, b: Configuration) -> Bool {
   in_order = in_turn(tables)
   first = in_order.first_where(table => a[table.option] != b[table.option]) else return false
@@ -142,23 +142,20 @@ pub fn are_linked(combinations: [Combination], fixed: Configuration) -> Bool {
   unfixed[1..].all(options => reached.has_any(options))
 }
 
-// The tables in their order, with each one's dependencies moved ahead of it.
+// Puts each table after all that it depends on. Within that, the first comes as early as it can, so
+// only what it needs is ahead of it, and then the second does, and so on.
 pub fn in_turn(tables: [Table]) -> List<Table> {
-  var seen = Set<Text>()
-  tables
-    .flat_map(table => after_dependencies(tables, table))
-    .filter(table => seen.add(table.option))
-}
+  [first, ..] = tables else return []
+  var needed = Set.of(first.depends_on)
+  for _ in tables {
+    for table in tables {
+      if needed.has(table.option) { needed.extend(table.depends_on) }
+    }
+  }
 
-fn after_dependencies(tables: [Table], table: Table) -> List<Table> {
-  earlier = table.depends_on.flat_map(option => {
-    after_dependencies(
-      tables,
-      tables.first_where(other => other.option == option) else panic("a table is missing"),
-    )
-  })
-
-  earlier + [table]
+  ahead = tables[1..].filter(table => needed.has(table.option))
+  behind = tables[1..].filter(table => not needed.has(table.option))
+  in_turn(ahead) + [first] + in_turn(behind)
 }
 
 // Every configuration, and for each the positions of those that beat it.

@@ -20,7 +20,7 @@ import ./rows { are_values_of }
 import ./rules { Request }
 import ./search
 import ./shortcuts
-import ./tables { are_compiled, are_positions, has_ranking, selects }
+import ./tables { are_compiled, are_positions, has_ranking, is_order_of_turns, selects }
 import ./validity {
   are_valid, are_well_formed, has_fault, has_row, has_value, is_context, is_first_malformed,
   is_ranking,
@@ -75,6 +75,7 @@ pub type Preferences {
     }
   claim are_valid(@tables) and are_compiled(@tables, @names, @network.nodes)
   claim are_positions(@tables, @names.values_of.keys(), @table_positions)
+  claim is_order_of_turns(@tables, @table_positions)
   claim are_patterns_of(@forbidden, @names, @patterns)
 
 // Takes one table for each option, in any order. It refuses tables that depend on each other in a
@@ -372,7 +373,7 @@ pub spec fn Preferences.beats_the_rest(self, best: Configuration, fixed: Configu
 }
 
 // Whether `first` has the preferred value at the first option on which the two differ. The options
-// are taken as `new` numbered them.
+// are taken as `new` numbered them, which `is_order_of_turns` describes.
 pub spec fn Preferences.goes_before(self, first: Configuration, second: Configuration) -> Bool {
   ordering.precedes(@network, @names.numbers(first), @names.numbers(second))
 }

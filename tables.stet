@@ -2,7 +2,7 @@
 
 part proofs/tables
 
-import ./dependencies { needs_first }
+import ./dependencies { Order, has_one_sooner, needs_first }
 import ./layout { Context, context_in }
 import ./names { Names }
 import ./network { Network, Node, Setting, has_all_rows, is_allowed, row_start }
@@ -76,6 +76,7 @@ pub fn compile(tables: [Table]) -> (Names, Network, List<Size>) fails TableError
   claim succeeds == are_valid(tables)
   claim if succeeds { are_compiled(tables, result.0, result.1.nodes) }
   claim if succeeds { are_positions(tables, result.0.values_of.keys(), result.2) }
+  claim if succeeds { is_order_of_turns(tables, result.2) }
   claim if fails error { has_fault(tables, error) }
   claim terminates
 
@@ -103,7 +104,7 @@ pub fn compile(tables: [Table]) -> (Names, Network, List<Size>) fails TableError
 // ahead of it.
 fn dependency_order(tables: [Table]) -> List<Size> fails TableError {
   claim if succeeds { are_linked(tables) and not has_circle(tables) }
-  claim if succeeds { has_dependencies_first(tables, result) }
+  claim if succeeds { is_order_of_turns(tables, result) }
   claim if fails error { has_fault(tables, error) }
 
   needs = needs_of(tables)

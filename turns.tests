@@ -1,8 +1,10 @@
 // The order in which ordering and completing take the options, and so which of them gives way.
 
-import ./model { all_configurations }
+import random
+import ./model { all_configurations, in_turn, large_tables, random_tables, tight_combinations }
 import ./preferences { Preferences, Row, Table }
 import ./samples { choosing, combination, ranked }
+import ./tables { compile }
 
 // An option that has the same ranking in every row.
 fn regardless_of(parents: [Table], option: Str, ranking: List<Text>) -> Table {
@@ -45,4 +47,29 @@ test "a dependency's own dependency comes as early as its table does" {
 test "only what the first table needs is moved ahead of it" {
   expect without_wired_tv([quality([link()]), device(), link(), screen()]).complete(Map())
     == choosing("device=phone link=wired screen=big quality=hd")
+}
+
+test "each option comes as early as the earlier tables and its dependencies allow" (seed: u32) {
+  var rng = random.new(seed)
+  tables = large_tables(edit rng, options: 20, size: 1, most_parents: 3)
+  (names, _, _) = compile(tables)
+  expect names.values_of.keys() == in_turn(tables).map(table => table.option)
+}
+
+test "the order in which tables name their dependencies changes no answer" (seed: u32) {
+  var rng = random.new(seed)
+  var tables = random_tables(edit rng, 100)
+  (forbidden, all) = (tight_combinations(edit rng, tables), all_configurations(tables))
+  best = Preferences.new(tables, forbidden).complete(Map())
+  ordered = Preferences.new(tables).order(all)
+
+  for edit table in tables {
+    places = List.filled_by(table.depends_on.size, place => place)
+    shuffled = rng.sample(places, places.size)
+    table.depends_on = shuffled.map(place => copy table.depends_on[place])
+    for edit row in table.rows { row.when = shuffled.map(place => copy row.when[place]) }
+  }
+
+  expect Preferences.new(tables, forbidden).complete(Map()) == best
+  expect Preferences.new(tables).order(all) == ordered
 }

@@ -20,6 +20,14 @@ spec fn has_dependencies_first(tables: [Table], order: [Size]) -> Bool {
     }
 }
 
+// Whether the order has dependencies first, and within that the first table as early as it can be,
+// then the second, and so on.
+pub spec fn is_order_of_turns(tables: [Table], order: [Size]) -> Bool {
+  has_dependencies_first(tables, order) and every rival: Order {
+    if has_dependencies_first(tables, rival.items) { not has_one_sooner(rival.items, order) }
+  }
+}
+
 // Whether the option's table is one of the first `count` in the order.
 spec fn is_among(tables: [Table], order: [Size], count: Int, option: Text) -> Bool {
   any at, position in order {
