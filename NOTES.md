@@ -28,6 +28,8 @@ None.
     order. It uses none of the budget, and never changes the kind of answer.
 13. A chain's steps are in the order in which I gave their tables, if that keeps rules 3 and 7.
     Otherwise two neighbors are only out of that order if swapping them would break one of those.
+14. The order in which a table names its dependencies never changes which completion I get, or an
+    ordered list.
 
 ## Other rules
 - A dependency counts as soon as it's declared, so a circle is refused even if every row of a table

@@ -99,9 +99,14 @@ the search and use none of the budget, so a chain of three steps may have taken 
 larger budget never changes an answer that was decided, or its chain.
 
 **Ordering** takes no search. Coming first doesn't mean that a candidate beats the next, since they
-may be incomparable, so ask `compare` if you need to know. The options are taken in the order of
-their tables, with each one's dependencies moved ahead of it, and the first option on which two
-candidates differ decides between them. Equal candidates keep their order.
+may be incomparable, so ask `compare` if you need to know. The options are taken in turn, and the
+first on which two candidates differ decides between them. Equal candidates keep their order.
+
+**The options' turns** are the same for ordering and completing. Each option comes after all that it
+depends on. Within that, the option of your first table comes as early as it can, then that of your
+second, and so on. Say that you list quality, device, link and screen, where the quality depends on
+the link and the screen, and the screen on the device. They're taken as device, link, screen,
+quality. The order in which a table names its dependencies makes no difference.
 
 ## Forbidding combinations
 A `Combination` is a list that names some options, each with some of its values. A configuration
@@ -148,7 +153,7 @@ A combination isn't a dependency, and tables still need every row.
 **Completing** refuses unknown names first, and then has one of three answers. It returns the first,
 and fails with the other two, which are the cases of `NoCompletion`.
 - *A completion.* Of the allowed configurations that keep your fixed values, it's the one that
-  `order` puts first. So **options with later tables give way first**, and you should list first the
+  `order` puts first. So **options with later turns give way first**, and you should list first the
   options that matter most. If a tv can't be wired, then with the device's table first you get a tv
   on wifi, and with the link's first you get the best device that can be wired. An option's
   dependencies count as earlier than it, wherever you list them.
@@ -244,8 +249,9 @@ Of `Preferences.new`, for any tables and combinations:
 configurations you give them. A budget has to be a `Size`, from 0 to 2^56: if you pass a negative
 Int, your program panics at the call. Each returns an answer or one of its errors, and:
 - A completion has every option, keeps every fixed value and is allowed. No allowed configuration
-  with those fixed values beats it, and `order` would put it ahead of all the others. Which options
-  count first in that order, and so which give way, isn't proved.
+  with those fixed values beats it, and `order` would put it ahead of all the others.
+- In that order, the first option that differs decides. Each option comes after all that it depends
+  on, and no other such order has an option sooner without moving one that has an earlier table.
 - If giving each unfixed option the first choice of the row that applies is allowed, that's the
   completion, at any budget. It beats every other whole configuration with those fixed values, and
   none of them beats it.
@@ -292,9 +298,7 @@ a Map's or a Set's key at a valid position always finishes.
 - That the combinations change no order or chain of allowed configurations.
 - That a larger budget keeps a decided answer and its chain, and that both budgets are 10,000 if you
   leave them out.
-- How the order settles incomparable and equal candidates, and so that later tables give way first.
-  There's a known exception: dependencies that are moved ahead of a table come in the order of its
-  `depends_on`, and not that of their own tables (see REVIEWS.md).
+- That equal candidates keep their order.
 - The sentences that errors and steps print as.
 
 The tests also compare each kind of answer with an exhaustive search that reads random tables by

@@ -1,7 +1,7 @@
 // Sorts numbered items so that each comes after those that it needs.
 //
-// graph's reverse_toposort gives the same order, but it doesn't prove that a cycle that it
-// reports is there, and a proof that valid tables are accepted rests on that.
+// graph's reverse_toposort doesn't put each item as early as it can be. Nor does it prove that a
+// cycle that it reports is there, and a proof that valid tables are accepted rests on that.
 
 part proofs/dependencies
 
@@ -11,10 +11,124 @@ pub data Circle { items: List<Size> }
 // `waiting` and `placed` hold the item's position in the path and in the order.
 type Progress = unseen | waiting(Size) | placed(Size)
 
-// Returns the items from 0 up, except that what an item needs is moved ahead of it.
+// Puts each item after all that it needs. Within that, 0 comes as early as it can, then 1, and so
+// on.
 pub fn needs_first(needs: [List<Size>]) -> List<Size> fails Circle {
   proved require are_items(needs)
   claim if succeeds { is_order(needs, result) and is_earliest(needs, result) }
+  claim if fails circle { is_circle(needs, circle.items) }
+  claim terminates
+
+  any_order = depth_first(needs)
+  backward = highest_last(needs)
+  order = backward.reversed()
+  proof {
+    none_is_left(needs, backward, any_order, 0)
+    highest_last_is_earliest(needs, backward, order)
+  }
+
+  order
+}
+
+// Builds an order from its end. Each place goes to the highest item that none of the rest needs,
+// since a lower one would be later than it has to be.
+fn highest_last(needs: [List<Size>]) -> List<Size> {
+  proved require are_items(needs)
+  claim are_highest(needs, result)
+    and every item in 0..needs.size { not is_free(needs, result, item) }
+  claim terminates
+
+  var needed_by = dependents(needs), placed = List<Size>()
+  items = List.filled_by(needs.size, item => Size(item))
+  var free = Heap.of(items.filter(item => needed_by[item].is_empty()), is_higher)
+  while take_highest(edit free) is some(item) {
+    invariant are_highest(needs, placed) and are_dependents(needs, placed, needed_by)
+    invariant is_queue(free.items()) and are_free(needs, placed, free.items())
+    decreases needs.size - placed.size
+
+    proof one_more_placed(needs, placed, item)
+    proof unneeded_are_free(needs, placed, needed_by)
+    spec (was_needed_by, was_free) = (needed_by, free.items())
+    release(item, needs[item], edit needed_by, edit free)
+    proof released_are_free(needs, placed, item, was_needed_by, was_free, needed_by, free.items())
+    placed.push(item)
+  }
+
+  placed
+}
+
+fn take_highest(edit free: Heap<Size>) -> Size? {
+  proved require is_queue(free.items())
+  claim is_queue(free.items())
+  claim every other: Size {
+    (old free).items().has(other) == (free.items().has(other) or result == other)
+  }
+
+  claim every other in free.items() { result is some(item) and other < item }
+
+  free.pop(is_higher)
+}
+
+// Returns the items that need each one.
+fn dependents(needs: [List<Size>]) -> List<Set<Size>> {
+  proved require are_items(needs)
+  claim are_dependents(needs, [], result)
+
+  var needed_by = List.filled(needs.size, Set<Size>())
+  for item, others in needs {
+    invariant needed_by.size == needs.size and every other, items in needed_by {
+      every each: Size { items.has(each) == (each < item and needs[each].has(other)) }
+    }
+
+    for at, other in others {
+      invariant needed_by.size == needs.size and every needed, items in needed_by {
+        every each: Size {
+          items.has(each)
+            == ((each < item and needs[each].has(needed))
+              or (each == item and others[..at].has(needed)))
+        }
+      }
+
+      needed_by[other].add(item)
+    }
+  }
+
+  needed_by
+}
+
+// Notes that the item no longer needs the others, and frees those that nothing else needs.
+fn release(item: Size, others: [Size], edit needed_by: [Set<Size>], edit free: Heap<Size>) {
+  proved require is_queue(free.items()), every other in others { other < needed_by.size }
+  proved require every other in free.items() {
+    other < needed_by.size and needed_by[other].is_empty()
+  }
+
+  claim is_queue(free.items())
+  claim are_released(item, others, old needed_by, old free.items(), needed_by, free.items())
+
+  for at, other in others {
+    invariant is_queue(free.items())
+    invariant are_released(
+      item,
+      others[..at],
+      old needed_by,
+      old free.items(),
+      needed_by,
+      free.items(),
+    )
+
+    if needed_by[other].swap_remove(item) and needed_by[other].is_empty() {
+      free.push(other, is_higher)
+    }
+  }
+}
+
+fn is_higher(a: Size, b: Size) -> Bool { a > b }
+
+// Finds a circle, or else an order, which shows that there's none.
+fn depth_first(needs: [List<Size>]) -> List<Size> fails Circle {
+  proved require are_items(needs)
+  claim if succeeds { is_order(needs, result) }
   claim if fails circle { is_circle(needs, circle.items) }
   claim terminates
 
@@ -83,11 +197,15 @@ pub spec fn is_earliest(needs: [List<Size>], order: [Size]) -> Bool {
 
 // Whether the lowest item that the two put in different places is sooner in the rival.
 pub spec fn has_one_sooner(rival: [Size], order: [Size]) -> Bool {
-  any at, item in order {
-    (any sooner, same in rival { sooner < at and same == item }) and every place, lower in order {
+  any at in 0..order.size { is_sooner_at(rival, order, at) }
+}
+
+spec fn is_sooner_at(rival: [Size], order: [Size], at: Int) -> Bool {
+  order.get(at) is some(item)
+    and (any sooner, same in rival { sooner < at and same == item })
+    and every place, lower in order {
       if lower < item { rival.get(place) == lower }
     }
-  }
 }
 
 // Lets a claim be about every order.

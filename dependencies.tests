@@ -1,21 +1,21 @@
 import graph { Cycle, Graph }
 import random
 
-test "what an item needs is moved ahead of it, in the order that it's needed" {
-  expect needs_first([[], [4, 3], [], [], []]) == [0, 4, 3, 1, 2]
+test "what an item needs is moved ahead of it, the lowest first" {
+  expect needs_first([[], [4, 3], [], [], []]) == [0, 3, 4, 1, 2]
 }
 
 test "a circle leaves out the items that only lead to it" {
   expect needs_first([[1], [2], [3], [1]]) fails Circle { items: [1, 2, 3] }
 }
 
-test "it finds the order that graph does, or else a circle" (seed: u32) {
+test "its walk finds the order that graph does, or else a circle" (seed: u32) {
   var rng = random.new(seed)
   items = List.filled_by(rng.below(12), item => Size(item))
   needs = items.map(_ => rng.sample(items, items.size).filter(_ => rng.chance(0.12)))
 
   library = Graph.of_lists(needs.map(others => others.map(other => Int(other))))
-  order = needs_first(needs) catch circle {
+  order = depth_first(needs) catch circle {
     // If there are several circles, the two needn't find the same one.
     expect library.reverse_toposort() fails Cycle { .. }
     for at, item in circle.items {

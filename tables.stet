@@ -100,8 +100,8 @@ pub fn compile(tables: [Table]) -> (Names, Network, List<Size>) fails TableError
   (names, Network.new(nodes), order)
 }
 
-// Returns the tables' positions in the order given, except that a table's dependencies are moved
-// ahead of it.
+// Returns the tables' positions, each after those that it depends on. Within that, the first comes
+// as early as it can, then the second, and so on.
 fn dependency_order(tables: [Table]) -> List<Size> fails TableError {
   claim if succeeds { are_linked(tables) and not has_circle(tables) }
   claim if succeeds { is_order_of_turns(tables, result) }
