@@ -88,7 +88,7 @@ test "each reason for having no completion prints as a sentence" {
 
 type Answer = completed(Configuration) | refused(NoCompletion)
 
-fn answer(preferences: Preferences, fixed: Configuration, budget: Size) -> Answer {
+fn answer(preferences: Preferences, fixed: Configuration, budget: Int) -> Answer {
   :completed(preferences.complete(fixed, budget) catch NoCompletion(why) { return :refused(why) })
 }
 
@@ -165,6 +165,16 @@ test "only dead ends use the budget, and a larger one never changes a decided an
 
     if model.first_match(fixed, product.forbidden) is not none { expect undecided == 0 }
   }
+}
+
+test "any integer is a budget for completing, and one below 0 is as good as 0" (
+  seed: u32,
+  budget: Int,
+) {
+  var rng = random.new(seed)
+  product = random_product(edit rng, 1000)
+  (preferences, fixed) = (product.built(), product.random_fixed(edit rng))
+  expect answer(preferences, fixed, budget) == answer(preferences, fixed, budget.clamp(0, 10_000))
 }
 
 test "a completion that's allowed stays the same at any budget" (seed: u32) {

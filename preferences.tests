@@ -168,6 +168,17 @@ test "a larger budget never changes an answer that was decided" (seed: u32) {
   expect decided.all(answer => answer == final)
 }
 
+test "any integer is a budget for comparing, and one below 0 is as good as 0" (
+  seed: u32,
+  budget: Int,
+) {
+  var rng = random.new(seed)
+  tables = random_tables(edit rng, 100)
+  (preferences, all) = (Preferences.new(tables), all_configurations(tables))
+  (a, b) = (all[rng.below(all.size)], all[rng.below(all.size)])
+  expect preferences.compare(a, b, budget) == preferences.compare(a, b, budget.clamp(0, all.size))
+}
+
 test "a chain to a completion changes only what differs, and wastes no tries" (seed: u32) {
   var rng = random.new(seed)
   tables = large_tables(edit rng, options: 30, size: 4, most_parents: 3)
