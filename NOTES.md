@@ -17,7 +17,7 @@ None.
 7. A chain that I'm given has no spare step. Take two changes of one option, from x to y and from y
    to z, with no other change of it between them. It mustn't still be a chain if one change from x
    to z, at the place of either, replaces both, or if z is x and both are left out.
-8. Completing, ordering and comparing never panic, whatever I give them.
+8. Completing, ordering and comparing never panic, whatever I give them, including any budget.
 9. I'm only told "impossible" if every whole configuration with my fixed values matches one of the
    combinations named.
 10. If the tables' first choices complete my fixed values to an allowed configuration, I get that

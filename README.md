@@ -63,7 +63,8 @@ A `Configuration` is a Map from options' names to values' names. Names have to m
 | `order_positions(candidates)` | The same, but returns their positions in your list. | `BadCandidate` |
 | `compare(first, second, budget)` | Searches for a chain between two whole configurations. | `ConfigurationError` |
 
-Each error prints as a sentence, such as `the row for subtitles when foreign is missing`.
+Each error prints as a sentence, such as `the row for subtitles when foreign is missing`. A budget
+may be any Int, and one below 0 is treated as 0.
 
 **Tables.** A table needs exactly one row for each combination of the values of the options in
 `depends_on`. A row's `when` lists those values in the same order, and its `ranking` lists each of
@@ -246,8 +247,7 @@ Of `Preferences.new`, for any tables and combinations:
   `BadCombination` is the first such one.
 
 `complete`, `order`, `order_positions` and `compare` always end too, and never panic, whatever
-configurations you give them. A budget has to be a `Size`, from 0 to 2^56: if you pass a negative
-Int, your program panics at the call. Each returns an answer or one of its errors, and:
+configurations and budget you give them. Each returns an answer or one of its errors, and:
 - A completion has every option, keeps every fixed value and is allowed. No allowed configuration
   with those fixed values beats it, and `order` would put it ahead of all the others.
 - In that order, the first option that differs decides. Each option comes after all that it depends
@@ -268,8 +268,8 @@ Int, your program panics at the call. Each returns an answer or one of its error
 - `:incomparable` is only returned if there's no chain of any length in either direction, and
   `:same` just when the two are equal.
 - A comparison tries no more improvements than its budget, and a completion backs out of no more
-  dead ends than its budget. Each is only undecided once its whole budget is used. That limits a
-  count, and not the time or memory that a call takes.
+  dead ends than its budget. Each is only undecided once its whole budget is used, and one below 0
+  allows none. That limits a count, and not the time or memory that a call takes.
 - A configuration is refused just when it has an unknown name or, for ordering and comparing, lacks
   an option or is forbidden. It really has the problem that the error names. `:forbidden` names the
   first combination that it matches, and a `BadCandidate` is the first bad one in your list.

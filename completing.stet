@@ -14,9 +14,9 @@ import ./rulebook { Rulebook, clear_rule_is_kept }
 import ./rules { NoCompletion, Request, Rule, breaks_none, solutions_break_no_rule }
 
 // Starts from any setting that has the fixed values, and backs out of at most `budget` dead ends.
-pub fn best_allowed(request: Request, take start: List<Size>, budget: Size) -> List<Size>
+pub fn best_allowed(request: Request, take start: List<Size>, budget: Int) -> List<Size>
     fails NoCompletion {
-  proved require request.is_valid(), request.is_candidate(start)
+  proved require request.is_valid(), request.is_candidate(start), budget >= 0
   claim if succeeds { is_best(request, result) }
   claim if fails :impossible(positions) {
     request.is_ruled_out_by(positions) and request.names_first_match(positions)

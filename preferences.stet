@@ -106,11 +106,12 @@ pub fn Preferences.new(option_tables: [Table], forbidden: [Combination] = []) ->
 }
 
 // Of the allowed configurations that keep the values in `fixed`, returns the one that `order` puts
-// first. It backs out of at most `budget` dead ends, and never settles for a second best.
+// first. It backs out of at most `budget` dead ends, and never settles for a second best. A
+// budget below 0 is treated as 0.
 pub fn Preferences.complete(
   self,
   fixed: Configuration,
-  budget: Size = default_budget,
+  budget: Int = default_budget,
 ) -> Configuration fails ConfigurationError | NoCompletion {
   claim (fails ConfigurationError(_)) == not is_known(@tables, fixed)
   claim if fails ConfigurationError(error) {
@@ -144,8 +145,8 @@ pub fn Preferences.complete(
   }
 
   claim if succeeds and @is_ideal(result, fixed) { @beats_the_rest(result, fixed) }
-  claim completing.back_out.calls.size <= budget
-  claim if fails :undecided { completing.back_out.calls.size == budget }
+  claim completing.back_out.calls.size <= max(budget, 0)
+  claim if fails :undecided { completing.back_out.calls.size == max(budget, 0) }
   claim terminates
   claim never panics
 
@@ -157,7 +158,7 @@ pub fn Preferences.complete(
   var setting = @network.complete(choices)
   proof first_choices_are_the_ideal(self, fixed, request, setting)
   if combinations.first_match(@patterns, setting) is not none {
-    setting = completing.best_allowed(request, setting, budget)
+    setting = completing.best_allowed(request, setting, max(budget, 0))
   }
 
   best = @names.configuration(setting)
@@ -244,12 +245,13 @@ pub fn Preferences.order_positions(self, candidates: [Configuration]) -> List<In
 // Says whether `first` is better or worse than `second`. The search tries at most `budget` single
 // improvements, including those that it takes back. The chain has no spare step, but it needn't be
 // the shortest, and it may pass through forbidden configurations. Its steps are in the order of
-// their tables, unless it would then be no chain, or have a spare step.
+// their tables, unless it would then be no chain, or have a spare step. A budget below 0 is treated
+// as 0.
 pub fn Preferences.compare(
   self,
   first: Configuration,
   second: Configuration,
-  budget: Size = default_budget,
+  budget: Int = default_budget,
 ) -> Comparison fails ConfigurationError {
   claim succeeds == (@allows(first) and @allows(second))
   claim if fails error {
@@ -283,8 +285,8 @@ pub fn Preferences.compare(
     }
   }
 
-  claim search.make_flip.calls.size <= budget
-  claim if succeeds and result is :undecided { search.make_flip.calls.size == budget }
+  claim search.make_flip.calls.size <= max(budget, 0)
+  claim if succeeds and result is :undecided { search.make_flip.calls.size == max(budget, 0) }
   claim terminates
   claim never panics
 
@@ -298,7 +300,7 @@ pub fn Preferences.compare(
 
   is_first_ahead = ordering.comes_first(@network, a, b)
   (start, goal) = if is_first_ahead { (b, a) } else { (a, b) }
-  match search.find_chain(@network, start, goal, budget) {
+  match search.find_chain(@network, start, goal, max(budget, 0)) {
     :found(found) => {
       proof chains.ends_at_outcome(@network, start, found, goal)
       short = shortcuts.shortened(@network, start, found)

@@ -11,9 +11,10 @@ import ./packing {
 pub type Outcome = found(chain: List<Flip>) | no_chain | out_of_budget
 
 // Makes at most `budget` flips, including those that it takes back.
-pub fn find_chain(network: Network, start: [Size], goal: [Size], budget: Size) -> Outcome {
+pub fn find_chain(network: Network, start: [Size], goal: [Size], budget: Int) -> Outcome {
   require start.size == goal.size == network.nodes.size
   proved require network.allows(start), network.allows(goal), network.nodes.size <= 1 << 32
+  proved require budget >= 0
   claim if result is :found(chain) { leads(network, start, chain, goal) and chain.size <= budget }
   claim if result is :no_chain { not reaches(network, start, goal) }
   claim make_flip.calls.size <= budget
