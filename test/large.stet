@@ -183,6 +183,61 @@ fn dead_ends_without_a_budget() {
   )
 }
 
+fn numbers(low: Int, high: Int) -> List<Text> { List.filled_by(high - low + 1, n => "{low + n}") }
+
+fn among(option: Str, low: Int, high: Int) -> OneOf { OneOf { option, values: numbers(low, high) } }
+
+fn ranked(option: Str, ranking: List<Text>) -> Table {
+  Table { option, values: ranking, rows: [Row { ranking }] }
+}
+
+// Returns the completion's values, in the order of the tables.
+fn completed_within(
+  limit: Duration,
+  about: Str,
+  tables: [Table],
+  forbidden: [Combination],
+) -> List<Text> {
+  built = Preferences.new(tables, forbidden)
+  started = Clock.monotonic()
+  best = built.complete(Map())
+  check("the time for {about}", Clock.monotonic() - started < limit)
+  tables.map(table => copy best[table.option])
+}
+
+// Each time is a minute of the day, and prefers later ones. They have to be in order, and the last
+// has to be by noon.
+fn times_of_day(count: Int, has_mode: Bool, is_by_earlier: Bool) {
+  var tables = List<Table>(), mode = List<OneOf>(), expected = List<Text>()
+  if has_mode {
+    tables.push(ranked("mode", ["serial", "parallel"]))
+    mode.push(OneOf { option: "mode", values: ["serial"] })
+    expected.push("serial")
+  }
+
+  var forbidden = List<Combination>()
+  for n in 0..count { tables.push(ranked("t{n}", numbers(0, 1439).reversed())) }
+  for n in 1..count {
+    for minute in 0..1440 {
+      forbidden.push(
+        if is_by_earlier {
+          mode + [among("t{n - 1}", minute, minute), among("t{n}", 0, minute)]
+        } else {
+          mode + [among("t{n - 1}", minute, 1439), among("t{n}", minute, minute)]
+        }
+      )
+    }
+  }
+
+  forbidden.push([among("t{count - 1}", 721, 1439)])
+  about = "{count} times of day"
+  limit = if count == 2 { 1s } else { 5s }
+  check(
+    about,
+    completed_within(limit, about, tables, forbidden) == expected + numbers(721 - count, 720),
+  )
+}
+
 fn main() {
   long_line()
   wide_table()
@@ -194,4 +249,10 @@ fn main() {
   no_two_neighbors()
   thirteen_in_twelve()
   dead_ends_without_a_budget()
+  for is_by_earlier in [true, false] {
+    for count in [2, 6] {
+      times_of_day(count, has_mode: false, is_by_earlier: is_by_earlier)
+      times_of_day(count, has_mode: true, is_by_earlier: is_by_earlier)
+    }
+  }
 }
