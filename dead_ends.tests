@@ -4,8 +4,8 @@
 import random
 import tasks
 import ./model { random_tables, random_value, tight_combinations }
-import ./preferences { OneOf, Row, Table }
-import ./samples { Product, choosing, follower }
+import ./preferences { Combination, Configuration, OneOf, Row, Table }
+import ./samples { Product, among, choosing, combination, follower, numbers }
 
 // The least budget at which completing with nothing fixed is decided.
 fn Product.budget_needed(self) -> Int {
@@ -30,6 +30,16 @@ fn Product.is_decided_in_proportion(self, budget: Size) -> Bool {
     _ = preferences.complete(Map(), budget) catch :undecided { return false }
     true
   })
+}
+
+// Fails the test if completing takes more than 1 us for each value that's written in a combination.
+fn Product.completed_in_proportion(self) -> Configuration {
+  preferences = @built()
+  written = @forbidden.sum(each => each.sum(one_of => one_of.values.size))
+  tasks.isolated(
+    limits: tasks.Limits { cpu: :total(1us * written) },
+    () => preferences.complete(Map()),
+  )
 }
 
 test "a dead end costs no more for all those that came before it" {
@@ -141,4 +151,31 @@ test "options that have no part in a dead end use no budget, wherever they are" 
   }
 
   expect product.budget_needed() == needed
+}
+
+// Ways to write that an option has to be less than the next one.
+type Wording = by_earlier | by_later | by_both | by_pair | overlapping
+
+fn Wording.combinations(self, earlier: Str, later: Str, top: Int) -> List<Combination> {
+  List.filled_by(top + 1, n => n).flat_map(n => match self {
+    :by_earlier => [[among(earlier, n, n), among(later, 0, n)]]
+    :by_later => [[among(earlier, n, top), among(later, n, n)]]
+    :by_both => [[among(earlier, n, top), among(later, 0, n)]]
+    :by_pair => List.filled_by(n + 1, m => [among(earlier, n, n), among(later, m, m)])
+    :overlapping => [[among(earlier, n, min(n + 1, top)), among(later, 0, n)]]
+  })
+}
+
+test "completing costs about what's written, however a rule about many values is worded" {
+  (wording, has_mode) = (each(Wording.all), each(false, true))
+  var product = Product {}
+  product.add("mode", ["serial", "parallel"])
+  for time in ["start", "end"] { product.add(time, numbers(0, 299).reversed()) }
+  product.forbidden = wording.combinations("start", "end", 299)
+  if has_mode {
+    for edit each in product.forbidden { each.extend(combination("mode=serial")) }
+  }
+
+  product.forbidden.push([among("end", 151, 299)])
+  expect product.completed_in_proportion() == choosing("mode=serial start=149 end=150")
 }

@@ -134,3 +134,11 @@ pub fn Product.add_pigeons(edit self, holes: Int, between: fn(edit Product, Int)
     between(edit self, pigeon)
   }
 }
+
+pub fn numbers(low: Int, high: Int) -> List<Text> {
+  List.filled_by(high - low + 1, n => "{low + n}")
+}
+
+pub fn among(option: Str, low: Int, high: Int) -> OneOf {
+  OneOf { option, values: numbers(low, high) }
+}
