@@ -231,8 +231,9 @@ Options that have had no part in a dead end use no budget, and wait while a clas
 They get another turn once it's settled or draws in a new option, and only if something that their
 choice rests on has changed. Separate clashes add up, and don't multiply. A dead end costs more when
 the options in the clash are large, since a turn goes over all of an option's values, and a change
-goes over the combinations that only that option kept from matching. With 10,000 values and two
-combinations for each, one took about 1 ms. What's learned is kept until the call returns, which was
+goes over the combinations that only that option kept from matching. Those that list just one of its
+values are passed over until it takes that one. With 10,000 values and two combinations for each,
+one took about 1 ms. What's learned is kept until the call returns, which was
 1.3 KB for each dead end among the 13 options.
 
 ## What's proved

@@ -134,10 +134,7 @@ fn reasons_by_value(
 ) -> List<Size?> {
   proved require is_involved.size == book.setting.size,
     every value in 0..value_count { book.has_place(option, value) }
-  claim identical(book.rules, old book.rules)
-    and book.setting == old book.setting
-    and book.has_shape_of(old book)
-  claim book.stays_clear_except(old book, [])
+  claim book.is_same_book_as(old book)
   claim result.size == value_count and are_reasons(book, option, result)
   claim terminates
   claim never panics

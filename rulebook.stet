@@ -1,7 +1,8 @@
 // The values that are chosen so far, and an index of the rules against the others.
 //
-// A rule with a false premise sleeps until that premise's option changes, so a search doesn't keep
-// going over the rules that don't apply, however many it has been given or has learned.
+// A rule with a false premise sleeps until that premise might hold, so a search doesn't keep going
+// over the rules that don't apply, however many it has been given or has learned. It sleeps and
+// wakes as a whole, and is only filed under each of its values once it's seen to apply.
 
 part proofs/rulebook
 
@@ -10,31 +11,44 @@ import ./network { Network }
 import ./rules { Rule }
 
 // A rule, filed under one of the values that it's against. `latest` is its last premise's option.
-data Entry { rule: Size, value: Size, latest: Int }
+data Entry { rule: Size, latest: Int }
 
 // Blaming the earliest choices lets a search go back the furthest.
 fn is_better_reason(a: Entry, b: Entry) -> Bool { (a.latest, a.rule) < (b.latest, b.rule) }
 
+// What wakes a rule: the option taking this value, or if there's none, any change of the option.
+data Alarm { option: Size, value: Size? }
+
+fn alarm_for(option: Size, values: Set<Size>) -> Alarm {
+  Alarm { option, value: if values.size == 1 { values.key_at(0) } else { none } }
+}
+
 pub type Rulebook {
   pub readonly setting: List<Size>,
   pub readonly rules: List<Rule>,
-  // By the option and the value that they're against.
-  awake: List<List<Heap<Entry>>>,
-  // By the option of a premise that's false.
-  asleep: List<List<Entry>>,
+  // By the option and the value that they're against. They may have stopped applying since.
+  filed: List<List<Heap<Entry>>>,
+  // For each rule, the values that it isn't filed under. One that has any is asleep or woken.
+  unfiled: List<List<Size>>,
+  asleep: Map<Alarm, List<Size>>,
+  // By the option that they're against, until its next turn.
+  woken: List<List<Size>>,
 }
-  claim @setting.size == @awake.size == @asleep.size and have_places(@rules, @awake)
-  claim are_awake_in_place(@rules, @awake) and are_asleep_in_place(@rules, @setting, @asleep)
+  claim @setting.size == @filed.size == @woken.size and @unfiled.size == @rules.size
+  claim have_places(@rules, @filed) and are_filed_in_place(@rules, @filed)
+  claim are_filed_or_not(@rules, @filed, @unfiled)
+  claim are_asleep_in_place(@rules, @asleep) and are_woken_in_place(@rules, @woken)
   claim every at, rule in @rules {
-    every value in rule.values { is_filed(@awake[rule.option][value], @asleep, at, value) }
+    @unfiled[at].is_empty() or @woken[rule.option].has(at) or is_asleep(rule, at, @setting, @asleep)
   }
 
 pub fn Rulebook.new(network: Network, take setting: List<Size>) -> Rulebook {
   proved require setting.size == network.nodes.size
   claim result.is_for(network) and result.setting == old setting and result.rules.size == 0
 
-  awake = network.nodes.map(node => List.filled(node.value_count, Heap<Entry>()))
-  Rulebook { setting, rules: [], awake, asleep: List.filled(awake.size, List<Entry>()) }
+  filed = network.nodes.map(node => List.filled(node.value_count, Heap<Entry>()))
+  woken = List.filled(filed.size, List<Size>())
+  Rulebook { setting, rules: [], filed, unfiled: [], asleep: Map(), woken }
 }
 
 pub fn Rulebook.add(edit self, take rule: Rule) {
@@ -45,42 +59,16 @@ pub fn Rulebook.add(edit self, take rule: Rule) {
   claim @stays_clear_except(old self, [(old rule).option])
   claim never panics
 
-  latest = rule.premises.keys().max() else -1
-  file(edit @awake[rule.option], rule.values, @rules.size, latest)
+  @woken[rule.option].push(@rules.size)
+  @unfiled.push(rule.values.keys())
   @rules.push(rule)
-}
-
-fn file(edit heaps: [Heap<Entry>], values: Set<Size>, rule: Size, latest: Int) {
-  proved require every value in values { value < heaps.size }
-  claim every value, heap in heaps {
-    if values.has(value) {
-      has_one_more(old heaps[value], heap, Entry { rule, value, latest })
-    } else {
-      identical(heap, old heaps[value])
-    }
-  }
-
-  claim never panics
-
-  for value in values {
-    invariant every other, heap in heaps {
-      if values.has(other) and not _rest.has(other) {
-        has_one_more(old heaps[other], heap, Entry { rule, value: other, latest })
-      } else {
-        identical(heap, old heaps[other])
-      }
-    }
-
-    heaps[value].push(Entry { rule, value, latest }, is_better_reason)
-  }
 }
 
 // Returns the position of a rule that's against the value now. `is_restless` says which options are
 // likely to change, so that a rule can sleep on another one.
 pub fn Rulebook.reason_against(edit self, option: Size, value: Size, is_restless: [Bool]) -> Size? {
   proved require @has_place(option, value), is_restless.size == @setting.size
-  claim identical(@rules, old @rules) and @setting == old @setting and @has_shape_of(old self)
-  claim @stays_clear_except(old self, [])
+  claim @is_same_book_as(old self)
   claim if result is some(at) {
     at < @rules.size and @is_against(@rules[at], option, value)
   } else {
@@ -90,25 +78,82 @@ pub fn Rulebook.reason_against(edit self, option: Size, value: Size, is_restless
   claim terminates
   claim never panics
 
-  while @awake[option][value].peek() is some(first) {
-    decreases @awake[option][value].size
+  while not @woken[option].is_empty() {
+    invariant @is_same_book_as(old self)
+    decreases @woken[option].size
+
+    @review_last_woken(option, is_restless)
+  }
+
+  while @filed[option][value].peek() is some(first) {
+    invariant @is_same_book_as(old self) and @woken[option].is_empty()
+    decreases @filed[option][value].size
 
     other = false_premise(@rules[first.rule], @setting, is_restless) else return first.rule
-    @put_to_sleep(option, value, other)
+    @unfile_first(option, value, other)
   }
 
   none
 }
 
-fn Rulebook.put_to_sleep(edit self, option: Size, value: Size, other: Size) {
-  proved require @has_place(option, value), @awake[option][value].size > 0
-  proved require is_false_at(@rules[@awake[option][value].items()[0].rule], @setting, other)
-  claim identical(@rules, old @rules) and @setting == old @setting and @has_shape_of(old self)
-  claim @stays_clear_except(old self, [])
-  claim @awake[option][value].size < old @awake[option][value].size
+// Files the rule if it applies now, and otherwise puts it back to sleep.
+fn Rulebook.review_last_woken(edit self, option: Size, is_restless: [Bool]) {
+  proved require option < @woken.size, @woken[option].size > 0, is_restless.size == @setting.size
+  claim @is_same_book_as(old self) and @woken[option].size < old @woken[option].size
   claim never panics
 
-  @asleep[other].push(@awake[option][value].pop(is_better_reason) else panic("a rule is awake"))
+  at = @woken[option][@woken[option].size - 1]
+  if false_premise(@rules[at], @setting, is_restless) is some(other) {
+    @put_to_sleep(at, other)
+  } else {
+    @file(at)
+  }
+
+  _ = @woken[option].pop()
+}
+
+fn Rulebook.file(edit self, at: Size) {
+  proved require at < @rules.size, @woken[@rules[at].option].has(at)
+  claim @is_same_book_as(old self) and @woken == old @woken and @unfiled[at].is_empty()
+  claim never panics
+
+  entry = Entry { rule: at, latest: @rules[at].premises.keys().max() else -1 }
+  push_under(edit @filed[@rules[at].option], @unfiled[at], entry)
+  @unfiled[at].clear()
+}
+
+fn push_under(edit heaps: [Heap<Entry>], values: [Size], entry: Entry) {
+  proved require every value in values { value < heaps.size }
+  claim are_pushed(old heaps, values, entry, heaps)
+  claim never panics
+
+  for at, value in values {
+    invariant are_pushed(old heaps, values[..at], entry, heaps)
+
+    heaps[value].push(entry, is_better_reason)
+  }
+}
+
+fn Rulebook.put_to_sleep(edit self, at: Size, other: Size) {
+  proved require at < @rules.size, is_false_at(@rules[at], @setting, other)
+  claim @is_same_book_as(old self) and @woken == old @woken and identical(@filed, old @filed)
+  claim is_asleep(@rules[at], at, @setting, @asleep)
+  claim never panics
+
+  @asleep.get_or_insert(alarm_for(other, @rules[at].premises[other]), []).push(at)
+}
+
+fn Rulebook.unfile_first(edit self, option: Size, value: Size, other: Size) {
+  proved require @has_place(option, value), @filed[option][value].size > 0
+  proved require is_false_at(@rules[@filed[option][value].items()[0].rule], @setting, other)
+  claim @is_same_book_as(old self) and @woken == old @woken
+  claim @filed[option][value].size < old @filed[option][value].size
+  claim never panics
+
+  at = (@filed[option][value].peek() else panic("a rule is filed")).rule
+  if @unfiled[at].is_empty() { @put_to_sleep(at, other) }
+  @filed[option][value].pop(is_better_reason)
+  @unfiled[at].push(value)
 }
 
 // Gives the option a new value, and returns the later options whose rules that wakes.
@@ -121,22 +166,22 @@ pub fn Rulebook.change(edit self, option: Size, value: Size) -> List<Size> {
   claim never panics
 
   @setting[option] = value
-  woken = replace(edit @asleep[option], [])
-  wake(edit @awake, @rules, woken)
-  woken.map(entry => @rules[entry.rule].option)
+  sleepers = (@asleep.swap_remove(Alarm { option, value }) else [])
+    + (@asleep.swap_remove(Alarm { option, value: none }) else [])
+  wake(edit @woken, @rules, sleepers)
+  sleepers.map(at => @rules[at].option)
 }
 
-fn wake(edit awake: List<List<Heap<Entry>>>, rules: [Rule], entries: [Entry]) {
-  proved require have_places(rules, awake),
-    are_awake_in_place(rules, awake),
-    every entry in entries { is_entry_of(rules, entry) }
-  claim is_woken(rules, old awake, entries, awake)
+fn wake(edit woken: [List<Size>], rules: [Rule], sleepers: [Size]) {
+  proved require are_woken_in_place(rules, woken),
+    every at in sleepers { at < rules.size and rules[at].option < woken.size }
+  claim are_woken(rules, old woken, sleepers, woken)
   claim never panics
 
-  for at, entry in entries {
-    invariant is_woken(rules, old awake, entries[..at], awake)
+  for done, at in sleepers {
+    invariant are_woken(rules, old woken, sleepers[..done], woken)
 
-    awake[rules[entry.rule].option][entry.value].push(entry, is_better_reason)
+    woken[rules[at].option].push(at)
   }
 }
 
@@ -164,19 +209,19 @@ fn false_premise(rule: Rule, setting: [Size], is_restless: [Bool]) -> Size? {
 
 // Whether the book has a place for each of the network's options and values.
 pub spec fn Rulebook.is_for(self, network: Network) -> Bool {
-  @awake.size == network.nodes.size
-    and every option, heaps in @awake { heaps.size == network.nodes[option].value_count }
+  @filed.size == network.nodes.size
+    and every option, heaps in @filed { heaps.size == network.nodes[option].value_count }
 }
 
 pub spec fn Rulebook.has_shape_of(self, other: Rulebook) -> Bool {
-  have_same_shape(@awake, other.awake)
+  have_same_shape(@filed, other.filed)
 }
 
 pub spec fn Rulebook.has_place(self, option: Int, value: Int) -> Bool {
-  0 <= option < @awake.size and 0 <= value < @awake[option].size
+  0 <= option < @filed.size and 0 <= value < @filed[option].size
 }
 
-pub spec fn Rulebook.has_place_for(self, rule: Rule) -> Bool { has_place_in(rule, @awake) }
+pub spec fn Rulebook.has_place_for(self, rule: Rule) -> Bool { has_place_in(rule, @filed) }
 
 pub spec fn Rulebook.is_against(self, rule: Rule, option: Int, value: Int) -> Bool {
   rule.option == option and lists(rule.values, value) and matches(@setting, rule.premises)
@@ -184,13 +229,21 @@ pub spec fn Rulebook.is_against(self, rule: Rule, option: Int, value: Int) -> Bo
 
 // Whether every rule against the value is asleep.
 pub spec fn Rulebook.is_clear(self, option: Int, value: Int) -> Bool {
-  @has_place(option, value) and @awake[option][value].size == 0
+  @has_place(option, value) and @woken[option].is_empty() and @filed[option][value].size == 0
 }
 
 pub spec fn Rulebook.stays_clear_except(self, before: Rulebook, options: [Size]) -> Bool {
-  every option, heaps in before.awake {
+  every option, heaps in before.filed {
     every value in 0..heaps.size {
       if before.is_clear(option, value) and not options.has(option) { @is_clear(option, value) }
     }
   }
+}
+
+// Whether only the index differs, and it has found no value to be less clear.
+pub spec fn Rulebook.is_same_book_as(self, before: Rulebook) -> Bool {
+  identical(@rules, before.rules)
+    and @setting == before.setting
+    and @has_shape_of(before)
+    and @stays_clear_except(before, [])
 }
