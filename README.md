@@ -165,22 +165,31 @@ and fails with the other two, which are the cases of `NoCompletion`.
 - *`:undecided`*, if the budget ran out. You never get a second-best completion instead.
 
 **A completion's budget** is how many dead ends it may back out of, and is 10,000 if you leave it
-out. A larger one never changes an answer that was decided. The unfixed options take turns in the
-order above, and each takes its best value that's left. A value isn't left if, with the fixed values
-and the earlier options' values, it would make a match or repeat what a dead end has ruled out. A
-*dead end* is a turn with no value left.
+out. A larger one never changes an answer that was decided. First some values are struck out, for
+free. Then the unfixed options take turns in the order above, and each takes its best value that's
+left. A value isn't left if it's struck out, or if, with the fixed values and the earlier options'
+values, it would make a match or repeat what a dead end has ruled out. A *dead end* is a turn with
+no value left.
+- A value is *struck out* if it makes a match with just the fixed values. So is an option's best
+  value that isn't yet struck out, if there's another option with which it can only make a match,
+  whichever of its remaining values that one takes. That's repeated until there are no more. The
+  best is by the row that applies if every unfixed option has its table's first choice.
 - Backing out of one uses 1, however far back it goes. It finds the earlier choices that are to
   blame, rules them out together for the rest of the call, along with other values that would fail
   for the same reasons, and gives the last of them another turn. If that option has no value left
   either, it's another dead end.
 - Nothing else counts. Passing over a value is free, so if every turn finds one, a budget of 0 is
-  enough. Finding that the fixed values alone match is free, and so is a dead end that no earlier
-  choice is to blame for, which ends the call as impossible.
-- If a combination lists all of an unfixed option's values, the turns take it not to name that
-  option.
+  enough. These end the call as impossible, and are free too: the fixed values alone matching, an
+  option with all of its values struck out, and a dead end that no earlier choice is to blame for.
+- If a combination lists all of an unfixed option's values, it's taken not to name that option.
 - After a dead end, the options that have been at one or been blamed for one take their turns first,
   while the others keep their values. A dead end that blames one of those others only counts if it's
   still there once they've had their turns.
+
+So some products need no budget, however you list their tables and whatever you fix. One kind is
+parts that prefer their newest versions, where a version of one needs some least version of another.
+Another is times that prefer to be late, and have to be in order. Each combination has to name at
+most two options that you didn't fix.
 
 **Ordering and comparing** refuse a forbidden configuration with `:forbidden(combination)`, which is
 the first that it matches. For allowed ones, the combinations change nothing. A chain is a reason

@@ -12,6 +12,7 @@ import ./network { Node, Setting, row_start }
 import ./ordering { precedes, wins_at }
 import ./rulebook { Rulebook, clear_rule_is_kept }
 import ./rules { NoCompletion, Request, Rule, breaks_none, solutions_break_no_rule }
+import ./striking
 
 // Starts from any setting that has the fixed values, and backs out of at most `budget` dead ends.
 pub fn best_allowed(request: Request, take start: List<Size>, budget: Int) -> List<Size>
@@ -32,11 +33,16 @@ pub fn best_allowed(request: Request, take start: List<Size>, budget: Int) -> Li
   claim never panics
 
   var book = first_book(request, start)
-  var agenda = Agenda.new(request.fixed.size), backed_out = 0
+  var agenda = Agenda.new(request.fixed.size), backed_out = 0, is_first_dead_end = true
   while agenda.next() is some(option) {
     invariant is_book_of(request, book) and are_settled(request, book, agenda, -1)
     invariant back_out.calls.size == backed_out <= budget
-    decreases (budget - backed_out, if agenda.is_retrying { 1 } else { 0 }, backlog(agenda.is_due))
+    decreases (
+      if is_first_dead_end { 1 } else { 0 },
+      budget - backed_out,
+      if agenda.is_retrying { 1 } else { 0 },
+      backlog(agenda.is_due),
+    )
 
     spec before = agenda.is_due.with_item_at(option, true)
     if request.fixed[option] is not none {
@@ -46,6 +52,13 @@ pub fn best_allowed(request: Request, take start: List<Size>, budget: Int) -> Li
 
     reasons = choose(request, edit book, edit agenda, option) else {
       proof turn_lowers_backlog(before, agenda.is_due, option)
+      continue
+    }
+
+    // Striking out waits for a dead end, since it would change nothing if there were none.
+    if replace(edit is_first_dead_end, false) {
+      strike_out(request, edit book, edit agenda, proof_only(option))
+      agenda.add([option])
       continue
     }
 
@@ -204,7 +217,34 @@ fn change(
   agenda.add(agenda.take_readers(option))
 }
 
-// The lesson is against the present value of the last option that's to blame.
+fn strike_out(request: Request, edit book: Rulebook, edit agenda: Agenda, stuck: ProofOnly<Size>)
+    fails NoCompletion {
+  proved require request.is_valid(),
+    is_book_of(request, book),
+    are_settled(request, book, agenda, stuck)
+  claim if succeeds {
+    is_book_of(request, book) and are_settled(request, book, agenda, stuck)
+  }
+
+  claim if fails why {
+    why is :impossible(positions) and request.is_ruled_out_by(positions)
+  }
+
+  claim terminates
+  claim never panics
+
+  found = striking.strike_out(request, book.rules)
+  spec all = book.rules + found
+  for at, rule in take found {
+    invariant is_book_of(request, book) and are_settled(request, book, agenda, stuck)
+    invariant identical(book.rules, all[..old book.rules.size + at])
+
+    add_rule(proof_only(request), edit book, edit agenda, rule, stuck)
+  }
+}
+
+// The lesson is against the present value of the last option that's to blame. The claims about the
+// budget count the calls of this function.
 fn back_out(
   request: ProofOnly<Request>,
   edit book: Rulebook,
@@ -218,8 +258,25 @@ fn back_out(
   claim is_book_of(request, book) and are_settled(request, book, agenda, stuck)
   claim never panics
 
-  agenda.add([lesson.option])
-  book.add(lesson)
+  add_rule(request, edit book, edit agenda, lesson, stuck)
+}
+
+fn add_rule(
+  request: ProofOnly<Request>,
+  edit book: Rulebook,
+  edit agenda: Agenda,
+  take rule: Rule,
+  stuck: ProofOnly<Size>,
+) {
+  proved require is_book_of(request, book),
+    are_settled(request, book, agenda, stuck),
+    request.is_sound(book.rules, rule)
+  claim is_book_of(request, book) and are_settled(request, book, agenda, stuck)
+  claim identical(book.rules, old book.rules + [old rule])
+  claim never panics
+
+  agenda.add([rule.option])
+  book.add(rule)
 }
 
 // Whether the setting is a solution, and ordering puts no other solution before it.

@@ -1,7 +1,7 @@
 import random { Rng }
 import ./model {
-  World, all_configurations, are_linked, has_no_dead_end, keeps, matches, random_combinations,
-  random_tables, random_value, tight_combinations,
+  World, all_configurations, are_linked, has_no_dead_end, keeps, matches, paired_combinations,
+  random_combinations, random_tables, random_value, tight_combinations,
 }
 import ./preferences { Combination, Configuration, Preferences }
 import ./samples { Product, choosing, combination, independent, player_tables, playing, unplayable }
@@ -94,11 +94,13 @@ fn answer(preferences: Preferences, fixed: Configuration, budget: Int) -> Answer
 
 fn random_product(edit rng: Rng, most: Int) -> Product {
   tables = random_tables(edit rng, most)
-  if rng.chance(0.5) {
-    return Product { tables, forbidden: random_combinations(edit rng, tables) }
+  forbidden = match rng.below(3) {
+    0 => random_combinations(edit rng, tables)
+    1 => tight_combinations(edit rng, tables)
+    else => paired_combinations(edit rng, tables)
   }
 
-  Product { tables, forbidden: tight_combinations(edit rng, tables) }
+  Product { tables, forbidden }
 }
 
 fn Product.random_fixed(self, edit rng: Rng) -> Configuration {
@@ -164,6 +166,21 @@ test "only dead ends use the budget, and a larger one never changes a decided an
     }
 
     if model.first_match(fixed, product.forbidden) is not none { expect undecided == 0 }
+  }
+}
+
+test "a completion needs no budget just if no turn is a dead end, once values are struck out" (
+  seed: u32,
+) {
+  var rng = random.new(seed)
+  tables = random_tables(edit rng, 300)
+  product = Product { tables, forbidden: paired_combinations(edit rng, tables) }
+  preferences = product.built()
+  for _ in 0..3 {
+    fixed = product.random_fixed(edit rng)
+    taken_as = model.after_striking(tables, product.forbidden, fixed)
+    expect (answer(preferences, fixed, 0) is :completed(_))
+      == has_no_dead_end(tables, taken_as, fixed)
   }
 }
 

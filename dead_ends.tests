@@ -88,14 +88,15 @@ test "2,000 lamps in the middle of a clash don't add to what each dead end costs
 }
 
 // Each clash lies inside the one before it, so backing out of one passes over all the later ones.
-fn nested_clashes(count: Int, is_tied_to_plan: Bool) -> Product {
+// It names a plan too, so that nothing is struck out.
+fn nested_clashes(count: Int, is_plan_shared: Bool) -> Product {
   var product = Product {}
-  product.add("plan", ["basic", "full"])
+  for n in 0..count { product.add("plan{n}", ["basic", "full"]) }
   for n in 0..count { product.add("first{n}", ["1", "0"]) }
   for n in reverse 0..count {
     product.add("last{n}", ["1", "0"])
     for value in 0..=1 {
-      product.forbid("{if is_tied_to_plan { "plan=basic" } else { "" }} first{n}=1 last{n}={value}")
+      product.forbid("plan{if is_plan_shared { 0 } else { n }}=basic first{n}=1 last{n}={value}")
     }
   }
 
@@ -103,21 +104,22 @@ fn nested_clashes(count: Int, is_tied_to_plan: Bool) -> Product {
 }
 
 test "separate clashes add up, and don't multiply" {
-  is_tied_to_plan = each(false, true)
-  expect nested_clashes(30, is_tied_to_plan).budget_needed() == 30
-  expect nested_clashes(2000, is_tied_to_plan).is_decided_in_proportion(2000)
+  is_plan_shared = each(false, true)
+  expect nested_clashes(30, is_plan_shared).budget_needed() == 30
+  expect nested_clashes(2000, is_plan_shared).is_decided_in_proportion(2000)
 }
 
 test "a dead end isn't counted if it only comes from an option that's waiting its turn" {
   var product = Product {}
+  product.add("mode", ["1", "0"])  // It's named so that nothing is struck out.
   product.add("plan", ["1", "0"])
   product.tables.push(follower("size", "plan"))
   product.add("last", ["1", "0"])
   for text in ["plan=1 last=0", "plan=1 last=1", "size=1 last=0", "size=1 last=1"] {
-    product.forbid(text)
+    product.forbid("mode=1 {text}")
   }
 
-  expect product.built().complete(Map(), 1) == choosing("plan=0 size=0 last=1")
+  expect product.built().complete(Map(), 1) == choosing("mode=1 plan=0 size=0 last=1")
 }
 
 test "a dead end rules out all of the listed values at once" {

@@ -127,6 +127,58 @@ pub fn has_no_dead_end(tables: [Table], forbidden: [Combination], fixed: Configu
   first_match(chosen, forbidden) is none
 }
 
+// The combinations as the turns take them, with one more for each value that's struck out.
+pub fn after_striking(
+  tables: [Table],
+  forbidden: [Combination],
+  fixed: Configuration,
+) -> List<Combination> {
+  first_choices = best_allowed(tables, [], fixed) else panic("nothing is forbidden")
+  all = Map.of(
+    tables,
+    table => (
+      copy table.option,
+      if fixed.get(table.option) is some(value) { [value] } else { ranking(table, first_choices) },
+    ),
+  )
+  open = forbidden
+    .filter(each => each.all(one_of => all[one_of.option].any(value => one_of.values.has(value))))
+    .map(each => without_certain(each, all))
+
+  var left = copy all, struck = List<Combination>()
+  while next_to_strike(open, left) is some((option, value)) {
+    left[option].retain(each => each != value)
+    struck.push([OneOf { option, values: [value] }])
+  }
+
+  open + struck
+}
+
+// Leaves out each option that has only values that the combination lists.
+fn without_certain(combination: Combination, values: Map<Text, List<Text>>) -> Combination {
+  combination.filter(one_of => not values[one_of.option].all(value => one_of.values.has(value)))
+}
+
+fn next_to_strike(forbidden: [Combination], left: Map<Text, List<Text>>) -> (Text, Text)? {
+  for option, values in left {
+    for place, value in values {
+      alone = changed(Configuration(), option, value)
+      if first_match(alone, forbidden) is not none { return (option, value) }
+      if place == 0
+          and left.any(
+            (other, others) => other != option
+              and others.all(
+                each => first_match(changed(alone, other, each), forbidden) is not none
+              )
+          ) {
+        return (option, value)
+      }
+    }
+  }
+
+  none
+}
+
 // Whether the combinations are all linked to each other through shared options that aren't fixed.
 pub fn are_linked(combinations: [Combination], fixed: Configuration) -> Bool {
   unfixed = combinations.map(
@@ -260,6 +312,24 @@ pub fn tight_combinations(edit rng: Rng, tables: [Table]) -> List<Combination> {
   })
 
   drawn.filter(combination => not matches(survivor, combination))
+}
+
+// Most of these name two options, and come in groups, so they often leave a value nothing to go
+// with.
+pub fn paired_combinations(edit rng: Rng, tables: [Table]) -> List<Combination> {
+  open = tables.filter(table => table.values.size > 1)
+  var combinations = List<Combination>()
+  for _ in 0..rng.below(2 * open.size + 1) {
+    named = rng.sample(open, if rng.chance(0.7) { 2 } else { 3 })
+    for _ in 0..rng.between(1, named.sum(table => table.values.size) / 2) {
+      combinations.push(named.map(table => OneOf {
+        option: table.option,
+        values: rng.sample(table.values, rng.between(1, table.values.size - 1)),
+      }))
+    }
+  }
+
+  combinations
 }
 
 pub fn random_value(edit rng: Rng, table: Table) -> Text {

@@ -1,5 +1,5 @@
 // What one completion knows about the values that it can't choose. A rule comes from a forbidden
-// combination, or is learned at a dead end.
+// combination, is learned at a dead end, or follows from values that are struck out.
 
 part proofs/rules
 
@@ -29,8 +29,12 @@ NoCompletion is Shown {
 // What's to be completed, with a value or none for each option.
 pub data Request { network: read Network, patterns: [Pattern], fixed: [Size?] }
 
-// A dead end's reasons are the positions of earlier rules.
-pub type Origin = combination(position: Size) | dead_end(reasons: Set<Size>)
+// Reasons are the positions of earlier rules.
+pub type Origin =
+  | combination(position: Size)
+  | dead_end(reasons: Set<Size>)
+  // It also rests on each earlier rule that's against one of these options, and has no premises.
+  | struck_out(reasons: Set<Size>, options: Set<Size>)
 
 // The option can't have these values while the premises hold. Those are all about earlier options,
 // and none is about a fixed one.
@@ -157,7 +161,7 @@ pub fn learn(request: ProofOnly<Request>, rules: [Rule], reasons: Set<Size>) -> 
 
   spec whole = joint
   lesson = Rule.against(joint, :dead_end(reasons))
-    else fail :impossible(combinations_behind(request, rules, reasons))
+    else fail :impossible(combinations_behind(request, rules, reasons, Set()))
   proof split_keeps_meaning(request, whole, lesson)
   lesson
 }
@@ -185,20 +189,24 @@ fn common(a: Values, b: Values) -> Values {
   if b.has_all(a) { a } else { Frozen.of(a.intersection(b)) }
 }
 
-// Returns the positions of the combinations that these rules go back to, in rising order.
-fn combinations_behind(
+// Returns the positions of the combinations that these rules go back to, in rising order. The rules
+// that strike out these options' values count too.
+pub fn combinations_behind(
   request: ProofOnly<Request>,
   rules: [Rule],
   reasons: Set<Size>,
+  options: Set<Size>,
 ) -> List<Int> {
   proved require request.are_sound(rules)
   proved require every setting: Setting {
-    if request.is_candidate(setting.values) { breaks_one(setting.values, rules, reasons) }
+    if request.is_candidate(setting.values) {
+      breaks_one(setting.values, rules, reasons) or has_struck_value(setting.values, rules, options)
+    }
   }
 
   claim request.is_ruled_out_by(result)
 
-  var needed = copy reasons, positions = Set<Int>()
+  var needed = copy reasons, struck = copy options, positions = Set<Int>()
   for at, rule in reverse rules {
     invariant every position in positions {
       request.patterns.get(position) is some(pattern) and request.can_match(pattern)
@@ -207,14 +215,22 @@ fn combinations_behind(
     invariant every setting: Setting {
       if request.is_candidate(setting.values) {
         breaks_one(setting.values, rules[..at], needed)
+          or has_struck_value(setting.values, rules[..at], struck)
           or any position in positions { matches(setting.values, request.patterns[position]) }
       }
     }
 
-    if not needed.has(at) { continue }
+    if not needed.has(at) and not (rule.premises.is_empty() and struck.has(rule.option)) {
+      continue
+    }
+
     match rule.origin {
       :combination(position) => positions.add(position)
       :dead_end(earlier) => needed.add_all(earlier)
+      :struck_out(earlier, others) => {
+        needed.add_all(earlier)
+        struck.add_all(others)
+      }
     }
   }
 
@@ -289,6 +305,19 @@ pub spec fn breaks_one(setting: [Int], rules: [Rule], among: Set<Size>) -> Bool 
   any at, rule in rules { among.has(at) and rule.is_broken_by(setting) }
 }
 
+// Whether a rule with no premises is against the value.
+pub spec fn is_struck(rules: [Rule], option: Int, value: Int) -> Bool {
+  any rule in rules {
+    rule.option == option and rule.premises.size == 0 and lists(rule.values, value)
+  }
+}
+
+pub spec fn has_struck_value(setting: [Int], rules: [Rule], options: Set<Size>) -> Bool {
+  any option in options {
+    option < setting.size and is_struck(rules, option, setting[option])
+  }
+}
+
 pub spec fn Rule.fits(self, network: Network) -> Bool {
   @option < network.nodes.size
     and (every value in @values { value < network.nodes[@option].value_count })
@@ -321,6 +350,12 @@ pub spec fn Request.is_sound(self, earlier: [Rule], rule: Rule) -> Bool {
     :dead_end(reasons) => every setting: Setting {
       if @is_candidate(setting.values) and rule.is_broken_by(setting.values) {
         breaks_one(setting.values, earlier, reasons)
+      }
+    }
+    :struck_out(reasons, options) => every setting: Setting {
+      if @is_candidate(setting.values) and rule.is_broken_by(setting.values) {
+        breaks_one(setting.values, earlier, reasons)
+          or has_struck_value(setting.values, earlier, options)
       }
     }
   }

@@ -92,7 +92,9 @@ fn Product.add_need(edit self, need: Need, is_by_part: Bool) {
   }
 }
 
-test "any product of minimum versions is decided, as it would be by hand" (seed: u32) {
+test "any product of minimum versions is decided as it would be by hand, with no budget" (
+  seed: u32,
+) {
   var rng = random.new(seed)
   (count, versions) = (rng.between(2, 36), rng.between(2, 30))
   var parts = Parts {
@@ -124,9 +126,9 @@ test "any product of minimum versions is decided, as it would be by hand" (seed:
   if rng.chance(0.5) { rng.shuffle(edit product.tables) }
   if rng.chance(0.5) { rng.shuffle(edit product.forbidden) }
   if parts.by_hand() is some(newest) {
-    expect product.built().complete(fixed)
+    expect product.built().complete(fixed, budget: 0)
       == Map.of_pairs(List.filled_by(count, n => ("p{n}", "{newest[n]}")))
   } else {
-    expect product.built().complete(fixed) fails :impossible(_)
+    expect product.built().complete(fixed, budget: 0) fails :impossible(_)
   }
 }

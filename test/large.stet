@@ -166,20 +166,22 @@ fn thirteen_in_twelve() {
   check("the time for 13 in 12", Clock.monotonic() - started < 3s)
 }
 
-// The last option can't be 1, and each has to be 1 if the one before it is. So all but the first
-// are at a dead end once.
+// With the plan at 1, the last option can't be 1, and each has to be 1 if the one before it is. So
+// all but the first are at a dead end once.
 fn dead_ends_without_a_budget() {
   tables = List.filled_by(10_002, n => digit_table("{n}", [], _ => true))
   var forbidden: List<Combination> = List.filled_by(10_001, n => [
+    OneOf { option: "plan", values: ["1"] },
     OneOf { option: "{n}", values: ["1"] },
     OneOf { option: "{n + 1}", values: ["0"] },
   ])
   forbidden.push([OneOf { option: "10001", values: ["1"] }])
-  built = Preferences.new(tables, forbidden)
+  built = Preferences.new([digit_table("plan", [], _ => true)] + tables, forbidden)
   check("stopping after 10,000 dead ends", is_undecided(() => built.complete(Map())))
   check(
     "backing out of 10,000 dead ends",
-    built.complete(all_at(tables[..1], "0")).values().all(value => value == "0"),
+    built.complete(all_at(tables[..1], "0"))
+      .all((option, value) => (value == "1") == (option == "plan")),
   )
 }
 

@@ -1,0 +1,115 @@
+// Shows that striking out ends, and that what it finds follows from the known rules.
+
+part of striking
+
+spec fn Sieve.is_for(self, request: Request, known: [Rule]) -> Bool {
+  identical(@request, request) and identical(@known, known)
+}
+
+// A strike takes at least one value, and leaves at most one to be checked.
+spec fn Sieve.work_left(self) -> Int { @left.sum(values => values.size) + @unchecked.size }
+
+spec fn has_value(network: Network, option: Int, value: Int) -> Bool {
+  0 <= option < network.nodes.size and 0 <= value < network.nodes[option].value_count
+}
+
+// Whether each of an option's values is left or struck out.
+spec fn are_left(network: Network, rules: [Rule], left: [List<Size>]) -> Bool {
+  left.size == network.nodes.size and every option, values in left {
+    (every value in values { value < network.nodes[option].value_count })
+      and every value in 0..network.nodes[option].value_count {
+        (any each in values { each == value }) or is_struck(rules, option, value)
+      }
+  }
+}
+
+spec fn is_pair(rule: Rule, option: Int, other: Int) -> Bool {
+  rule.premises.size == 1
+    and ((rule.option == option and rule.premises.key_at(0) == other)
+      or (rule.option == other and rule.premises.key_at(0) == option))
+}
+
+spec fn are_pairs(network: Network, rules: [Rule], pairs: [List<Map<Size, List<Size>>>]) -> Bool {
+  pairs.size == network.nodes.size and every option, by_value in pairs {
+    by_value.size == network.nodes[option].value_count and every value, by_other in by_value {
+      every other, positions in by_other {
+        other < pairs.size and every at in positions {
+          at < rules.size
+            and is_pair(rules[at], option, other)
+            and side(rules[at], option).has(value)
+        }
+      }
+    }
+  }
+}
+
+// Whether one of the reasons lists each of the option's values.
+spec fn are_listed(rules: [Rule], reasons: Set<Size>, option: Size, values: [Size]) -> Bool {
+  every value in values {
+    any at in reasons {
+      at < rules.size and rules[at].premises.size == 1 and side(rules[at], option).has(value)
+    }
+  }
+}
+
+spec fn all_list(rules: [Rule], reasons: Set<Size>, option: Size, value: Size) -> Bool {
+  every at in reasons {
+    at < rules.size and rules[at].premises.size == 1 and side(rules[at], option).has(value)
+  }
+}
+
+// Whether the values are just those that are left and those that are taken.
+spec fn is_split(values: [Size], left: [Size], taken: Set<Size>) -> Bool {
+  every value: Size { values.has(value) == (left.has(value) or taken.has(value)) }
+}
+
+proof fn one_more_found(request: Request, known: [Rule], found: [Rule], rule: Rule) {
+  require request.are_sound(known + found), request.is_sound(known + found, rule)
+  claim request.are_sound(known + (found + [rule]))
+  claim identical((known + found) + [rule], known + (found + [rule]))
+
+  one_more_rule(request, known + found, rule)
+}
+
+proof fn strike_is_sound(
+  request: Request,
+  known: [Rule],
+  found: [Rule],
+  left: [List<Size>],
+  other: Size,
+  reasons: Set<Size>,
+  rule: Rule,
+) {
+  require request.is_valid(),
+    request.are_sound(known),
+    are_left(request.network, known + found, left)
+  require other < left.size, are_listed(known, reasons, other, left[other])
+  require rule.premises.size == 0, request.is_open_rule(rule)
+  require rule.origin is :struck_out(cited, options)
+    and identical(cited, reasons)
+    and options.has(other)
+  require every at in reasons {
+    at < known.size
+      and is_pair(known[at], rule.option, other)
+      and every value in rule.values { side(known[at], rule.option).has(value) }
+  }
+
+  claim request.is_sound(known + found, rule)
+}
+
+proof fn struck_values_leave(
+  network: Network,
+  rules: [Rule],
+  before: [List<Size>],
+  rule: Rule,
+  after: [List<Size>],
+) {
+  require are_left(network, rules, before), rule.premises.size == 0, after.size == before.size
+  require every option, values in after {
+    (every value in values { before[option].has(value) }) and every value in before[option] {
+      values.has(value) or (option == rule.option and rule.values.has(value))
+    }
+  }
+
+  claim are_left(network, rules + [rule], after)
+}

@@ -1,0 +1,274 @@
+// Strikes out values that can be seen to be in no allowed setting, with no search.
+//
+// A value is struck out if some other option has no value left that it may go with. That works in
+// both directions, so unlike the turns it doesn't depend on the order of the options. Only an
+// option's best value is looked at, since looking at all can cost far more than the search.
+
+part proofs/striking
+
+import ./combinations { Pattern, Values, lists }
+import ./network { Network, Setting }
+import ./rules {
+  NoCompletion, Request, Rule, breaks_one, combinations_behind, has_struck_value, is_struck,
+  one_more_rule,
+}
+
+// The positions of the rules that name just two options: by one of those, its value, and the other.
+type Pairs = List<List<Map<Size, List<Size>>>>
+
+type Sieve {
+  request: Request,
+  known: [Rule],
+  pairs: Pairs,
+  // Each option's values that aren't struck out, with the best last.
+  left: List<List<Size>>,
+  // Options and values, whose pairs have to be looked at.
+  unchecked: List<(Size, Size)>,
+  found: List<Rule>,
+}
+  claim @request.is_valid() and @request.are_sound(@known) and @request.are_sound(@known + @found)
+  claim are_pairs(@request.network, @known, @pairs)
+  claim are_left(@request.network, @known + @found, @left)
+  claim every (option, value) in @unchecked { has_value(@request.network, option, value) }
+
+// Returns more rules, which follow from the known ones.
+pub fn strike_out(request: Request, known: [Rule]) -> List<Rule> fails NoCompletion {
+  proved require request.is_valid(), request.are_sound(known)
+  claim if succeeds { request.are_sound(known + result) }
+  claim if fails why {
+    why is :impossible(positions) and request.is_ruled_out_by(positions)
+  }
+
+  claim terminates
+  claim never panics
+
+  var sieve = Sieve.new(request, known)
+  while sieve.unchecked.pop() is some((option, value)) {
+    invariant sieve.is_for(request, known)
+    decreases sieve.work_left()
+
+    sieve.check(option, value)
+  }
+
+  if sieve.left.find_where(values => values.is_empty()) is some(option) {
+    fail sieve.impossible(Set(), Set.of([Size(option)]))
+  }
+
+  sieve.found
+}
+
+fn Sieve.new(request: Request, known: [Rule]) -> Sieve {
+  proved require request.is_valid(), request.are_sound(known)
+  claim result.is_for(request, known)
+  claim never panics
+
+  left = values_left(request, known)
+  var unchecked = List<(Size, Size)>()
+  for option, values in left {
+    if values.last() is some(best) { unchecked.push((option, best)) }
+  }
+
+  Sieve { request, known, pairs: pairs_in(request.network, known), left, unchecked, found: [] }
+}
+
+// Ranks the values by the rows that the tables' first choices select.
+fn values_left(request: Request, rules: [Rule]) -> List<List<Size>> {
+  proved require request.is_valid()
+  proved require every rule in rules { rule.option < request.fixed.size }
+  claim are_left(request.network, rules, result)
+  claim never panics
+
+  var forbidden = List.filled(request.fixed.size, Set<Size>())
+  for rule in rules {
+    invariant forbidden.size == request.fixed.size and every option, values in forbidden {
+      every value in values { is_struck(rules, option, value) }
+    }
+
+    if rule.premises.is_empty() { forbidden[rule.option].add_all(rule.values) }
+  }
+
+  setting = request.network.complete(request.fixed)
+  List.filled_by(
+    setting.size,
+    option => worst_first(request.network.nodes[option].row(setting), forbidden[option]),
+  )
+}
+
+fn worst_first(ranks: [Size], forbidden: Set<Size>) -> List<Size> {
+  claim every value in result { value < ranks.size }
+  claim every value in 0..ranks.size { result.has(value) or forbidden.has(value) }
+  claim never panics
+
+  var values = List.filled_by(ranks.size, value => Size(value))
+  values.retain(value => not forbidden.has(value))
+  values.sort_by(value => -ranks[value])
+  values
+}
+
+fn pairs_in(network: Network, rules: [Rule]) -> Pairs {
+  proved require every rule in rules {
+    rule.fits(network) and combinations.fits(network, rule.premises)
+  }
+
+  claim are_pairs(network, rules, result)
+  claim never panics
+
+  var pairs = network.nodes.map(node => List.filled(node.value_count, Map<Size, List<Size>>()))
+  for at, rule in rules {
+    invariant are_pairs(network, rules, pairs)
+
+    if rule.premises.size != 1 { continue }
+    for (option, other) in both_ways(rule) {
+      invariant are_pairs(network, rules, pairs)
+
+      for value in side(rule, option) {
+        invariant are_pairs(network, rules, pairs)
+
+        pairs[option][value].get_or_insert(other, []).push(at)
+      }
+    }
+  }
+
+  pairs
+}
+
+fn both_ways(rule: Rule) -> [(Size, Size); 2] {
+  proved require rule.premises.size == 1
+
+  earlier = rule.premises.key_at(0)
+  [(rule.option, earlier), (earlier, rule.option)]
+}
+
+// The values that a rule about two options lists for one of them.
+fn side(rule: Rule, option: Size) -> read Values {
+  proved require rule.premises.size == 1
+
+  if option == rule.option { rule.values } else { rule.premises.value_at(0) }
+}
+
+// The value may have nothing left to go with, and so may those that it clashes with.
+fn Sieve.check(edit self, option: Size, value: Size) {
+  proved require has_value(@request.network, option, value)
+  claim @is_for(old @request, old @known) and @work_left() <= (old self).work_left()
+  claim terminates
+  claim never panics
+
+  if @left[option].last() != value { return }
+  for other in @pairs[option][value].keys() {
+    invariant @is_for(old @request, old @known) and @work_left() <= (old self).work_left()
+
+    @strike_all(option, other)
+    @strike_all(other, option)
+  }
+}
+
+fn Sieve.strike_all(edit self, option: Size, other: Size) {
+  proved require option < @left.size, other < @left.size
+  claim @is_for(old @request, old @known) and @work_left() <= (old self).work_left()
+  claim terminates
+  claim never panics
+
+  while @strike(option, other) {
+    invariant @is_for(old @request, old @known) and @work_left() <= (old self).work_left()
+    decreases @left[option].size
+  }
+}
+
+// Strikes out the option's best value, if the other option has nothing left to go with it. The next
+// best go too, for as long as the same rules are against them.
+fn Sieve.strike(edit self, option: Size, other: Size) -> Bool {
+  proved require option < @left.size, other < @left.size
+  claim @is_for(old @request, old @known) and @work_left() <= (old self).work_left()
+  claim @left[option].size <= old @left[option].size - if result { 1 } else { 0 }
+  claim never panics
+
+  value = @left[option].last() else return false
+  naming = @pairs[option][value].get(other) else return false
+  reasons = covering(@known, naming, other, @left[other]) else return false
+
+  spec (before, cited) = (@left, reasons)
+  values = take_listed(@known, reasons, option, edit @left[option])
+  rule = Rule { option, values, premises: Pattern(), origin: :struck_out(reasons, Set.of([other])) }
+  proof {
+    prove any at in cited {
+      @request.is_open_rule(@known[at]) and is_pair(@known[at], option, other)
+    }
+
+    strike_is_sound(@request, @known, @found, before, other, cited, rule)
+    struck_values_leave(@request.network, @known + @found, before, rule, @left)
+    one_more_found(@request, @known, @found, rule)
+  }
+
+  @found.push(rule)
+  if @left[option].last() is some(best) { @unchecked.push((option, best)) }
+  true
+}
+
+// Takes out the best values, until it comes to one that a reason doesn't list.
+fn take_listed(rules: [Rule], reasons: Set<Size>, option: Size, edit left: List<Size>) -> Values {
+  proved require every at in reasons { at < rules.size and rules[at].premises.size == 1 }
+  proved require left.size > 0, all_list(rules, reasons, option, left[left.size - 1])
+  claim left.size < old left.size and is_split(old left, left, result)
+  claim every value in result { all_list(rules, reasons, option, value) }
+  claim terminates
+  claim never panics
+
+  var taken = Set<Size>()
+  while left.last() is some(value) {
+    invariant is_split(old left, left, taken) and (left.size < old left.size or left == old left)
+    invariant every each in taken { all_list(rules, reasons, option, each) }
+    decreases left.size
+
+    if not reasons.all(at => side(rules[at], option).has(value)) { break }
+    taken.add(left.remove(left.size - 1))
+  }
+
+  Frozen.of(taken)
+}
+
+// Returns some of the rules at these positions that list all of the values between them, if any do.
+fn covering(rules: [Rule], positions: [Size], option: Size, values: [Size]) -> Set<Size>? {
+  proved require every at in positions { at < rules.size and rules[at].premises.size == 1 }
+  claim if result is some(reasons) {
+    reasons.size > 0
+      and (every at in reasons { positions.has(at) })
+      and are_listed(rules, reasons, option, values)
+  }
+
+  claim never panics
+
+  // If the best or the worst value isn't listed, that's much quicker to see.
+  for value in [try values.first(), try values.last()] {
+    if not positions.any(at => side(rules[at], option).has(value)) { return none }
+  }
+
+  var reasons = Set<Size>(), listed = Set<Size>(), done = 0
+  for at in positions {
+    invariant every reason in reasons { positions.has(reason) }
+    invariant every value in listed {
+      any reason in reasons { side(rules[reason], option).has(value) }
+    }
+
+    invariant 0 <= done <= values.size and every value in values[..done] { listed.has(value) }
+
+    if listed.has_all(side(rules[at], option)) { continue }
+    listed.add_all(side(rules[at], option))
+    reasons.add(at)
+    done += values[done..].find_where(value => not listed.has(value)) else return reasons
+  }
+
+  none
+}
+
+fn Sieve.impossible(self, reasons: Set<Size>, options: Set<Size>) -> NoCompletion {
+  proved require every setting: Setting {
+    if @request.is_candidate(setting.values) {
+      breaks_one(setting.values, @known + @found, reasons)
+        or has_struck_value(setting.values, @known + @found, options)
+    }
+  }
+
+  claim result is :impossible(positions) and @request.is_ruled_out_by(positions)
+
+  :impossible(combinations_behind(proof_only(@request), @known + @found, reasons, options))
+}
