@@ -42,6 +42,7 @@ pub fn strike_out(request: Request, known: [Rule]) -> List<Rule> fails NoComplet
   claim terminates
   claim never panics
 
+  if not may_strike(request.network, known) { return [] }
   var sieve = Sieve.new(request, known)
   while sieve.unchecked.pop() is some((option, value)) {
     invariant sieve.is_for(request, known)
@@ -55,6 +56,30 @@ pub fn strike_out(request: Request, known: [Rule]) -> List<Rule> fails NoComplet
   }
 
   sieve.found
+}
+
+// Striking can only start from a rule with no premises, or from two options whose rules might list
+// all of one's values. Many products have neither, which is quicker to see than to fill a sieve.
+fn may_strike(network: Network, rules: [Rule]) -> Bool {
+  proved require every rule in rules { rule.fits(network) }
+  claim never panics
+
+  var unlisted = Map<(Size, Size), Int>()
+  for rule in rules {
+    invariant every _, count in unlisted { count > 0 }
+
+    if rule.premises.size == 0 { return true }
+    if rule.premises.size > 1 { continue }
+    for (option, other) in both_ways(rule) {
+      invariant every _, count in unlisted { count > 0 }
+
+      edit count = unlisted.get_or_insert((option, other), network.nodes[option].value_count)
+      count -= side(rule, option).size
+      if count <= 0 { return true }
+    }
+  }
+
+  false
 }
 
 fn Sieve.new(request: Request, known: [Rule]) -> Sieve {
