@@ -240,6 +240,23 @@ fn times_of_day(count: Int, has_mode: Bool, is_by_earlier: Bool) {
   )
 }
 
+// At least one item has to be chosen, but each after the first clashes with both values of its
+// part.
+fn at_least_one(count: Int) {
+  items = List.filled_by(count, n => ranked("o{n}", ["0", "1"]))
+  parts = List.filled_by(count, n => ranked("z{n}", ["0", "1"]))
+  var forbidden: List<Combination> = [items.map(item => among(item.option, 0, 0))]
+  for n in 1..count {
+    for value in 0..=1 {
+      forbidden.push([among("o{n}", 1, 1), among("z{n}", value, value)])
+    }
+  }
+
+  about = "at least one of {count}"
+  best = completed_within(3s, about, items + parts, forbidden)
+  check(about, best[0] == "1" and best[1..].all(value => value == "0"))
+}
+
 fn main() {
   long_line()
   wide_table()
@@ -257,4 +274,7 @@ fn main() {
       times_of_day(count, has_mode: true, is_by_earlier: is_by_earlier)
     }
   }
+
+  at_least_one(5000)
+  at_least_one(9000)
 }
