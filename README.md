@@ -170,10 +170,10 @@ free. Then the unfixed options take turns in the order above, and each takes its
 left. A value isn't left if it's struck out, or if, with the fixed values and the earlier options'
 values, it would make a match or repeat what a dead end has ruled out. A *dead end* is a turn with
 no value left.
-- A value is *struck out* if it makes a match with just the fixed values. So is an option's best
-  value that isn't yet struck out, if there's another option with which it can only make a match,
-  whichever of its remaining values that one takes. That's repeated until there are no more. The
-  best is by the row that applies if every unfixed option has its table's first choice.
+- A value is *struck out* if it makes a match with just the fixed values. So is one of an option's
+  two best remaining values, if some other option has no remaining value that can go with it and the
+  fixed values without making a match. That's repeated until there are no more. The best are by the
+  row that applies if every unfixed option has its table's first choice.
 - Backing out of one uses 1, however far back it goes. It finds the earlier choices that are to
   blame, rules them out together for the rest of the call, along with other values that would fail
   for the same reasons, and gives the last of them another turn. If that option has no value left
@@ -181,7 +181,8 @@ no value left.
 - Nothing else counts. Passing over a value is free, so if every turn finds one, a budget of 0 is
   enough. These end the call as impossible, and are free too: the fixed values alone matching, an
   option with all of its values struck out, and a dead end that no earlier choice is to blame for.
-- If a combination lists all of an unfixed option's values, it's taken not to name that option.
+- If a combination lists all of an unfixed option's values, it's taken not to name that option. For
+  the turns, it's enough that it lists all those that aren't struck out.
 - After a dead end, the options that have been at one or been blamed for one take their turns first,
   while the others keep their values. A dead end that blames one of those others only counts if it's
   still there once they've had their turns.

@@ -151,7 +151,7 @@ pub fn after_striking(
     struck.push([OneOf { option, values: [value] }])
   }
 
-  open + struck
+  open.map(each => without_certain(each, left)) + struck
 }
 
 // Leaves out each option that has only values that the combination lists.
@@ -164,7 +164,7 @@ fn next_to_strike(forbidden: [Combination], left: Map<Text, List<Text>>) -> (Tex
     for place, value in values {
       alone = changed(Configuration(), option, value)
       if first_match(alone, forbidden) is not none { return (option, value) }
-      if place == 0
+      if place < 2
           and left.any(
             (other, others) => other != option
               and others.all(

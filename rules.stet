@@ -41,7 +41,7 @@ pub type Origin =
 pub data Rule { option: Size, values: Values, premises: Pattern, origin: Origin }
 
 // Turns a pattern that mustn't match into a rule on its last option. An empty one has none.
-fn Rule.against(take pattern: Pattern, take origin: Origin) -> Rule? {
+pub fn Rule.against(take pattern: Pattern, take origin: Origin) -> Rule? {
   claim (result is none) == (old pattern).is_empty()
   claim if result is some(rule) {
     rule.is_split_from(old pattern) and identical(rule.origin, old origin)

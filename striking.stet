@@ -2,15 +2,16 @@
 //
 // A value is struck out if some other option has no value left that it may go with. That works in
 // both directions, so unlike the turns it doesn't depend on the order of the options. Only an
-// option's best value is looked at, since looking at all can cost far more than the search.
+// option's best value is looked at, and the one that it would give way to, since looking at all of
+// them can cost far more than the search.
 
 part proofs/striking
 
-import ./combinations { Pattern, Values, lists }
+import ./combinations { Pattern, Values, is_before, lists, matches }
 import ./network { Network, Setting }
 import ./rules {
   NoCompletion, Request, Rule, breaks_one, combinations_behind, has_struck_value, is_struck,
-  one_more_rule,
+  one_more_rule, split_keeps_meaning,
 }
 
 // The positions of the rules that name just two options: by one of those, its value, and the other.
@@ -55,6 +56,12 @@ pub fn strike_out(request: Request, known: [Rule]) -> List<Rule> fails NoComplet
     fail sieve.impossible(Set(), Set.of([Size(option)]))
   }
 
+  for at in 0..known.size {
+    invariant sieve.is_for(request, known)
+
+    sieve.shorten(at)
+  }
+
   sieve.found
 }
 
@@ -90,7 +97,7 @@ fn Sieve.new(request: Request, known: [Rule]) -> Sieve {
   left = values_left(request, known)
   var unchecked = List<(Size, Size)>()
   for option, values in left {
-    if values.last() is some(best) { unchecked.push((option, best)) }
+    for value in values.last_items(2) { unchecked.push((option, value)) }
   }
 
   Sieve { request, known, pairs: pairs_in(request.network, known), left, unchecked, found: [] }
@@ -178,7 +185,7 @@ fn Sieve.check(edit self, option: Size, value: Size) {
   claim terminates
   claim never panics
 
-  if @left[option].last() != value { return }
+  if not @left[option].last_items(2).has(value) { return }
   for other in @pairs[option][value].keys() {
     invariant @is_for(old @request, old @known) and @work_left() <= (old self).work_left()
 
@@ -193,26 +200,30 @@ fn Sieve.strike_all(edit self, option: Size, other: Size) {
   claim terminates
   claim never panics
 
-  while @strike(option, other) {
+  for better in 0..2 {
     invariant @is_for(old @request, old @known) and @work_left() <= (old self).work_left()
-    decreases @left[option].size
+
+    while @strike(option, better, other) {
+      invariant @is_for(old @request, old @known) and @work_left() <= (old self).work_left()
+      decreases @left[option].size
+    }
   }
 }
 
-// Strikes out the option's best value, if the other option has nothing left to go with it. The next
-// best go too, for as long as the same rules are against them.
-fn Sieve.strike(edit self, option: Size, other: Size) -> Bool {
-  proved require option < @left.size, other < @left.size
+// Strikes out the value that has this many better ones, if the other option has nothing left to go
+// with it. The next best go too, for as long as the same rules are against them.
+fn Sieve.strike(edit self, option: Size, better: Size, other: Size) -> Bool {
+  proved require option < @left.size, other < @left.size, better < 2
   claim @is_for(old @request, old @known) and @work_left() <= (old self).work_left()
   claim @left[option].size <= old @left[option].size - if result { 1 } else { 0 }
   claim never panics
 
-  value = @left[option].last() else return false
+  value = @left[option].get(@left[option].size - 1 - better) else return false
   naming = @pairs[option][value].get(other) else return false
   reasons = covering(@known, naming, other, @left[other]) else return false
 
   spec (before, cited) = (@left, reasons)
-  values = take_listed(@known, reasons, option, edit @left[option])
+  values = take_listed(@known, reasons, option, edit @left[option], better)
   rule = Rule { option, values, premises: Pattern(), origin: :struck_out(reasons, Set.of([other])) }
   proof {
     prove any at in cited {
@@ -225,27 +236,39 @@ fn Sieve.strike(edit self, option: Size, other: Size) -> Bool {
   }
 
   @found.push(rule)
-  if @left[option].last() is some(best) { @unchecked.push((option, best)) }
+
+  // These have just come to be among the best two, or else only the best is left to go with.
+  for each in @left[option].last_items(2).first_items(2 - better) {
+    @unchecked.push((option, each))
+  }
+
   true
 }
 
-// Takes out the best values, until it comes to one that a reason doesn't list.
-fn take_listed(rules: [Rule], reasons: Set<Size>, option: Size, edit left: List<Size>) -> Values {
+// Takes out values from the best down, after passing over this many better ones. It stops at one
+// that a reason doesn't list.
+fn take_listed(
+  rules: [Rule],
+  reasons: Set<Size>,
+  option: Size,
+  edit left: List<Size>,
+  better: Size,
+) -> Values {
   proved require every at in reasons { at < rules.size and rules[at].premises.size == 1 }
-  proved require left.size > 0, all_list(rules, reasons, option, left[left.size - 1])
+  proved require better < left.size, all_list(rules, reasons, option, left[left.size - 1 - better])
   claim left.size < old left.size and is_split(old left, left, result)
   claim every value in result { all_list(rules, reasons, option, value) }
   claim terminates
   claim never panics
 
   var taken = Set<Size>()
-  while left.last() is some(value) {
+  while left.get(left.size - 1 - better) is some(value) {
     invariant is_split(old left, left, taken) and (left.size < old left.size or left == old left)
     invariant every each in taken { all_list(rules, reasons, option, each) }
     decreases left.size
 
     if not reasons.all(at => side(rules[at], option).has(value)) { break }
-    taken.add(left.remove(left.size - 1))
+    taken.add(left.remove(left.size - 1 - better))
   }
 
   Frozen.of(taken)
@@ -283,6 +306,65 @@ fn covering(rules: [Rule], positions: [Size], option: Size, values: [Size]) -> S
   }
 
   none
+}
+
+// Adds the rule again without the options that have only values left that it lists. Otherwise each
+// of those would be at a dead end in turn, and would blame all of the rest.
+fn Sieve.shorten(edit self, at: Size) fails NoCompletion {
+  proved require at < @known.size
+  claim @is_for(old @request, old @known)
+  claim if fails why {
+    why is :impossible(positions) and @request.is_ruled_out_by(positions)
+  }
+
+  claim never panics
+
+  certain = certain_options(@known[at], @left)
+  if certain.is_empty() { return }
+  open = pattern_without(@known[at], certain)
+  reasons = Set.of([at])
+  prove every setting: Setting {
+    if @request.is_candidate(setting.values) and matches(setting.values, open) {
+      breaks_one(setting.values, @known + @found, reasons)
+        or has_struck_value(setting.values, @known + @found, certain)
+    }
+  } by {
+    if @request.is_candidate(setting.values) and matches(setting.values, open) {
+      shorter_is_enough(@request, @known, @found, @left, at, certain, open, setting.values)
+    }
+  }
+
+  spec whole = open
+  shorter =
+    Rule.against(open, :struck_out(reasons, certain)) else fail @impossible(reasons, certain)
+  proof split_keeps_meaning(@request, whole, shorter)
+  proof one_more_found(@request, @known, @found, shorter)
+  @found.push(shorter)
+}
+
+// Returns the rule's options that have only values left that it lists.
+fn certain_options(rule: Rule, left: [List<Size>]) -> Set<Size> {
+  proved require rule.option < left.size, is_before(rule.premises, rule.option)
+  claim every option in result { is_certain(rule, left, option) }
+  claim never panics
+
+  var certain = Set<Size>()
+  if left[rule.option].all(value => rule.values.has(value)) { certain.add(rule.option) }
+  for option, values in rule.premises {
+    invariant every each in certain { is_certain(rule, left, each) }
+
+    if left[option].all(value => values.has(value)) { certain.add(option) }
+  }
+
+  certain
+}
+
+fn pattern_without(rule: Rule, options: Set<Size>) -> Pattern {
+  claim is_pattern_without(rule, options, result)
+
+  var pattern = rule.premises.filter((option, _) => not options.has(option))
+  if not options.has(rule.option) { pattern[rule.option] = rule.values }
+  pattern
 }
 
 fn Sieve.impossible(self, reasons: Set<Size>, options: Set<Size>) -> NoCompletion {

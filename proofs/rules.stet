@@ -2,7 +2,7 @@
 
 part of rules
 
-spec fn Rule.is_split_from(self, pattern: Pattern) -> Bool {
+pub spec fn Rule.is_split_from(self, pattern: Pattern) -> Bool {
   is_before(@premises, @option)
     and identical(pattern.get(@option), @values)
     and every option: Size {
@@ -10,7 +10,7 @@ spec fn Rule.is_split_from(self, pattern: Pattern) -> Bool {
     }
 }
 
-proof fn split_keeps_meaning(request: Request, pattern: Pattern, rule: Rule) {
+pub proof fn split_keeps_meaning(request: Request, pattern: Pattern, rule: Rule) {
   require request.is_open(pattern), rule.is_split_from(pattern)
   claim request.is_open_rule(rule)
   claim every setting: Setting {

@@ -6,8 +6,8 @@ spec fn Sieve.is_for(self, request: Request, known: [Rule]) -> Bool {
   identical(@request, request) and identical(@known, known)
 }
 
-// A strike takes at least one value, and leaves at most one to be checked.
-spec fn Sieve.work_left(self) -> Int { @left.sum(values => values.size) + @unchecked.size }
+// A strike takes at least one value, and leaves at most two to be checked.
+spec fn Sieve.work_left(self) -> Int { 2 * @left.sum(values => values.size) + @unchecked.size }
 
 spec fn has_value(network: Network, option: Int, value: Int) -> Bool {
   0 <= option < network.nodes.size and 0 <= value < network.nodes[option].value_count
@@ -112,4 +112,44 @@ proof fn struck_values_leave(
   }
 
   claim are_left(network, rules + [rule], after)
+}
+
+proof fn shorter_is_enough(
+  request: Request,
+  known: [Rule],
+  found: [Rule],
+  left: [List<Size>],
+  at: Size,
+  certain: Set<Size>,
+  open: Pattern,
+  setting: [Int],
+) {
+  require at < known.size,
+    request.is_open_rule(known[at]),
+    are_left(request.network, known + found, left)
+  require request.is_candidate(setting), matches(setting, open)
+  require is_pattern_without(known[at], certain, open),
+    every option in certain { is_certain(known[at], left, option) }
+  claim known[at].is_broken_by(setting) or has_struck_value(setting, known + found, certain)
+}
+
+// What the rule lists for one of the options that it names.
+spec fn listed_for(rule: Rule, option: Size) -> Values? {
+  if option == rule.option { rule.values } else { rule.premises.get(option) }
+}
+
+spec fn is_certain(rule: Rule, left: [List<Size>], option: Size) -> Bool {
+  option < left.size
+    and listed_for(rule, option) is some(values)
+    and every value in left[option] { values.has(value) }
+}
+
+spec fn is_pattern_without(rule: Rule, options: Set<Size>, pattern: Pattern) -> Bool {
+  every option: Size {
+    if options.has(option) {
+      not pattern.has(option)
+    } else {
+      identical(pattern.get(option), listed_for(rule, option))
+    }
+  }
 }

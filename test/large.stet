@@ -175,7 +175,7 @@ fn dead_ends_without_a_budget() {
     OneOf { option: "{n}", values: ["1"] },
     OneOf { option: "{n + 1}", values: ["0"] },
   ])
-  forbidden.push([OneOf { option: "10001", values: ["1"] }])
+  forbidden.push(both_at("plan", "10001", "1"))
   built = Preferences.new([digit_table("plan", [], _ => true)] + tables, forbidden)
   check("stopping after 10,000 dead ends", is_undecided(() => built.complete(Map())))
   check(
