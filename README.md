@@ -177,7 +177,8 @@ no value left.
 - Backing out of one uses 1, however far back it goes. It finds the earlier choices that are to
   blame, rules them out together for the rest of the call, along with other values that would fail
   for the same reasons, and gives the last of them another turn. If that option has no value left
-  either, it's another dead end.
+  either, it's another dead end. If more than 200 options are to blame ahead of that last one, what
+  was ruled out may be forgotten once one of them changes, and would then take another dead end.
 - Nothing else counts. Passing over a value is free, so if every turn finds one, a budget of 0 is
   enough. These end the call as impossible, and are free too: the fixed values alone matching, an
   option with all of its values struck out, and a dead end that no earlier choice is to blame for.

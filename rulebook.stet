@@ -16,6 +16,15 @@ data Entry { rule: Size, latest: Int }
 // Blaming the earliest choices lets a search go back the furthest.
 fn is_better_reason(a: Entry, b: Entry) -> Bool { (a.latest, a.rule) < (b.latest, b.rule) }
 
+// A rule that was learned is forgotten if it has more premises than this, and wakes without
+// applying. Thousands of long ones can wake at each dead end, and looking at them all would take
+// minutes.
+const most_premises_kept = 200
+
+fn is_worth_keeping(rule: Rule) -> Bool {
+  not rule.is_learned() or rule.premises.size <= most_premises_kept
+}
+
 // What wakes a rule: the option taking this value, or if there's none, any change of the option.
 data Alarm { option: Size, value: Size? }
 
@@ -28,7 +37,8 @@ pub type Rulebook {
   pub readonly rules: List<Rule>,
   // By the option and the value that they're against. They may have stopped applying since.
   filed: List<List<Heap<Entry>>>,
-  // For each rule, the values that it isn't filed under. One that has any is asleep or woken.
+  // For each rule, the values that it isn't filed under. One that has any is asleep, woken or
+  // forgotten.
   unfiled: List<List<Size>>,
   asleep: Map<Alarm, List<Size>>,
   // By the option that they're against, until its next turn.
@@ -39,7 +49,10 @@ pub type Rulebook {
   claim are_filed_or_not(@rules, @filed, @unfiled)
   claim are_asleep_in_place(@rules, @asleep) and are_woken_in_place(@rules, @woken)
   claim every at, rule in @rules {
-    @unfiled[at].is_empty() or @woken[rule.option].has(at) or is_asleep(rule, at, @setting, @asleep)
+    rule.is_learned()
+      or @unfiled[at].is_empty()
+      or @woken[rule.option].has(at)
+      or is_asleep(rule, at, @setting, @asleep)
   }
 
 pub fn Rulebook.new(network: Network, take setting: List<Size>) -> Rulebook {
@@ -96,7 +109,7 @@ pub fn Rulebook.reason_against(edit self, option: Size, value: Size, is_restless
   none
 }
 
-// Files the rule if it applies now, and otherwise puts it back to sleep.
+// Files the rule if it applies now, and otherwise puts it back to sleep or forgets it.
 fn Rulebook.review_last_woken(edit self, option: Size, is_restless: [Bool]) {
   proved require option < @woken.size, @woken[option].size > 0, is_restless.size == @setting.size
   claim @is_same_book_as(old self) and @woken[option].size < old @woken[option].size
@@ -104,7 +117,7 @@ fn Rulebook.review_last_woken(edit self, option: Size, is_restless: [Bool]) {
 
   at = @woken[option][@woken[option].size - 1]
   if false_premise(@rules[at], @setting, is_restless) is some(other) {
-    @put_to_sleep(at, other)
+    if is_worth_keeping(@rules[at]) { @put_to_sleep(at, other) }
   } else {
     @file(at)
   }
@@ -227,7 +240,7 @@ pub spec fn Rulebook.is_against(self, rule: Rule, option: Int, value: Int) -> Bo
   rule.option == option and lists(rule.values, value) and matches(@setting, rule.premises)
 }
 
-// Whether every rule against the value is asleep.
+// Whether every rule against the value is asleep or forgotten.
 pub spec fn Rulebook.is_clear(self, option: Int, value: Int) -> Bool {
   @has_place(option, value) and @woken[option].is_empty() and @filed[option][value].size == 0
 }

@@ -40,6 +40,8 @@ pub type Origin =
 // and none is about a fixed one.
 pub data Rule { option: Size, values: Values, premises: Pattern, origin: Origin }
 
+pub fn Rule.is_learned(self) -> Bool { @origin is :dead_end(_) }
+
 // Turns a pattern that mustn't match into a rule on its last option. An empty one has none.
 pub fn Rule.against(take pattern: Pattern, take origin: Origin) -> Rule? {
   claim (result is none) == (old pattern).is_empty()
@@ -324,10 +326,11 @@ pub spec fn Rule.fits(self, network: Network) -> Bool {
     and is_before(@premises, @option)
 }
 
-// Whether a candidate that matches one of the patterns always breaks one of the rules.
+// Whether a candidate that matches one of the patterns always breaks a rule that wasn't learned.
 pub spec fn Request.are_covered(self, patterns: [Pattern], rules: [Rule]) -> Bool {
   every setting: Setting {
-    if @is_candidate(setting.values) and breaks_none(setting.values, rules) {
+    if @is_candidate(setting.values)
+        and every rule in rules { rule.is_learned() or not rule.is_broken_by(setting.values) } {
       matches_none(setting.values, patterns)
     }
   }

@@ -108,7 +108,9 @@ proof fn settled_is_best(request: Request, book: Rulebook, agenda: Agenda) {
   require every is_due in agenda.is_due { not is_due }
   claim is_best(request, book.setting)
 
-  prove every at in 0..book.rules.size { not book.rules[at].is_broken_by(book.setting) } by {
+  prove every at in 0..book.rules.size {
+    book.rules[at].is_learned() or not book.rules[at].is_broken_by(book.setting)
+  } by {
     clear_rule_is_kept(book, at)
   }
 

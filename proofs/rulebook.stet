@@ -1,4 +1,4 @@
-// Shows that no rule is lost, and that none sleeps while its premises hold.
+// Shows that only learned rules can be lost, and that none sleeps while its premises hold.
 
 part of rulebook
 
@@ -102,7 +102,7 @@ pub proof fn clear_rule_is_kept(book: Rulebook, at: Int) {
   require 0 <= at < book.rules.size
 
   spec rule = book.rules[at]
-  claim if book.is_clear(rule.option, book.setting[rule.option]) {
+  claim if not rule.is_learned() and book.is_clear(rule.option, book.setting[rule.option]) {
     not rule.is_broken_by(book.setting)
   }
 }
