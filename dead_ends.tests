@@ -181,3 +181,24 @@ test "completing costs about what's written, however a rule about many values is
   product.forbidden.push([among("end", 151, 299)])
   expect product.completed_in_proportion() == choosing("mode=serial start=149 end=150")
 }
+
+test "a dead end among three times costs a few passes over their values, however they're listed" {
+  wording = each(Wording.by_earlier, Wording.by_later)
+  listing = each("a b c", "a c b", "b a c", "b c a", "c a b", "c b a")
+  var product = Product {}
+  product.add("mode", ["serial", "parallel"])
+  for time in listing.words() { product.add(time, numbers(0, 299).reversed()) }
+  if each(false, true) {
+    for edit table in product.tables { table.values.reverse() }
+  }
+
+  in_order = wording.combinations("a", "b", 299) + wording.combinations("b", "c", 299)
+  product.forbidden = in_order.map(each => each + combination("mode=serial"))
+  product.forbidden.push([among("c", 151, 299)])
+
+  (preferences, budget) = (product.built(), 1000)
+  tasks.isolated(limits: tasks.Limits { cpu: :total(400us * budget) }, () => {
+    best = preferences.complete(Map(), budget) catch :undecided { return }
+    expect best == choosing("mode=serial a=148 b=149 c=150")
+  })
+}

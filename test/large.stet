@@ -207,36 +207,43 @@ fn completed_within(
   tables.map(table => copy best[table.option])
 }
 
-// Each time is a minute of the day, and prefers later ones. They have to be in order, and the last
-// has to be by noon.
-fn times_of_day(count: Int, has_mode: Bool, is_by_earlier: Bool) {
-  var tables = List<Table>(), mode = List<OneOf>(), expected = List<Text>()
-  if has_mode {
-    tables.push(ranked("mode", ["serial", "parallel"]))
-    mode.push(OneOf { option: "mode", values: ["serial"] })
-    expected.push("serial")
-  }
+// A minute of the day, which prefers later ones.
+fn time(n: Int) -> Table {
+  Table { ..ranked("t{n}", numbers(0, 1439).reversed()), values: numbers(0, 1439) }
+}
 
+// The times have to be in order if the condition holds, and the last has to be by noon.
+fn in_order_by_noon(count: Int, condition: [OneOf], is_by_earlier: Bool) -> List<Combination> {
   var forbidden = List<Combination>()
-  for n in 0..count { tables.push(ranked("t{n}", numbers(0, 1439).reversed())) }
   for n in 1..count {
     for minute in 0..1440 {
       forbidden.push(
         if is_by_earlier {
-          mode + [among("t{n - 1}", minute, minute), among("t{n}", 0, minute)]
+          condition + [among("t{n - 1}", minute, minute), among("t{n}", 0, minute)]
         } else {
-          mode + [among("t{n - 1}", minute, 1439), among("t{n}", minute, minute)]
+          condition + [among("t{n - 1}", minute, 1439), among("t{n}", minute, minute)]
         }
       )
     }
   }
 
   forbidden.push([among("t{count - 1}", 721, 1439)])
-  about = "{count} times of day"
-  limit = if count == 2 { 1s } else { 5s }
+  forbidden
+}
+
+fn mode() -> Table { ranked("mode", ["serial", "parallel"]) }
+fn serial() -> Combination { [OneOf { option: "mode", values: ["serial"] }] }
+
+fn times_of_day(count: Int, is_by_earlier: Bool) {
+  (times, expected) = (List.filled_by(count, time), numbers(721 - count, 720))
+  (about, limit) = ("{count} times of day", if count == 2 { 1s } else { 5s })
+  always = in_order_by_noon(count, [], is_by_earlier)
+  check(about, completed_within(limit, about, times, always) == expected)
+
+  if_serial = in_order_by_noon(count, serial(), is_by_earlier)
   check(
-    about,
-    completed_within(limit, about, tables, forbidden) == expected + numbers(721 - count, 720),
+    "{about}, with a mode",
+    completed_within(limit, about, [mode()] + times, if_serial) == ["serial"] + expected,
   )
 }
 
@@ -269,10 +276,8 @@ fn main() {
   thirteen_in_twelve()
   dead_ends_without_a_budget()
   for is_by_earlier in [true, false] {
-    for count in [2, 6] {
-      times_of_day(count, has_mode: false, is_by_earlier: is_by_earlier)
-      times_of_day(count, has_mode: true, is_by_earlier: is_by_earlier)
-    }
+    times_of_day(2, is_by_earlier)
+    times_of_day(6, is_by_earlier)
   }
 
   at_least_one(5000)
