@@ -141,14 +141,14 @@ pub fn learn(request: ProofOnly<Request>, rules: [Rule], reasons: Set<Size>) -> 
 
   claim never panics
 
-  var joint = Pattern()
-  for at, reason in reasons.keys() {
+  // Narrowing costs as much as the joint pattern lists, so the narrowest go first.
+  var joint = Pattern(), in_order = reasons.keys()
+  in_order.sort_by_int(reason => widest(rules[reason].premises))
+  for at, reason in in_order {
     invariant request.is_open(joint)
     invariant every setting: Setting {
       if matches(setting.values, joint) {
-        every done in 0..at {
-          matches(setting.values, rules[reasons.key_at(done)].premises)
-        }
+        every done in 0..at { matches(setting.values, rules[in_order[done]].premises) }
       }
     }
 
@@ -166,6 +166,12 @@ pub fn learn(request: ProofOnly<Request>, rules: [Rule], reasons: Set<Size>) -> 
     else fail :impossible(combinations_behind(request, rules, reasons, Set()))
   proof split_keeps_meaning(request, whole, lesson)
   lesson
+}
+
+fn widest(pattern: Pattern) -> Size {
+  var most: Size = 0
+  for _, values in pattern { most = max(most, values.size) }
+  most
 }
 
 // Makes the pattern match only when the other one does too.
@@ -188,7 +194,8 @@ fn narrow(edit pattern: Pattern, other: Pattern) {
 fn common(a: Values, b: Values) -> Values {
   claim every value: Size { result.has(value) == (a.has(value) and b.has(value)) }
 
-  if b.has_all(a) { a } else { Frozen.of(a.intersection(b)) }
+  (fewer, more) = if a.size <= b.size { (a, b) } else { (b, a) }
+  if more.has_all(fewer) { fewer } else { Frozen.of(fewer.intersection(more)) }
 }
 
 // Returns the positions of the combinations that these rules go back to, in rising order. The rules
