@@ -180,18 +180,18 @@ no value left.
   either, it's another dead end. If more than 200 options are to blame ahead of that last one, what
   was ruled out may be forgotten once one of them changes, and would then take another dead end.
 - Nothing else counts. Passing over a value is free, so if every turn finds one, a budget of 0 is
-  enough. These end the call as impossible, and are free too: the fixed values alone matching, an
-  option with all of its values struck out, and a dead end that no earlier choice is to blame for.
-- If a combination lists all of an unfixed option's values, it's taken not to name that option. For
-  the turns, it's enough that it lists all those that aren't struck out.
+  enough. Ending as impossible is free too: when a match is certain before any turn, when all of an
+  option's values are struck out, or at a dead end that no earlier choice is to blame for.
+- If a combination lists all of an unfixed option's values, it's taken not to name that option. Once
+  striking out is over, it's enough that it lists all those that remain.
 - After a dead end, the options that have been at one or been blamed for one take their turns first,
   while the others keep their values. A dead end that blames one of those others only counts if it's
   still there once they've had their turns.
 
 So some products need no budget, however you list their tables and whatever you fix. One kind is
 parts that prefer their newest versions, where a version of one needs some least version of another.
-Another is times that prefer to be late, and have to be in order. Each combination has to name at
-most two options that you didn't fix.
+Another is times that prefer to be late, and have to be in order. That holds however the combinations
+are worded, so long as each names at most two options that you didn't fix.
 
 **Ordering and comparing** refuse a forbidden configuration with `:forbidden(combination)`, which is
 the first that it matches. For allowed ones, the combinations change nothing. A chain is a reason
@@ -243,13 +243,31 @@ They get another turn once it's settled or draws in a new option, and only if so
 choice rests on has changed. Separate clashes add up, and don't multiply. A dead end costs more when
 the options in the clash are large, since a turn goes over all of an option's values, and a change
 goes over the combinations that only that option kept from matching. Those that list just one of its
-values are passed over until it takes that one. With 10,000 values and two combinations for each,
-one took about 1 ms. What's learned is kept until the call returns, which was
-1.3 KB for each dead end among the 13 options.
+values are passed over until it takes that one. What's learned is kept until the call returns, which
+was about 1.3 KB for each dead end among the 13 options, and grows with the options to blame.
+
+Striking out usually costs a pass or two over the combinations. It can't use one that names a third
+unfixed option, such as a mode in which the rule applies, so those are left to the dead ends.
+
+| Product | Complete | If each clash also names a mode |
+|-|-:|-:|
+| Six minutes of the day, in order and by noon, in either wording | 0.2 to 0.5 s | 0.2 to 0.7 s |
+| At least one of 5,000 items, of which all but one have a clash | 15 ms | 4 s, and 1 GB |
+| The same, with 9,000 items | 40 ms | undecided in 8 s, and 3 GB |
+| 30 parts of 30 versions, each with two minimum versions | 3 ms | undecided in 60 ms |
+
+**Some small products are undecided** at the default budget, though a person would see the answer.
+- Eight guests each prefer seats 0 to 7 in that order, no two may share one, and only the first may
+  have seat 7. That needs a budget of about 14,000.
+- Times and versions whose rules name a mode may take a dead end for each value, or more. Sixteen
+  times of day are undecided after a few seconds if each combination names one minute of the earlier
+  time. So are three in the other wording, if the middle one is listed last. Fixing the mode avoids
+  that.
 
 ## What's proved
 The claims are about your tables and combinations as you wrote them, by name. validity.stet says
 which are valid, and meaning.stet says what a match, a single improvement and a spare step are.
+`is_order_of_turns`, in proofs/tables.stet, says in what order the options are taken.
 
 Of `Preferences.new`, for any tables and combinations:
 - It accepts them just when they have no circle, no missing row and none of the other faults that
@@ -302,15 +320,18 @@ a Map's or a Set's key at a valid position always finishes.
 - How near a chain comes to the tables' order if it can't have it, and what putting it in order
   costs. The tests try swapping each two neighbors that are out of order, and limit the cost to a
   quarter of the search's work, on three kinds of chain with hundreds of steps.
-- What counts as a dead end, and what one costs. The proofs would let completing waste its budget.
-  The tests check that it needs none if every turn finds a value, that options with no part in a
-  dead end use none, that 2,000 of them don't add to what each dead end costs, and that clashes add
-  up.
+- What counts as a dead end, and what one costs. The proofs would let completing waste its budget,
+  or strike out nothing. The tests check against a plain version just when a completion needs no
+  budget, and that random products of minimum versions need none. They check that options with no
+  part in a dead end use none, that 2,000 of them don't add to what each dead end costs, and that
+  clashes add up. They limit the work for times in five wordings, and for large catalogs.
 - That the combinations that `:impossible` names are linked.
 - That the combinations change no order or chain of allowed configurations.
 - That a larger budget keeps a decided answer and its chain, and that both budgets are 10,000 if you
   leave them out.
-- That equal candidates keep their order.
+- That a budget below 0 gives just the answer that 0 does.
+- That equal candidates keep their order, and that naming a table's dependencies in another order
+  changes no completion or ordered list.
 - The sentences that errors and steps print as.
 
 The tests also compare each kind of answer with an exhaustive search that reads random tables by
