@@ -190,8 +190,8 @@ no value left.
 
 So some products need no budget, however you list their tables and whatever you fix. One kind is
 parts that prefer their newest versions, where a version of one needs some least version of another.
-Another is times that prefer to be late, and have to be in order. That holds however the combinations
-are worded, so long as each names at most two options that you didn't fix.
+Another is times that prefer to be late, and have to be in order. That holds however the
+combinations are worded, so long as each names at most two options that you didn't fix.
 
 **Ordering and comparing** refuse a forbidden configuration with `:forbidden(combination)`, which is
 the first that it matches. For allowed ones, the combinations change nothing. A chain is a reason

@@ -236,7 +236,6 @@ fn strike_out(request: Request, edit book: Rulebook, edit agenda: Agenda, stuck:
   found = striking.strike_out(request, book.rules)
   spec all = book.rules + found
   for at, rule in take found {
-    invariant is_book_of(request, book) and are_settled(request, book, agenda, stuck)
     invariant identical(book.rules, all[..old book.rules.size + at])
 
     add_rule(proof_only(request), edit book, edit agenda, rule, stuck)

@@ -92,14 +92,12 @@ pub fn Rulebook.reason_against(edit self, option: Size, value: Size, is_restless
   claim never panics
 
   while not @woken[option].is_empty() {
-    invariant @is_same_book_as(old self)
     decreases @woken[option].size
 
     @review_last_woken(option, is_restless)
   }
 
   while @filed[option][value].peek() is some(first) {
-    invariant @is_same_book_as(old self) and @woken[option].is_empty()
     decreases @filed[option][value].size
 
     other = false_premise(@rules[first.rule], @setting, is_restless) else return first.rule
@@ -191,11 +189,7 @@ fn wake(edit woken: [List<Size>], rules: [Rule], sleepers: [Size]) {
   claim are_woken(rules, old woken, sleepers, woken)
   claim never panics
 
-  for done, at in sleepers {
-    invariant are_woken(rules, old woken, sleepers[..done], woken)
-
-    woken[rules[at].option].push(at)
-  }
+  for at in sleepers { woken[rules[at].option].push(at) }
 }
 
 // Returns the option of the false premise that's likely to stay false the longest.

@@ -11,7 +11,7 @@ import ./combinations { Pattern, Values, is_before, lists, matches }
 import ./network { Network, Setting }
 import ./rules {
   NoCompletion, Request, Rule, breaks_one, combinations_behind, has_struck_value, is_struck,
-  one_more_rule, split_keeps_meaning,
+  split_keeps_meaning,
 }
 
 // The positions of the rules that name just two options: by one of those, its value, and the other.
@@ -46,7 +46,6 @@ pub fn strike_out(request: Request, known: [Rule]) -> List<Rule> fails NoComplet
   if not may_strike(request.network, known) { return [] }
   var sieve = Sieve.new(request, known)
   while sieve.unchecked.pop() is some((option, value)) {
-    invariant sieve.is_for(request, known)
     decreases sieve.work_left()
 
     sieve.check(option, value)
@@ -187,8 +186,6 @@ fn Sieve.check(edit self, option: Size, value: Size) {
 
   if not @left[option].last_items(2).has(value) { return }
   for other in @pairs[option][value].keys() {
-    invariant @is_for(old @request, old @known) and @work_left() <= (old self).work_left()
-
     @strike_all(option, other)
     @strike_all(other, option)
   }
@@ -201,10 +198,7 @@ fn Sieve.strike_all(edit self, option: Size, other: Size) {
   claim never panics
 
   for better in 0..2 {
-    invariant @is_for(old @request, old @known) and @work_left() <= (old self).work_left()
-
     while @strike(option, better, other) {
-      invariant @is_for(old @request, old @known) and @work_left() <= (old self).work_left()
       decreases @left[option].size
     }
   }
@@ -232,7 +226,6 @@ fn Sieve.strike(edit self, option: Size, better: Size, other: Size) -> Bool {
 
     strike_is_sound(@request, @known, @found, before, other, cited, rule)
     struck_values_leave(@request.network, @known + @found, before, rule, @left)
-    one_more_found(@request, @known, @found, rule)
   }
 
   @found.push(rule)
@@ -264,7 +257,6 @@ fn take_listed(
   var taken = Set<Size>()
   while left.get(left.size - 1 - better) is some(value) {
     invariant is_split(old left, left, taken) and (left.size < old left.size or left == old left)
-    invariant every each in taken { all_list(rules, reasons, option, each) }
     decreases left.size
 
     if not reasons.all(at => side(rules[at], option).has(value)) { break }

@@ -108,6 +108,7 @@ proof fn settled_is_best(request: Request, book: Rulebook, agenda: Agenda) {
   require every is_due in agenda.is_due { not is_due }
   claim is_best(request, book.setting)
 
+  // Each option's value is clear, so only a rule that was forgotten could be broken.
   prove every at in 0..book.rules.size {
     book.rules[at].is_learned() or not book.rules[at].is_broken_by(book.setting)
   } by {

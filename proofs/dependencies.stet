@@ -113,12 +113,9 @@ proof fn released_are_free(
   require are_released(item, needs[item], was_needed_by, was_free, needed_by, free)
   claim are_dependents(needs, placed + [item], needed_by) and are_free(needs, placed + [item], free)
 
-  prove are_dependents(needs, placed + [item], needed_by)
-
   unneeded_are_free(needs, placed, was_needed_by)
   unneeded_are_free(needs, placed + [item], needed_by)
   prove every at, other in placed { was_needed_by[other].is_empty() } by {
-    prove is_free(needs, placed[..at], other)
     if was_needed_by[other].size > 0 {
       first = was_needed_by[other].key_at(0)
       prove was_needed_by[other].has(first) and placed[..at].has(first)
@@ -148,10 +145,7 @@ proof fn none_is_left(needs: [List<Size>], placed: [Size], order: [Size], from: 
   claim every at in from..order.size { placed.has(order[at]) }
   decreases order.size - from
 
-  if from < order.size {
-    none_is_left(needs, placed, order, from + 1)
-    prove not is_free(needs, placed, order[from])
-  }
+  if from < order.size { none_is_left(needs, placed, order, from + 1) }
 }
 
 // Whether an item is only ahead of a lower one if that one, or one between them, needs it.
@@ -176,7 +170,6 @@ proof fn highest_last_is_earliest(needs: [List<Size>], placed: [Size], order: [S
   claim is_order(needs, order) and is_earliest(needs, order)
 
   prove is_order(needs, order)
-  prove has_none_too_soon(needs, order)
   prove every rival: Order {
     every at in 0..order.size {
       if is_order(needs, rival.items) { not is_sooner_at(rival.items, order, at) }

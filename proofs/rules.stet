@@ -25,7 +25,7 @@ spec fn is_within(pattern: Pattern, narrower: Pattern) -> Bool {
   }
 }
 
-pub proof fn one_more_rule(request: Request, rules: [Rule], rule: Rule) {
+proof fn one_more_rule(request: Request, rules: [Rule], rule: Rule) {
   require request.are_sound(rules), request.is_sound(rules, rule)
   claim request.are_sound(rules + [rule])
 }

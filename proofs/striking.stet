@@ -67,8 +67,6 @@ proof fn one_more_found(request: Request, known: [Rule], found: [Rule], rule: Ru
   require request.are_sound(known + found), request.is_sound(known + found, rule)
   claim request.are_sound(known + (found + [rule]))
   claim identical((known + found) + [rule], known + (found + [rule]))
-
-  one_more_rule(request, known + found, rule)
 }
 
 proof fn strike_is_sound(
