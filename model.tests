@@ -133,7 +133,11 @@ pub fn after_striking(
   forbidden: [Combination],
   fixed: Configuration,
 ) -> List<Combination> {
-  first_choices = best_allowed(tables, [], fixed) else panic("nothing is forbidden")
+  var first_choices = copy fixed
+  for table in in_turn(tables).filter(each => not fixed.has(each.option)) {
+    first_choices[table.option] = ranking(table, first_choices)[0]
+  }
+
   all = Map.of(
     tables,
     table => (
