@@ -4,32 +4,27 @@
 None.
 
 ## Rules that must always hold
-1. A value that I fixed is never changed.
-2. A completion is allowed, and no allowed configuration that keeps my fixed values beats it. Of
-   those, it's the one that ordering puts first, and never a second best.
-3. A chain leads from the worse configuration to the better one, and each step changes one option to
-   a value that its table prefers in that context.
-4. I'm only told "incomparable" if there's no chain in either direction. A search that reaches its
-   budget stops and says "undecided".
-5. An ordered list has just the candidates that I gave, and none comes after one that it beats.
-6. Tables that depend on each other in a circle, or that lack a row, are refused at construction.
+1. Tables that depend on each other in a circle, or that lack a row, are refused at construction.
    Well-formed tables with neither fault are accepted, with any well-formed combinations.
-7. A chain that I'm given has no spare step. Take two changes of one option, from x to y and from y
-   to z, with no other change of it between them. It mustn't still be a chain if one change from x
-   to z, at the place of either, replaces both, or if z is x and both are left out.
-8. Completing, ordering and comparing never panic, whatever I give them, including any budget.
-9. I'm only told "impossible" if every whole configuration with my fixed values matches one of the
+2. A completion keeps every value that I fixed, and is allowed. No allowed configuration with those
+   values beats it, and of all of them it's the one that ordering puts first, never a second best.
+   If the tables' first choices complete my fixed values to an allowed configuration, I get that one
+   at any budget, and it beats every other configuration with those values.
+3. I'm only told "impossible" if every whole configuration with my fixed values matches one of the
    combinations named.
-10. If the tables' first choices complete my fixed values to an allowed configuration, I get that
-    one at any budget, and it beats every other configuration with those fixed values.
-11. Ordering and comparing refuse a forbidden configuration. Their answers for allowed ones don't
-    depend on what's forbidden.
-12. Putting a chain's steps in order adds, drops and alters none, and those of one option keep their
-    order. It uses none of the budget, and never changes the kind of answer.
-13. A chain's steps are in the order in which I gave their tables, if that keeps rules 3 and 7.
-    Otherwise two neighbors are only out of that order if swapping them would break one of those.
-14. The order in which a table names its dependencies never changes which completion I get, or an
-    ordered list.
+4. An ordered list has just the candidates that I gave, and none comes after one that it beats.
+5. The order in which a table names its dependencies never changes which completion I get, or an
+   ordered list.
+6. A chain leads from the worse configuration to the better one, each step changes one option to a
+   value that its table prefers in that context, and no step is spare, as README.md defines that.
+7. A chain's steps are in the order in which I gave their tables, if that keeps rule 6. Otherwise
+   two neighbors are only out of that order if swapping them would break it. Putting the steps in
+   order adds, drops and alters none, and those of one option keep their order.
+8. I'm only told "incomparable" if there's no chain in either direction. A search that reaches its
+   budget stops and says "undecided", and only the search uses the budget.
+9. Ordering and comparing refuse a forbidden configuration. Their answers for allowed ones don't
+   depend on what's forbidden.
+10. Completing, ordering and comparing never panic, whatever I give them, including any budget.
 
 ## Other rules
 - A dependency counts as soon as it's declared, so a circle is refused even if every row of a table
@@ -38,7 +33,7 @@ None.
   any one.
 - An option may have just one value, and a list of tables may be empty.
 - `compare` fixes nothing: a chain may change an option on which both configurations agree, and
-  change it back, so long as that keeps rule 7.
+  change it back, so long as that leaves no step spare.
 - Of several faults in one combination, the first as it's written is reported.
 - A configuration that isn't whole is refused for that, even if it also matches a combination.
   `compare` reports any problem of its first configuration before any of its second.
