@@ -9,6 +9,11 @@ test "a circle leaves out the items that only lead to it" {
   expect needs_first([[1], [2], [3], [1]]) fails Circle { items: [1, 2, 3] }
 }
 
+test "of several circles, the first that's met from the lowest item is named" {
+  expect needs_first([[], [4, 2], [3], [2], [5], [6, 4], []]) fails Circle { items: [4, 5] }
+  expect needs_first([[3], [2], [1], [4], [3]]) fails Circle { items: [3, 4] }
+}
+
 test "its walk finds the order that graph does, or else a circle" (seed: u32) {
   var rng = random.new(seed)
   items = List.filled_by(rng.below(12), item => Size(item))

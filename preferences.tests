@@ -2,7 +2,7 @@ import random
 import ./model {
   World, all_configurations, goes_before, has_spare_step, is_chain, large_tables, random_tables,
 }
-import ./samples { digits, follower, independent }
+import ./samples { digits, follower, independent, ranked }
 
 fn film() -> Preferences {
   Preferences.new([
@@ -40,6 +40,20 @@ test "a fixed value stays, even if its table ranks it last" {
 test "a misspelled choice is refused, and not ignored" {
   expect film().complete(Map.of_pairs([("sound", "native")])) fails :unknown_option("sound")
   expect film().complete(showing("Native", "on")) fails :unknown_value("audio", "Native")
+}
+
+test "a name may be empty or have a space, and names that only look alike are different" {
+  (composed, decomposed) = ("caf\u{e9}", "cafe\u{301}")
+  odd = Preferences.new([
+    ranked("", ["a b", ""]),
+    ranked(composed, ["oui", "non"]),
+    ranked(decomposed, ["non", "oui"]),
+  ])
+
+  best: Configuration = Map.of_pairs([("", "a b"), (composed, "oui"), (decomposed, "non")])
+  expect odd.complete(Map()) == best
+  expect odd.compare(best, model.changed(best, "", ""))
+    == :better([Step { option: "", from: "", to: "a b" }])
 }
 
 test "a completion beats every other configuration that has the fixed values" (seed: u32) {

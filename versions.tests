@@ -2,7 +2,7 @@
 
 import random { Rng }
 import ./preferences { Configuration, OneOf }
-import ./samples { Product, among, choosing, numbers }
+import ./samples { Product, among, choosing, combination, numbers, ranked }
 
 // The last part is at most 2. Each other is at most 2 above the next, and above the one ten on.
 fn thirty_parts() -> Product {
@@ -39,6 +39,23 @@ test "thirty parts get their newest versions, however the tables are listed" {
   expect parts.complete(Map()) == newest
   expect parts.complete(choosing("p0=8")) == newest
   expect parts.complete(choosing("p0=9")) fails :impossible(_)
+}
+
+test "thirty parts whose needs name a mode take no budget, once the mode is fixed" {
+  var product = thirty_parts()
+  product.tables.insert(0, ranked("mode", ["strict", "loose"]))
+  for edit each in product.forbidden {
+    if each.size == 2 { each.extend(combination("mode=strict")) }
+  }
+
+  var strict = choosing("mode=strict"), loose = choosing("mode=loose")
+  for n in 0..30 {
+    strict["p{n}"] = "{8 - (n + 1) / 10 * 2}"
+    loose["p{n}"] = if n == 29 { "2" } else { "29" }
+  }
+
+  expect product.built().complete(choosing("mode=strict"), 0) == strict
+  expect product.built().complete(choosing("mode=loose"), 0) == loose
 }
 
 // Each version of the part needs the other to have at least the version that's listed for it.
