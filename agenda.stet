@@ -27,23 +27,23 @@ pub type Agenda {
 pub fn Agenda.new(option_count: Size) -> Agenda {
   claim result.is_due.size == option_count and every is_due in result.is_due { is_due }
 
-  var agenda = Agenda {
-    is_due: List.filled(option_count, false),
+  Agenda {
+    is_due: List.filled(option_count, true),
     is_involved: List.filled(option_count, false),
     is_retrying: false,
-    due: Heap(),
+    due: Heap.of(List.filled_by(option_count, option => Size(option)), is_earlier),
     involved: Heap(),
     readers: List.filled(option_count, Set<Size>()),
   }
-
-  agenda.add(List.filled_by(option_count, option => Size(option)))
-  agenda
 }
 
-// Takes the option whose turn it is, or returns none if no option is due.
+// Returns the option whose turn it is, or none if no option is due. It stays due until `finish` is
+// called, so one that's at a dead end gets another turn.
 pub fn Agenda.next(edit self) -> Size? {
-  claim is_taken(old @is_due, result, @is_due) and identical(@readers, old @readers)
-  claim if result is none {
+  claim @is_due == old @is_due and identical(@readers, old @readers)
+  claim if result is some(option) {
+    option < @is_due.size and @is_due[option]
+  } else {
     every is_due in @is_due { not is_due }
   }
 
@@ -51,9 +51,15 @@ pub fn Agenda.next(edit self) -> Size? {
   claim terminates
   claim never panics
 
-  if @is_retrying and take_first(edit @involved, edit @is_due) is some(option) { return option }
+  if @is_retrying and first_due(edit @involved, @is_due) is some(option) { return option }
   @is_retrying = false
-  take_first(edit @due, edit @is_due)
+  first_due(edit @due, @is_due)
+}
+
+pub fn Agenda.finish(edit self, option: Size) {
+  proved require option < @is_due.size
+
+  @is_due[option] = false
 }
 
 pub fn Agenda.add(edit self, options: [Size]) {
@@ -108,36 +114,46 @@ pub fn Agenda.is_too_soon_to_blame(self, options: [Size]) -> Bool {
 
 pub fn Agenda.stop_retrying(edit self) { @is_retrying = false }
 
-// Starts to retry the options that are involved in a dead end, which now include these. A new one
-// isn't due, since it's only blamed once every option before the dead end has had its turn.
+// Starts to retry the options that are involved in a dead end, which now include these.
 pub fn Agenda.retry(edit self, options: [Size]) {
-  for option in options { @is_involved[option] = true }
+  proved require every option in options { option < @is_due.size }
+  claim @is_due == old @is_due and identical(@readers, old @readers)
+  claim never panics
+
+  for option in options {
+    if @is_involved[option] { continue }
+    @is_involved[option] = true
+    if @is_due[option] { @involved.push(option, is_earlier) }
+  }
+
   @is_retrying = true
 }
 
-fn take_first(edit heap: Heap<Size>, edit is_due: [Bool]) -> Size? {
+// Returns the heap's earliest option that's due, and drops those ahead of it.
+fn first_due(edit heap: Heap<Size>, is_due: [Bool]) -> Size? {
   proved require are_below(heap, is_due.size)
-  claim is_taken(old is_due, result, is_due) and are_below(heap, is_due.size)
-  claim if has_all_due(old heap, old is_due) { has_all_due(heap, is_due) }
-  claim if result is none { heap.size == 0 }
+  claim are_below(heap, is_due.size)
+  claim if has_all_due(old heap, is_due) { has_all_due(heap, is_due) }
+  claim if result is some(option) {
+    option < is_due.size and is_due[option]
+  } else {
+    heap.size == 0
+  }
+
   claim terminates
   claim never panics
 
-  while heap.pop(is_earlier) is some(option) {
+  while heap.peek() is some(option) {
     decreases heap.size
 
-    if replace(edit is_due[option], false) { return option }
+    if is_due[option] { return option }
+    heap.pop(is_earlier)
   }
 
   none
 }
 
 fn is_earlier(a: Size, b: Size) -> Bool { a < b }
-
-pub spec fn is_taken(before: [Bool], taken: Size?, after: [Bool]) -> Bool {
-  option = taken else return after == before
-  option < before.size and before[option] and after == before.with_item_at(option, false)
-}
 
 pub spec fn are_added(before: [Bool], options: [Size], after: [Bool]) -> Bool {
   after.size == before.size and every option, is_due in after {

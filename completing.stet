@@ -14,6 +14,14 @@ import ./rulebook { Rulebook, clear_rule_is_kept }
 import ./rules { NoCompletion, Request, Rule, breaks_none, solutions_break_no_rule }
 import ./striking
 
+// A completion that's under way. Each option is fixed, is due a turn, or has its best value left.
+type Completer { request: Request, book: Rulebook, agenda: Agenda }
+  claim @request.is_valid() and is_book_of(@request, @book)
+  claim are_settled(@request, @book, @agenda)
+
+// An option with no value left, and the positions of the rules that are against its values.
+data DeadEnd { option: Size, reasons: Set<Size> }
+
 // Starts from any setting that has the fixed values, and backs out of at most `budget` dead ends.
 pub fn best_allowed(request: Request, take start: List<Size>, budget: Int) -> List<Size>
     fails NoCompletion {
@@ -27,62 +35,34 @@ pub fn best_allowed(request: Request, take start: List<Size>, budget: Int) -> Li
     every pattern in request.patterns { not request.is_fixed_match(pattern) }
   }
 
-  claim back_out.calls.size <= budget
-  claim if fails :undecided { back_out.calls.size == budget }
+  claim Completer.back_out.calls.size <= budget
+  claim if fails :undecided { Completer.back_out.calls.size == budget }
   claim terminates
   claim never panics
 
-  var book = first_book(request, start)
-  var agenda = Agenda.new(request.fixed.size), backed_out = 0, is_first_dead_end = true
-  while agenda.next() is some(option) {
-    invariant is_book_of(request, book) and are_settled(request, book, agenda, -1)
-    invariant back_out.calls.size == backed_out <= budget
-    decreases (
-      if is_first_dead_end { 1 } else { 0 },
-      budget - backed_out,
-      if agenda.is_retrying { 1 } else { 0 },
-      backlog(agenda.is_due),
-    )
+  var completer = Completer.new(request, start)
 
-    spec before = agenda.is_due.with_item_at(option, true)
-    if request.fixed[option] is not none {
-      proof turn_lowers_backlog(before, agenda.is_due, option)
-      continue
-    }
+  // Striking out waits for a dead end, since it would change nothing if there were none.
+  if completer.take_turns() is not none { completer.strike_out() }
 
-    reasons = choose(request, edit book, edit agenda, option) else {
-      proof turn_lowers_backlog(before, agenda.is_due, option)
-      continue
-    }
+  var backed_out = 0
+  while completer.next_lesson() is some(lesson) {
+    invariant identical(completer.request, request)
+    invariant Completer.back_out.calls.size == backed_out <= budget
+    decreases budget - backed_out
 
-    // Striking out waits for a dead end, since it would change nothing if there were none.
-    if replace(edit is_first_dead_end, false) {
-      strike_out(request, edit book, edit agenda, proof_only(option))
-      agenda.add([option])
-      continue
-    }
-
-    lesson = rules.learn(proof_only(request), book.rules, reasons)
-    blamed = lesson.premises.keys() + [lesson.option]
-    if agenda.is_too_soon_to_blame(blamed) {
-      agenda.stop_retrying()
-    } else {
-      if backed_out == budget { fail :undecided }
-      backed_out += 1
-      agenda.retry(blamed + [option])
-      back_out(proof_only(request), edit book, edit agenda, lesson, proof_only(option))
-    }
-
-    agenda.add([option])
+    if backed_out == budget { fail :undecided }
+    backed_out += 1
+    completer.back_out(lesson)
   }
 
-  proof settled_is_best(request, book, agenda)
-  book.setting
+  proof settled_is_best(request, completer.book, completer.agenda)
+  completer.book.setting
 }
 
-fn first_book(request: Request, take setting: List<Size>) -> Rulebook fails NoCompletion {
+fn Completer.new(request: Request, take setting: List<Size>) -> Completer fails NoCompletion {
   proved require request.is_valid(), request.is_candidate(setting)
-  claim if succeeds { is_book_of(request, result) }
+  claim if succeeds { identical(result.request, request) }
   claim if succeeds {
     every pattern in request.patterns { not request.is_fixed_match(pattern) }
   }
@@ -96,46 +76,132 @@ fn first_book(request: Request, take setting: List<Size>) -> Rulebook fails NoCo
   claim never panics
 
   var book = Rulebook.new(request.network, setting)
-  rules = request.first_rules()
-  spec all = rules
-  for at, rule in take rules {
-    invariant book.is_for(request.network)
-      and book.setting == old setting
-      and identical(book.rules, all[..at])
-
-    book.add(rule)
-  }
-
-  book
+  book.add_all(request.first_rules())
+  Completer { request, book, agenda: Agenda.new(request.fixed.size) }
 }
 
-// Gives the option its best value that's left. If there's none, it returns the rules that are to
-// blame.
-fn choose(request: Request, edit book: Rulebook, edit agenda: Agenda, option: Size) -> Set<Size>? {
-  proved require request.is_valid(),
-    is_book_of(request, book),
-    are_settled(request, book, agenda, option)
-  proved require option < request.fixed.size, request.fixed[option] is none
-  claim is_book_of(request, book) and agenda.is_retrying == old agenda.is_retrying
-  claim are_settled(request, book, agenda, if result is none { -1 } else { option })
-  claim agenda.is_due[..option + 1] == old agenda.is_due[..option + 1]
-  claim if result is some(reasons) { request.is_dead_end(book.rules, reasons) }
+// Adds the rules that striking out finds, which uses no budget.
+fn Completer.strike_out(edit self) fails NoCompletion {
+  claim identical(@request, old @request)
+  claim if fails why {
+    why is :impossible(positions) and @request.is_ruled_out_by(positions)
+  }
+
   claim terminates
   claim never panics
 
-  node = request.network.nodes[option]
-  against = reasons_by_value(edit book, option, node.value_count, agenda.is_involved)
-  reasons = Set.of(against.filter_map(reason => reason))
-  best = best_left(node.row(book.setting), against) else return reasons
+  found = striking.implied_rules(@request, @book.rules)
+  @agenda.add(found.map(rule => rule.option))
+  @book.add_all(found)
+}
 
-  read = options_read(node, book.rules, reasons)
-  agenda.watch(option, read)
-  proof best_left_stays_best(request, book, agenda, option, against, best)
-  if best != book.setting[option] {
-    change(proof_only(request), edit book, edit agenda, option, best)
+// Takes turns until there's a dead end that counts, and returns the rule that's learned from it.
+// The options that it involves are then the first to be retried. Returns none if no option is due.
+fn Completer.next_lesson(edit self) -> Rule? fails NoCompletion {
+  claim identical(@request, old @request)
+  claim if succeeds {
+    if result is some(lesson) { @request.is_sound(@book.rules, lesson) } else { @is_finished() }
+  }
+
+  claim if fails why {
+    why is :impossible(positions) and @request.is_ruled_out_by(positions)
+  }
+
+  claim terminates
+  claim never panics
+
+  loop {
+    decreases if @agenda.is_retrying { 1 } else { 0 }
+
+    dead_end = try @take_turns()
+    lesson = rules.learn(proof_only(@request), @book.rules, dead_end.reasons)
+    blamed = lesson.premises.keys() + [lesson.option]
+    if not @agenda.is_too_soon_to_blame(blamed) {
+      @agenda.retry(blamed + [dead_end.option])
+      return lesson
+    }
+
+    @agenda.stop_retrying()
+  }
+}
+
+// The lesson is against the present value of the last option that's to blame, so that gets another
+// turn. The claims about the budget count the calls of this function.
+fn Completer.back_out(edit self, take lesson: Rule) {
+  proved require @request.is_sound(@book.rules, lesson)
+  claim identical(@request, old @request)
+  claim never panics
+
+  @agenda.add([lesson.option])
+  @book.add(lesson)
+}
+
+// Gives the options their turns, until one is at a dead end or none is due.
+fn Completer.take_turns(edit self) -> DeadEnd? {
+  claim identical(@request, old @request)
+  claim if @agenda.is_retrying { old @agenda.is_retrying }
+  claim if result is some(dead_end) {
+    dead_end.option < @request.fixed.size and @request.is_dead_end(@book.rules, dead_end.reasons)
+  } else {
+    @is_finished()
+  }
+
+  claim terminates
+  claim never panics
+
+  while @agenda.next() is some(option) {
+    decreases backlog(@agenda.is_due)
+
+    spec before = @agenda.is_due
+    if @request.fixed[option] is none and @choose(option) is some(dead_end) { return dead_end }
+    @agenda.finish(option)
+    proof turn_lowers_backlog(before, @agenda.is_due, option)
   }
 
   none
+}
+
+// Gives the option its best value that's left, unless it's at a dead end.
+fn Completer.choose(edit self, option: Size) -> DeadEnd? {
+  proved require option < @request.fixed.size,
+    @request.fixed[option] is none,
+    @agenda.is_due[option]
+  claim identical(@request, old @request) and @agenda.is_retrying == old @agenda.is_retrying
+  claim @agenda.is_due[..option + 1] == old @agenda.is_due[..option + 1]
+  claim if result is some(dead_end) {
+    dead_end.option == option and @request.is_dead_end(@book.rules, dead_end.reasons)
+  } else {
+    is_best_left(@request, @book, @agenda, option, @book.setting[option])
+  }
+
+  claim terminates
+  claim never panics
+
+  node = @request.network.nodes[option]
+  against = reasons_by_value(edit @book, option, node.value_count, @agenda.is_involved)
+  reasons = Set.of(against.filter_map(reason => reason))
+  best = best_left(node.row(@book.setting), against) else return DeadEnd { option, reasons }
+
+  read = options_read(node, @book.rules, reasons)
+  @agenda.watch(option, read)
+  proof best_left_stays_best(@request, @book, @agenda, option, against, best)
+  if best != @book.setting[option] { @change(option, best) }
+  none
+}
+
+// Each later option that the change may matter to is due another turn.
+fn Completer.change(edit self, option: Size, value: Size) {
+  proved require option < @request.fixed.size,
+    @request.fixed[option] is none,
+    @agenda.is_due[option]
+  proved require is_best_left(@request, @book, @agenda, option, value)
+  claim identical(@request, old @request) and @agenda.is_retrying == old @agenda.is_retrying
+  claim @agenda.is_due[..option + 1] == old @agenda.is_due[..option + 1]
+  claim is_best_left(@request, @book, @agenda, option, @book.setting[option])
+  claim never panics
+
+  @agenda.add(@book.change(option, value))
+  @agenda.add(@agenda.take_readers(option))
 }
 
 // Returns a rule against each of the option's values, or none for a value that's left.
@@ -195,87 +261,6 @@ fn options_read(node: Node, rules: [Rule], reasons: Set<Size>) -> List<Size> {
 
   node.parents.map(parent => parent.option)
     + reasons.keys().flat_map(reason => rules[reason].premises.keys())
-}
-
-fn change(
-  request: ProofOnly<Request>,
-  edit book: Rulebook,
-  edit agenda: Agenda,
-  option: Size,
-  value: Size,
-) {
-  proved require is_book_of(request, book), are_settled(request, book, agenda, option)
-  proved require option < request.fixed.size,
-    request.fixed[option] is none,
-    is_best_left(request, book, agenda, option, value)
-  claim is_book_of(request, book) and agenda.is_retrying == old agenda.is_retrying
-  claim are_settled(request, book, agenda, -1)
-  claim agenda.is_due[..option + 1] == old agenda.is_due[..option + 1]
-  claim never panics
-
-  agenda.add(book.change(option, value))
-  agenda.add(agenda.take_readers(option))
-}
-
-fn strike_out(request: Request, edit book: Rulebook, edit agenda: Agenda, stuck: ProofOnly<Size>)
-    fails NoCompletion {
-  proved require request.is_valid(),
-    is_book_of(request, book),
-    are_settled(request, book, agenda, stuck)
-  claim if succeeds {
-    is_book_of(request, book) and are_settled(request, book, agenda, stuck)
-  }
-
-  claim if fails why {
-    why is :impossible(positions) and request.is_ruled_out_by(positions)
-  }
-
-  claim terminates
-  claim never panics
-
-  found = striking.strike_out(request, book.rules)
-  spec all = book.rules + found
-  for at, rule in take found {
-    invariant identical(book.rules, all[..old book.rules.size + at])
-
-    add_rule(proof_only(request), edit book, edit agenda, rule, stuck)
-  }
-}
-
-// The lesson is against the present value of the last option that's to blame. The claims about the
-// budget count the calls of this function.
-fn back_out(
-  request: ProofOnly<Request>,
-  edit book: Rulebook,
-  edit agenda: Agenda,
-  take lesson: Rule,
-  stuck: ProofOnly<Size>,
-) {
-  proved require is_book_of(request, book),
-    are_settled(request, book, agenda, stuck),
-    request.is_sound(book.rules, lesson)
-  claim is_book_of(request, book) and are_settled(request, book, agenda, stuck)
-  claim never panics
-
-  add_rule(request, edit book, edit agenda, lesson, stuck)
-}
-
-fn add_rule(
-  request: ProofOnly<Request>,
-  edit book: Rulebook,
-  edit agenda: Agenda,
-  take rule: Rule,
-  stuck: ProofOnly<Size>,
-) {
-  proved require is_book_of(request, book),
-    are_settled(request, book, agenda, stuck),
-    request.is_sound(book.rules, rule)
-  claim is_book_of(request, book) and are_settled(request, book, agenda, stuck)
-  claim identical(book.rules, old book.rules + [old rule])
-  claim never panics
-
-  agenda.add([rule.option])
-  book.add(rule)
 }
 
 // Whether the setting is a solution, and ordering puts no other solution before it.

@@ -145,8 +145,8 @@ pub fn Preferences.complete(
   }
 
   claim if succeeds and @is_ideal(result, fixed) { @beats_the_rest(result, fixed) }
-  claim completing.back_out.calls.size <= max(budget, 0)
-  claim if fails :undecided { completing.back_out.calls.size == max(budget, 0) }
+  claim completing.Completer.back_out.calls.size <= max(budget, 0)
+  claim if fails :undecided { completing.Completer.back_out.calls.size == max(budget, 0) }
   claim terminates
   claim never panics
 

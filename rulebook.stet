@@ -77,6 +77,24 @@ pub fn Rulebook.add(edit self, take rule: Rule) {
   @rules.push(rule)
 }
 
+pub fn Rulebook.add_all(edit self, take rules: List<Rule>) {
+  proved require every rule in rules { @has_place_for(rule) }
+  claim identical(@rules, old @rules + old rules)
+    and @setting == old @setting
+    and @has_shape_of(old self)
+  claim @stays_clear_except(old self, (old rules).map(rule => rule.option))
+  claim never panics
+
+  for at, rule in take rules {
+    invariant identical(@rules, old @rules + (old rules)[..at])
+      and @setting == old @setting
+      and @has_shape_of(old self)
+    invariant @stays_clear_except(old self, (old rules).map(each => each.option))
+
+    @add(rule)
+  }
+}
+
 // Returns the position of a rule that's against the value now. `is_restless` says which options are
 // likely to change, so that a rule can sleep on another one.
 pub fn Rulebook.reason_against(edit self, option: Size, value: Size, is_restless: [Bool]) -> Size? {

@@ -33,7 +33,7 @@ type Sieve {
   claim every (option, value) in @unchecked { has_value(@request.network, option, value) }
 
 // Returns more rules, which follow from the known ones.
-pub fn strike_out(request: Request, known: [Rule]) -> List<Rule> fails NoCompletion {
+pub fn implied_rules(request: Request, known: [Rule]) -> List<Rule> fails NoCompletion {
   proved require request.is_valid(), request.are_sound(known)
   claim if succeeds { request.are_sound(known + result) }
   claim if fails why {

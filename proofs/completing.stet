@@ -9,12 +9,15 @@ spec fn is_book_of(request: Request, book: Rulebook) -> Bool {
     and request.are_covered(request.patterns, book.rules)
 }
 
-// Whether each option that's neither fixed nor due has its best value left, apart from the one
-// that's having its turn. Between turns, that's -1.
-spec fn are_settled(request: Request, book: Rulebook, agenda: Agenda, except: Int) -> Bool {
+spec fn Completer.is_finished(self) -> Bool {
+  every is_due in @agenda.is_due { not is_due }
+}
+
+// Whether each option that's neither fixed nor due has its best value left.
+spec fn are_settled(request: Request, book: Rulebook, agenda: Agenda) -> Bool {
   agenda.is_due.size == book.setting.size == request.fixed.size
     and every option, value in book.setting {
-      if option != except and request.fixed[option] is none and not agenda.is_due[option] {
+      if request.fixed[option] is none and not agenda.is_due[option] {
         is_best_left(request, book, agenda, option, value)
       }
     }
@@ -104,7 +107,7 @@ proof fn best_left_stays_best(
 }
 
 proof fn settled_is_best(request: Request, book: Rulebook, agenda: Agenda) {
-  require is_book_of(request, book), are_settled(request, book, agenda, -1)
+  require is_book_of(request, book), are_settled(request, book, agenda)
   require every is_due in agenda.is_due { not is_due }
   claim is_best(request, book.setting)
 
