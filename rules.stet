@@ -56,6 +56,28 @@ pub fn Rule.against(take pattern: Pattern, take origin: Origin) -> Rule? {
   Rule { option, values, premises: pattern, origin }
 }
 
+// These three read the rule as one pattern again, for code that treats all of its options alike.
+pub fn Rule.option_count(self) -> Int { @premises.size + 1 }
+
+pub fn Rule.option_at(self, place: Size) -> Size {
+  if place < @premises.size { @premises.key_at(place) } else { @option }
+}
+
+pub fn Rule.values_at(self, place: Size) -> read Values {
+  if place < @premises.size { @premises.value_at(place) } else { @values }
+}
+
+pub fn Rule.has_one_option(self) -> Bool { @option_count() == 1 }
+
+pub fn Rule.has_two_options(self) -> Bool { @option_count() == 2 }
+
+// The values that the rule lists for one of its two options.
+pub fn Rule.values_of(self, option: Size) -> read Values {
+  proved require @has_two_options()
+
+  @values_at(if option == @option_at(1) { 1 } else { 0 })
+}
+
 // Returns a rule for each combination that can match with the fixed values. It fails if one of them
 // is sure to.
 pub fn Request.first_rules(self) -> List<Rule> fails NoCompletion {
@@ -229,9 +251,7 @@ pub fn combinations_behind(
       }
     }
 
-    if not needed.has(at) and not (rule.premises.is_empty() and struck.has(rule.option)) {
-      continue
-    }
+    if not needed.has(at) and not (rule.has_one_option() and struck.has(rule.option)) { continue }
 
     match rule.origin {
       :combination(position) => positions.add(position)

@@ -1,9 +1,11 @@
-// Strikes out values that can be seen to be in no allowed setting, with no search.
+// Finds rules that follow from the known ones with no search, in two stages.
 //
-// A value is struck out if some other option has no value left that it may go with. That works in
-// both directions, so unlike the turns it doesn't depend on the order of the options. Only an
-// option's best value is looked at, and the one that it would give way to, since looking at all of
-// them can cost far more than the search.
+// First it strikes out values. A value is struck out if some other option has no value left that it
+// may go with. That works in both directions, so unlike the turns it doesn't depend on the order of
+// the options.
+//
+// Then it trims rules. If a rule lists all of the values that an option has left, that option can't
+// keep it from applying, so the rule is added again without it.
 
 part proofs/striking
 
@@ -14,25 +16,29 @@ import ./rules {
   split_keeps_meaning,
 }
 
-// The positions of the rules that name just two options: by one of those, its value, and the other.
-type Pairs = List<List<Map<Size, List<Size>>>>
+// Only an option's best value is looked at, and the one that it would give way to, since looking at
+// all of them can cost far more than the search.
+const best_count = 2
+
+// The positions of the rules that have two options: by one of those, its value, and the other.
+type Clashes = List<List<Map<Size, List<Size>>>>
 
 type Sieve {
   request: Request,
   known: [Rule],
-  pairs: Pairs,
+  clashes: Clashes,
   // Each option's values that aren't struck out, with the best last.
   left: List<List<Size>>,
-  // Options and values, whose pairs have to be looked at.
+  // Options and values, whose clashes have to be looked at.
   unchecked: List<(Size, Size)>,
   found: List<Rule>,
 }
   claim @request.is_valid() and @request.are_sound(@known) and @request.are_sound(@known + @found)
-  claim are_pairs(@request.network, @known, @pairs)
+  claim are_clashes(@request.network, @known, @clashes)
   claim are_left(@request.network, @known + @found, @left)
   claim every (option, value) in @unchecked { has_value(@request.network, option, value) }
 
-// Returns more rules, which follow from the known ones.
+// Returns rules that strike out values, and then the trimmed ones.
 pub fn implied_rules(request: Request, known: [Rule]) -> List<Rule> fails NoCompletion {
   proved require request.is_valid(), request.are_sound(known)
   claim if succeeds { request.are_sound(known + result) }
@@ -45,26 +51,17 @@ pub fn implied_rules(request: Request, known: [Rule]) -> List<Rule> fails NoComp
 
   if not may_strike(request.network, known) { return [] }
   var sieve = Sieve.new(request, known)
-  while sieve.unchecked.pop() is some((option, value)) {
-    decreases sieve.work_left()
-
-    sieve.check(option, value)
-  }
-
-  if sieve.left.find_where(values => values.is_empty()) is some(option) {
-    fail sieve.impossible(Set(), Set.of([Size(option)]))
-  }
-
+  sieve.strike_out()
   for at in 0..known.size {
     invariant sieve.is_for(request, known)
 
-    sieve.shorten(at)
+    sieve.trim(at)
   }
 
   sieve.found
 }
 
-// Striking can only start from a rule with no premises, or from two options whose rules might list
+// Striking can only start from a rule with one option, or from two options whose rules might list
 // all of one's values. Many products have neither, which is quicker to see than to fill a sieve.
 fn may_strike(network: Network, rules: [Rule]) -> Bool {
   proved require every rule in rules { rule.fits(network) }
@@ -74,13 +71,13 @@ fn may_strike(network: Network, rules: [Rule]) -> Bool {
   for rule in rules {
     invariant every _, count in unlisted { count > 0 }
 
-    if rule.premises.size == 0 { return true }
-    if rule.premises.size > 1 { continue }
+    if rule.has_one_option() { return true }
+    if not rule.has_two_options() { continue }
     for (option, other) in both_ways(rule) {
       invariant every _, count in unlisted { count > 0 }
 
       edit count = unlisted.get_or_insert((option, other), network.nodes[option].value_count)
-      count -= side(rule, option).size
+      count -= rule.values_of(option).size
       if count <= 0 { return true }
     }
   }
@@ -96,10 +93,10 @@ fn Sieve.new(request: Request, known: [Rule]) -> Sieve {
   left = values_left(request, known)
   var unchecked = List<(Size, Size)>()
   for option, values in left {
-    for value in values.last_items(2) { unchecked.push((option, value)) }
+    for value in values.last_items(best_count) { unchecked.push((option, value)) }
   }
 
-  Sieve { request, known, pairs: pairs_in(request.network, known), left, unchecked, found: [] }
+  Sieve { request, known, clashes: clashes_in(request.network, known), left, unchecked, found: [] }
 }
 
 // Ranks the values by the rows that the tables' first choices select.
@@ -115,7 +112,7 @@ fn values_left(request: Request, rules: [Rule]) -> List<List<Size>> {
       every value in values { is_struck(rules, option, value) }
     }
 
-    if rule.premises.is_empty() { forbidden[rule.option].add_all(rule.values) }
+    if rule.has_one_option() { forbidden[rule.option].add_all(rule.values) }
   }
 
   setting = request.network.complete(request.fixed)
@@ -136,45 +133,59 @@ fn worst_first(ranks: [Size], forbidden: Set<Size>) -> List<Size> {
   values
 }
 
-fn pairs_in(network: Network, rules: [Rule]) -> Pairs {
+fn clashes_in(network: Network, rules: [Rule]) -> Clashes {
   proved require every rule in rules {
     rule.fits(network) and combinations.fits(network, rule.premises)
   }
 
-  claim are_pairs(network, rules, result)
+  claim are_clashes(network, rules, result)
   claim never panics
 
-  var pairs = network.nodes.map(node => List.filled(node.value_count, Map<Size, List<Size>>()))
+  var clashes = network.nodes.map(node => List.filled(node.value_count, Map<Size, List<Size>>()))
   for at, rule in rules {
-    invariant are_pairs(network, rules, pairs)
+    invariant are_clashes(network, rules, clashes)
 
-    if rule.premises.size != 1 { continue }
+    if not rule.has_two_options() { continue }
     for (option, other) in both_ways(rule) {
-      invariant are_pairs(network, rules, pairs)
+      invariant are_clashes(network, rules, clashes)
 
-      for value in side(rule, option) {
-        invariant are_pairs(network, rules, pairs)
+      for value in rule.values_of(option) {
+        invariant are_clashes(network, rules, clashes)
 
-        pairs[option][value].get_or_insert(other, []).push(at)
+        clashes[option][value].get_or_insert(other, []).push(at)
       }
     }
   }
 
-  pairs
+  clashes
 }
 
 fn both_ways(rule: Rule) -> [(Size, Size); 2] {
-  proved require rule.premises.size == 1
+  proved require rule.has_two_options()
 
-  earlier = rule.premises.key_at(0)
-  [(rule.option, earlier), (earlier, rule.option)]
+  (earlier, later) = (rule.option_at(0), rule.option_at(1))
+  [(later, earlier), (earlier, later)]
 }
 
-// The values that a rule about two options lists for one of them.
-fn side(rule: Rule, option: Size) -> read Values {
-  proved require rule.premises.size == 1
+// Strikes out values until no more can go. It fails if that leaves an option with none.
+fn Sieve.strike_out(edit self) fails NoCompletion {
+  claim @is_for(old @request, old @known)
+  claim if fails why {
+    why is :impossible(positions) and @request.is_ruled_out_by(positions)
+  }
 
-  if option == rule.option { rule.values } else { rule.premises.value_at(0) }
+  claim terminates
+  claim never panics
+
+  while @unchecked.pop() is some((option, value)) {
+    decreases @work_left()
+
+    @check(option, value)
+  }
+
+  if @left.find_where(values => values.is_empty()) is some(option) {
+    fail @impossible(Set(), Set.of([Size(option)]))
+  }
 }
 
 // The value may have nothing left to go with, and so may those that it clashes with.
@@ -184,44 +195,46 @@ fn Sieve.check(edit self, option: Size, value: Size) {
   claim terminates
   claim never panics
 
-  if not @left[option].last_items(2).has(value) { return }
-  for other in @pairs[option][value].keys() {
+  if not @left[option].last_items(best_count).has(value) { return }
+  for other in @clashes[option][value].keys() {
     @strike_all(option, other)
     @strike_all(other, option)
   }
 }
 
+// Strikes out the option's best values, until each has a value of the other to go with.
 fn Sieve.strike_all(edit self, option: Size, other: Size) {
   proved require option < @left.size, other < @left.size
   claim @is_for(old @request, old @known) and @work_left() <= (old self).work_left()
   claim terminates
   claim never panics
 
-  for better in 0..2 {
-    while @strike(option, better, other) {
+  for rank in 0..best_count {
+    while @strike(option, rank, other) {
       decreases @left[option].size
     }
   }
 }
 
-// Strikes out the value that has this many better ones, if the other option has nothing left to go
-// with it. The next best go too, for as long as the same rules are against them.
-fn Sieve.strike(edit self, option: Size, better: Size, other: Size) -> Bool {
-  proved require option < @left.size, other < @left.size, better < 2
+// Strikes out the value that has this rank among those left, where the best has 0, if the other
+// option has nothing left to go with it. The next best go too, for as long as the same rules are
+// against them.
+fn Sieve.strike(edit self, option: Size, rank: Size, other: Size) -> Bool {
+  proved require option < @left.size, other < @left.size, rank < best_count
   claim @is_for(old @request, old @known) and @work_left() <= (old self).work_left()
   claim @left[option].size <= old @left[option].size - if result { 1 } else { 0 }
   claim never panics
 
-  value = @left[option].get(@left[option].size - 1 - better) else return false
-  naming = @pairs[option][value].get(other) else return false
+  value = @left[option].get(@left[option].size - 1 - rank) else return false
+  naming = @clashes[option][value].get(other) else return false
   reasons = covering(@known, naming, other, @left[other]) else return false
 
   spec (before, cited) = (@left, reasons)
-  values = take_listed(@known, reasons, option, edit @left[option], better)
+  values = take_listed(@known, reasons, option, edit @left[option], rank)
   rule = Rule { option, values, premises: Pattern(), origin: :struck_out(reasons, Set.of([other])) }
   proof {
     prove any at in cited {
-      @request.is_open_rule(@known[at]) and is_pair(@known[at], option, other)
+      @request.is_open_rule(@known[at]) and is_between(@known[at], option, other)
     }
 
     strike_is_sound(@request, @known, @found, before, other, cited, rule)
@@ -230,37 +243,37 @@ fn Sieve.strike(edit self, option: Size, better: Size, other: Size) -> Bool {
 
   @found.push(rule)
 
-  // These have just come to be among the best two, or else only the best is left to go with.
-  for each in @left[option].last_items(2).first_items(2 - better) {
+  // The values that have moved up are checked next. If none has, the best is checked again, since
+  // it's now all that other options have to go with.
+  for each in @left[option].last_items(best_count).first_items(best_count - rank) {
     @unchecked.push((option, each))
   }
 
   true
 }
 
-// Takes out values from the best down, after passing over this many better ones. It stops at one
-// that a reason doesn't list.
+// Takes out values from this rank down, and stops at one that a reason doesn't list.
 fn take_listed(
   rules: [Rule],
   reasons: Set<Size>,
   option: Size,
   edit left: List<Size>,
-  better: Size,
+  rank: Size,
 ) -> Values {
-  proved require every at in reasons { at < rules.size and rules[at].premises.size == 1 }
-  proved require better < left.size, all_list(rules, reasons, option, left[left.size - 1 - better])
+  proved require every at in reasons { at < rules.size and rules[at].has_two_options() }
+  proved require rank < left.size, all_list(rules, reasons, option, left[left.size - 1 - rank])
   claim left.size < old left.size and is_split(old left, left, result)
   claim every value in result { all_list(rules, reasons, option, value) }
   claim terminates
   claim never panics
 
   var taken = Set<Size>()
-  while left.get(left.size - 1 - better) is some(value) {
+  while left.get(left.size - 1 - rank) is some(value) {
     invariant is_split(old left, left, taken) and (left.size < old left.size or left == old left)
     decreases left.size
 
-    if not reasons.all(at => side(rules[at], option).has(value)) { break }
-    taken.add(left.remove(left.size - 1 - better))
+    if not reasons.all(at => rules[at].values_of(option).has(value)) { break }
+    taken.add(left.remove(left.size - 1 - rank))
   }
 
   Frozen.of(taken)
@@ -268,7 +281,7 @@ fn take_listed(
 
 // Returns some of the rules at these positions that list all of the values between them, if any do.
 fn covering(rules: [Rule], positions: [Size], option: Size, values: [Size]) -> Set<Size>? {
-  proved require every at in positions { at < rules.size and rules[at].premises.size == 1 }
+  proved require every at in positions { at < rules.size and rules[at].has_two_options() }
   claim if result is some(reasons) {
     reasons.size > 0
       and (every at in reasons { positions.has(at) })
@@ -279,20 +292,20 @@ fn covering(rules: [Rule], positions: [Size], option: Size, values: [Size]) -> S
 
   // If the best or the worst value isn't listed, that's much quicker to see.
   for value in [try values.first(), try values.last()] {
-    if not positions.any(at => side(rules[at], option).has(value)) { return none }
+    if not positions.any(at => rules[at].values_of(option).has(value)) { return none }
   }
 
   var reasons = Set<Size>(), listed = Set<Size>(), done = 0
   for at in positions {
     invariant every reason in reasons { positions.has(reason) }
     invariant every value in listed {
-      any reason in reasons { side(rules[reason], option).has(value) }
+      any reason in reasons { rules[reason].values_of(option).has(value) }
     }
 
     invariant 0 <= done <= values.size and every value in values[..done] { listed.has(value) }
 
-    if listed.has_all(side(rules[at], option)) { continue }
-    listed.add_all(side(rules[at], option))
+    if listed.has_all(rules[at].values_of(option)) { continue }
+    listed.add_all(rules[at].values_of(option))
     reasons.add(at)
     done += values[done..].find_where(value => not listed.has(value)) else return reasons
   }
@@ -302,7 +315,7 @@ fn covering(rules: [Rule], positions: [Size], option: Size, values: [Size]) -> S
 
 // Adds the rule again without the options that have only values left that it lists. Otherwise each
 // of those would be at a dead end in turn, and would blame all of the rest.
-fn Sieve.shorten(edit self, at: Size) fails NoCompletion {
+fn Sieve.trim(edit self, at: Size) fails NoCompletion {
   proved require at < @known.size
   claim @is_for(old @request, old @known)
   claim if fails why {
@@ -322,16 +335,16 @@ fn Sieve.shorten(edit self, at: Size) fails NoCompletion {
     }
   } by {
     if @request.is_candidate(setting.values) and matches(setting.values, open) {
-      shorter_is_enough(@request, @known, @found, @left, at, certain, open, setting.values)
+      trimmed_is_enough(@request, @known, @found, @left, at, certain, open, setting.values)
     }
   }
 
   spec whole = open
-  shorter =
+  trimmed =
     Rule.against(open, :struck_out(reasons, certain)) else fail @impossible(reasons, certain)
-  proof split_keeps_meaning(@request, whole, shorter)
-  proof one_more_found(@request, @known, @found, shorter)
-  @found.push(shorter)
+  proof split_keeps_meaning(@request, whole, trimmed)
+  proof one_more_found(@request, @known, @found, trimmed)
+  @found.push(trimmed)
 }
 
 // Returns the rule's options that have only values left that it lists.
@@ -341,10 +354,11 @@ fn certain_options(rule: Rule, left: [List<Size>]) -> Set<Size> {
   claim never panics
 
   var certain = Set<Size>()
-  if left[rule.option].all(value => rule.values.has(value)) { certain.add(rule.option) }
-  for option, values in rule.premises {
+  for place in 0..rule.option_count() {
     invariant every each in certain { is_certain(rule, left, each) }
 
+    option = rule.option_at(place)
+    values = rule.values_at(place)
     if left[option].all(value => values.has(value)) { certain.add(option) }
   }
 
@@ -352,10 +366,17 @@ fn certain_options(rule: Rule, left: [List<Size>]) -> Set<Size> {
 }
 
 fn pattern_without(rule: Rule, options: Set<Size>) -> Pattern {
+  proved require is_before(rule.premises, rule.option)
   claim is_pattern_without(rule, options, result)
 
-  var pattern = rule.premises.filter((option, _) => not options.has(option))
-  if not options.has(rule.option) { pattern[rule.option] = rule.values }
+  var pattern = Pattern()
+  for place in 0..rule.option_count() {
+    invariant is_pattern_up_to(rule, options, place, pattern)
+
+    option = rule.option_at(place)
+    if not options.has(option) { pattern[option] = rule.values_at(place) }
+  }
+
   pattern
 }
 

@@ -1,4 +1,4 @@
-// Shows that striking out ends, and that what it finds follows from the known rules.
+// Shows that striking out ends, and that what it and trimming find follows from the known rules.
 
 part of striking
 
@@ -6,8 +6,10 @@ spec fn Sieve.is_for(self, request: Request, known: [Rule]) -> Bool {
   identical(@request, request) and identical(@known, known)
 }
 
-// A strike takes at least one value, and leaves at most two to be checked.
-spec fn Sieve.work_left(self) -> Int { 2 * @left.sum(values => values.size) + @unchecked.size }
+// A strike takes at least one value, and leaves at most `best_count` to be checked.
+spec fn Sieve.work_left(self) -> Int {
+  best_count * @left.sum(values => values.size) + @unchecked.size
+}
 
 spec fn has_value(network: Network, option: Int, value: Int) -> Bool {
   0 <= option < network.nodes.size and 0 <= value < network.nodes[option].value_count
@@ -23,20 +25,25 @@ spec fn are_left(network: Network, rules: [Rule], left: [List<Size>]) -> Bool {
   }
 }
 
-spec fn is_pair(rule: Rule, option: Int, other: Int) -> Bool {
-  rule.premises.size == 1
+// Whether the rule has just these two options.
+spec fn is_between(rule: Rule, option: Int, other: Int) -> Bool {
+  rule.has_two_options()
     and ((rule.option == option and rule.premises.key_at(0) == other)
       or (rule.option == other and rule.premises.key_at(0) == option))
 }
 
-spec fn are_pairs(network: Network, rules: [Rule], pairs: [List<Map<Size, List<Size>>>]) -> Bool {
-  pairs.size == network.nodes.size and every option, by_value in pairs {
+spec fn are_clashes(
+  network: Network,
+  rules: [Rule],
+  clashes: [List<Map<Size, List<Size>>>],
+) -> Bool {
+  clashes.size == network.nodes.size and every option, by_value in clashes {
     by_value.size == network.nodes[option].value_count and every value, by_other in by_value {
       every other, positions in by_other {
-        other < pairs.size and every at in positions {
+        other < clashes.size and every at in positions {
           at < rules.size
-            and is_pair(rules[at], option, other)
-            and side(rules[at], option).has(value)
+            and is_between(rules[at], option, other)
+            and rules[at].values_of(option).has(value)
         }
       }
     }
@@ -47,14 +54,14 @@ spec fn are_pairs(network: Network, rules: [Rule], pairs: [List<Map<Size, List<S
 spec fn are_listed(rules: [Rule], reasons: Set<Size>, option: Size, values: [Size]) -> Bool {
   every value in values {
     any at in reasons {
-      at < rules.size and rules[at].premises.size == 1 and side(rules[at], option).has(value)
+      at < rules.size and rules[at].has_two_options() and rules[at].values_of(option).has(value)
     }
   }
 }
 
 spec fn all_list(rules: [Rule], reasons: Set<Size>, option: Size, value: Size) -> Bool {
   every at in reasons {
-    at < rules.size and rules[at].premises.size == 1 and side(rules[at], option).has(value)
+    at < rules.size and rules[at].has_two_options() and rules[at].values_of(option).has(value)
   }
 }
 
@@ -82,14 +89,14 @@ proof fn strike_is_sound(
     request.are_sound(known),
     are_left(request.network, known + found, left)
   require other < left.size, are_listed(known, reasons, other, left[other])
-  require rule.premises.size == 0, request.is_open_rule(rule)
+  require rule.has_one_option(), request.is_open_rule(rule)
   require rule.origin is :struck_out(cited, options)
     and identical(cited, reasons)
     and options.has(other)
   require every at in reasons {
     at < known.size
-      and is_pair(known[at], rule.option, other)
-      and every value in rule.values { side(known[at], rule.option).has(value) }
+      and is_between(known[at], rule.option, other)
+      and every value in rule.values { known[at].values_of(rule.option).has(value) }
   }
 
   claim request.is_sound(known + found, rule)
@@ -102,7 +109,7 @@ proof fn struck_values_leave(
   rule: Rule,
   after: [List<Size>],
 ) {
-  require are_left(network, rules, before), rule.premises.size == 0, after.size == before.size
+  require are_left(network, rules, before), rule.has_one_option(), after.size == before.size
   require every option, values in after {
     (every value in values { before[option].has(value) }) and every value in before[option] {
       values.has(value) or (option == rule.option and rule.values.has(value))
@@ -112,7 +119,7 @@ proof fn struck_values_leave(
   claim are_left(network, rules + [rule], after)
 }
 
-proof fn shorter_is_enough(
+proof fn trimmed_is_enough(
   request: Request,
   known: [Rule],
   found: [Rule],
@@ -145,6 +152,18 @@ spec fn is_certain(rule: Rule, left: [List<Size>], option: Size) -> Bool {
 spec fn is_pattern_without(rule: Rule, options: Set<Size>, pattern: Pattern) -> Bool {
   every option: Size {
     if options.has(option) {
+      not pattern.has(option)
+    } else {
+      identical(pattern.get(option), listed_for(rule, option))
+    }
+  }
+}
+
+// Like `is_pattern_without`, but for just the first `count` of the rule's options.
+spec fn is_pattern_up_to(rule: Rule, options: Set<Size>, count: Int, pattern: Pattern) -> Bool {
+  every option: Size {
+    place = rule.premises.position(option) else rule.premises.size
+    if options.has(option) or place >= count {
       not pattern.has(option)
     } else {
       identical(pattern.get(option), listed_for(rule, option))
