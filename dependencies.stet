@@ -1,4 +1,5 @@
-// Sorts numbered items so that each comes after those that it needs.
+// Sorts numbered items so that each comes after those that it needs. `first_circle` looks for a
+// circle, which would make that impossible, and `highest_last` does the sorting.
 //
 // graph's reverse_toposort doesn't put each item as early as it can be. Nor does it prove that a
 // cycle that it reports is there, and a proof that valid tables are accepted rests on that.
@@ -8,8 +9,9 @@ part proofs/dependencies
 // Each item needs the next, and the last needs the first.
 pub data Circle { items: List<Size> }
 
-// `waiting` and `placed` hold the item's position in the path and in the order.
-type Progress = unseen | waiting(Size) | placed(Size)
+// `waiting` holds the item's position in the path. An item is `cleared` once it's known to lead to
+// no circle.
+type Progress = unseen | waiting(Size) | cleared
 
 // Puts each item after all that it needs. Within that, 0 comes as early as it can, then 1, and so
 // on.
@@ -19,11 +21,11 @@ pub fn needs_first(needs: [List<Size>]) -> List<Size> fails Circle {
   claim if fails circle { is_circle(needs, circle.items) }
   claim terminates
 
-  any_order = depth_first(needs)
+  if first_circle(needs) is some(circle) { fail circle }
   backward = highest_last(needs)
   order = backward.reversed()
   proof {
-    none_is_left(needs, backward, any_order, 0)
+    all_are_placed(needs, backward)
     highest_last_is_earliest(needs, backward, order)
   }
 
@@ -125,19 +127,22 @@ fn release(item: Size, others: [Size], edit needed_by: [Set<Size>], edit free: H
 
 fn is_higher(a: Size, b: Size) -> Bool { a > b }
 
-// Finds a circle, or else an order, which shows that there's none.
-fn depth_first(needs: [List<Size>]) -> List<Size> fails Circle {
+// Follows each item's needs as they're listed, depth first, and returns the first circle it meets.
+fn first_circle(needs: [List<Size>]) -> Circle? {
   proved require are_items(needs)
-  claim if succeeds { is_order(needs, result) }
-  claim if fails circle { is_circle(needs, circle.items) }
+  claim if result is some(circle) { is_circle(needs, circle.items) } else { has_an_order(needs) }
   claim terminates
 
-  var order = List<Size>(), progress = List.filled(needs.size, Progress.unseen)
+  var progress = List.filled(needs.size, Progress.unseen)
 
-  // Each item in the path needs the next. `met` counts the needs of each item that are placed.
+  // Only the proof keeps the items as they're cleared, to show that some order exists.
+  spec var cleared = Order { items: [] }
+
+  // Each item in the path needs the next. `met` counts the needs of each item that are cleared.
   var path = List<Size>(), met = List.filled(needs.size, Size(0))
   for first in 0..needs.size {
-    invariant path.is_empty() and is_tracked(needs, progress, path, order)
+    invariant path.is_empty() and is_tracked(needs, progress, path, cleared.items)
+    invariant has_needs_first(needs, cleared.items)
     invariant every done in 0..first { progress[done] is not :unseen }
 
     if progress[first] is not :unseen { continue }
@@ -145,28 +150,29 @@ fn depth_first(needs: [List<Size>]) -> List<Size> fails Circle {
     path.push(first)
     while path.last() is some(item) {
       // A need that's already waiting in the path closes a circle.
-      invariant is_tracked(needs, progress, path, order) and is_path(needs, path)
-      invariant are_met(needs, progress, met) and has_needs_first(needs, progress, order)
+      invariant is_tracked(needs, progress, path, cleared.items) and is_path(needs, path)
+      invariant are_met(needs, progress, met) and has_needs_first(needs, cleared.items)
       decreases (2 * progress.count(state => state is :unseen) + path.size, unmet(needs, path, met))
 
       if needs[item].get(met[item]) is some(other) {
         match progress[other] {
-          :placed(_) => met[item] += 1
-          :waiting(at) => fail Circle { items: path[at..] }
+          :cleared => met[item] += 1
+          :waiting(at) => return Circle { items: path[at..] }
           :unseen => {
             progress[other] = :waiting(path.size)
             path.push(other)
           }
         }
       } else {
-        progress[item] = :placed(order.size)
-        order.push(item)
+        progress[item] = :cleared
+        spec cleared = Order { items: cleared.items + [item] }
         _ = path.pop()
       }
     }
   }
 
-  order
+  prove is_order(needs, cleared.items)
+  none
 }
 
 pub spec fn are_items(needs: [List<Size>]) -> Bool {

@@ -14,13 +14,15 @@ test "of several circles, the first that's met from the lowest item is named" {
   expect needs_first([[3], [2], [1], [4], [3]]) fails Circle { items: [3, 4] }
 }
 
-test "its walk finds the order that graph does, or else a circle" (seed: u32) {
+test "there's a circle just if graph finds one, and otherwise each item follows its needs" (
+  seed: u32,
+) {
   var rng = random.new(seed)
   items = List.filled_by(rng.below(12), item => Size(item))
   needs = items.map(_ => rng.sample(items, items.size).filter(_ => rng.chance(0.12)))
 
   library = Graph.of_lists(needs.map(others => others.map(other => Int(other))))
-  order = depth_first(needs) catch circle {
+  order = needs_first(needs) catch circle {
     // If there are several circles, the two needn't find the same one.
     expect library.reverse_toposort() fails Cycle { .. }
     for at, item in circle.items {
@@ -30,5 +32,7 @@ test "its walk finds the order that graph does, or else a circle" (seed: u32) {
     return
   }
 
-  expect order == library.reverse_toposort().map(node => Size(node))
+  expect library.reverse_toposort() succeeds
+  expect order.sorted() == items
+  for at, item in order { expect needs[item].all(other => order[..at].has(other)) }
 }

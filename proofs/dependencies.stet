@@ -2,20 +2,28 @@
 
 part of dependencies
 
+spec fn has_an_order(needs: [List<Size>]) -> Bool {
+  any order: Order { is_order(needs, order.items) }
+}
+
 // Whether `progress` says just where each item is.
-spec fn is_tracked(needs: [List<Size>], progress: [Progress], path: [Size], order: [Size]) -> Bool {
+spec fn is_tracked(
+  needs: [List<Size>],
+  progress: [Progress],
+  path: [Size],
+  cleared: [Size],
+) -> Bool {
   progress.size == needs.size
     and (every at, item in path {
       item < needs.size and progress[item] is :waiting(n) and n == at
     })
-    and (every at, item in order {
-      item < needs.size and progress[item] is :placed(n) and n == at
-    })
+    and (every item in cleared { item < needs.size and progress[item] is :cleared })
+    and cleared.all_distinct(item => item)
     and every item, state in progress {
       match state {
         :unseen => true
         :waiting(at) => at < path.size and path[at] == item
-        :placed(at) => at < order.size and order[at] == item
+        :cleared => any done in cleared { done == item }
       }
     }
 }
@@ -23,14 +31,14 @@ spec fn is_tracked(needs: [List<Size>], progress: [Progress], path: [Size], orde
 spec fn are_met(needs: [List<Size>], progress: [Progress], met: [Size]) -> Bool {
   met.size == needs.size and every item, others in needs {
     met[item] <= others.size
-      and every at in 0..met[item] { progress.get(others[at]) is some(:placed(_)) }
+      and every at in 0..met[item] { progress.get(others[at]) is some(:cleared) }
   }
 }
 
-spec fn has_needs_first(needs: [List<Size>], progress: [Progress], order: [Size]) -> Bool {
+spec fn has_needs_first(needs: [List<Size>], order: [Size]) -> Bool {
   every at, item in order {
     item < needs.size and every other in needs[item] {
-      progress.get(other) is some(:placed(before)) and before < at
+      any before in 0..at { order[before] == other }
     }
   }
 }
@@ -136,6 +144,19 @@ proof fn one_more_placed(needs: [List<Size>], placed: [Size], item: Size) {
   claim are_highest(needs, placed + [item]) and placed.size < needs.size
 
   pigeonhole_in_range(placed + [item], each => each, 0, needs.size)
+}
+
+proof fn all_are_placed(needs: [List<Size>], placed: [Size]) {
+  require has_an_order(needs), every item in 0..needs.size { not is_free(needs, placed, item) }
+  claim every item in 0..needs.size { placed.has(item) }
+
+  prove every order: Order {
+    if is_order(needs, order.items) {
+      every item in 0..needs.size { placed.has(item) }
+    }
+  } by {
+    if is_order(needs, order.items) { none_is_left(needs, placed, order.items, 0) }
+  }
 }
 
 // The last item of an order that wasn't placed would be free.
