@@ -66,16 +66,16 @@ pub proof fn extend_chain(network: Network, from: [Int], chain: [Flip], to: [Int
 }
 
 // Taking back a chain's last flip leaves a chain.
-pub proof fn shorten_chain(network: Network, from: [Int], chain: [Flip], to: [Int]) {
+pub proof fn retract_chain(network: Network, from: [Int], chain: [Flip], to: [Int]) {
   require leads(network, from, chain, to), chain.size > 0
 
   spec last = chain[chain.size - 1]
   claim last.option < to.size == network.nodes.size
-  claim if network.allows(from) { last.from < network.nodes[last.option].value_count }
+  claim if network.has_setting(from) { last.from < network.nodes[last.option].value_count }
   claim leads(network, from, chain[..chain.size - 1], to.with_item_at(last.option, last.from))
 
   if chain.size > 1 {
-    shorten_chain(network, flipped(from, chain[0]), chain[1..], to)
+    retract_chain(network, flipped(from, chain[0]), chain[1..], to)
   }
 }
 
@@ -118,8 +118,8 @@ pub spec fn is_in_range(network: Network, flip: Flip) -> Bool {
 }
 
 pub proof fn stays_in_range(network: Network, from: [Int], chain: [Flip], to: [Int]) {
-  require network.allows(from), leads(network, from, chain, to)
-  claim network.allows(to) and every flip in chain { is_in_range(network, flip) }
+  require network.has_setting(from), leads(network, from, chain, to)
+  claim network.has_setting(to) and every flip in chain { is_in_range(network, flip) }
 
   if chain.size > 0 {
     stays_in_range(network, flipped(from, chain[0]), chain[1..], to)

@@ -9,7 +9,7 @@ import ./samples { Product, choosing, combination, independent, player_tables, p
 fn player() -> Preferences { Preferences.new(player_tables(), unplayable()) }
 
 test "each option takes its best value that makes no match, with no budget" {
-  budget: Size = each(0, 10_000)
+  budget: Int = each(0, 10_000)
   expect player().complete(Map(), budget) == playing("tv", "wired", "4k")
   expect player().complete(choosing("device=phone"), budget) == playing("phone", "wifi", "hd")
   expect player().complete(choosing("link=mobile"), budget) == playing("laptop", "mobile", "sd")

@@ -23,7 +23,7 @@ fn Product.budget_needed(self) -> Int {
 
 // Fails the test if completing takes more than 25 us for each dead end that the budget allows, plus
 // 5 us for each table and combination. Returns whether it was decided.
-fn Product.is_decided_in_proportion(self, budget: Size) -> Bool {
+fn Product.is_decided_in_proportion(self, budget: Int) -> Bool {
   preferences = @built()
   allowed = 25us * budget + 5us * (@tables.size + @forbidden.size)
   tasks.isolated(limits: tasks.Limits { cpu: :total(allowed) }, () => {

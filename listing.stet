@@ -22,7 +22,7 @@ pub fn in_table_order(
   start: [Size],
   take chain: List<Flip>,
 ) -> List<Flip> {
-  proved require network.allows(start), positions.size == start.size
+  proved require network.has_setting(start), positions.size == start.size
   proved require is_legal(network, start, chain), is_all_tight(network, start, chain)
   claim leads(network, start, result, outcome(start, old chain))
   claim has_same_flips(result, old chain) and is_all_tight(network, start, result)
@@ -69,7 +69,7 @@ fn move_flips_up(
   start: [Size],
   edit chain: [Flip],
 ) -> Bool {
-  proved require network.allows(start), positions.size == counts.size == start.size
+  proved require network.has_setting(start), positions.size == counts.size == start.size
   proved require is_legal(network, start, chain), is_all_tight(network, start, chain)
   proved require are_counts(counts, chain)
   claim is_rearranged(network, start, old chain, chain)
@@ -115,7 +115,9 @@ fn try_swap(
   edit chain: [Flip],
   at: Size,
 ) -> Bool {
-  proved require network.allows(start), counts.size == start.size, is_legal(network, start, chain)
+  proved require network.has_setting(start),
+    counts.size == start.size,
+    is_legal(network, start, chain)
   proved require is_all_tight(network, start, chain), are_counts(counts, chain)
   proved require 0 < at < chain.size, chain[at - 1].option != chain[at].option
   proved require setting == setting_at(start, chain, at)
@@ -184,8 +186,8 @@ fn opens_shortcut(
   option: Size,
   at: Size,
 ) -> Bool {
-  proved require network.allows(start), is_legal(network, start, chain), at <= chain.size
-  proved require network.allows(setting), is_in_range(network, child)
+  proved require network.has_setting(start), is_legal(network, start, chain), at <= chain.size
+  proved require network.has_setting(setting), is_in_range(network, child)
   claim setting == old setting
   claim result or stays_closed(network, start, setting, chain, child, option, at)
   claim never panics
@@ -194,7 +196,9 @@ fn opens_shortcut(
   first = chain[..at].find_last_where(flip => flip.option == option) else return false
   last = at + (chain[at..].find_where(flip => flip.option == option) else return false)
 
-  // A parent's pair can't have, unless that flip was in its way. This saves a pass over the tables.
+  // The swap can only have opened a shortcut for a parent if the child's flip was what blocked it.
+  // It wasn't, if that flip is an improvement with the parent at either end of its pair. Seeing
+  // that here saves a pass over the tables.
   if option != child.option
       and is_preferred_if(network, edit setting, child, option, chain[first].from)
       and is_preferred_if(network, edit setting, child, option, chain[last].to) {
@@ -216,7 +220,7 @@ fn is_preferred_if(
   option: Size,
   value: Size,
 ) -> Bool {
-  proved require network.allows(setting), is_in_range(network, flip)
+  proved require network.has_setting(setting), is_in_range(network, flip)
   proved require option < setting.size, value < network.nodes[option].value_count
   claim setting == old setting and result == prefers_if(network, setting, flip, option, value)
   claim never panics
@@ -228,7 +232,7 @@ fn is_preferred_if(
 }
 
 fn are_improvements(network: Network, start: [Size], flips: [Flip]) -> Bool {
-  proved require network.allows(start), every flip in flips { is_in_range(network, flip) }
+  proved require network.has_setting(start), every flip in flips { is_in_range(network, flip) }
   claim result == is_legal(network, start, flips)
   claim never panics
 

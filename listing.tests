@@ -51,7 +51,7 @@ test "the steps keep that order even if it passes through a forbidden configurat
   }
 }
 
-test "answers that have no chain are as they were" {
+test "a trade-off is incomparable, and a configuration is the same as itself" {
   (player, best) = (Preferences.new(player_tables()), playing("tv", "wired", "4k"))
   expect player.compare(playing("tv", "wifi", "4k"), playing("phone", "wired", "4k"))
     == :incomparable

@@ -11,7 +11,9 @@ import ./possible { are_values, is_possible, possible_values, stays_within }
 // one does that starts with one of these.
 pub fn worth_trying(network: Network, setting: [Size], goal: [Size]) -> List<Flip> {
   require setting.size == goal.size == network.nodes.size, setting != goal
-  proved require network.allows(setting), network.allows(goal), network.nodes.size <= 1 << 32
+  proved require network.has_setting(setting),
+    network.has_setting(goal),
+    network.nodes.size <= 1 << 32
   claim every flip in result { improves(network, setting, flip) }
   claim if reaches(network, setting, goal) {
     any flip in result { reaches(network, flipped(setting, flip), goal) }
@@ -88,7 +90,7 @@ fn roles_of(network: Network, setting: [Size], goal: [Size], possible: [List<Siz
 // need to try anything else.
 fn finishing_flip(network: Network, setting: [Size], goal: [Size], roles: [Role]) -> Flip? {
   require setting.size == goal.size == roles.size == network.nodes.size
-  proved require network.allows(setting), network.allows(goal)
+  proved require network.has_setting(setting), network.has_setting(goal)
   claim if result is some(flip) {
     improves(network, setting, flip)
       and roles[flip.option] is :leaf
@@ -158,7 +160,7 @@ fn flips_in_group(
   group: Size,
 ) -> List<Flip> {
   require setting.size == possible.size == groups.size == network.nodes.size
-  proved require network.allows(setting), are_values(network, possible)
+  proved require network.has_setting(setting), are_values(network, possible)
   claim every flip in result { improves(network, setting, flip) }
   claim has_flips_of_group(network, setting, possible, groups, group, result)
   claim never panics

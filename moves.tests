@@ -4,7 +4,7 @@
 import ./preferences { Comparison, Preferences }
 import ./samples { Question, follower, independent, near_miss }
 
-fn Question.answer(self, budget: Size) -> Comparison {
+fn Question.answer(self, budget: Int) -> Comparison {
   Preferences.new(@tables).compare(@first, @second, budget)
 }
 

@@ -53,7 +53,7 @@ pub fn Network.complete(self, fixed: [Size?]) -> List<Size> {
     if choice is some(value) { value < @nodes[option].value_count }
   }
 
-  claim @allows(result)
+  claim @has_setting(result)
   claim every option, choice in fixed {
     if choice is some(value) { result[option] == value }
   }
@@ -64,7 +64,7 @@ pub fn Network.complete(self, fixed: [Size?]) -> List<Size> {
 
   var setting = List.filled(@nodes.size, Size(0))
   for option, node in @nodes {
-    invariant @allows(setting)
+    invariant @has_setting(setting)
 
     setting[option] = fixed[option] else node.favorite(setting)
   }
@@ -90,9 +90,9 @@ pub spec fn row_start(parents: [Parent], setting: [Int]) -> Int {
 }
 
 // Whether the setting has one of its own values for each option.
-pub spec fn Network.allows(self, setting: [Int]) -> Bool { is_allowed(@nodes, setting) }
+pub spec fn Network.has_setting(self, setting: [Int]) -> Bool { is_setting_of(@nodes, setting) }
 
-pub spec fn is_allowed(nodes: [Node], setting: [Int]) -> Bool {
+pub spec fn is_setting_of(nodes: [Node], setting: [Int]) -> Bool {
   setting.size == nodes.size
     and every option, value in setting { 0 <= value < nodes[option].value_count }
 }
@@ -100,7 +100,7 @@ pub spec fn is_allowed(nodes: [Node], setting: [Int]) -> Bool {
 // Whether each option has a value, and a row for whatever values its parents have.
 pub spec fn has_all_rows(nodes: [Node]) -> Bool {
   (every node in nodes { node.value_count > 0 }) and every setting: Setting {
-    if is_allowed(nodes, setting.values) {
+    if is_setting_of(nodes, setting.values) {
       every node in nodes { node.has_row(setting.values) }
     }
   }

@@ -11,7 +11,7 @@ import ./network { Network, row_start }
 // Returns the positions of the settings, best first. Equal settings keep their order.
 pub fn best_first(network: Network, settings: [List<Size>]) -> List<Int> {
   require every setting in settings { setting.size == network.nodes.size }
-  proved require every setting in settings { network.allows(setting) }
+  proved require every setting in settings { network.has_setting(setting) }
   claim is_permutation(result, range_list(0, settings.size))
   claim every later in 0..result.size {
     every earlier in 0..later {
@@ -61,7 +61,7 @@ fn lowest_first(keys: [List<Size>]) -> List<Int> {
 // Says which of two settings could beat the other, since only the one that comes first can.
 pub fn comes_first(network: Network, a: [Size], b: [Size]) -> Bool {
   require a.size == b.size == network.nodes.size
-  proved require network.allows(a), network.allows(b)
+  proved require network.has_setting(a), network.has_setting(b)
   claim if result { not beats(network, b, a) } else { not beats(network, a, b) }
 
   (a_ranks, b_ranks) = (ranks(network, a), ranks(network, b))
@@ -76,7 +76,7 @@ pub fn comes_first(network: Network, a: [Size], b: [Size]) -> Bool {
 // Returns the rank of each option's value in its own context.
 fn ranks(network: Network, setting: [Size]) -> List<Size> {
   require setting.size == network.nodes.size
-  proved require network.allows(setting)
+  proved require network.has_setting(setting)
   claim are_ranks(network, setting, result)
   claim never panics
 

@@ -13,7 +13,7 @@ import ./network { Network, Node, Parent, Setting, row_start }
 // Returns each option's possible values, or none if some option can't get to its goal.
 pub fn possible_values(network: Network, setting: [Size], goal: [Size]) -> List<List<Size>>? {
   require setting.size == goal.size == network.nodes.size
-  proved require network.allows(setting), network.allows(goal)
+  proved require network.has_setting(setting), network.has_setting(goal)
   claim if result is some(possible) {
     possible.size == setting.size and are_values(network, possible)
   }

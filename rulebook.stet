@@ -95,10 +95,10 @@ pub fn Rulebook.add_all(edit self, take rules: List<Rule>) {
   }
 }
 
-// Returns the position of a rule that's against the value now. `is_restless` says which options are
-// likely to change, so that a rule can sleep on another one.
-pub fn Rulebook.reason_against(edit self, option: Size, value: Size, is_restless: [Bool]) -> Size? {
-  proved require @has_place(option, value), is_restless.size == @setting.size
+// Returns the position of a rule that's against the value now. `is_involved` says which options
+// have had a part in a dead end. They're likely to change, so a rule sleeps on another if it can.
+pub fn Rulebook.reason_against(edit self, option: Size, value: Size, is_involved: [Bool]) -> Size? {
+  proved require @has_place(option, value), is_involved.size == @setting.size
   claim @is_same_book_as(old self)
   claim if result is some(at) {
     at < @rules.size and @is_against(@rules[at], option, value)
@@ -112,13 +112,13 @@ pub fn Rulebook.reason_against(edit self, option: Size, value: Size, is_restless
   while not @woken[option].is_empty() {
     decreases @woken[option].size
 
-    @review_last_woken(option, is_restless)
+    @review_last_woken(option, is_involved)
   }
 
   while @filed[option][value].peek() is some(first) {
     decreases @filed[option][value].size
 
-    other = false_premise(@rules[first.rule], @setting, is_restless) else return first.rule
+    other = false_premise(@rules[first.rule], @setting, is_involved) else return first.rule
     @unfile_first(option, value, other)
   }
 
@@ -126,13 +126,13 @@ pub fn Rulebook.reason_against(edit self, option: Size, value: Size, is_restless
 }
 
 // Files the rule if it applies now, and otherwise puts it back to sleep or forgets it.
-fn Rulebook.review_last_woken(edit self, option: Size, is_restless: [Bool]) {
-  proved require option < @woken.size, @woken[option].size > 0, is_restless.size == @setting.size
+fn Rulebook.review_last_woken(edit self, option: Size, is_involved: [Bool]) {
+  proved require option < @woken.size, @woken[option].size > 0, is_involved.size == @setting.size
   claim @is_same_book_as(old self) and @woken[option].size < old @woken[option].size
   claim never panics
 
   at = @woken[option][@woken[option].size - 1]
-  if false_premise(@rules[at], @setting, is_restless) is some(other) {
+  if false_premise(@rules[at], @setting, is_involved) is some(other) {
     if is_worth_keeping(@rules[at]) { @put_to_sleep(at, other) }
   } else {
     @file(at)
@@ -211,9 +211,9 @@ fn wake(edit woken: [List<Size>], rules: [Rule], sleepers: [Size]) {
 }
 
 // Returns the option of the false premise that's likely to stay false the longest.
-fn false_premise(rule: Rule, setting: [Size], is_restless: [Bool]) -> Size? {
+fn false_premise(rule: Rule, setting: [Size], is_involved: [Bool]) -> Size? {
   proved require is_before(rule.premises, rule.option),
-    rule.option < setting.size == is_restless.size
+    rule.option < setting.size == is_involved.size
   claim if result is some(option) {
     is_false_at(rule, setting, option)
   } else {
@@ -225,7 +225,7 @@ fn false_premise(rule: Rule, setting: [Size], is_restless: [Bool]) -> Size? {
   var calmest: Size? = none
   for option, values in rule.premises {
     is_beaten =
-      calmest is some(other) and (is_restless[other], other) < (is_restless[option], option)
+      calmest is some(other) and (is_involved[other], other) < (is_involved[option], option)
     if not is_beaten and not values.has(setting[option]) { calmest = option }
   }
 

@@ -276,7 +276,7 @@ pub spec fn Request.is_valid(self) -> Bool {
 
 // Whether the setting is whole, and has the fixed values.
 pub spec fn Request.is_candidate(self, setting: [Int]) -> Bool {
-  @network.allows(setting) and setting.size == @fixed.size and every option, choice in @fixed {
+  @network.has_setting(setting) and setting.size == @fixed.size and every option, choice in @fixed {
     if choice is some(value) { setting[option] == value }
   }
 }

@@ -1,6 +1,6 @@
 // A depth-first search for a chain of single improvements.
 
-import ./chains { Flip, extend_chain, flipped, improves, leads, reaches, shorten_chain }
+import ./chains { Flip, extend_chain, flipped, improves, leads, reaches, retract_chain }
 import ./moves
 import ./network { Network, Setting }
 import ./packing {
@@ -13,7 +13,9 @@ pub type Outcome = found(chain: List<Flip>) | no_chain | out_of_budget
 // Makes at most `budget` flips, including those that it takes back.
 pub fn find_chain(network: Network, start: [Size], goal: [Size], budget: Int) -> Outcome {
   require start.size == goal.size == network.nodes.size
-  proved require network.allows(start), network.allows(goal), network.nodes.size <= 1 << 32
+  proved require network.has_setting(start),
+    network.has_setting(goal),
+    network.nodes.size <= 1 << 32
   proved require budget >= 0
   claim if result is :found(chain) { leads(network, start, chain, goal) and chain.size <= budget }
   claim if result is :no_chain { not reaches(network, start, goal) }
@@ -31,7 +33,7 @@ pub fn find_chain(network: Network, start: [Size], goal: [Size], budget: Int) ->
     invariant leads(network, start, chain, setting)
 
     // Nothing that's been given up on could reach the goal.
-    invariant network.allows(setting) and are_dead_ends(network, places, dead_ends, goal)
+    invariant network.has_setting(setting) and are_dead_ends(network, places, dead_ends, goal)
     invariant chain.size <= tried <= budget and make_flip.calls.size == tried
     decreases 2 * (budget - tried) + chain.size
 
@@ -42,7 +44,7 @@ pub fn find_chain(network: Network, start: [Size], goal: [Size], budget: Int) ->
       make_flip(edit setting, edit chain, flip)
     } else {
       prove every other: Setting {
-        if network.allows(other.values)
+        if network.has_setting(other.values)
             and packed(places, other.values) == packed(places, setting) {
           other.values == setting
         }
@@ -52,7 +54,7 @@ pub fn find_chain(network: Network, start: [Size], goal: [Size], budget: Int) ->
 
       proof settings_are_packable(network, places, setting)
       dead_ends.add(pack(places, setting))
-      proof if chain.size > 0 { shorten_chain(network, start, chain, setting) }
+      proof if chain.size > 0 { retract_chain(network, start, chain, setting) }
       last = chain.pop() else return :no_chain
       setting[last.option] = last.from
     }
@@ -77,9 +79,9 @@ fn next_flip(
   dead_ends: Set<List<Int>>,
 ) -> Flip? {
   require setting.size == goal.size == network.nodes.size, setting != goal
-  proved require network.allows(setting), are_places(network, places)
+  proved require network.has_setting(setting), are_places(network, places)
   proved require are_dead_ends(network, places, dead_ends, goal)
-  proved require network.allows(goal), network.nodes.size <= 1 << 32
+  proved require network.has_setting(goal), network.nodes.size <= 1 << 32
   claim if result is some(flip) {
     improves(network, setting, flip)
   } else {
@@ -114,7 +116,7 @@ spec fn are_dead_ends(
 ) -> Bool {
   every key in keys {
     every setting: Setting {
-      if network.allows(setting.values) and packed(places, setting.values) == key {
+      if network.has_setting(setting.values) and packed(places, setting.values) == key {
         not reaches(network, setting.values, goal)
       }
     }

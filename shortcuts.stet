@@ -14,7 +14,7 @@ import ./network { Network }
 // Takes shortcuts in a chain from `start`, until no pair has one.
 pub fn shortened(network: Network, start: [Size], take found: List<Flip>) -> List<Flip> {
   proved require is_legal(network, start, found)
-  proved require network.allows(start)
+  proved require network.has_setting(start)
   claim leads(network, start, result, outcome(start, old found)) and result.size <= old found.size
   claim every option in 0..network.nodes.size { is_tight(network, start, result, option) }
   claim terminates
@@ -42,7 +42,7 @@ pub fn shortened(network: Network, start: [Size], take found: List<Flip>) -> Lis
 // place.
 fn take_round(network: Network, start: [Size], edit chain: List<Flip>, edit is_due: [Bool]) {
   proved require is_legal(network, start, chain), is_due.size == network.nodes.size
-  proved require network.allows(start)
+  proved require network.has_setting(start)
   claim leads(network, start, chain, outcome(start, old chain)) and chain.size <= old chain.size
   claim if chain.size == old chain.size {
     chain == old chain and every option, due in old is_due {
@@ -79,7 +79,7 @@ fn take_round(network: Network, start: [Size], edit chain: List<Flip>, edit is_d
 // Whether the pair at the two ends of `flips`, which start at `before`, has a shortcut.
 pub fn can_shorten(network: Network, before: [Size], flips: [Flip]) -> Bool {
   proved require is_pair(flips, 0, flips.size - 1), is_legal(network, before, flips)
-  proved require network.allows(before)
+  proved require network.has_setting(before)
   claim result or not has_shortcut(network, before, flips)
   claim never panics
 
@@ -120,7 +120,7 @@ fn sweep(
   is_child: [Bool],
 ) -> List<Flip> {
   proved require is_legal(network, start, chain), are_children(network, option, is_child)
-  proved require network.allows(start)
+  proved require network.has_setting(start)
   claim leads(network, start, result, outcome(start, chain)) and result.size <= chain.size
   claim if result.size == chain.size { result == chain and is_tight(network, start, chain, option) }
   claim never panics
@@ -183,7 +183,7 @@ pub fn make_flips(edit setting: [Size], flips: [Flip]) {
 fn shortcut(network: Network, is_child: [Bool], before: [Size], flips: [Flip]) -> List<Flip>? {
   proved require is_pair(flips, 0, flips.size - 1), is_legal(network, before, flips)
   proved require are_children(network, flips[0].option, is_child)
-  proved require network.allows(before)
+  proved require network.has_setting(before)
   claim if result is some(shorter) {
     leads(network, before, shorter, outcome(before, flips)) and shorter.size < flips.size
   } else {
@@ -220,14 +220,15 @@ fn shortcut(network: Network, is_child: [Bool], before: [Size], flips: [Flip]) -
 // that no longer is. Only that option's children can be affected.
 fn replay(network: Network, is_child: [Bool], edit setting: [Size], flips: [Flip]) -> Bool {
   proved require is_legal_but_for(network, is_child, setting, flips)
-  proved require network.allows(setting)
+  proved require network.has_setting(setting)
   claim result == is_legal(network, old setting, flips)
   claim if result { setting == outcome(old setting, flips) }
-  claim network.allows(setting)
+  claim network.has_setting(setting)
   claim never panics
 
   for at, flip in flips {
-    invariant network.allows(setting) and is_legal_but_for(network, is_child, setting, flips[at..])
+    invariant network.has_setting(setting)
+      and is_legal_but_for(network, is_child, setting, flips[at..])
     invariant outcome(setting, flips[at..]) == outcome(old setting, flips)
     invariant is_legal(network, setting, flips[at..]) == is_legal(network, old setting, flips)
 
@@ -239,7 +240,7 @@ fn replay(network: Network, is_child: [Bool], edit setting: [Size], flips: [Flip
 }
 
 pub fn is_preferred(network: Network, setting: [Size], flip: Flip) -> Bool {
-  proved require network.allows(setting), is_in_range(network, flip)
+  proved require network.has_setting(setting), is_in_range(network, flip)
   claim never panics
 
   row = network.nodes[flip.option].row(setting)

@@ -5,7 +5,7 @@ part proofs/tables
 import ./dependencies { Order, has_one_sooner, needs_first }
 import ./layout { Context, context_in }
 import ./names { Names }
-import ./network { Network, Node, Setting, has_all_rows, is_allowed, row_start }
+import ./network { Network, Node, Setting, has_all_rows, is_setting_of, row_start }
 import ./rows { are_values_of, is_numbered, is_place }
 import ./validity {
   Options, are_linked, are_valid, depends, has_circle, has_fault, has_repeat, has_row, has_table,

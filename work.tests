@@ -22,7 +22,7 @@ fn name_count(table: Table) -> Int {
 }
 
 // Fails the test if the comparison costs more than its budget allows. Starting counts as a try.
-fn Question.answer_in_proportion(self, budget: Size) -> Comparison {
+fn Question.answer_in_proportion(self, budget: Int) -> Comparison {
   preferences = Preferences.new(@tables)
   allowed = 1us * (nanoseconds_per_name * @tables.sum(name_count) * (budget + 1) / 1000)
   tasks.isolated(

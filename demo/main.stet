@@ -44,7 +44,7 @@ fn print_chain(verdict: Str, chain: [Step]) {
   for step in chain { Console.print("    {step}") }
 }
 
-fn explain(viewer: Preferences, first: Configuration, second: Configuration, budget: Size) {
+fn explain(viewer: Preferences, first: Configuration, second: Configuration, budget: Int) {
   Console.print("Comparing {describe(first)}\n     with {describe(second)}, in {budget} tries:")
   match viewer.compare(first, second, budget) {
     :better(chain) => print_chain("The first is better. From the second, improve:", chain)

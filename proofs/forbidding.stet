@@ -157,7 +157,7 @@ proof fn first_ranks_are_best(request: Request, setting: [Int], rival: [Int]) {
 proof fn one_precedes(preferences: Preferences, whole: Configuration, other: [Int], option: Int) {
   spec (network, setting) = (preferences.network, preferences.names.numbers(whole))
 
-  require preferences.names.is_whole(whole), network.allows(other), 0 <= option <= other.size
+  require preferences.names.is_whole(whole), network.has_setting(other), 0 <= option <= other.size
   require every earlier in 0..option { setting[earlier] == other[earlier] }
   decreases other.size - option
 

@@ -74,8 +74,8 @@ proof fn setting_moves_on(start: [Int], chain: [Flip], from: Int, to: Int) {
 }
 
 proof fn part_is_legal(network: Network, start: [Int], chain: [Flip], from: Int, to: Int) {
-  require network.allows(start), is_legal(network, start, chain), 0 <= from <= to <= chain.size
-  claim network.allows(setting_at(start, chain, from))
+  require network.has_setting(start), is_legal(network, start, chain), 0 <= from <= to <= chain.size
+  claim network.has_setting(setting_at(start, chain, from))
   claim leads(
     network,
     setting_at(start, chain, from),
@@ -91,11 +91,11 @@ proof fn part_is_legal(network: Network, start: [Int], chain: [Flip], from: Int,
 }
 
 proof fn flip_is_legal(network: Network, start: [Int], chain: [Flip], at: Int) {
-  require network.allows(start), is_legal(network, start, chain), 0 <= at < chain.size
+  require network.has_setting(start), is_legal(network, start, chain), 0 <= at < chain.size
 
   spec (before, after) = (setting_at(start, chain, at), setting_at(start, chain, at + 1))
   claim improves(network, before, chain[at]) and after == flipped(before, chain[at])
-  claim network.allows(before) and network.allows(after)
+  claim network.has_setting(before) and network.has_setting(after)
 
   part_is_legal(network, start, chain, at, at + 1)
 }
@@ -136,7 +136,7 @@ spec fn can_pass(network: Network, setting: [Int], a: Flip, b: Flip) -> Bool {
 }
 
 proof fn swap_is_legal(network: Network, start: [Int], chain: [Flip], at: Int) {
-  require network.allows(start), is_legal(network, start, chain), 0 < at < chain.size
+  require network.has_setting(start), is_legal(network, start, chain), 0 < at < chain.size
   require can_pass(network, setting_at(start, chain, at), chain[at - 1], chain[at])
   claim leads(network, start, swapped(chain, at), outcome(start, chain))
   claim outcome(start, swapped(chain, at)) == outcome(start, chain)
@@ -311,7 +311,7 @@ proof fn legal_if_all_hold(
   option: Int,
   value: Int,
 ) {
-  require network.allows(start), is_legal(network, start, chain), 0 <= from <= to <= chain.size
+  require network.has_setting(start), is_legal(network, start, chain), 0 <= from <= to <= chain.size
   require 0 <= option < start.size, every at in from..to { chain[at].option != option }
   decreases to - from
 
@@ -345,7 +345,7 @@ spec fn has_shortcut_at(
 }
 
 proof fn shortcuts_agree(network: Network, start: [Int], chain: [Flip], first: Int, last: Int) {
-  require network.allows(start), is_legal(network, start, chain), is_pair(chain, first, last)
+  require network.has_setting(start), is_legal(network, start, chain), is_pair(chain, first, last)
   claim has_shortcut(network, setting_at(start, chain, first), chain[first..last + 1])
     == has_shortcut_at(network, start, chain, first, last)
 
@@ -393,7 +393,7 @@ proof fn swap_keeps_row(
   option: Int,
   value: Int,
 ) {
-  require network.allows(start), is_legal(network, start, chain), 0 <= option < start.size
+  require network.has_setting(start), is_legal(network, start, chain), 0 <= option < start.size
   require 0 < at < chain.size, chain[at - 1].option != chain[at].option
   require 0 <= position < chain.size, flip.option == chain[position].option
 
@@ -415,7 +415,7 @@ proof fn only_children_mind(
   option: Int,
   value: Int,
 ) {
-  require network.allows(start), is_legal(network, start, chain), 0 <= at < chain.size
+  require network.has_setting(start), is_legal(network, start, chain), 0 <= at < chain.size
   require 0 <= option < start.size
   claim is_parent(network, option, chain[at].option)
     or prefers_if(network, setting_at(start, chain, at), chain[at], option, value)
@@ -474,7 +474,7 @@ proof fn held_before_swap(
   option: Int,
   value: Int,
 ) {
-  require network.allows(start), is_legal(network, start, chain), 0 <= option < start.size
+  require network.has_setting(start), is_legal(network, start, chain), 0 <= option < start.size
   require 0 < at < chain.size, chain[at - 1].option != chain[at].option
   require is_pair(swapped(chain, at), first, last), swapped(chain, at)[first].option == option
   require every position in at - 1..at + 1 {
@@ -517,7 +517,7 @@ proof fn pair_stays_tight(
   last: Int,
   option: Int,
 ) {
-  require network.allows(start), is_legal(network, start, chain), 0 <= option < start.size
+  require network.has_setting(start), is_legal(network, start, chain), 0 <= option < start.size
   require 0 < at < chain.size, chain[at - 1].option != chain[at].option
 
   spec after = swapped(chain, at)
@@ -547,7 +547,7 @@ proof fn pair_stays_tight(
 }
 
 proof fn swap_stays_tight(network: Network, start: [Int], chain: [Flip], at: Int) {
-  require network.allows(start),
+  require network.has_setting(start),
     is_legal(network, start, chain),
     is_all_tight(network, start, chain)
   require 0 < at < chain.size, chain[at - 1].option != chain[at].option

@@ -4,7 +4,7 @@
 part of packing
 
 pub proof fn packing_tells_apart(network: Network, places: [Place], a: [Int], b: [Int]) {
-  require are_places(network, places), network.allows(a), network.allows(b)
+  require are_places(network, places), network.has_setting(a), network.has_setting(b)
   claim if packed(places, a) == packed(places, b) { a == b }
 
   if places.size > 0 and packed(places, a) == packed(places, b) {
@@ -19,7 +19,7 @@ pub proof fn packing_tells_apart(network: Network, places: [Place], a: [Int], b:
 
 // The options before this one add less than its weight to its word, and nothing to later words.
 proof fn earlier_digits_are_less(network: Network, places: [Place], setting: [Int], option: Int) {
-  require are_places(network, places), network.allows(setting), 0 <= option < places.size
+  require are_places(network, places), network.has_setting(setting), 0 <= option < places.size
   claim 0 <= word_at(places, setting, places[option].word, option) < places[option].weight
   claim every word: Size {
     if word > places[option].word { word_at(places, setting, word, option) == 0 }
@@ -31,7 +31,7 @@ proof fn earlier_digits_are_less(network: Network, places: [Place], setting: [In
 }
 
 proof fn digits_tell_apart(network: Network, places: [Place], a: [Int], b: [Int], count: Int) {
-  require are_places(network, places), network.allows(a), network.allows(b)
+  require are_places(network, places), network.has_setting(a), network.has_setting(b)
   require 1 <= count <= places.size
   require every word in 0..=places[count - 1].word {
     word_at(places, a, word, count) == word_at(places, b, word, count)
@@ -57,7 +57,7 @@ pub proof fn one_word_changes(places: [Place], setting: [Int], option: Int, to: 
 }
 
 proof fn word_fits(network: Network, places: [Place], setting: [Int], word: Int, count: Int) {
-  require are_places(network, places), network.allows(setting), 0 <= count <= places.size
+  require are_places(network, places), network.has_setting(setting), 0 <= count <= places.size
   claim 0 <= word_at(places, setting, word, count) <= Int.max_value()
 
   if count > 0 {
@@ -67,7 +67,7 @@ proof fn word_fits(network: Network, places: [Place], setting: [Int], word: Int,
 }
 
 pub proof fn settings_are_packable(network: Network, places: [Place], setting: [Int]) {
-  require are_places(network, places), network.allows(setting)
+  require are_places(network, places), network.has_setting(setting)
   claim are_packable(places, setting)
   claim every word in packed(places, setting) { 0 <= word <= Int.max_value() }
 

@@ -2,7 +2,7 @@
 
 part of possible
 
-spec fn allows(possible: [List<Size>], parents: [Parent], setting: [Int]) -> Bool {
+spec fn are_possible(possible: [List<Size>], parents: [Parent], setting: [Int]) -> Bool {
   every parent in parents {
     setting.get(parent.option) is some(value) and is_possible(possible, parent.option, value)
   }
@@ -10,7 +10,9 @@ spec fn allows(possible: [List<Size>], parents: [Parent], setting: [Int]) -> Boo
 
 spec fn has_every_row(parents: [Parent], possible: [List<Size>], starts: [Int]) -> Bool {
   every setting: Setting {
-    if allows(possible, parents, setting.values) { starts.has(row_start(parents, setting.values)) }
+    if are_possible(possible, parents, setting.values) {
+      starts.has(row_start(parents, setting.values))
+    }
   }
 }
 

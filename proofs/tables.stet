@@ -143,7 +143,7 @@ proof fn one_more_table(
 // Valid tables have a row for every context, and its first value has rank 0.
 proof fn node_has_row(tables: [Table], names: Names, nodes: [Node], setting: [Int], option: Int) {
   require are_valid(tables), are_compiled(tables, names, nodes)
-  require is_allowed(nodes, setting), 0 <= option < nodes.size
+  require is_setting_of(nodes, setting), 0 <= option < nodes.size
   require every parent in nodes[option].parents { parent.option < option }
   claim nodes[option].has_row(setting)
 
@@ -176,7 +176,7 @@ proof fn nodes_have_all_rows(tables: [Table], names: Names, nodes: [Node]) {
 
   prove every setting: Setting {
     every option, node in nodes {
-      if is_allowed(nodes, setting.values) { node.has_row(setting.values) }
+      if is_setting_of(nodes, setting.values) { node.has_row(setting.values) }
     }
   } by {
     node_has_row(tables, names, nodes, setting.values, option)
