@@ -9,9 +9,14 @@ part proofs/completing
 import ./agenda { Agenda }
 import ./combinations { lists }
 import ./network { Node, Setting, row_start }
+import ./no_completion { NoCompletion }
 import ./ordering { precedes, wins_at }
+import ./requests { Request }
 import ./rulebook { Rulebook, clear_rule_is_kept }
-import ./rules { NoCompletion, Request, Rule, breaks_none, solutions_break_no_rule }
+import ./rules {
+  Rule, are_covered, are_sound, breaks_none, first_rules, is_dead_end, is_sound,
+  solutions_break_no_rule,
+}
 import ./striking
 
 // A completion that's under way. Each option is fixed, is due a turn, or has its best value left.
@@ -76,7 +81,7 @@ fn Completer.new(request: Request, take setting: List<Size>) -> Completer fails 
   claim never panics
 
   var book = Rulebook.new(request.network, setting)
-  book.add_all(request.first_rules())
+  book.add_all(first_rules(request))
   Completer { request, book, agenda: Agenda.new(request.fixed.size) }
 }
 
@@ -100,7 +105,7 @@ fn Completer.strike_out(edit self) fails NoCompletion {
 fn Completer.next_lesson(edit self) -> Rule? fails NoCompletion {
   claim identical(@request, old @request)
   claim if succeeds {
-    if result is some(lesson) { @request.is_sound(@book.rules, lesson) } else { @is_finished() }
+    if result is some(lesson) { is_sound(@request, @book.rules, lesson) } else { @is_finished() }
   }
 
   claim if fails why {
@@ -128,7 +133,7 @@ fn Completer.next_lesson(edit self) -> Rule? fails NoCompletion {
 // The lesson is against the present value of the last option that's to blame, so that gets another
 // turn. The claims about the budget count the calls of this function.
 fn Completer.back_out(edit self, take lesson: Rule) {
-  proved require @request.is_sound(@book.rules, lesson)
+  proved require is_sound(@request, @book.rules, lesson)
   claim identical(@request, old @request)
   claim never panics
 
@@ -141,7 +146,7 @@ fn Completer.take_turns(edit self) -> DeadEnd? {
   claim identical(@request, old @request)
   claim if @agenda.is_retrying { old @agenda.is_retrying }
   claim if result is some(dead_end) {
-    dead_end.option < @request.fixed.size and @request.is_dead_end(@book.rules, dead_end.reasons)
+    dead_end.option < @request.fixed.size and is_dead_end(@request, @book.rules, dead_end.reasons)
   } else {
     @is_finished()
   }
@@ -169,7 +174,7 @@ fn Completer.choose(edit self, option: Size) -> DeadEnd? {
   claim identical(@request, old @request) and @agenda.is_retrying == old @agenda.is_retrying
   claim @agenda.is_due[..option + 1] == old @agenda.is_due[..option + 1]
   claim if result is some(dead_end) {
-    dead_end.option == option and @request.is_dead_end(@book.rules, dead_end.reasons)
+    dead_end.option == option and is_dead_end(@request, @book.rules, dead_end.reasons)
   } else {
     is_best_left(@request, @book, @agenda, option, @book.setting[option])
   }

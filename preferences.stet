@@ -15,9 +15,10 @@ import ./meaning {
 }
 import ./names as naming { Names }
 import ./network { Network, Node, Setting }
+import ./no_completion
 import ./ordering
+import ./requests { Request }
 import ./rows { are_values_of }
-import ./rules { Request }
 import ./search
 import ./shortcuts
 import ./tables { are_compiled, are_positions, has_ranking, is_order_of_turns, selects }
@@ -36,7 +37,7 @@ pub type CombinationError = combinations.CombinationError
 pub type BadCombination = combinations.BadCombination
 pub type Configuration = naming.Configuration
 pub type ConfigurationError = naming.ConfigurationError
-pub type NoCompletion = rules.NoCompletion
+pub type NoCompletion = no_completion.NoCompletion
 pub type Step = naming.Step
 
 pub const default_budget = 10_000

@@ -5,29 +5,8 @@ part proofs/rules
 
 import ./combinations { Pattern, Values, fits, is_before, lists, matches, matches_none }
 import ./network { Network, Setting }
-
-// Why `complete` has no configuration to give.
-pub type NoCompletion =
-  // The combinations at these positions are enough to rule out the fixed values.
-  | impossible(combinations: List<Int>)
-  // The budget ran out first.
-  | undecided
-
-NoCompletion is Shown {
-  fn text(self) -> Text {
-    match self {
-      :impossible([only]) => "every completion is forbidden by combination {only}"
-      :impossible(positions) => {
-        numbers = positions.map(position => "{position}").join(", ")
-        "every completion is forbidden by one of the combinations {numbers}"
-      }
-      :undecided => "the budget ran out before the best completion was found"
-    }
-  }
-}
-
-// What's to be completed, with a value or none for each option.
-pub data Request { network: read Network, patterns: [Pattern], fixed: [Size?] }
+import ./no_completion { NoCompletion }
+import ./requests { Request }
 
 // Reasons are the positions of earlier rules.
 pub type Origin =
@@ -80,33 +59,40 @@ pub fn Rule.values_of(self, option: Size) -> read Values {
 
 // Returns a rule for each combination that can match with the fixed values. It fails if one of them
 // is sure to.
-pub fn Request.first_rules(self) -> List<Rule> fails NoCompletion {
-  proved require @is_valid()
-  claim if succeeds { @are_sound(result) and @are_covered(@patterns, result) }
+pub fn first_rules(request: Request) -> List<Rule> fails NoCompletion {
+  proved require request.is_valid()
   claim if succeeds {
-    every pattern in @patterns { not @is_fixed_match(pattern) }
+    are_sound(request, result) and are_covered(request, request.patterns, result)
+  }
+
+  claim if succeeds {
+    every pattern in request.patterns { not request.is_fixed_match(pattern) }
   }
 
   claim if fails why {
-    why is :impossible(positions) and @is_ruled_out_by(positions) and @names_first_match(positions)
+    why is :impossible(positions)
+      and request.is_ruled_out_by(positions)
+      and request.names_first_match(positions)
   }
 
   claim never panics
 
-  if @patterns.find_where(pattern => is_matched_by(@fixed, pattern)) is some(position) {
+  if request.patterns.find_where(pattern => is_matched_by(request.fixed, pattern))
+      is some(position) {
     fail :impossible([position])
   }
 
   var rules = List<Rule>()
-  for position, pattern in @patterns {
-    invariant @are_sound(rules) and @are_covered(@patterns[..position], rules)
+  for position, pattern in request.patterns {
+    invariant are_sound(request, rules)
+      and are_covered(request, request.patterns[..position], rules)
 
-    if is_contradicted_by(@fixed, pattern) { continue }
-    open = @open_part(pattern)
+    if is_contradicted_by(request.fixed, pattern) { continue }
+    open = open_part(request, pattern)
     spec whole = open
     rule = Rule.against(open, :combination(position)) else fail :impossible([position])
-    proof split_keeps_meaning(self, whole, rule)
-    proof one_more_rule(self, rules, rule)
+    proof split_keeps_meaning(request, whole, rule)
+    proof one_more_rule(request, rules, rule)
     rules.push(rule)
   }
 
@@ -123,11 +109,11 @@ fn is_contradicted_by(fixed: [Size?], pattern: Pattern) -> Bool {
 
 // Keeps the options whose choice matters. One that's listed with all of its values would otherwise
 // be blamed for dead ends in which it had no part.
-fn Request.open_part(self, pattern: Pattern) -> Pattern {
-  proved require @is_valid(), fits(@network, pattern), @can_match(pattern)
-  claim @is_open(result)
+fn open_part(request: Request, pattern: Pattern) -> Pattern {
+  proved require request.is_valid(), fits(request.network, pattern), request.can_match(pattern)
+  claim request.is_open(result)
   claim every setting: Setting {
-    if @is_candidate(setting.values) {
+    if request.is_candidate(setting.values) {
       matches(setting.values, result) == matches(setting.values, pattern)
     }
   }
@@ -135,13 +121,13 @@ fn Request.open_part(self, pattern: Pattern) -> Pattern {
   claim never panics
 
   open = pattern.filter(
-    (option, values) => @fixed[option] is none
-      and leaves_out_one(values, @network.nodes[option].value_count)
+    (option, values) => request.fixed[option] is none
+      and leaves_out_one(values, request.network.nodes[option].value_count)
   )
   prove every option, values in pattern {
     identical(open.get(option), values)
-      or @fixed[option] is not none
-      or every value in 0..@network.nodes[option].value_count { values.has(value) }
+      or request.fixed[option] is not none
+      or every value in 0..request.network.nodes[option].value_count { values.has(value) }
   }
 
   open
@@ -155,8 +141,8 @@ fn leaves_out_one(values: Set<Size>, value_count: Size) -> Bool {
 // premises holding together. If they have no premises, nothing is allowed.
 pub fn learn(request: ProofOnly<Request>, rules: [Rule], reasons: Set<Size>) -> Rule
     fails NoCompletion {
-  proved require request.are_sound(rules), request.is_dead_end(rules, reasons)
-  claim if succeeds { request.is_sound(rules, result) }
+  proved require are_sound(request, rules), is_dead_end(request, rules, reasons)
+  claim if succeeds { is_sound(request, rules, result) }
   claim if fails why {
     why is :impossible(positions) and request.is_ruled_out_by(positions)
   }
@@ -228,7 +214,7 @@ pub fn combinations_behind(
   reasons: Set<Size>,
   options: Set<Size>,
 ) -> List<Int> {
-  proved require request.are_sound(rules)
+  proved require are_sound(request, rules)
   proved require every setting: Setting {
     if request.is_candidate(setting.values) {
       breaks_one(setting.values, rules, reasons) or has_struck_value(setting.values, rules, options)
@@ -266,62 +252,6 @@ pub fn combinations_behind(
   positions.keys().sorted()
 }
 
-pub spec fn Request.is_valid(self) -> Bool {
-  @fixed.size == @network.nodes.size
-    and (every option, choice in @fixed {
-      if choice is some(value) { value < @network.nodes[option].value_count }
-    })
-    and every pattern in @patterns { fits(@network, pattern) }
-}
-
-// Whether the setting is whole, and has the fixed values.
-pub spec fn Request.is_candidate(self, setting: [Int]) -> Bool {
-  @network.has_setting(setting) and setting.size == @fixed.size and every option, choice in @fixed {
-    if choice is some(value) { setting[option] == value }
-  }
-}
-
-pub spec fn Request.is_solution(self, setting: [Int]) -> Bool {
-  @is_candidate(setting) and matches_none(setting, @patterns)
-}
-
-// Whether the fixed values alone match the pattern.
-pub spec fn Request.is_fixed_match(self, pattern: Pattern) -> Bool {
-  every option, values in pattern {
-    option < @fixed.size and @fixed[option] is some(value) and values.has(value)
-  }
-}
-
-pub spec fn Request.can_match(self, pattern: Pattern) -> Bool {
-  every option, values in pattern {
-    if option < @fixed.size and @fixed[option] is some(value) { values.has(value) }
-  }
-}
-
-// Whether the positions rise, each pattern there can match, and every candidate matches one.
-pub spec fn Request.is_ruled_out_by(self, positions: [Int]) -> Bool {
-  (every at in 1..positions.size { positions[at - 1] < positions[at] })
-    and (every position in positions {
-      0 <= position < @patterns.size and @can_match(@patterns[position])
-    })
-    and every setting: Setting {
-      if @is_candidate(setting.values) {
-        any position in positions { matches(setting.values, @patterns[position]) }
-      }
-    }
-}
-
-// If the fixed values alone match some patterns, whether just the first of them is named.
-pub spec fn Request.names_first_match(self, positions: [Int]) -> Bool {
-  every position, pattern in @patterns {
-    if @is_fixed_match(pattern) {
-      positions.size == 1
-        and 0 <= positions[0] <= position
-        and @is_fixed_match(@patterns[positions[0]])
-    }
-  }
-}
-
 pub spec fn Rule.is_broken_by(self, setting: [Int]) -> Bool {
   @option < setting.size and lists(@values, setting[@option]) and matches(setting, @premises)
 }
@@ -354,36 +284,36 @@ pub spec fn Rule.fits(self, network: Network) -> Bool {
 }
 
 // Whether a candidate that matches one of the patterns always breaks a rule that wasn't learned.
-pub spec fn Request.are_covered(self, patterns: [Pattern], rules: [Rule]) -> Bool {
+pub spec fn are_covered(request: Request, patterns: [Pattern], rules: [Rule]) -> Bool {
   every setting: Setting {
-    if @is_candidate(setting.values)
+    if request.is_candidate(setting.values)
         and every rule in rules { rule.is_learned() or not rule.is_broken_by(setting.values) } {
       matches_none(setting.values, patterns)
     }
   }
 }
 
-pub spec fn Request.are_sound(self, rules: [Rule]) -> Bool {
-  every at, rule in rules { @is_sound(rules[..at], rule) }
+pub spec fn are_sound(request: Request, rules: [Rule]) -> Bool {
+  every at, rule in rules { is_sound(request, rules[..at], rule) }
 }
 
 // Whether the rule follows from its origin, and is about options that aren't fixed.
-pub spec fn Request.is_sound(self, earlier: [Rule], rule: Rule) -> Bool {
-  @is_open_rule(rule) and match rule.origin {
-    :combination(position) => position < @patterns.size
-      and @can_match(@patterns[position])
+pub spec fn is_sound(request: Request, earlier: [Rule], rule: Rule) -> Bool {
+  is_open_rule(request, rule) and match rule.origin {
+    :combination(position) => position < request.patterns.size
+      and request.can_match(request.patterns[position])
       and every setting: Setting {
-        if @is_candidate(setting.values) and rule.is_broken_by(setting.values) {
-          matches(setting.values, @patterns[position])
+        if request.is_candidate(setting.values) and rule.is_broken_by(setting.values) {
+          matches(setting.values, request.patterns[position])
         }
       }
     :dead_end(reasons) => every setting: Setting {
-      if @is_candidate(setting.values) and rule.is_broken_by(setting.values) {
+      if request.is_candidate(setting.values) and rule.is_broken_by(setting.values) {
         breaks_one(setting.values, earlier, reasons)
       }
     }
     :struck_out(reasons, options) => every setting: Setting {
-      if @is_candidate(setting.values) and rule.is_broken_by(setting.values) {
+      if request.is_candidate(setting.values) and rule.is_broken_by(setting.values) {
         breaks_one(setting.values, earlier, reasons)
           or has_struck_value(setting.values, earlier, options)
       }
@@ -391,21 +321,16 @@ pub spec fn Request.is_sound(self, earlier: [Rule], rule: Rule) -> Bool {
   }
 }
 
-pub spec fn Request.is_open_rule(self, rule: Rule) -> Bool {
-  rule.fits(@network)
-    and rule.option < @fixed.size
-    and @fixed[rule.option] is none
-    and @is_open(rule.premises)
-}
-
-pub spec fn Request.is_open(self, pattern: Pattern) -> Bool {
-  fits(@network, pattern)
-    and every option, _ in pattern { option < @fixed.size and @fixed[option] is none }
+pub spec fn is_open_rule(request: Request, rule: Rule) -> Bool {
+  rule.fits(request.network)
+    and rule.option < request.fixed.size
+    and request.fixed[rule.option] is none
+    and request.is_open(rule.premises)
 }
 
 // Whether the reasons are rules, and between them are against every value of some option.
-pub spec fn Request.is_dead_end(self, rules: [Rule], reasons: Set<Size>) -> Bool {
-  (every reason in reasons { reason < rules.size }) and any option, node in @network.nodes {
+pub spec fn is_dead_end(request: Request, rules: [Rule], reasons: Set<Size>) -> Bool {
+  (every reason in reasons { reason < rules.size }) and any option, node in request.network.nodes {
     every value in 0..node.value_count {
       any reason in reasons {
         rules[reason].option == option and lists(rules[reason].values, value)

@@ -11,9 +11,11 @@ part proofs/striking
 
 import ./combinations { Pattern, Values, is_before, lists, matches }
 import ./network { Network, Setting }
+import ./no_completion { NoCompletion }
+import ./requests { Request }
 import ./rules {
-  NoCompletion, Request, Rule, breaks_one, combinations_behind, has_struck_value, is_struck,
-  split_keeps_meaning,
+  Rule, are_sound, breaks_one, combinations_behind, has_struck_value, is_open_rule, is_sound,
+  is_struck, split_keeps_meaning,
 }
 
 // Only an option's best value is looked at, and the one that it would give way to, since looking at
@@ -33,15 +35,15 @@ type Sieve {
   unchecked: List<(Size, Size)>,
   found: List<Rule>,
 }
-  claim @request.is_valid() and @request.are_sound(@known) and @request.are_sound(@known + @found)
+  claim @request.is_valid() and are_sound(@request, @known) and are_sound(@request, @known + @found)
   claim are_clashes(@request.network, @known, @clashes)
   claim are_left(@request.network, @known + @found, @left)
   claim every (option, value) in @unchecked { has_value(@request.network, option, value) }
 
 // Returns rules that strike out values, and then the trimmed ones.
 pub fn implied_rules(request: Request, known: [Rule]) -> List<Rule> fails NoCompletion {
-  proved require request.is_valid(), request.are_sound(known)
-  claim if succeeds { request.are_sound(known + result) }
+  proved require request.is_valid(), are_sound(request, known)
+  claim if succeeds { are_sound(request, known + result) }
   claim if fails why {
     why is :impossible(positions) and request.is_ruled_out_by(positions)
   }
@@ -86,7 +88,7 @@ fn may_strike(network: Network, rules: [Rule]) -> Bool {
 }
 
 fn Sieve.new(request: Request, known: [Rule]) -> Sieve {
-  proved require request.is_valid(), request.are_sound(known)
+  proved require request.is_valid(), are_sound(request, known)
   claim result.is_for(request, known)
   claim never panics
 
@@ -234,7 +236,7 @@ fn Sieve.strike(edit self, option: Size, rank: Size, other: Size) -> Bool {
   rule = Rule { option, values, premises: Pattern(), origin: :struck_out(reasons, Set.of([other])) }
   proof {
     prove any at in cited {
-      @request.is_open_rule(@known[at]) and is_between(@known[at], option, other)
+      is_open_rule(@request, @known[at]) and is_between(@known[at], option, other)
     }
 
     strike_is_sound(@request, @known, @found, before, other, cited, rule)

@@ -5,8 +5,8 @@ part of completing
 spec fn is_book_of(request: Request, book: Rulebook) -> Bool {
   book.is_for(request.network)
     and request.is_candidate(book.setting)
-    and request.are_sound(book.rules)
-    and request.are_covered(request.patterns, book.rules)
+    and are_sound(request, book.rules)
+    and are_covered(request, request.patterns, book.rules)
 }
 
 spec fn Completer.is_finished(self) -> Bool {

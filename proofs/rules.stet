@@ -12,7 +12,7 @@ pub spec fn Rule.is_split_from(self, pattern: Pattern) -> Bool {
 
 pub proof fn split_keeps_meaning(request: Request, pattern: Pattern, rule: Rule) {
   require request.is_open(pattern), rule.is_split_from(pattern)
-  claim request.is_open_rule(rule)
+  claim is_open_rule(request, rule)
   claim every setting: Setting {
     rule.is_broken_by(setting.values) == matches(setting.values, pattern)
   }
@@ -26,12 +26,12 @@ spec fn is_within(pattern: Pattern, narrower: Pattern) -> Bool {
 }
 
 proof fn one_more_rule(request: Request, rules: [Rule], rule: Rule) {
-  require request.are_sound(rules), request.is_sound(rules, rule)
-  claim request.are_sound(rules + [rule])
+  require are_sound(request, rules), is_sound(request, rules, rule)
+  claim are_sound(request, rules + [rule])
 }
 
 pub proof fn solutions_break_no_rule(request: Request, rules: [Rule], setting: [Int]) {
-  require request.are_sound(rules), request.is_solution(setting)
+  require are_sound(request, rules), request.is_solution(setting)
   claim breaks_none(setting, rules)
 
   if rules.size > 0 {

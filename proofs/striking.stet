@@ -71,8 +71,8 @@ spec fn is_split(values: [Size], left: [Size], taken: Set<Size>) -> Bool {
 }
 
 proof fn one_more_found(request: Request, known: [Rule], found: [Rule], rule: Rule) {
-  require request.are_sound(known + found), request.is_sound(known + found, rule)
-  claim request.are_sound(known + (found + [rule]))
+  require are_sound(request, known + found), is_sound(request, known + found, rule)
+  claim are_sound(request, known + (found + [rule]))
   claim identical((known + found) + [rule], known + (found + [rule]))
 }
 
@@ -86,10 +86,10 @@ proof fn strike_is_sound(
   rule: Rule,
 ) {
   require request.is_valid(),
-    request.are_sound(known),
+    are_sound(request, known),
     are_left(request.network, known + found, left)
   require other < left.size, are_listed(known, reasons, other, left[other])
-  require rule.has_one_option(), request.is_open_rule(rule)
+  require rule.has_one_option(), is_open_rule(request, rule)
   require rule.origin is :struck_out(cited, options)
     and identical(cited, reasons)
     and options.has(other)
@@ -99,7 +99,7 @@ proof fn strike_is_sound(
       and every value in rule.values { known[at].values_of(rule.option).has(value) }
   }
 
-  claim request.is_sound(known + found, rule)
+  claim is_sound(request, known + found, rule)
 }
 
 proof fn struck_values_leave(
@@ -130,7 +130,7 @@ proof fn trimmed_is_enough(
   setting: [Int],
 ) {
   require at < known.size,
-    request.is_open_rule(known[at]),
+    is_open_rule(request, known[at]),
     are_left(request.network, known + found, left)
   require request.is_candidate(setting), matches(setting, open)
   require is_pattern_without(known[at], certain, open),
