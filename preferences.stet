@@ -3,7 +3,8 @@
 
 pub module
 
-part proofs/preferences, proofs/forbidding
+part proofs/preferences, proofs/spare_steps, proofs/step_order, proofs/first_choices
+part proofs/forbidding
 
 import ./chains { Flip }
 import ./combinations { Pattern, are_patterns_of }
