@@ -1,28 +1,22 @@
 // A program may work out its budget as it runs, so it can be any integer.
 
-import ./preferences { Preferences }
-import ./samples { Product, choosing, combination, numbers, ranked }
-
-fn player() -> Preferences {
-  Preferences.new(
-    [ranked("device", ["tv", "phone"]), ranked("link", ["wired", "wifi"])],
-    [combination("device=tv link=wired")],
-  )
-}
+import ./samples { Product, choosing, device, link, numbers, without_wired_tv }
 
 test "a budget below 0 is treated as 0" {
   budget: Int = each(0, -1, Int.min_value())
+  built = without_wired_tv([device(), link()])
   (tv, phone) = (choosing("device=tv link=wifi"), choosing("device=phone link=wifi"))
-  expect player().complete(Map(), budget) == tv
-  expect player().compare(tv, phone, budget) == :undecided
-  expect player().compare(tv, tv, budget) == :same
+  expect built.complete(Map(), budget) == tv
+  expect built.compare(tv, phone, budget) == :undecided
+  expect built.compare(tv, tv, budget) == :same
 }
 
 test "a budget may be the highest integer" {
   budget: Int = each(1, Int.max_value())
+  built = without_wired_tv([device(), link()])
   (tv, phone) = (choosing("device=tv link=wifi"), choosing("device=phone link=wifi"))
-  expect player().complete(Map(), budget) == tv
-  expect player().compare(tv, phone, budget) is :better([_])
+  expect built.complete(Map(), budget) == tv
+  expect built.compare(tv, phone, budget) is :better([_])
 }
 
 test "eight guests need more than the default budget, unless the first is given the last seat" {

@@ -4,9 +4,9 @@ import ./model {
   random_combinations, random_tables, random_value, tight_combinations,
 }
 import ./preferences { Combination, Configuration, Preferences }
-import ./samples { Product, choosing, combination, independent, player_tables, playing, unplayable }
-
-fn player() -> Preferences { Preferences.new(player_tables(), unplayable()) }
+import ./samples {
+  Product, choosing, combination, independent, player, player_tables, playing, unplayable,
+}
 
 test "each option takes its best value that makes no match, with no budget" {
   budget: Int = each(0, 10_000)

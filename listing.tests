@@ -20,42 +20,42 @@ fn steps_between(built: Preferences, better: Configuration, worse: Configuration
 }
 
 test "the steps come in the order of the tables, for better and for worse" {
-  player = Preferences.new(player_tables())
-  expect steps_between(player, playing("tv", "wired", "4k"), playing("phone", "wifi", "hd"))
+  built = Preferences.new(player_tables())
+  expect steps_between(built, playing("tv", "wired", "4k"), playing("phone", "wifi", "hd"))
     == ["device: phone -> tv", "link: wifi -> wired", "quality: hd -> 4k"]
 }
 
 test "an option that doesn't change has no step" {
-  player = Preferences.new(player_tables())
-  expect steps_between(player, playing("tv", "mobile", "sd"), playing("laptop", "mobile", "4k"))
+  built = Preferences.new(player_tables())
+  expect steps_between(built, playing("tv", "mobile", "sd"), playing("laptop", "mobile", "4k"))
     == ["device: laptop -> tv", "quality: 4k -> sd"]
 }
 
 test "dependencies are moved ahead for ordering, but not for the steps" {
-  player = Preferences.new(player_listed_as("quality device link"))
-  expect steps_between(player, playing("tv", "wired", "4k"), playing("phone", "wifi", "hd"))
+  built = Preferences.new(player_listed_as("quality device link"))
+  expect steps_between(built, playing("tv", "wired", "4k"), playing("phone", "wifi", "hd"))
     == ["quality: hd -> 4k", "device: phone -> tv", "link: wifi -> wired"]
 
   (tv, phone) = (playing("tv", "wifi", "4k"), playing("phone", "wired", "hd"))
-  expect player.order([tv, phone]) == [phone, tv]
+  expect built.order([tv, phone]) == [phone, tv]
 }
 
 test "the steps keep that order even if it passes through a forbidden configuration" {
   written = player_listed_as("link device quality")
-  for player in [
+  for built in [
     Preferences.new(written, [combination("device=phone link=wired")]),
     Preferences.new(written),
   ] {
-    expect steps_between(player, playing("tv", "wired", "4k"), playing("phone", "wifi", "hd"))
+    expect steps_between(built, playing("tv", "wired", "4k"), playing("phone", "wifi", "hd"))
       == ["link: wifi -> wired", "device: phone -> tv", "quality: hd -> 4k"]
   }
 }
 
 test "a trade-off is incomparable, and a configuration is the same as itself" {
-  (player, best) = (Preferences.new(player_tables()), playing("tv", "wired", "4k"))
-  expect player.compare(playing("tv", "wifi", "4k"), playing("phone", "wired", "4k"))
+  (built, best) = (Preferences.new(player_tables()), playing("tv", "wired", "4k"))
+  expect built.compare(playing("tv", "wifi", "4k"), playing("phone", "wired", "4k"))
     == :incomparable
-  expect player.compare(best, best) == :same
+  expect built.compare(best, best) == :same
 }
 
 test "a step only comes out of order if it wouldn't be an improvement otherwise" {

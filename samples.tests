@@ -21,7 +21,11 @@ pub fn digits(abc: Str) -> Configuration {
 }
 
 // Some tables, and two configurations to compare.
-pub data Question { tables: List<Table>, first: Configuration, second: Configuration }
+pub data Question {
+  tables: List<Table> = [],
+  first: Configuration = Map(),
+  second: Configuration = Map(),
+}
 
 // Two configurations that are incomparable, though it takes a search to show it.
 pub fn near_miss() -> Question {
@@ -59,7 +63,7 @@ pub fn switch(option: Str, yes: Str, no: Str, dial: Table, prefers_yes: fn(Int) 
 
 // A dial that has to stop at its second best, since only there can the switch be turned on.
 pub fn dial_and_switch(top: Int) -> Question {
-  var question = Question { tables: [], first: Map(), second: Map() }
+  var question = Question {}
   question.add(dial("dial", 1, top, top), "{top}", "1")
   question.add(switch("switch", "on", "off", question.tables[0], n => n == top - 1), "on", "off")
   question
@@ -102,8 +106,17 @@ pub fn unplayable() -> List<Combination> {
   ]
 }
 
+pub fn player() -> Preferences { Preferences.new(player_tables(), unplayable()) }
+
 pub fn playing(device: Str, link: Str, quality: Str) -> Configuration {
   Map.of_pairs([("device", device), ("link", link), ("quality", quality)])
+}
+
+pub fn device() -> Table { ranked("device", ["tv", "phone"]) }
+pub fn link() -> Table { ranked("link", ["wired", "wifi"]) }
+
+pub fn without_wired_tv(tables: [Table]) -> Preferences {
+  Preferences.new(tables, [combination("device=tv link=wired")])
 }
 
 // Reads a configuration such as "link=mobile quality=hd".

@@ -13,8 +13,6 @@ fn Question.steps(self) -> List<Text> {
   chain.map(step => "{step}")
 }
 
-fn no_tables() -> Question { Question { tables: [], first: Map(), second: Map() } }
-
 test "a dial only stops where a switch needs it to" {
   expect dial_and_switch(100).steps() == ["dial: 1 -> 99", "switch: off -> on", "dial: 99 -> 100"]
 }
@@ -34,7 +32,7 @@ test "the budget counts the tries of the search, and shortening its chain uses n
 }
 
 test "a dial goes past its goal if a switch needs it to" {
-  var question = no_tables()
+  var question = Question {}
   volume = dial("volume", 0, 100, 70)
   question.add(volume, "45", "1")
   question.add(switch("subtitles", "on", "off", volume, n => n < 30), "on", "off")
@@ -52,7 +50,7 @@ test "a dial goes past its goal if a switch needs it to" {
 }
 
 test "a dial that depends on a dial has no spare step" {
-  var question = no_tables()
+  var question = Question {}
   var lamp = dial("lamp", 0, 100, 0)
   lamp.depends_on = ["blinds"]
   lamp.rows = List.filled_by(101, n => Row { when: ["{n}"], ranking: nearest_to(100 - n, 0, 100) })
@@ -63,7 +61,7 @@ test "a dial that depends on a dial has no spare step" {
 }
 
 test "an option only changes and changes back if that's needed" {
-  var question = no_tables(), contrary = follower("c", "b")
+  var question = Question {}, contrary = follower("c", "b")
   for edit row in contrary.rows { row.ranking.reverse() }
   rows: List<Row> = [
     Row { when: ["0", "0"], ranking: ["1", "0"] },

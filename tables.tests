@@ -1,8 +1,8 @@
 import random { Rng }
 import ./model { random_tables }
 
-// A table of on and off that has all of its rows, if its dependencies are switches too.
-fn switch(option: Str, depends_on: List<Text> = []) -> Table {
+// A table of on and off that has all of its rows, if its dependencies are on or off too.
+fn on_off(option: Str, depends_on: List<Text> = []) -> Table {
   var conditions: List<List<Text>> = [[]]
   for _ in depends_on {
     conditions = conditions.flat_map(when => [when + ["on"], when + ["off"]])
@@ -13,7 +13,7 @@ fn switch(option: Str, depends_on: List<Text> = []) -> Table {
 }
 
 fn with_rows(take rows: List<Row>) -> List<Table> {
-  [switch("a"), Table { ..switch("b", ["a"]), rows }]
+  [on_off("a"), Table { ..on_off("b", ["a"]), rows }]
 }
 
 // No two options have a value in common, or the same number of values.
@@ -43,7 +43,7 @@ fn refusal(tables: [Table]) -> Text {
 }
 
 test "options keep their order, except that dependencies come first" {
-  (names, _, _) = compile([switch("a"), switch("b", ["d"]), switch("c"), switch("d")])
+  (names, _, _) = compile([on_off("a"), on_off("b", ["d"]), on_off("c"), on_off("d")])
   expect names.values_of.keys() == ["a", "d", "b", "c"]
 }
 
@@ -57,8 +57,8 @@ test "rows may be in any order" {
 }
 
 test "a circle is refused, and only its members are named" {
-  expect compile([switch("a", ["a"])]) fails :circular(["a"])
-  tables = [switch("z", ["a"]), switch("a", ["b"]), switch("b", ["c"]), switch("c", ["a"])]
+  expect compile([on_off("a", ["a"])]) fails :circular(["a"])
+  tables = [on_off("z", ["a"]), on_off("a", ["b"]), on_off("b", ["c"]), on_off("c", ["a"])]
   expect refusal(tables) == "circular dependency: a -> b -> c -> a"
 }
 
@@ -68,7 +68,7 @@ test "of all dependencies among three options, just the circular ones are refuse
   for edges in 0..512 {
     tables = List.filled_by(3, from => {
       targets = [0, 1, 2].filter(to => (edges >> (from * 3 + to)) & 1 == 1)
-      switch(options[from], targets.map(to => options[to]))
+      on_off(options[from], targets.map(to => options[to]))
     })
 
     _ = compile(tables) catch :circular(circle) {
@@ -87,9 +87,9 @@ test "of all dependencies among three options, just the circular ones are refuse
 }
 
 test "whichever row is missing, it's named" {
-  var table = switch("d", ["c", "a", "b"])
+  var table = on_off("d", ["c", "a", "b"])
   missing = table.rows.remove(each(0..8))
-  expect compile([switch("a"), switch("b"), switch("c"), table]) fails :missing_row(
+  expect compile([on_off("a"), on_off("b"), on_off("c"), table]) fails :missing_row(
     "d",
     missing.when,
   )
@@ -112,15 +112,15 @@ test "any table is refused if one of its rows is taken out" (seed: u32) {
 }
 
 test "a table with no dependencies still needs its row" {
-  expect refusal([Table { ..switch("a"), rows: [] }]) == "the row for a is missing"
+  expect refusal([Table { ..on_off("a"), rows: [] }]) == "the row for a is missing"
 }
 
 test "a table that would need 2^200 rows is refused at once" {
   parents = List.filled_by(200, n => "p{n}")
   row = Row { when: parents.map(_ => "on"), ranking: ["on", "off"] }
-  table = Table { ..switch("wide"), depends_on: parents, rows: [row] }
+  table = Table { ..on_off("wide"), depends_on: parents, rows: [row] }
   second = row.when[..199] + ["off"]
-  expect compile(parents.map(parent => switch(parent)) + [table]) fails :missing_row("wide", second)
+  expect compile(parents.map(parent => on_off(parent)) + [table]) fails :missing_row("wide", second)
 }
 
 test "a repeated row can't stand in for a missing one" {
@@ -184,11 +184,11 @@ test "a ranking has each value once" {
 }
 
 test "names have to be known, and can't be repeated" {
-  expect refusal([switch("a"), switch("a")]) == "a has more than one table"
-  expect refusal([switch("a", ["b"])]) == "a depends on b, which has no table"
-  expect refusal([switch("a"), switch("b", ["a", "a"])]) == "b depends on a more than once"
-  expect refusal([Table { ..switch("a"), values: [] }]) == "a has no values"
-  expect refusal([Table { ..switch("a"), values: ["on", "on"] }])
+  expect refusal([on_off("a"), on_off("a")]) == "a has more than one table"
+  expect refusal([on_off("a", ["b"])]) == "a depends on b, which has no table"
+  expect refusal([on_off("a"), on_off("b", ["a", "a"])]) == "b depends on a more than once"
+  expect refusal([Table { ..on_off("a"), values: [] }]) == "a has no values"
+  expect refusal([Table { ..on_off("a"), values: ["on", "on"] }])
     == "a lists the value on more than once"
 }
 

@@ -3,7 +3,7 @@
 import random
 import ./model { all_configurations, in_turn, large_tables, random_tables, tight_combinations }
 import ./preferences { Preferences, Row, Table }
-import ./samples { choosing, combination, ranked }
+import ./samples { choosing, device, link, without_wired_tv }
 import ./tables { compile }
 
 // An option that has the same ranking in every row.
@@ -15,14 +15,8 @@ fn regardless_of(parents: [Table], option: Str, ranking: List<Text>) -> Table {
   Table { option, values: ranking, depends_on, rows }
 }
 
-fn device() -> Table { ranked("device", ["tv", "phone"]) }
-fn link() -> Table { ranked("link", ["wired", "wifi"]) }
 fn screen() -> Table { regardless_of([device()], "screen", ["big", "small"]) }
 fn quality(parents: [Table]) -> Table { regardless_of(parents, "quality", ["hd", "sd"]) }
-
-fn without_wired_tv(tables: [Table]) -> Preferences {
-  Preferences.new(tables, [combination("device=tv link=wired")])
-}
 
 test "of two dependencies, the one with the later table gives way, however they're named" {
   first = quality(each([link(), device()], [device(), link()]))

@@ -7,7 +7,9 @@ import sim
 import tasks
 import ./listing
 import ./preferences { Comparison, Preferences, Row, Table }
-import ./samples { Question, dial, dial_and_switch, follower, independent, near_miss, switch }
+import ./samples {
+  Question, dial, dial_and_switch, follower, independent, near_miss, numbers, switch,
+}
 import ./search
 import ./shortcuts
 import ./tables
@@ -31,13 +33,11 @@ fn Question.answer_in_proportion(self, budget: Int) -> Comparison {
   )
 }
 
-fn numbers(count: Int) -> List<Text> { List.filled_by(count, n => "{n}") }
-
 // The near miss, in which "a" has this many values, and prefers higher ones. It's incomparable once
 // each value above 0 has been tried, and every one of them is a dead end.
 fn long_near_miss(levels: Int) -> Question {
   var question = near_miss()
-  (values, top) = (numbers(levels), "{levels - 1}")
+  (values, top) = (numbers(0, levels - 1), "{levels - 1}")
   question.tables[0] = Table { option: "a", values, rows: [Row { ranking: values.reversed() }] }
   question.tables[1].rows = values.map(level => Row {
     when: [level],
@@ -50,7 +50,7 @@ fn long_near_miss(levels: Int) -> Question {
 
 // A table that depends on "a". Each row ranks the values in order, but for one pair of neighbors.
 fn with_swaps(value_count: Int, swaps: [Int]) -> Table {
-  values = numbers(value_count)
+  values = numbers(0, value_count - 1)
   rows = List.filled_by(swaps.size, level => {
     var ranking = copy values
     ranking.swap(swaps[level], swaps[level] + 1)
@@ -174,14 +174,14 @@ test "shortening is cheap when nearly every step is spare" {
 }
 
 test "shortening is cheap when no step is spare, and each pair is far apart" {
-  var question = Question { tables: [], first: Map(), second: Map() }
+  var question = Question {}
   question.add_wave(300)
   expect question.shorten_in_proportion() == (598, 598)
 }
 
 test "shortening is cheap when each shortcut only opens the one before it" {
   // Each switch can be turned on at its own value of the dial, and all of them at 40.
-  var question = Question { tables: [], first: Map(), second: Map() }
+  var question = Question {}
   question.add(dial("dial", 0, 41, 41), "41", "0")
   for own in 1..=40 {
     table = switch("switch {own}", "on", "off", question.tables[0], n => n == own or n == 40)
@@ -206,30 +206,30 @@ fn Question.list_in_proportion(self) -> List<Text> {
 }
 
 test "listing is cheap when the steps were found backward, and one pair has to stay that way" {
-  var question = Question { tables: [], first: Map(), second: Map() }
+  var question = Question {}
   for n in 0..400 { question.add(independent("{n}"), "1", "0") }
   question.add_wave(2)
-  expect question.list_in_proportion() == numbers(400) + ["wave 1", "wave 0"]
+  expect question.list_in_proportion() == numbers(0, 399) + ["wave 1", "wave 0"]
 }
 
 test "listing is cheap when nearly every option changes twice" {
-  var question = Question { tables: [], first: Map(), second: Map() }
+  var question = Question {}
   question.add_wave(300)
   if each(false, true) { question.tables.reverse() }
   expect question.list_in_proportion().size == 598
 }
 
 test "listing is cheap when many steps pass each stop of a dial that they depend on" {
-  var question = Question { tables: [], first: Map(), second: Map() }
+  var question = Question {}
   question.add(dial("dial", 0, 20, 20), "20", "0")
   for own in 0..20 {
     table = switch("switch {own}", "on", "off", question.tables[0], n => n == own)
     question.add(table, "on", "off")
   }
 
-  for lamp in numbers(200) {
+  for lamp in numbers(0, 199) {
     question.add(switch(lamp, "on", "off", question.tables[0], _ => true), "on", "off")
   }
 
-  expect question.list_in_proportion()[40..] == numbers(200)
+  expect question.list_in_proportion()[40..] == numbers(0, 199)
 }
