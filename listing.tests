@@ -1,6 +1,6 @@
 import random { Rng }
-import ./names as naming { Names }
-import ./model { has_spare_step, is_chain, large_tables, preferred_values, random_value }
+import ./draws { flips_of, random_walk }
+import ./model { has_spare_step, is_chain, large_tables }
 import ./preferences { Configuration, Preferences, Row, Step, Table }
 import ./samples {
   Question, combination, dial_and_switch, digits, follower, independent, player_tables, playing,
@@ -131,20 +131,9 @@ fn Question.expect_in_order(self, found: [Step], chain: [Step]) {
   }
 }
 
-// Random tables, and random improvements that lead from the second configuration to the first.
-fn random_walk(edit rng: Rng) -> (Question, List<Step>) {
+fn walk_in_random_tables(edit rng: Rng) -> (Question, List<Step>) {
   written = large_tables(edit rng, rng.between(2, 8), rng.between(2, 4), most_parents: 3)
-  worse = Map.of(written, table => (copy table.option, random_value(edit rng, table)))
-  var better = copy worse, walk = List<Step>()
-  for _ in 0..rng.below(100) {
-    table = written[rng.below(written.size)]
-    if table.depends_on.is_empty() and rng.chance(0.7) { continue }
-    to = preferred_values(table, better).last() else continue
-    walk.push(Step { option: table.option, from: better[table.option], to })
-    better[table.option] = to
-  }
-
-  (Question { tables: written, first: better, second: worse }, walk)
+  random_walk(edit rng, written, tries: rng.below(100), most_places: 1, skip_chance: 0.7)
 }
 
 // No search tries a configuration twice, and those tables have fewer than this.
@@ -152,7 +141,7 @@ const enough = 100_000
 
 test "a chain keeps its steps, and has the tables' order where the rules allow" (seed: u32) {
   var rng = random.new(seed)
-  (question, walk) = random_walk(edit rng)
+  (question, walk) = walk_in_random_tables(edit rng)
   if walk.is_empty() { return }
   (names, network, _) = tables.compile(question.tables)
   (start, goal) = (names.setting(question.second), names.setting(question.first))
@@ -168,22 +157,14 @@ test "a chain keeps its steps, and has the tables' order where the rules allow" 
 test "any chain with no spare step is put in order, and gains none" (seed: u32) {
   var rng = random.new(seed)
   for _ in 0..20 {
-    (question, walk) = random_walk(edit rng)
+    (question, walk) = walk_in_random_tables(edit rng)
     (names, network, positions) = tables.compile(question.tables)
     start = names.setting(question.second)
-    short = shortcuts.shortened(network, start, walk.map(step => flip_of(names, step)))
+    short = shortcuts.shortened(network, start, flips_of(names, walk))
     listed = in_table_order(network, positions, start, short)
     question.expect_in_order(
       short.map(flip => names.step(flip)),
       listed.map(flip => names.step(flip)),
     )
   }
-}
-
-fn flip_of(names: Names, step: Step) -> Flip {
-  option = names.values_of.position(step.option) else panic("every table was numbered")
-  values = names.values_of.value_at(option)
-  (some(from), some(to)) =
-    (values.position(step.from), values.position(step.to)) else panic("every value was numbered")
-  Flip { option, from, to }
 }

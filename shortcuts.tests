@@ -1,6 +1,7 @@
 import random
-import ./model { has_spare_step, is_chain, large_tables, preferred_values }
-import ./preferences { Configuration, Preferences, Row, Step, Table }
+import ./draws { flips_of, random_walk }
+import ./model { has_spare_step, is_chain, large_tables }
+import ./preferences { Preferences, Row, Step, Table }
 import ./samples { Question, dial, dial_and_switch, follower, independent, nearest_to, switch }
 import ./tables
 
@@ -83,23 +84,11 @@ test "an option only changes and changes back if that's needed" {
 test "any chain is shortened to one with no spare step" (seed: u32) {
   var rng = random.new(seed)
   written = large_tables(edit rng, rng.between(1, 7), rng.between(2, 5), most_parents: 2)
+  (question, walk) = random_walk(edit rng, written, tries: 200, most_places: 2, skip_chance: 0.8)
   (names, network, _) = tables.compile(written)
-  worse: Configuration = Map.of(written, table => (copy table.option, copy table.values[0]))
+  short = shortened(network, names.setting(question.second), flips_of(names, walk))
 
-  var better = copy worse, walk = List<Flip>()
-  for _ in 0..200 {
-    table = written[rng.below(written.size)]
-    preferred = preferred_values(table, better)
-
-    // Small improvements, and few of them for an option with no parents, make a long walk.
-    if preferred.is_empty() or (table.depends_on.is_empty() and rng.chance(0.8)) { continue }
-    from = names.setting(better)
-    better[table.option] = preferred[preferred.size - 1 - rng.below(min(2, preferred.size))]
-    option = names.values_of.position(table.option) else panic("every table was numbered")
-    walk.push(Flip { option, from: from[option], to: names.setting(better)[option] })
-  }
-
-  chain: List<Step> = shortened(network, names.setting(worse), walk).map(flip => names.step(flip))
-  expect is_chain(written, worse, chain, better)
-  expect not has_spare_step(written, worse, chain, better)
+  chain: List<Step> = short.map(flip => names.step(flip))
+  expect is_chain(written, question.second, chain, question.first)
+  expect not has_spare_step(written, question.second, chain, question.first)
 }
