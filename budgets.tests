@@ -1,6 +1,6 @@
 // A program may work out its budget as it runs, so it can be any integer.
 
-import ./samples { Product, choosing, device, link, numbers, without_wired_tv }
+import ./test/samples { Product, choosing, device, link, numbers, without_wired_tv }
 
 test "a budget below 0 is treated as 0" {
   budget: Int = each(0, -1, Int.min_value())

@@ -1,7 +1,9 @@
 import random
 import ./model { all_configurations, random_combinations, random_tables }
 import ./preferences { BadCandidate, Preferences }
-import ./samples { choosing, combination, independent, player, player_tables, playing, unplayable }
+import ./test/samples {
+  choosing, combination, independent, player, player_tables, playing, unplayable,
+}
 
 fn refusal(fifth: Str) -> Text {
   _ = Preferences.new(player_tables(), unplayable() + [combination(fifth)]) catch e { return "{e}" }

@@ -4,7 +4,7 @@ import ./model {
   random_combinations, random_tables, random_value, tight_combinations,
 }
 import ./preferences { Combination, Configuration, Preferences }
-import ./samples {
+import ./test/samples {
   Product, choosing, combination, independent, player, player_tables, playing, unplayable,
 }
 

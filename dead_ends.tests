@@ -4,8 +4,8 @@
 import random
 import tasks
 import ./model { random_tables, random_value, tight_combinations }
-import ./preferences { Combination, Configuration, OneOf, Row, Table }
-import ./samples { Product, among, choosing, combination, follower, numbers }
+import ./preferences { Configuration, OneOf, Row }
+import ./test/samples { Product, Wording, among, choosing, combination, follower, numbers }
 
 // The least budget at which completing with nothing fixed is decided.
 fn Product.budget_needed(self) -> Int {
@@ -153,19 +153,6 @@ test "options that have no part in a dead end use no budget, wherever they are" 
   }
 
   expect product.budget_needed() == needed
-}
-
-// Ways to write that an option has to be less than the next one.
-type Wording = by_earlier | by_later | by_both | by_pair | overlapping
-
-fn Wording.combinations(self, earlier: Str, later: Str, top: Int) -> List<Combination> {
-  List.filled_by(top + 1, n => n).flat_map(n => match self {
-    :by_earlier => [[among(earlier, n, n), among(later, 0, n)]]
-    :by_later => [[among(earlier, n, top), among(later, n, n)]]
-    :by_both => [[among(earlier, n, top), among(later, 0, n)]]
-    :by_pair => List.filled_by(n + 1, m => [among(earlier, n, n), among(later, m, m)])
-    :overlapping => [[among(earlier, n, min(n + 1, top)), among(later, 0, n)]]
-  })
 }
 
 test "completing costs about what's written, however a rule about many values is worded" {

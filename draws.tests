@@ -5,7 +5,7 @@ import ./chains { Flip }
 import ./model { preferred_values, random_value }
 import ./names as naming { Names }
 import ./preferences { Step, Table }
-import ./samples { Question }
+import ./test/samples { Question }
 
 // Draws a configuration, and improvements that lead from it to the question's first one.
 //

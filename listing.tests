@@ -2,7 +2,7 @@ import random { Rng }
 import ./draws { flips_of, random_walk }
 import ./model { has_spare_step, is_chain, large_tables }
 import ./preferences { Configuration, Preferences, Row, Step, Table }
-import ./samples {
+import ./test/samples {
   Question, combination, dial_and_switch, digits, follower, independent, player_tables, playing,
   ranked,
 }

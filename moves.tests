@@ -2,7 +2,7 @@
 // a small budget only because the search doesn't try the same changes in every order.
 
 import ./preferences { Comparison, Preferences }
-import ./samples { Question, follower, independent, near_miss }
+import ./test/samples { Question, follower, independent, near_miss }
 
 fn Question.answer(self, budget: Int) -> Comparison {
   Preferences.new(@tables).compare(@first, @second, budget)

@@ -2,7 +2,7 @@ import random
 import ./model {
   World, all_configurations, goes_before, has_spare_step, is_chain, large_tables, random_tables,
 }
-import ./samples { digits, follower, independent, ranked }
+import ./test/samples { digits, follower, independent, ranked }
 
 fn film() -> Preferences {
   Preferences.new([

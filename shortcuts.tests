@@ -2,7 +2,7 @@ import random
 import ./draws { flips_of, random_walk }
 import ./model { has_spare_step, is_chain, large_tables }
 import ./preferences { Preferences, Row, Step, Table }
-import ./samples { Question, dial, dial_and_switch, follower, independent, nearest_to, switch }
+import ./test/samples { Question, dial, dial_and_switch, follower, independent, nearest_to, switch }
 import ./tables
 
 // Returns the steps that show the first configuration to be better, once the model has checked

@@ -1,7 +1,7 @@
 // Products that need no budget because values are struck out, and where striking out stops.
 
 import ./preferences { Row, Table }
-import ./samples { Product, among, choosing, numbers }
+import ./test/samples { Product, among, choosing, numbers }
 
 test "a value is struck out if an option with just one value can't go with it" {
   var product = Product {}

@@ -3,7 +3,7 @@
 import random
 import ./model { all_configurations, in_turn, large_tables, random_tables, tight_combinations }
 import ./preferences { Preferences, Row, Table }
-import ./samples { choosing, device, link, without_wired_tv }
+import ./test/samples { choosing, device, link, without_wired_tv }
 import ./tables { compile }
 
 // An option that has the same ranking in every row.

@@ -2,7 +2,7 @@
 
 import random { Rng }
 import ./preferences { Configuration, OneOf }
-import ./samples { Product, among, choosing, combination, numbers, ranked }
+import ./test/samples { Product, among, choosing, combination, numbers, ranked }
 
 // The last part is at most 2. Each other is at most 2 above the next, and above the one ten on.
 fn thirty_parts() -> Product {

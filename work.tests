@@ -7,7 +7,7 @@ import sim
 import tasks
 import ./listing
 import ./preferences { Comparison, Preferences, Row, Table }
-import ./samples {
+import ./test/samples {
   Question, dial, dial_and_switch, follower, independent, near_miss, numbers, switch,
 }
 import ./search

@@ -1,6 +1,7 @@
-// Tables for the tests. Unless they're given others, their options have the values 0 and 1.
+// Tables and products for the tests, and for large.stet. A script can't import a .tests file, so
+// this is a plain module. Unless they're given others, options have the values 0 and 1.
 
-import ./preferences { Combination, Configuration, OneOf, Preferences, Row, Table }
+import preferences { Combination, Configuration, OneOf, Preferences, Row, Table }
 
 // An option that prefers 1, whatever the others are.
 pub fn independent(option: Str) -> Table {
@@ -154,4 +155,43 @@ pub fn numbers(low: Int, high: Int) -> List<Text> {
 
 pub fn among(option: Str, low: Int, high: Int) -> OneOf {
   OneOf { option, values: numbers(low, high) }
+}
+
+// Ways to write that an option has to be less than the next one.
+pub type Wording = by_earlier | by_later | by_both | by_pair | overlapping
+
+pub fn Wording.combinations(self, earlier: Str, later: Str, top: Int) -> List<Combination> {
+  List.filled_by(top + 1, n => n).flat_map(n => match self {
+    :by_earlier => [[among(earlier, n, n), among(later, 0, n)]]
+    :by_later => [[among(earlier, n, top), among(later, n, n)]]
+    :by_both => [[among(earlier, n, top), among(later, 0, n)]]
+    :by_pair => List.filled_by(n + 1, m => [among(earlier, n, n), among(later, m, m)])
+    :overlapping => [[among(earlier, n, min(n + 1, top)), among(later, 0, n)]]
+  })
+}
+
+// Where each item's part is listed.
+pub type PartsListed = before_items | after_items | before_its_item | after_its_item
+
+// At least one item has to be chosen, but each after the first clashes with both values of its
+// part. `also` returns anything else that an item's clash names, and may add its table.
+pub fn catalog(count: Int, parts: PartsListed, also: fn(edit Product, Int) -> Text) -> Product {
+  var product = Product {}
+  for n in 1..count {
+    condition = also(edit product, n)
+    for value in 0..=1 { product.forbid("{condition} item{n}=1 part{n}={value}") }
+  }
+
+  (items, their_parts) =
+    (List.filled_by(count, n => "item{n}"), List.filled_by(count, n => "part{n}"))
+  options = match parts {
+    :before_items => their_parts + items
+    :after_items => items + their_parts
+    :before_its_item => List.filled_by(count, n => n).flat_map(n => [their_parts[n], items[n]])
+    :after_its_item => List.filled_by(count, n => n).flat_map(n => [items[n], their_parts[n]])
+  }
+
+  for option in options { product.add(option, ["0", "1"]) }
+  product.forbidden.push(items.map(item => among(item, 0, 0)))
+  product
 }
