@@ -2,10 +2,32 @@
 
 import random { Rng }
 import ./chains { Flip }
-import ./model { preferred_values, random_value }
+import ./model {
+  paired_combinations, preferred_values, random_combinations, random_tables, random_value,
+  tight_combinations,
+}
 import ./names as naming { Names }
-import ./preferences { Step, Table }
-import ./test/samples { Question }
+import ./preferences { Configuration, Step, Table }
+import ./test/samples { Product, Question }
+
+pub fn random_product(edit rng: Rng, most: Int) -> Product {
+  tables = random_tables(edit rng, most)
+  forbidden = match rng.below(3) {
+    0 => random_combinations(edit rng, tables)
+    1 => tight_combinations(edit rng, tables)
+    else => paired_combinations(edit rng, tables)
+  }
+
+  Product { tables, forbidden }
+}
+
+pub fn random_fixed(edit rng: Rng, tables: [Table]) -> Configuration {
+  share = if rng.chance(0.5) { 0.1 } else { 0.4 }
+  Map.of(
+    tables.filter(_ => rng.chance(share)),
+    table => (copy table.option, random_value(edit rng, table)),
+  )
+}
 
 // Draws a configuration, and improvements that lead from it to the question's first one.
 //

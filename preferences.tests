@@ -1,31 +1,10 @@
+// What the public calls answer when nothing is forbidden.
+
 import random
 import ./model {
   World, all_configurations, goes_before, has_spare_step, is_chain, large_tables, random_tables,
 }
-import ./test/samples { digits, follower, independent, ranked }
-
-fn film() -> Preferences {
-  Preferences.new([
-    Table {
-      option: "subtitles",
-      values: ["on", "off"],
-      depends_on: ["audio"],
-      rows: [
-        Row { when: ["foreign"], ranking: ["on", "off"] },
-        Row { when: ["native"], ranking: ["off", "on"] },
-      ],
-    },
-    Table {
-      option: "audio",
-      values: ["foreign", "native"],
-      rows: [Row { ranking: ["native", "foreign"] }],
-    },
-  ])
-}
-
-fn showing(audio: Str, subtitles: Str) -> Configuration {
-  Map.of_pairs([("audio", audio), ("subtitles", subtitles)])
-}
+import ./test/samples { digits, film, follower, independent, ranked, showing }
 
 test "subtitles are on just when the audio is foreign" {
   expect film().complete(Map()) == showing("native", "off")
@@ -125,13 +104,6 @@ test "a chain may have to change an option and change it back" {
     and chain.map(step => step.option) == ["b", "a", "c", "b"]
 }
 
-test "a budget that's too small for the chain gives undecided" {
-  (best, other) = (showing("native", "off"), showing("foreign", "on"))
-  expect film().compare(best, other, budget: each(0, 1)) == :undecided
-  expect film().compare(best, other, budget: 2) is :better(_)
-  expect film().compare(best, best, budget: 0) == :same
-}
-
 test "only whole configurations are compared" {
   expect film().compare(showing("native", "on"), Map()) fails :missing_option("audio")
   expect film().compare(showing("native", "dim"), showing("native", "on")) fails :unknown_value(
@@ -170,56 +142,9 @@ test "comparisons agree with an exhaustive search" (seed: u32) {
   }
 }
 
-test "a larger budget never changes an answer that was decided" (seed: u32) {
-  var rng = random.new(seed)
-  tables = random_tables(edit rng, 100)
-  (preferences, all) = (Preferences.new(tables), all_configurations(tables))
-  (a, b) = (all[rng.below(all.size)], all[rng.below(all.size)])
-
-  answers = List.filled_by(20, budget => preferences.compare(a, b, budget))
-  decided = answers[answers.count(answer => answer == :undecided)..]
-  final = preferences.compare(a, b)
-  expect decided.all(answer => answer == final)
-}
-
-test "any integer is a budget for comparing, and one below 0 is as good as 0" (
-  seed: u32,
-  budget: Int,
-) {
-  var rng = random.new(seed)
-  tables = random_tables(edit rng, 100)
-  (preferences, all) = (Preferences.new(tables), all_configurations(tables))
-  (a, b) = (all[rng.below(all.size)], all[rng.below(all.size)])
-  expect preferences.compare(a, b, budget) == preferences.compare(a, b, budget.clamp(0, all.size))
-}
-
-test "a chain to a completion changes only what differs, and wastes no tries" (seed: u32) {
-  var rng = random.new(seed)
-  tables = large_tables(edit rng, options: 30, size: 4, most_parents: 3)
-  preferences = Preferences.new(tables)
-  start = Map.of(tables, table => (copy table.option, copy table.values[rng.below(4)]))
-  share_fixed = if rng.chance(0.5) { 0.0 } else { 0.3 }
-  best = preferences.complete(start.filter((_, _) => rng.chance(share_fixed)))
-
-  differences = start.count((option, value) => best[option] != value)
-  if differences == 0 { return }
-  expect preferences.compare(best, start, budget: differences) is :better(chain)
-    and chain.size == differences
-    and is_chain(tables, start, chain, best)
-}
-
-test "the default budget is the one that README.md gives" { expect default_budget == 10_000 }
-
 test "a plain trade-off is incomparable, with no search" {
   preferences = Preferences.new([independent("a"), independent("b"), independent("c")])
   expect preferences.compare(digits("110"), digits("001"), budget: 0) == :incomparable
-}
-
-test "between incomparable candidates, the earlier table decides" {
-  (a, b, c) = (independent("a"), independent("b"), independent("c"))
-  candidates = [digits("011"), digits("100")]
-  expect Preferences.new([a, b, c]).order_positions(candidates) == [1, 0]
-  expect Preferences.new([b, a, c]).order_positions(candidates) == [0, 1]
 }
 
 test "the first option that differs decides the order, and equal candidates keep theirs" (

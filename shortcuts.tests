@@ -25,13 +25,6 @@ test "the chain is the same if the worse configuration is given first" {
     and built.compare(second, first) == :worse(chain)
 }
 
-test "the budget counts the tries of the search, and shortening its chain uses none" {
-  Question { tables: written, first, second } = dial_and_switch(100)
-  built = Preferences.new(written)
-  expect built.compare(first, second, budget: each(2, 3, 100)) == :undecided
-  expect built.compare(first, second, budget: 101) == built.compare(first, second)
-}
-
 test "a dial goes past its goal if a switch needs it to" {
   var question = Question {}
   volume = dial("volume", 0, 100, 70)

@@ -2,8 +2,11 @@
 
 import random
 import ./model { all_configurations, in_turn, large_tables, random_tables, tight_combinations }
-import ./preferences { Preferences, Row, Table }
-import ./test/samples { choosing, device, link, without_wired_tv }
+import ./preferences { Combination, Preferences, Row, Table }
+import ./test/samples {
+  choosing, combination, device, digits, independent, link, player_tables, playing,
+  without_wired_tv,
+}
 import ./tables { compile }
 
 // An option that has the same ranking in every row.
@@ -17,6 +20,21 @@ fn regardless_of(parents: [Table], option: Str, ranking: List<Text>) -> Table {
 
 fn screen() -> Table { regardless_of([device()], "screen", ["big", "small"]) }
 fn quality(parents: [Table]) -> Table { regardless_of(parents, "quality", ["hd", "sd"]) }
+
+test "the option with the later table gives way" {
+  var tables = player_tables()
+  forbidden: List<Combination> = [combination("device=tv link=wired,wifi")]
+  expect Preferences.new(tables, forbidden).complete(Map()) == playing("tv", "mobile", "sd")
+  tables.swap(0, 1)
+  expect Preferences.new(tables, forbidden).complete(Map()) == playing("laptop", "wired", "4k")
+}
+
+test "between incomparable candidates, the earlier table decides" {
+  (a, b, c) = (independent("a"), independent("b"), independent("c"))
+  candidates = [digits("011"), digits("100")]
+  expect Preferences.new([a, b, c]).order_positions(candidates) == [1, 0]
+  expect Preferences.new([b, a, c]).order_positions(candidates) == [0, 1]
+}
 
 test "of two dependencies, the one with the later table gives way, however they're named" {
   first = quality(each([link(), device()], [device(), link()]))

@@ -1,7 +1,7 @@
 // Tables and products for the tests, and for large.stet. A script can't import a .tests file, so
 // this is a plain module. Unless they're given others, options have the values 0 and 1.
 
-import preferences { Combination, Configuration, OneOf, Preferences, Row, Table }
+import preferences { Combination, Configuration, NoCompletion, OneOf, Preferences, Row, Table }
 
 // An option that prefers 1, whatever the others are.
 pub fn independent(option: Str) -> Table {
@@ -194,4 +194,50 @@ pub fn catalog(count: Int, parts: PartsListed, also: fn(edit Product, Int) -> Te
   for option in options { product.add(option, ["0", "1"]) }
   product.forbidden.push(items.map(item => among(item, 0, 0)))
   product
+}
+
+pub type Answer = completed(Configuration) | refused(NoCompletion)
+
+// What `complete` gives, as a value that can be compared.
+pub fn answer(preferences: Preferences, fixed: Configuration, budget: Int) -> Answer {
+  :completed(preferences.complete(fixed, budget) catch NoCompletion(why) { return :refused(why) })
+}
+
+// Each clash lies inside the one before it, so backing out of one passes over all the later ones.
+// It names a plan too, so that nothing is struck out.
+pub fn nested_clashes(count: Int, is_plan_shared: Bool) -> Product {
+  var product = Product {}
+  for n in 0..count { product.add("plan{n}", ["basic", "full"]) }
+  for n in 0..count { product.add("first{n}", ["1", "0"]) }
+  for n in reverse 0..count {
+    product.add("last{n}", ["1", "0"])
+    for value in 0..=1 {
+      product.forbid("plan{if is_plan_shared { 0 } else { n }}=basic first{n}=1 last{n}={value}")
+    }
+  }
+
+  product
+}
+
+pub fn film() -> Preferences {
+  Preferences.new([
+    Table {
+      option: "subtitles",
+      values: ["on", "off"],
+      depends_on: ["audio"],
+      rows: [
+        Row { when: ["foreign"], ranking: ["on", "off"] },
+        Row { when: ["native"], ranking: ["off", "on"] },
+      ],
+    },
+    Table {
+      option: "audio",
+      values: ["foreign", "native"],
+      rows: [Row { ranking: ["native", "foreign"] }],
+    },
+  ])
+}
+
+pub fn showing(audio: Str, subtitles: Str) -> Configuration {
+  Map.of_pairs([("audio", audio), ("subtitles", subtitles)])
 }

@@ -1,6 +1,6 @@
-// A budget only limits a search if each try costs about the size of the tables, whatever their
-// shape. In a test, a limit on CPU time counts work and not real time, so it's the same on every
-// machine.
+// What work comparing may cost. A budget only limits a search if each try costs about the size of
+// the tables, whatever their shape. In a test, a limit on CPU time counts work and not real time,
+// so it's the same on every machine.
 
 import random { Rng }
 import sim

@@ -1,24 +1,10 @@
-// What completing may cost, in budget and in work. In a test, a limit on CPU time counts work and
-// not real time, so it's the same on every machine.
+// What work completing may cost. In a test, a limit on CPU time counts work and not real time, so
+// it's the same on every machine.
 
-import random
 import tasks
-import ./model { random_tables, random_value, tight_combinations }
-import ./preferences { Configuration, OneOf, Row }
-import ./test/samples { Product, Wording, among, choosing, combination, follower, numbers }
-
-// The least budget at which completing with nothing fixed is decided.
-fn Product.budget_needed(self) -> Int {
-  preferences = @built()
-  for budget in 0..1000 {
-    _ = preferences.complete(Map(), budget) catch e {
-      if e is :undecided { continue }
-    }
-
-    return budget
-  }
-
-  panic("it needs a large budget")
+import ./preferences { Configuration, Row }
+import ./test/samples {
+  PartsListed, Product, Wording, among, catalog, choosing, combination, nested_clashes, numbers,
 }
 
 // Fails the test if completing takes more than 25 us for each dead end that the budget allows, plus
@@ -87,72 +73,9 @@ test "2,000 lamps in the middle of a clash don't add to what each dead end costs
   expect not product.is_decided_in_proportion(2000)
 }
 
-// Each clash lies inside the one before it, so backing out of one passes over all the later ones.
-// It names a plan too, so that nothing is struck out.
-fn nested_clashes(count: Int, is_plan_shared: Bool) -> Product {
-  var product = Product {}
-  for n in 0..count { product.add("plan{n}", ["basic", "full"]) }
-  for n in 0..count { product.add("first{n}", ["1", "0"]) }
-  for n in reverse 0..count {
-    product.add("last{n}", ["1", "0"])
-    for value in 0..=1 {
-      product.forbid("plan{if is_plan_shared { 0 } else { n }}=basic first{n}=1 last{n}={value}")
-    }
-  }
-
-  product
-}
-
-test "separate clashes add up, and don't multiply" {
+test "the work for separate clashes adds up, and doesn't multiply" {
   is_plan_shared = each(false, true)
-  expect nested_clashes(30, is_plan_shared).budget_needed() == 30
   expect nested_clashes(2000, is_plan_shared).is_decided_in_proportion(2000)
-}
-
-test "a dead end isn't counted if it only comes from an option that's waiting its turn" {
-  var product = Product {}
-  product.add("mode", ["1", "0"])  // It's named so that nothing is struck out.
-  product.add("plan", ["1", "0"])
-  product.tables.push(follower("size", "plan"))
-  product.add("last", ["1", "0"])
-  for text in ["plan=1 last=0", "plan=1 last=1", "size=1 last=0", "size=1 last=1"] {
-    product.forbid("mode=1 {text}")
-  }
-
-  expect product.built().complete(Map(), 1) == choosing("mode=1 plan=0 size=0 last=1")
-}
-
-test "a dead end rules out all of the listed values at once" {
-  var product = Product {}
-  for n in 0..20 { product.add("lamp{n}", ["bright", "dim", "off"]) }
-  product.add("last", ["1", "0"])
-  lit = List.filled_by(20, n => "lamp{n}=bright,dim").join(" ")
-  for value in 0..=1 { product.forbid("{lit} last={value}") }
-  expect product.budget_needed() == 1
-}
-
-test "options that have no part in a dead end use no budget, wherever they are" (seed: u32) {
-  var rng = random.new(seed)
-  tables = random_tables(edit rng, 300)
-  var product = Product { tables, forbidden: tight_combinations(edit rng, tables) }
-  needed = product.budget_needed()
-  product.tables = model.in_turn(tables)
-
-  for n in 0..10 {
-    at = rng.between(1, product.tables.size)
-    product.tables.insert(at, samples.ranked("lamp{n}", ["bright", "dim", "off"]))
-    for (other, value) in [
-      (product.tables[rng.below(at)], "bright"),
-      (tables[rng.below(tables.size)], "off"),
-    ] {
-      product.forbidden.push([
-        OneOf { option: other.option, values: [random_value(edit rng, other)] },
-        OneOf { option: "lamp{n}", values: [value] },
-      ])
-    }
-  }
-
-  expect product.budget_needed() == needed
 }
 
 test "completing costs about what's written, however a rule about many values is worded" {
@@ -188,4 +111,30 @@ test "a dead end among three times costs a few passes over their values, however
     best = preferences.complete(Map(), budget) catch :undecided { return }
     expect best == choosing("mode=serial a=148 b=149 c=150")
   })
+}
+
+fn Product.expect_first_item_within(self, allowed: Duration) {
+  preferences = @built()
+  best =
+    tasks.isolated(limits: tasks.Limits { cpu: :total(allowed) }, () => preferences.complete(Map()))
+  expect best.filter((_, value) => value == "1").keys() == ["item0"]
+}
+
+test "items that clash with just a part cost no more in a large catalog, wherever it's listed" {
+  count = each(100, 2000)
+  catalog(count, each(PartsListed.all), (edit _, _) => "").expect_first_item_within(50us * count)
+}
+
+test "items whose clashes name a mode too cost at most a few passes over the catalog each" {
+  (count, modes) = (700, each(1, 700))
+  product = catalog(
+    count,
+    each(PartsListed.after_items, PartsListed.after_its_item),
+    (edit so_far, n) => {
+      if n <= modes { so_far.add("mode{n % modes}", ["0", "1"]) }
+      "mode{n % modes}=0"
+    },
+  )
+
+  product.expect_first_item_within(2us * count * count)
 }
