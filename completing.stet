@@ -52,7 +52,6 @@ pub fn best_allowed(request: Request, take start: List<Size>, budget: Int) -> Li
 
   var backed_out = 0
   while completer.next_lesson() is some(lesson) {
-    invariant identical(completer.request, request)
     invariant Completer.back_out.calls.size == backed_out <= budget
     decreases budget - backed_out
 

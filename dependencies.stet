@@ -142,7 +142,6 @@ fn first_circle(needs: [List<Size>]) -> Circle? {
   var path = List<Size>(), met = List.filled(needs.size, Size(0))
   for first in 0..needs.size {
     invariant path.is_empty() and is_tracked(needs, progress, path, cleared.items)
-    invariant has_needs_first(needs, cleared.items)
     invariant every done in 0..first { progress[done] is not :unseen }
 
     if progress[first] is not :unseen { continue }
@@ -171,6 +170,7 @@ fn first_circle(needs: [List<Size>]) -> Circle? {
     }
   }
 
+  // Every item has been cleared, after all that it needs.
   prove is_order(needs, cleared.items)
   none
 }

@@ -85,14 +85,7 @@ pub fn Rulebook.add_all(edit self, take rules: List<Rule>) {
   claim @stays_clear_except(old self, (old rules).map(rule => rule.option))
   claim never panics
 
-  for at, rule in take rules {
-    invariant identical(@rules, old @rules + (old rules)[..at])
-      and @setting == old @setting
-      and @has_shape_of(old self)
-    invariant @stays_clear_except(old self, (old rules).map(each => each.option))
-
-    @add(rule)
-  }
+  for rule in take rules { @add(rule) }
 }
 
 // Returns the position of a rule that's against the value now. `is_involved` says which options

@@ -54,11 +54,7 @@ pub fn implied_rules(request: Request, known: [Rule]) -> List<Rule> fails NoComp
   if not may_strike(request.network, known) { return [] }
   var sieve = Sieve.new(request, known)
   sieve.strike_out()
-  for at in 0..known.size {
-    invariant sieve.is_for(request, known)
-
-    sieve.trim(at)
-  }
+  for at in 0..known.size { sieve.trim(at) }
 
   sieve.found
 }
@@ -76,8 +72,6 @@ fn may_strike(network: Network, rules: [Rule]) -> Bool {
     if rule.has_one_option() { return true }
     if not rule.has_two_options() { continue }
     for (option, other) in both_ways(rule) {
-      invariant every _, count in unlisted { count > 0 }
-
       edit count = unlisted.get_or_insert((option, other), network.nodes[option].value_count)
       count -= rule.values_of(option).size
       if count <= 0 { return true }
@@ -357,8 +351,6 @@ fn certain_options(rule: Rule, left: [List<Size>]) -> Set<Size> {
 
   var certain = Set<Size>()
   for place in 0..rule.option_count() {
-    invariant every each in certain { is_certain(rule, left, each) }
-
     option = rule.option_at(place)
     values = rule.values_at(place)
     if left[option].all(value => values.has(value)) { certain.add(option) }

@@ -115,6 +115,7 @@ proof fn settled_is_best(request: Request, book: Rulebook, agenda: Agenda) {
   prove every at in 0..book.rules.size {
     book.rules[at].is_learned() or not book.rules[at].is_broken_by(book.setting)
   } by {
+    // The rulebook only forgets rules that were learned.
     clear_rule_is_kept(book, at)
   }
 
