@@ -8,10 +8,8 @@ import ./model {
   tight_combinations,
 }
 import ./preferences { OneOf, Preferences, default_budget }
-import ./test/samples {
-  Product, Question, answer, choosing, device, dial_and_switch, film, follower, link,
-  nested_clashes, numbers, showing, without_wired_tv,
-}
+import ./samples { answer, choosing, device, film, link, nested_clashes, showing, without_wired_tv }
+import ./test/products { Product, Question, dial_and_switch, follower, numbers, ranked }
 
 test "the default budget is the one that README.md gives" { expect default_budget == 10_000 }
 
@@ -163,7 +161,7 @@ test "options that have no part in a dead end use no budget, wherever they are" 
 
   for n in 0..10 {
     at = rng.between(1, product.tables.size)
-    product.tables.insert(at, samples.ranked("lamp{n}", ["bright", "dim", "off"]))
+    product.tables.insert(at, ranked("lamp{n}", ["bright", "dim", "off"]))
     for (other, value) in [
       (product.tables[rng.below(at)], "bright"),
       (tables[rng.below(tables.size)], "off"),

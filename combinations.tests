@@ -1,9 +1,8 @@
 import random
 import ./model { all_configurations, random_combinations, random_tables }
 import ./preferences { BadCandidate, Preferences }
-import ./test/samples {
-  choosing, combination, independent, player, player_tables, playing, unplayable,
-}
+import ./samples { choosing, player, player_tables, playing, unplayable }
+import ./test/products { combination, independent }
 
 fn refusal(fifth: Str) -> Text {
   _ = Preferences.new(player_tables(), unplayable() + [combination(fifth)]) catch e { return "{e}" }

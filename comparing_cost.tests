@@ -7,12 +7,11 @@ import sim
 import tasks
 import ./listing
 import ./preferences { Comparison, Preferences, Row, Table }
-import ./test/samples {
-  Question, dial, dial_and_switch, follower, independent, near_miss, numbers, switch,
-}
+import ./samples { near_miss }
 import ./search
 import ./shortcuts
 import ./tables
+import ./test/products { Question, dial, dial_and_switch, follower, independent, numbers, switch }
 
 // What a try may cost for each name that's written in the tables. The costliest shapes here need
 // about 120.

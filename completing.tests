@@ -4,9 +4,8 @@ import random
 import ./draws { random_fixed, random_product }
 import ./model { World, all_configurations, are_linked, keeps, matches }
 import ./preferences { Combination, Configuration, Preferences }
-import ./test/samples {
-  Product, answer, choosing, combination, independent, player, player_tables, playing, unplayable,
-}
+import ./samples { answer, choosing, player, player_tables, playing, unplayable }
+import ./test/products { Product, combination, independent }
 
 test "each option takes its best value that makes no match, with no budget" {
   budget: Int = each(0, 10_000)

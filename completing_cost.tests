@@ -3,9 +3,8 @@
 
 import tasks
 import ./preferences { Configuration, Row }
-import ./test/samples {
-  PartsListed, Product, Wording, among, catalog, choosing, combination, nested_clashes, numbers,
-}
+import ./samples { choosing, nested_clashes }
+import ./test/products { PartsListed, Product, Wording, among, catalog, combination, numbers }
 
 // Fails the test if completing takes more than 25 us for each dead end that the budget allows, plus
 // 5 us for each table and combination. Returns whether it was decided.

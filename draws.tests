@@ -8,7 +8,7 @@ import ./model {
 }
 import ./names as naming { Names }
 import ./preferences { Configuration, Step, Table }
-import ./test/samples { Product, Question }
+import ./test/products { Product, Question }
 
 pub fn random_product(edit rng: Rng, most: Int) -> Product {
   tables = random_tables(edit rng, most)

@@ -2,12 +2,10 @@ import random { Rng }
 import ./draws { flips_of, random_walk }
 import ./model { has_spare_step, is_chain, large_tables }
 import ./preferences { Configuration, Preferences, Row, Step, Table }
-import ./test/samples {
-  Question, combination, dial_and_switch, digits, follower, independent, player_tables, playing,
-  ranked,
-}
+import ./samples { digits, player_tables, playing }
 import ./search
 import ./tables
+import ./test/products { Question, combination, dial_and_switch, follower, independent, ranked }
 
 fn player_listed_as(options: Str) -> List<Table> {
   options.words().list().flat_map(option => player_tables().filter(table => table.option == option))

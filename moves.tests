@@ -2,7 +2,8 @@
 // a small budget only because the search doesn't try the same changes in every order.
 
 import ./preferences { Comparison, Preferences }
-import ./test/samples { Question, follower, independent, near_miss }
+import ./samples { near_miss }
+import ./test/products { Question, follower, independent }
 
 fn Question.answer(self, budget: Int) -> Comparison {
   Preferences.new(@tables).compare(@first, @second, budget)

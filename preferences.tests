@@ -4,7 +4,8 @@ import random
 import ./model {
   World, all_configurations, goes_before, has_spare_step, is_chain, large_tables, random_tables,
 }
-import ./test/samples { digits, film, follower, independent, ranked, showing }
+import ./samples { digits, film, showing }
+import ./test/products { follower, independent, ranked }
 
 test "subtitles are on just when the audio is foreign" {
   expect film().complete(Map()) == showing("native", "off")

@@ -2,8 +2,10 @@ import random
 import ./draws { flips_of, random_walk }
 import ./model { has_spare_step, is_chain, large_tables }
 import ./preferences { Preferences, Row, Step, Table }
-import ./test/samples { Question, dial, dial_and_switch, follower, independent, nearest_to, switch }
 import ./tables
+import ./test/products {
+  Question, dial, dial_and_switch, follower, independent, nearest_to, switch,
+}
 
 // Returns the steps that show the first configuration to be better, once the model has checked
 // them.

@@ -4,7 +4,8 @@ import random { Rng }
 import ./draws { random_fixed }
 import ./model { has_no_dead_end, paired_combinations, random_tables }
 import ./preferences { Configuration, OneOf, Row, Table }
-import ./test/samples { Product, among, answer, choosing, combination, numbers, ranked }
+import ./samples { answer, choosing }
+import ./test/products { Product, among, combination, numbers, ranked }
 
 test "a value is struck out if an option with just one value can't go with it" {
   var product = Product {}

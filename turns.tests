@@ -3,11 +3,9 @@
 import random
 import ./model { all_configurations, in_turn, large_tables, random_tables, tight_combinations }
 import ./preferences { Combination, Preferences, Row, Table }
-import ./test/samples {
-  choosing, combination, device, digits, independent, link, player_tables, playing,
-  without_wired_tv,
-}
+import ./samples { choosing, device, digits, link, player_tables, playing, without_wired_tv }
 import ./tables { compile }
+import ./test/products { combination, independent }
 
 // An option that has the same ranking in every row.
 fn regardless_of(parents: [Table], option: Str, ranking: List<Text>) -> Table {

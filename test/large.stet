@@ -3,7 +3,7 @@
 import preferences {
   Combination, Configuration, ConfigurationError, NoCompletion, OneOf, Preferences, Row, Table,
 }
-import ./samples {
+import ./products {
   Product, Wording, among, catalog, combination, dial, dial_and_switch, follower, independent,
   numbers, ranked,
 }

@@ -1,7 +1,7 @@
-// Tables and products for the tests, and for large.stet. A script can't import a .tests file, so
+// The tables and products that large.stet shares with the tests. It can't import a .tests file, so
 // this is a plain module. Unless they're given others, options have the values 0 and 1.
 
-import preferences { Combination, Configuration, NoCompletion, OneOf, Preferences, Row, Table }
+import preferences { Combination, Configuration, OneOf, Preferences, Row, Table }
 
 // An option that prefers 1, whatever the others are.
 pub fn independent(option: Str) -> Table {
@@ -17,21 +17,11 @@ pub fn follower(option: Str, leader: Str) -> Table {
   Table { option, values: ["0", "1"], depends_on: [leader], rows }
 }
 
-pub fn digits(abc: Str) -> Configuration {
-  Map.of_pairs([("a", abc[0..1]), ("b", abc[1..2]), ("c", abc[2..3])])
-}
-
 // Some tables, and two configurations to compare.
 pub data Question {
   tables: List<Table> = [],
   first: Configuration = Map(),
   second: Configuration = Map(),
-}
-
-// Two configurations that are incomparable, though it takes a search to show it.
-pub fn near_miss() -> Question {
-  tables: List<Table> = [independent("a"), follower("b", "a"), follower("c", "b")]
-  Question { tables, first: digits("101"), second: digits("000") }
 }
 
 pub fn Question.add(edit self, table: Table, first: Str, second: Str) {
@@ -81,48 +71,6 @@ pub fn combination(text: Str) -> Combination {
     (option, values) = word.cut('=')
     OneOf { option, values: values?.split(',').map(value => copy value) else [] }
   })
-}
-
-// A video player, in which the best quality depends on the link.
-pub fn player_tables() -> List<Table> {
-  qualities: List<Text> = ["4k", "hd", "sd"]
-  rows: List<Row> = [
-    Row { when: ["wired"], ranking: qualities },
-    Row { when: ["wifi"], ranking: qualities },
-    Row { when: ["mobile"], ranking: qualities.reversed() },
-  ]
-  [
-    ranked("device", ["tv", "laptop", "phone"]),
-    ranked("link", ["wired", "wifi", "mobile"]),
-    Table { option: "quality", values: qualities, depends_on: ["link"], rows },
-  ]
-}
-
-pub fn unplayable() -> List<Combination> {
-  [
-    combination("device=phone link=wired"),
-    combination("device=tv link=mobile"),
-    combination("device=laptop,phone quality=4k"),
-    combination("device=laptop,phone link=mobile quality=hd"),
-  ]
-}
-
-pub fn player() -> Preferences { Preferences.new(player_tables(), unplayable()) }
-
-pub fn playing(device: Str, link: Str, quality: Str) -> Configuration {
-  Map.of_pairs([("device", device), ("link", link), ("quality", quality)])
-}
-
-pub fn device() -> Table { ranked("device", ["tv", "phone"]) }
-pub fn link() -> Table { ranked("link", ["wired", "wifi"]) }
-
-pub fn without_wired_tv(tables: [Table]) -> Preferences {
-  Preferences.new(tables, [combination("device=tv link=wired")])
-}
-
-// Reads a configuration such as "link=mobile quality=hd".
-pub fn choosing(text: Str) -> Configuration {
-  Map.of(combination(text), one_of => (copy one_of.option, copy one_of.values[0]))
 }
 
 // Tables, and the combinations that are forbidden.
@@ -194,50 +142,4 @@ pub fn catalog(count: Int, parts: PartsListed, also: fn(edit Product, Int) -> Te
   for option in options { product.add(option, ["0", "1"]) }
   product.forbidden.push(items.map(item => among(item, 0, 0)))
   product
-}
-
-pub type Answer = completed(Configuration) | refused(NoCompletion)
-
-// What `complete` gives, as a value that can be compared.
-pub fn answer(preferences: Preferences, fixed: Configuration, budget: Int) -> Answer {
-  :completed(preferences.complete(fixed, budget) catch NoCompletion(why) { return :refused(why) })
-}
-
-// Each clash lies inside the one before it, so backing out of one passes over all the later ones.
-// It names a plan too, so that nothing is struck out.
-pub fn nested_clashes(count: Int, is_plan_shared: Bool) -> Product {
-  var product = Product {}
-  for n in 0..count { product.add("plan{n}", ["basic", "full"]) }
-  for n in 0..count { product.add("first{n}", ["1", "0"]) }
-  for n in reverse 0..count {
-    product.add("last{n}", ["1", "0"])
-    for value in 0..=1 {
-      product.forbid("plan{if is_plan_shared { 0 } else { n }}=basic first{n}=1 last{n}={value}")
-    }
-  }
-
-  product
-}
-
-pub fn film() -> Preferences {
-  Preferences.new([
-    Table {
-      option: "subtitles",
-      values: ["on", "off"],
-      depends_on: ["audio"],
-      rows: [
-        Row { when: ["foreign"], ranking: ["on", "off"] },
-        Row { when: ["native"], ranking: ["off", "on"] },
-      ],
-    },
-    Table {
-      option: "audio",
-      values: ["foreign", "native"],
-      rows: [Row { ranking: ["native", "foreign"] }],
-    },
-  ])
-}
-
-pub fn showing(audio: Str, subtitles: Str) -> Configuration {
-  Map.of_pairs([("audio", audio), ("subtitles", subtitles)])
 }
