@@ -39,7 +39,7 @@ pub fn Agenda.new(option_count: Size) -> Agenda {
 
 // Returns the option whose turn it is, or none if no option is due. It stays due until `finish` is
 // called, so one that's at a dead end gets another turn.
-pub fn Agenda.next(edit self) -> Size? {
+pub inline fn Agenda.next(edit self) -> Size? {
   claim @is_due == old @is_due and identical(@readers, old @readers)
   claim if result is some(option) {
     option < @is_due.size and @is_due[option]
@@ -130,7 +130,7 @@ pub fn Agenda.retry(edit self, options: [Size]) {
 }
 
 // Returns the heap's earliest option that's due, and drops those ahead of it.
-fn first_due(edit heap: Heap<Size>, is_due: [Bool]) -> Size? {
+inline fn first_due(edit heap: Heap<Size>, is_due: [Bool]) -> Size? {
   proved require are_below(heap, is_due.size)
   claim are_below(heap, is_due.size)
   claim if has_all_due(old heap, is_due) { has_all_due(heap, is_due) }
